@@ -1,0 +1,92 @@
+// The account of a plant's water. Amounts are whole microliters, so nothing is lost to rounding.
+// Other files can only change them through `pour`, `move` and `lose`.
+import ./grid { cell_count }
+
+pub const per_ml = 1000
+
+// Water is held in one of the grid's cells, or in the saucer.
+pub const saucer = cell_count
+pub type Store = Int where 0 <= it <= saucer
+pub type Amount = Int where it >= 0
+
+pub type Fate = drained | drunk | evaporated
+
+pub type Water {
+  stores: List<Amount>,
+  pub readonly poured: Amount = 0,
+  pub readonly drained: Amount = 0,
+  pub readonly drunk: Amount = 0,
+  pub readonly evaporated: Amount = 0,
+}
+  claim @stores.size == saucer + 1
+  // All the water that was poured is held, drained, drunk or evaporated.
+  claim @poured == @stores.sum() + @drained + @drunk + @evaporated
+
+pub fn Water.new() -> Water {
+  claim result.poured == 0
+
+  Water { stores: List.filled(saucer + 1, 0) }
+}
+
+pub fn Water.at(self, store: Store) -> Amount { @stores[store] }
+pub fn Water.held(self) -> Int { @stores.sum() }
+
+pub fn Water.pour(edit self, store: Store, amount: Amount) {
+  claim @poured == old @poured + amount
+  claim @at(store) == old @at(store) + amount
+
+  @stores[store] += amount
+  @poured += amount
+}
+
+// Moves as much of `wanted` as there is. Nothing moves if `wanted` is below zero.
+pub fn Water.move(edit self, from: Store, to: Store, wanted: Int) {
+  claim identical(self, Water { ..old self, stores: @stores })
+
+  amount = wanted.clamp(0, @stores[from])
+  @stores[from] -= amount
+  @stores[to] += amount
+}
+
+// Takes as much of `wanted` as there is out of the pot for good.
+pub fn Water.lose(edit self, from: Store, wanted: Int, fate: Fate) {
+  spec lost = wanted.clamp(0, old @at(from))
+  claim @at(from) == old @at(from) - lost and @poured == old @poured
+  claim @drained == old @drained + (if fate == :drained { lost } else { 0 })
+  claim @drunk == old @drunk + (if fate == :drunk { lost } else { 0 })
+  claim @evaporated == old @evaporated + (if fate == :evaporated { lost } else { 0 })
+
+  amount = wanted.clamp(0, @stores[from])
+  @stores[from] -= amount
+  match fate {
+    :drained => @drained += amount
+    :drunk => @drunk += amount
+    :evaporated => @evaporated += amount
+  }
+}
+
+// The account as it's shown, in whole milliliters.
+pub data Account { poured: Int, held: Int, drained: Int, drunk: Int, evaporated: Int }
+
+spec fn is_within_a_ml(shown: Int, exact: Int) -> Bool {
+  exact - per_ml < shown * per_ml < exact + per_ml
+}
+
+// Rounding each figure by itself could lose a milliliter, so this rounds their running totals.
+pub fn Water.account(self) -> Account {
+  claim result.poured == result.held + result.drained + result.drunk + result.evaporated
+  claim is_within_a_ml(result.poured, @poured) and is_within_a_ml(result.held, @held())
+  claim is_within_a_ml(result.drained, @drained) and is_within_a_ml(result.drunk, @drunk)
+  claim is_within_a_ml(result.evaporated, @evaporated)
+
+  up_to_drained = @drained / per_ml
+  up_to_drunk = (@drained + @drunk) / per_ml
+  up_to_evaporated = (@drained + @drunk + @evaporated) / per_ml
+  Account {
+    poured: @poured / per_ml,
+    held: @poured / per_ml - up_to_evaporated,
+    drained: up_to_drained,
+    drunk: up_to_drunk - up_to_drained,
+    evaporated: up_to_evaporated - up_to_drunk,
+  }
+}
