@@ -1,0 +1,84 @@
+import ./helpers { plain_pot }
+
+fn watered(pot: Pot, spout: Spout, ml: Int, days: Int) -> Bed {
+  var bed = Bed(pot)
+  bed.pour(spout, ml * per_ml)
+  for _ in 0..days * ticks_per_day { bed.tick() }
+  bed
+}
+
+fn damp(bed: Bed, row: Row, column: Column = 0) -> Int {
+  bed.climate()[grid.cell(row, column)].damp
+}
+
+test "a glass of water stays in soil, and most of it runs straight through grit" {
+  in_saucer =
+    Medium.all.map(medium => watered(plain_pot(medium: medium), :above(0), 180, 0).water.at(saucer))
+  [soil, bark, grit] = in_saucer else panic("there are three media")
+  expect soil == 0 and 25_000 < bark < 35_000 and grit > 120_000
+}
+
+test "a sip from above wets only the top, and a sip from below only the bottom" {
+  above = watered(plain_pot(), :above(0), 50, 1)
+  expect damp(above, 1) > 300 and damp(above, 11) < 30
+  below = watered(plain_pot(), :below, 50, 1)
+  expect damp(below, 11) > 600 and damp(below, 1) < 30
+}
+
+test "water that's poured at the right rim stays on the right" {
+  bed = watered(plain_pot(), :above(100), 60, 1)
+  expect damp(bed, 3, column: 12) > 4 * damp(bed, 3, column: 15)
+}
+
+test "a layer of grit stops water climbing from the saucer" {
+  crocked = Pot { ..plain_pot(), layers: [:soil, :soil, :soil, :grit] }
+  expect damp(watered(plain_pot(), :below, 140, 1), 7) > 900
+  expect damp(watered(crocked, :below, 140, 1), 7) < 200
+}
+
+test "clay dries faster than a glaze, and from the wall inward" {
+  clay = watered(plain_pot(finish: :clay), :above(0), 200, 5)
+  glazed = watered(plain_pot(), :above(0), 200, 5)
+  expect clay.water.evaporated > 2 * glazed.water.evaporated
+  expect damp(clay, 6, column: 12) < damp(clay, 6, column: 0)
+}
+
+test "standing water leaves no air at the bottom, until the saucer is emptied" {
+  var bed = watered(plain_pot(), :above(0), 400, 3)
+  expect bed.climate()[cell_count - 1].air == 0
+  for _ in 0..3 * ticks_per_day {
+    bed.empty_saucer()
+    bed.tick()
+  }
+
+  expect bed.climate()[cell_count - 1].air > 120
+}
+
+test "what a saucer can't take is drained" {
+  bed = watered(plain_pot(), :below, 200, 0)
+
+  // The saucer takes three tenths of the pot's 487 ml.
+  expect bed.water.account()
+    == water.Account { poured: 200, held: 147, drained: 53, drunk: 0, evaporated: 0 }
+}
+
+type Step = pour(Spout, u8) | wait | empty | move(Pot)
+
+test "no cell holds more than its pores, and no saucer more than its volume" (
+  pot: Pot,
+  steps: List<Step>,
+) {
+  var bed = Bed(pot)
+  for step in steps {
+    match step {
+      :pour(spout, glasses) => bed.pour(spout, Int(glasses) * 10 * per_ml)
+      :wait => bed.tick()
+      :empty => bed.empty_saucer()
+      :move(next) => bed.move_to(next)
+    }
+
+    strata = strata_of(bed.pot)
+    for cell in 0..cell_count { expect bed.water.at(cell) <= strata[grid.row_of(cell)].pores }
+    expect bed.water.at(saucer) <= bed.pot.saucer_volume()
+  }
+}
