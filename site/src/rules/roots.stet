@@ -1,0 +1,149 @@
+// A plant's roots, as a tree of short lengths. A length starts where its parent ends, so the tree
+// can have no gaps in it as long as every parent is there.
+import ./point { Point }
+
+pub type Id = Int
+
+// The parent of a length that grows straight from the stem.
+pub const stem: Id = 0
+
+pub data Length {
+  parent: Id,
+  end: Point,
+  // The plant's age in days when this grew, and the number of the pot that it grew in.
+  born: Int = 0,
+  home: Int = 0,
+  // How many more lengths a tip will add. It's 0 for anything but a growing tip.
+  vigor: Int = 0,
+  // The number of the pot whose wall this is going round, if it's circling.
+  circles: Int? = none,
+  rotted_on: Int? = none,
+}
+
+pub fn Length.is_alive(self) -> Bool { @rotted_on is none }
+
+pub type Roots { pub readonly lengths: Map<Id, Length> = Map(), next_id: Id = 1 }
+  claim @next_id > stem
+  claim every id, length in @lengths { stem <= length.parent < id < @next_id }
+  // Nothing floats free, and nothing lives beyond a length that has rotted.
+  claim every _, length in @lengths { length.parent == stem or @lengths.has(length.parent) }
+  claim every _, length in @lengths {
+    if length.is_alive() { can_bear(@lengths, length.parent) }
+  }
+
+fn can_bear(lengths: Map<Id, Length>, id: Id) -> Bool {
+  id == stem or (lengths.get(id) is some(length) and length.is_alive())
+}
+
+// Whether the way from this length to the stem goes through nothing but living root.
+spec fn reaches_stem(lengths: Map<Id, Length>, id: Id) -> Bool {
+  decreases id
+
+  if id == stem { return true }
+  length = lengths.get(id) else return false
+  length.is_alive() and stem <= length.parent < id and reaches_stem(lengths, length.parent)
+}
+
+pub proof fn every_living_root_reaches_the_stem(roots: Roots, id: Id) {
+  claim if roots.lengths.get(id) is some(length) and length.is_alive() {
+    reaches_stem(roots.lengths, id)
+  }
+
+  decreases id
+
+  if roots.lengths.get(id) is some(length) {
+    every_living_root_reaches_the_stem(roots, length.parent)
+  }
+}
+
+// Whether this length is one of `marks`, or the way from it to the stem goes through one.
+pub spec fn is_beyond(lengths: Map<Id, Length>, id: Id, marks: Set<Id>) -> Bool {
+  decreases id
+
+  length = lengths.get(id) else return false
+  marks.has(id) or (stem < length.parent < id and is_beyond(lengths, length.parent, marks))
+}
+
+pub fn Roots.new() -> Roots {
+  claim result.lengths.is_empty()
+
+  Roots {}
+}
+
+// The ids in the order that they grew, so each comes after its parent.
+pub fn Roots.ids(self) -> List<Id> { @lengths.keys().sorted() }
+
+pub fn Roots.start_of(self, length: Length) -> Point {
+  @lengths.get(length.parent)?.end else Point {}
+}
+
+// Adds a length, unless its parent is missing or has rotted.
+pub fn Roots.sprout(edit self, length: Length) {
+  claim every id, kept in old @lengths { identical(@lengths.get(id), some(kept)) }
+  claim every id, found in @lengths { (old @lengths).has(id) or identical(found, length) }
+  claim @lengths.size
+    == old @lengths.size + (if can_bear(old @lengths, length.parent) { 1 } else { 0 })
+
+  if not can_bear(@lengths, length.parent) { return }
+  @lengths[@next_id] = length
+  @next_id += 1
+}
+
+// The marked lengths and all that's beyond them.
+pub fn Roots.beyond(self, marks: Set<Id>) -> Set<Id> {
+  claim every id: Id { result.has(id) == is_beyond(@lengths, id, marks) }
+
+  var found = Set<Id>()
+  for id in 1..@next_id {
+    invariant every other: Id {
+      found.has(other) == (other < id and is_beyond(@lengths, other, marks))
+    }
+
+    length = @lengths.get(id) else continue
+    if marks.has(id) or found.has(length.parent) { found.add(id) }
+  }
+
+  found
+}
+
+// Cutting removes everything beyond the cuts, and changes nothing else.
+pub fn Roots.cut(edit self, cuts: Set<Id>) {
+  claim every id: Id {
+    if is_beyond(old @lengths, id, cuts) {
+      not @lengths.has(id)
+    } else {
+      identical(@lengths.get(id), (old @lengths).get(id))
+    }
+  }
+
+  severed = @beyond(cuts)
+  @lengths.retain((id, _) => not severed.has(id))
+}
+
+// Rot kills everything beyond it too, but leaves it in place.
+pub fn Roots.rot(edit self, marks: Set<Id>, day: Int) {
+  claim every id, _ in old @lengths { @lengths.has(id) }
+  claim every id, length in @lengths {
+    (old @lengths).get(id) is some(before)
+      and identical(length.end, before.end)
+      and length.is_alive() == (before.is_alive() and not is_beyond(old @lengths, id, marks))
+  }
+
+  doomed = @beyond(marks)
+  for id, edit length in @lengths {
+    if doomed.has(id) and length.is_alive() {
+      length.rotted_on = day
+      length.vigor = 0
+    }
+  }
+}
+
+// Sets how a length will grow on, which doesn't affect how it's joined.
+pub fn Roots.set_tip(edit self, id: Id, vigor: Int, circles: Int?) {
+  if edit @lengths.get(id) is some(length) {
+    length.vigor = vigor
+    length.circles = circles
+  }
+}
+
+pub fn Roots.living_count(self) -> Int { @lengths.count((_, length) => length.is_alive()) }

@@ -1,0 +1,29 @@
+// The stem bears 1 and 5. Then 1 bears 2 and 4, and 2 bears 3.
+fn forked() -> Roots {
+  var roots = Roots()
+  for parent in [stem, 1, 2, 1, stem] { roots.sprout(Length { parent, end: point.down }) }
+  roots
+}
+
+test "a cut takes what's beyond it, and spares the branch beside it" {
+  var roots = forked()
+  roots.cut(Set.of([2]))
+  expect roots.ids() == [1, 4, 5]
+  roots.cut(Set.of([1, 99]))
+  expect roots.ids() == [5]
+}
+
+test "the stem itself can't be cut" {
+  var roots = forked()
+  roots.cut(Set.of([stem]))
+  expect roots.ids() == [1, 2, 3, 4, 5]
+}
+
+test "rot kills what's beyond it, and nothing sprouts from the dead" {
+  var roots = forked()
+  roots.rot(Set.of([2]), 7)
+  expect roots.ids().filter(id => roots.lengths.get(id)?.rotted_on == some(7)) == [2, 3]
+  roots.sprout(Length { parent: 3, end: point.down })
+  roots.sprout(Length { parent: 42, end: point.down })
+  expect roots.lengths.size == 5 and roots.living_count() == 3
+}
