@@ -1,6 +1,7 @@
 // A plant's roots, as a tree of short lengths. A length starts where its parent ends, so the tree
 // can have no gaps in it as long as every parent is there.
 import ./point { Point }
+import ./pot { Pot }
 
 pub type Id = Int
 
@@ -147,3 +148,14 @@ pub fn Roots.set_tip(edit self, id: Id, vigor: Int, circles: Int?) {
 }
 
 pub fn Roots.living_count(self) -> Int { @lengths.count((_, length) => length.is_alive()) }
+
+pub fn Roots.tips(self) -> List<Id> {
+  var found = List<Id>()
+  for id, length in @lengths {
+    if length.vigor > 0 { found.push(id) }
+  }
+
+  found
+}
+
+pub fn Roots.fits(self, pot: Pot) -> Bool { @lengths.all((_, length) => pot.contains(length.end)) }

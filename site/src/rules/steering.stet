@@ -22,7 +22,7 @@ pub data Surroundings { pot: Pot, climate: List<Climate>, crowds: List<Size>, co
 pub data Way { end: Point, is_open: Bool, climate: Climate, crowd: Size, habit: i16 }
 
 // From 0 to 900. A place has to be both damp and airy to score.
-pub fn comfort_of(climate: Climate, comfort: Comfort) -> Int {
+fn comfort_of(climate: Climate, comfort: Comfort) -> Int {
   claim 0 <= result <= enough_damp
   claim if climate.damp <= 0 or climate.air <= 0 { result == 0 }
 
@@ -59,7 +59,11 @@ pub fn meets_wall(pot: Pot, tip: Point, heading: Point) -> Bool {
   ahead.radius() > pot.radius_at(ahead.y) - 0.5
 }
 
-pub fn Surroundings.way(self, tip: Point, to: Point, habit: F64) -> Way {
+pub fn Surroundings.comfort_at(self, place: Point) -> Int {
+  comfort_of(@climate[@pot.cell_at(place)], @comfort)
+}
+
+fn Surroundings.way(self, tip: Point, to: Point, habit: F64) -> Way {
   end = to.rounded()
   cell = @pot.cell_at(tip + (end - tip) * feeler)
   Way {

@@ -1,0 +1,124 @@
+// A day in the life of the roots: which tips grow, where new ones start, and what rots.
+import random { Rng }
+import ./grid { cell_count }
+import ./point { Point, down }
+import ./pot { Pot }
+import ./roots { Id, Length, Roots, stem }
+import ./steering { Surroundings }
+
+// A length that's been without air for this many days may rot.
+pub const days_to_suffocate = 4
+const days_to_decay = 45
+
+// `home` is the number of the pot that the plant is in now, and `tips` is how many growing tips its
+// leaves can feed.
+pub data Day { number: Int, home: Int, tips: Int }
+
+// How many living lengths are in each cell.
+pub fn census(ball: Roots, pot: Pot) -> List<Size> {
+  var crowds = List<Size>.filled(cell_count, 0)
+  for _, length in ball.lengths {
+    if length.is_alive() { crowds[pot.cell_at(length.end)] += 1 }
+  }
+
+  crowds
+}
+
+pub fn grow(edit ball: Roots, around: Surroundings, day: Day, edit rng: Rng) {
+  claim if old ball.fits(around.pot) { ball.fits(around.pot) }
+
+  var tips = ball.tips()
+  for _ in 0..min(day.tips - tips.size, 4) { branch(edit ball, around, day, edit rng) }
+  for _ in 0..2 {
+    tips = ball.tips()
+    rng.shuffle(edit tips)
+    for id in tips[..day.tips.clamp(0, tips.size)] {
+      if ball.lengths.size < around.pot.girth.room { advance(edit ball, id, around, day, edit rng) }
+    }
+  }
+}
+
+// A tip in a poor place hardly moves, and in the end gives up.
+fn advance(edit ball: Roots, id: Id, around: Surroundings, day: Day, edit rng: Rng) {
+  claim if old ball.fits(around.pot) { ball.fits(around.pot) }
+
+  tip = ball.lengths.get(id) else return
+  if rng.below(650) >= around.comfort_at(tip.end) {
+    ball.set_tip(id, tip.vigor * 9 / 10, tip.circles)
+    return
+  }
+
+  heading = (tip.end - ball.start_of(tip)).with_length(1.0)
+  circles = wall_to_follow(tip, heading, around.pot, day, edit rng)
+  ways = if circles is none {
+    around.open_ways(tip.end, heading, edit rng)
+  } else {
+    around.circling_ways(tip.end, heading, edit rng)
+  }
+
+  ball.set_tip(id, 0, tip.circles)
+  way = steering.best_way(ways, around.comfort) else return
+  ball.sprout(Length {
+    parent: id,
+    end: way.end,
+    born: day.number,
+    home: day.home,
+    vigor: tip.vigor - 1,
+    circles,
+  })
+}
+
+// A tip starts circling when it meets the wall, and seldom loses the habit, even in a wider pot.
+fn wall_to_follow(tip: Length, heading: Point, pot: Pot, day: Day, edit rng: Rng) -> Int? {
+  if steering.meets_wall(pot, tip.end, heading) { return day.home }
+  if rng.chance(0.02) { none } else { tip.circles }
+}
+
+// Starts a new root, from the stem while the plant is young and otherwise from a comfortable place.
+// Most are short feeders, and a few are explorers.
+fn branch(edit ball: Roots, around: Surroundings, day: Day, edit rng: Rng) {
+  claim if old ball.fits(around.pot) { ball.fits(around.pot) }
+
+  if ball.lengths.size >= around.pot.girth.room { return }
+  main_roots = ball.lengths.count((_, length) => length.parent == stem and length.is_alive())
+  is_main = main_roots < 5 + day.home
+  parent = if is_main { stem } else { branching_place(ball, around, edit rng) else return }
+  from = ball.lengths.get(parent) else Length { parent: stem, end: Point {} }
+  heading =
+    (steering.any_direction(edit rng) + down * (if is_main { 1.1 } else { 0.2 })).with_length(1.0)
+  way = steering.best_way(around.open_ways(from.end, heading, edit rng), around.comfort) else return
+  vigor = if is_main or rng.chance(0.2) { 30 + rng.below(50) } else { 3 + rng.below(7) }
+  circles = if rng.chance(0.5) { from.circles } else { none }
+  ball.sprout(Length { parent, end: way.end, born: day.number, home: day.home, vigor, circles })
+}
+
+// The best of a few places that are picked at random.
+fn branching_place(ball: Roots, around: Surroundings, edit rng: Rng) -> Id? {
+  var best: Id? = none, best_score = 0
+  for id in rng.sample(ball.lengths.keys(), min(5, ball.lengths.size)) {
+    length = ball.lengths.get(id) else continue
+    crowd = around.crowds[around.pot.cell_at(length.end)]
+    score = around.comfort_at(length.end) * 20 / (20 + crowd)
+    if length.is_alive() and score > max(best_score, 40) { (best, best_score) = (id, score) }
+  }
+
+  best
+}
+
+// Young roots rot first, since old ones are woody. In time, what has rotted falls away.
+pub fn decay(edit ball: Roots, pot: Pot, airless_days: [Int], today: Int, edit rng: Rng) {
+  claim if old ball.fits(pot) { ball.fits(pot) }
+
+  is_any_airless = airless_days.any(days => days >= days_to_suffocate)
+  var rotting = Set<Id>(), decayed = Set<Id>()
+  for id, length in ball.lengths {
+    if length.rotted_on is some(day) {
+      if today - day > days_to_decay { decayed.add(id) }
+    } else if is_any_airless and airless_days[pot.cell_at(length.end)] >= days_to_suffocate {
+      if rng.chance(if today - length.born < 60 { 0.012 } else { 0.005 }) { rotting.add(id) }
+    }
+  }
+
+  if not rotting.is_empty() { ball.rot(rotting, today) }
+  if not decayed.is_empty() { ball.cut(decayed) }
+}
