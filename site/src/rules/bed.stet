@@ -101,7 +101,8 @@ pub fn Bed.tick(edit self) {
   strata = strata_of(@pot)
   wick(edit @water, strata)
   run_down(edit @water, strata, is_seeping: true)
-  soak_up(edit @water, @pot, strata)
+  soak_up(edit @water, @pot, strata, 0)
+  soak_up(edit @water, @pot, strata, min(@water.at(saucer) * 300 / @pot.saucer_volume(), 100))
   overflow(edit @water, @pot)
   evaporate(edit @water, @pot, strata)
 }
@@ -144,16 +145,15 @@ fn even_out(edit water: Water, strata: [Stratum], a: Cell, b: Cell, resistance: 
   if flow > 0 { water.move(a, b, flow) } else { water.move(b, a, -flow) }
 }
 
-// Water in the saucer floods the lowest row, and fills less of each row that it climbs to. A mere
-// film of it only dampens the mix.
-fn soak_up(edit water: Water, pot: Pot, strata: [Stratum]) {
+// Water climbs from the saucer, and fills less of each row that it reaches. First it dampens the
+// mix. If some is still left standing, it floods `flood_percent` of the air spaces too.
+fn soak_up(edit water: Water, pot: Pot, strata: [Stratum], flood_percent: Int) {
   claim water.poured == old water.poured
 
-  depth_percent = min(water.at(saucer) * 300 / pot.saucer_volume(), 100)
   var strength = 1.0
   for row in reverse 0..row_count {
     stratum = strata[row]
-    flooded = stratum.holds + (stratum.pores - stratum.holds) * depth_percent / 100
+    flooded = stratum.holds + (stratum.pores - stratum.holds) * flood_percent / 100
     level = (F64(stratum.pores) * strength).to_int_clamped(0, flooded)
     ration = water.at(saucer) / column_count
     for column in 0..column_count {

@@ -115,7 +115,7 @@ pub fn decay(edit ball: Roots, pot: Pot, airless_days: [Int], today: Int, edit r
     if length.rotted_on is some(day) {
       if today - day > days_to_decay { decayed.add(id) }
     } else if is_any_airless and airless_days[pot.cell_at(length.end)] >= days_to_suffocate {
-      if rng.chance(if today - length.born < 60 { 0.012 } else { 0.005 }) { rotting.add(id) }
+      if rng.chance(if today - length.born < 60 { 0.02 } else { 0.008 }) { rotting.add(id) }
     }
   }
 

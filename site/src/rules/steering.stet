@@ -92,7 +92,7 @@ pub fn Surroundings.open_ways(self, tip: Point, heading: Point, edit rng: Rng) -
   var ways = List<Way>()
   for _ in 0..8 {
     direction = (ahead + any_direction(edit rng) * 0.6).with_length(1.0)
-    habit = 260.0 * direction.dot(ahead) + 45.0 * direction.dot(down) + 50.0 * rng.float()
+    habit = 260.0 * direction.dot(ahead) + 85.0 * direction.dot(down) + 50.0 * rng.float()
     way = @way(tip, tip + direction * stride, habit)
     ways.push(Way { ..way, is_open: way.is_open and not is_in_a_grain(@pot, way.end) })
   }
@@ -113,7 +113,7 @@ pub fn Surroundings.circling_ways(self, tip: Point, heading: Point, edit rng: Rn
   is_at_wall = @pot.radius_at(tip.y) - tip.radius() < 1.5 * stride
   var ways = List<Way>()
   for _ in 0..4 {
-    slope = (0.7 * heading.y + 0.36 * (rng.float() - 0.46)).clamp(-0.5, 0.6)
+    slope = (0.7 * heading.y + 0.36 * (rng.float() - 0.40)).clamp(-0.5, 0.6)
     depth = (tip.y + slope * stride).clamp(2.0, @pot.depth() - 0.8)
     wall = @pot.radius_at(depth) - 0.8 - 0.5 * rng.float()
     radius = if is_at_wall { wall } else { min(tip.radius(), wall) }

@@ -1,0 +1,88 @@
+// The leaves, which are the only clues to what's going on in the pot.
+import ./species { Species }
+
+pub type Percent = Int where 0 <= it <= 100
+
+// `number` counts the plant's leaves from its first, and `size` is a percentage of a usual leaf.
+pub data Leaf {
+  number: Int,
+  size: Int,
+  unfurled: Percent = 0,
+  yellow: Percent = 0,
+  scorch: Percent = 0,
+  is_stunted: Bool = false,
+}
+
+// The leaves run from oldest to newest. `bud` is how near the next one is to opening.
+pub data Foliage { leaves: List<Leaf>, turgor: Percent = 100, bud: Int = 0 }
+
+// What the roots have told the leaves today.
+pub data Supply { quenched: Percent, is_suffocating: Bool, is_pot_bound: Bool, living_roots: Int }
+
+const fewest_leaves = 2
+const drooping_below = 75
+const scorching_below = 40
+
+pub fn Foliage.new() -> Foliage {
+  Foliage {
+    leaves: List.filled_by(4, number => Leaf { number, size: 62 + 4 * number, unfurled: 100 }),
+  }
+}
+
+// The microliters that the leaves would like in a day.
+pub fn Foliage.thirst(self, kind: Species) -> Int {
+  @leaves.sum(leaf => kind.thirst * leaf.size * leaf.unfurled / 10_000)
+}
+
+pub fn Foliage.pass_day(edit self, kind: Species, supply: Supply) {
+  pace = if supply.quenched > @turgor { max(kind.wilts, 60) } else { kind.wilts }
+  @turgor = (@turgor * (100 - pace) + supply.quenched * pace).ceil_div(100).clamp(0, 100)
+  for index, edit leaf in @leaves { leaf.age(index, @turgor, supply) }
+  if @leaves.size > fewest_leaves and @leaves.find_where(leaf => leaf.is_spent()) is some(index) {
+    _ = @leaves.remove(index)
+  }
+
+  if @turgor >= drooping_below and not supply.is_suffocating { @bud += 13 }
+  if @bud >= 100 { @open_bud(kind, supply) }
+}
+
+// The oldest leaves suffer first. Yellow fades if the roots recover, but a scorched tip stays.
+fn Leaf.age(edit self, index: Int, turgor: Percent, supply: Supply) {
+  @unfurled = min(@unfurled + turgor / 11, 100)
+  if turgor < scorching_below { @scorch = min(@scorch + max(5 - index / 2, 1), 100) }
+  yellowing = if supply.is_suffocating { max(9 - 2 * index, 0) } else { -4 }
+  @yellow = (@yellow + yellowing).clamp(0, 100)
+}
+
+fn Leaf.is_spent(self) -> Bool { @yellow == 100 or @scorch == 100 }
+
+// More roots bear more leaves and larger ones, until they run out of room.
+fn Foliage.open_bud(edit self, kind: Species, supply: Supply) {
+  size = 75 + min(supply.living_roots / 40, 80)
+  @leaves.push(Leaf {
+    number: (@leaves.last()?.number else 0) + 1,
+    size: if supply.is_pot_bound { size * 6 / 10 } else { size },
+    is_stunted: supply.is_pot_bound,
+  })
+
+  @bud = if supply.is_pot_bound { -150 } else { 0 }
+  can_bear = kind.most_leaves * (45 + min(supply.living_roots / 50, 55)) / 100
+  if @leaves.size > max(can_bear, fewest_leaves) { _ = @leaves.remove(0) }
+}
+
+pub table Clue | sign: Str                        | meaning: Str {
+  drooping     | "The leaves are drooping."       | "It's thirsty, or has too few sound roots to drink with."
+  yellowing    | "Old leaves are yellowing."      | "Roots somewhere have gone without air."
+  scorched     | "Some tips are brown and crisp." | "It has been left dry for too long."
+  stunted      | "New leaves are small and pale." | "The roots have run out of room. Time to repot."
+  content      | "The leaves are firm and green." | "Whatever is going on down there, it suits them."
+}
+
+pub fn Foliage.clues(self) -> List<Clue> {
+  var found = List<Clue>()
+  if @turgor < drooping_below { found.push(:drooping) }
+  if @leaves.any(leaf => leaf.yellow >= 25) { found.push(:yellowing) }
+  if @leaves.last()?.is_stunted == some(true) { found.push(:stunted) }
+  if @leaves.any(leaf => leaf.scorch >= 15) { found.push(:scorched) }
+  if found.is_empty() { [:content] } else { found }
+}

@@ -1,0 +1,144 @@
+// One houseplant: its leaves, its roots, the bed that they're in, and the pots that it has left.
+import random
+import ./bed { Bed, Climate, Spout, ticks_per_day }
+import ./foliage { Foliage, Percent, Supply }
+import ./grid { cell_count }
+import ./growth { days_to_suffocate }
+import ./pot { Pot }
+import ./roots { Roots }
+import ./species { Species }
+import ./steering { Surroundings }
+import ./water { Amount, per_ml }
+
+// The microliters that one length of root can draw from damp mix in a tick.
+const sip = 26
+
+// Below this dampness, the mix won't give up its water.
+const too_dry = 100
+
+pub type Name = Text where 1 <= it.size <= 80, "must be 1 to 80 bytes"
+
+// A pot that the plant has lived in, and its age in days when it left.
+pub data Stay { pot: Pot, until: Int }
+
+pub type Plant {
+  pub readonly name: Name,
+  pub readonly kind: Species,
+  pub readonly seed: u32,
+  pub readonly age: Int = 0,
+  pub readonly bed: Bed,
+  pub readonly ball: Roots,
+  pub readonly foliage: Foliage,
+  pub readonly stays: List<Stay> = [],
+  pub readonly watered_on: Int? = none,
+  airless_days: List<Int>,
+}
+  // No root ever goes through the pot.
+  claim @ball.fits(@bed.pot)
+  claim @airless_days.size == cell_count
+
+pub fn Plant.new(name: Name, kind: Species, seed: u32, pot: Pot) -> Plant {
+  claim result.bed.water.poured == 0
+
+  Plant {
+    name,
+    kind,
+    seed,
+    bed: Bed(pot),
+    ball: Roots(),
+    foliage: Foliage(),
+    airless_days: List.filled(cell_count, 0),
+  }
+}
+
+// The pots are numbered from 0, in the order that the plant lived in them.
+pub fn Plant.home(self) -> Int { @stays.size }
+pub fn Plant.pots(self) -> List<Pot> { @stays.map(stay => stay.pot) + [@bed.pot] }
+
+pub fn Plant.is_pot_bound(self) -> Bool { @ball.lengths.size * 100 >= @bed.pot.girth.room * 97 }
+
+pub fn Plant.water(edit self, spout: Spout, ml: Amount) {
+  claim @bed.water.poured == old @bed.water.poured + ml * per_ml
+
+  @bed.pour(spout, ml * per_ml)
+  @watered_on = @age
+}
+
+pub fn Plant.empty_saucer(edit self) {
+  claim @bed.water.poured == old @bed.water.poured
+
+  @bed.empty_saucer()
+}
+
+pub fn Plant.pass_day(edit self) {
+  claim @bed.water.poured == old @bed.water.poured
+
+  crowds = growth.census(@ball, @bed.pot)
+  quenched = drink_all_day(edit @bed, crowds, @foliage.thirst(@kind))
+  climate = @bed.climate()
+  for cell, edit days in @airless_days {
+    days = if climate[cell].air < @kind.needs_air { days + 1 } else { 0 }
+  }
+
+  var rng = random.stream(@seed, @age)
+  around = Surroundings { pot: @bed.pot, climate, crowds, comfort: @kind.comfort() }
+  tips = (6 + crowds.sum() / 260 + @foliage.leaves.size / 2) * (30 + @foliage.turgor) / 130
+  growth.decay(edit @ball, @bed.pot, @airless_days, @age, edit rng)
+  growth.grow(edit @ball, around, growth.Day { number: @age, home: @stays.size, tips }, edit rng)
+  supply = Supply {
+    quenched,
+    is_suffocating: @is_suffocating(crowds),
+    is_pot_bound: @is_pot_bound(),
+    living_roots: crowds.sum(),
+  }
+
+  @foliage.pass_day(@kind, supply)
+  @age += 1
+}
+
+// The leaves notice when a tenth of the roots are without air or dead.
+fn Plant.is_suffocating(self, crowds: [Size]) -> Bool {
+  var suffering =
+    @ball.lengths.count((_, length) => length.rotted_on is some(day) and @age - day < 7)
+  for cell, days in @airless_days {
+    if days >= days_to_suffocate { suffering += crowds[cell] }
+  }
+
+  suffering * 10 > @ball.lengths.size
+}
+
+// Returns how much of the leaves' thirst was quenched.
+fn drink_all_day(edit soil: Bed, crowds: [Size], thirst: Int) -> Percent {
+  claim soil.water.poured == old soil.water.poured and soil.pot == old soil.pot
+
+  drunk_before = soil.water.drunk
+  for _ in 0..ticks_per_day {
+    soil.tick()
+    drink(edit soil, crowds, thirst / ticks_per_day)
+  }
+
+  ((soil.water.drunk - drunk_before) * 100).ceil_div(max(thirst, 1)).clamp(0, 100)
+}
+
+// Each cell gives in proportion to its roots and its dampness. A cutting that has hardly any roots
+// yet drinks through the foot of its stem.
+fn drink(edit soil: Bed, crowds: [Size], wanted: Int) {
+  claim soil.water.poured == old soil.water.poured and soil.pot == old soil.pot
+
+  climate = soil.climate()
+  offers = List.filled_by(cell_count, cell => offer(climate[cell], crowds[cell] + stem_share(cell)))
+  total = offers.sum()
+  for cell in 0..cell_count {
+    if offers[cell] > 0 {
+      soil.drink(cell, (offers[cell] * min(wanted, total)).ceil_div(total))
+    }
+  }
+}
+
+fn stem_share(cell: grid.Cell) -> Int {
+  if grid.row_of(cell) < 3 and grid.column_of(cell) < grid.slice_count { 2 } else { 0 }
+}
+
+fn offer(climate: Climate, lengths: Int) -> Int {
+  lengths * sip * (climate.damp - too_dry).clamp(0, 600) / 600
+}

@@ -1,0 +1,52 @@
+import ./helpers { plain_pot }
+import ./point
+
+// Waters a new plant every few days, and empties its saucer of whatever has run through from above.
+fn kept(kind: Species, pot: Pot, spout: Spout, ml: Int, every_days: Int, days: Int) -> Plant {
+  var plant = Plant("Test", kind, 1, pot)
+  for day in 0..days {
+    if day % every_days == 0 { plant.water(spout, ml) }
+    if spout != :below { plant.empty_saucer() }
+    plant.pass_day()
+  }
+
+  plant
+}
+
+fn percent_of_roots(plant: Plant, is_there: fn(point.Point) -> Bool) -> Int {
+  plant.ball.lengths.count((_, length) => is_there(length.end)) * 100 / plant.ball.lengths.size
+}
+
+test "a well kept plant thrives, and then asks to be repotted" {
+  pot = plain_pot(finish: :clay)
+  expect kept(:pilea, pot, :above(0), 140, 4, 40).foliage.clues() == [:content]
+  expect kept(:pilea, pot, :above(0), 140, 4, 85).foliage.clues() == [:stunted]
+}
+
+test "a forgotten plant droops and scorches, and perks up when it's watered" {
+  var plant = kept(:pilea, plain_pot(), :above(0), 200, 999, 28)
+  expect plant.foliage.clues() == [:drooping, :scorched]
+  plant.water(:above(0), 200)
+  for _ in 0..3 { plant.pass_day() }
+  expect plant.foliage.clues() == [:scorched]
+}
+
+test "a snake plant rots in wet soil, but not in bark" {
+  drowned = kept(:snake_plant, plain_pot(), :above(0), 150, 7, 50)
+  expect drowned.foliage.clues().has(:yellowing)
+  expect drowned.ball.living_count() * 10 < drowned.ball.lengths.size * 7
+  airy = kept(:snake_plant, plain_pot(medium: :bark), :above(0), 150, 7, 50)
+  expect airy.ball.living_count() == airy.ball.lengths.size
+}
+
+test "sips from above build shallow roots, and the same from below build deep ones" {
+  above = kept(:pilea, plain_pot(), :above(0), 40, 4, 45)
+  below = kept(:pilea, plain_pot(), :below, 40, 4, 45)
+  expect percent_of_roots(above, end => end.y < 42.5) > 80
+  expect percent_of_roots(below, end => end.y < 42.5) < 50
+}
+
+test "watering at one rim builds lopsided roots" {
+  plant = kept(:pilea, plain_pot(girth: :medium), :above(-100), 80, 4, 50)
+  expect percent_of_roots(plant, end => end.x < 0.0) > 80
+}
