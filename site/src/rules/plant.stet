@@ -30,7 +30,7 @@ pub type Plant {
   pub readonly ball: Roots,
   pub readonly foliage: Foliage,
   pub readonly stays: List<Stay> = [],
-  pub readonly watered_on: Int? = none,
+  watered_on: Int? = none,
   airless_days: List<Int>,
 }
   // No root ever goes through the pot.
@@ -55,6 +55,8 @@ pub fn Plant.new(name: Name, kind: Species, seed: u32, pot: Pot) -> Plant {
 pub fn Plant.home(self) -> Int { @stays.size }
 pub fn Plant.pots(self) -> List<Pot> { @stays.map(stay => stay.pot) + [@bed.pot] }
 
+pub fn Plant.days_since_watering(self) -> Int? { @age - try @watered_on }
+
 pub fn Plant.is_pot_bound(self) -> Bool { @ball.lengths.size * 100 >= @bed.pot.girth.room * 97 }
 
 pub fn Plant.water(edit self, spout: Spout, ml: Amount) {
@@ -68,6 +70,35 @@ pub fn Plant.empty_saucer(edit self) {
   claim @bed.water.poured == old @bed.water.poured
 
   @bed.empty_saucer()
+}
+
+// Puts the roots in a pot of fresh mix, unless they don't fit. No root is moved, which is how the
+// ball keeps the shape of every pot that it has been in.
+pub fn Plant.repot(edit self, ball: Roots, pot: Pot) -> Bool {
+  claim result == ball.fits(pot)
+  claim if result { identical(@ball, ball) and @bed.pot == pot } else { identical(self, old self) }
+  claim if result {
+    @stays == old @stays + [Stay { pot: old @bed.pot, until: @age }]
+  }
+
+  claim @bed.water.poured == old @bed.water.poured
+
+  if not ball.fits(pot) { return false }
+  @stays.push(Stay { pot: @bed.pot, until: @age })
+  @ball = ball
+  @bed.move_to(pot)
+  @airless_days.fill(0)
+  true
+}
+
+// Slides the roots back into the pot and the mix that they came out of, unless they no longer fit.
+pub fn Plant.put_back(edit self, ball: Roots) -> Bool {
+  claim result == ball.fits(@bed.pot)
+  claim identical(self, if result { Plant { ..old self, ball } } else { old self })
+
+  if not ball.fits(@bed.pot) { return false }
+  @ball = ball
+  true
 }
 
 pub fn Plant.pass_day(edit self) {

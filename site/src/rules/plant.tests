@@ -50,3 +50,12 @@ test "watering at one rim builds lopsided roots" {
   plant = kept(:pilea, plain_pot(girth: :medium), :above(-100), 80, 4, 50)
   expect percent_of_roots(plant, end => end.x < 0.0) > 80
 }
+
+test "a pot that's too shallow is refused, and a larger one takes the ball and its water" {
+  var plant = kept(:pilea, plain_pot(), :above(0), 150, 6, 50)
+  ball = copy plant.ball
+  expect not plant.repot(ball, plain_pot(shape: :bowl))
+  held = plant.bed.water.held()
+  expect plant.repot(ball, plain_pot(girth: :medium))
+  expect plant.bed.water.held() == held and plant.pots().map(pot => pot.girth) == [:small, :medium]
+}

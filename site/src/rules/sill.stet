@@ -1,0 +1,58 @@
+// The windowsill: its plants, and the routines by which they're watered while time passes.
+import ./bed { Spout }
+import ./plant { Name, Plant }
+import ./pot { Pot }
+import ./species { Species }
+import ./water { per_ml }
+
+pub const most_plants = 5
+
+pub table Place | label: Str         | spout: Spout {
+  middle        | "From above"       | :above(0)
+  left          | "At the left rim"  | :above(-100)
+  right         | "At the right rim" | :above(100)
+  saucer        | "From below"       | :below
+}
+
+pub type Interval = Int where 1 <= it <= 21
+pub type Dose = Int where 10 <= it <= 800
+
+pub data Routine {
+  is_on: Bool = false,
+  days: Interval,
+  ml: Dose,
+  place: Place = :middle,
+  empties_saucer: Bool = true,
+}
+
+pub data Resident { plant: Plant, routine: Routine }
+
+// A cutting comes watered in, and with a routine that would suit it.
+pub fn Resident.new(name: Name, kind: Species, seed: u32, pot: Pot) -> Resident {
+  var cutting = Plant(name, kind, seed, pot)
+  cutting.water(:above(0), share_of_mix(pot, 80))
+  Resident { plant: cutting, routine: Routine { days: 5, ml: share_of_mix(pot, 50) } }
+}
+
+// A percentage of the water that the pot's mix keeps, in round milliliters.
+fn share_of_mix(pot: Pot, percent: Int) -> Dose {
+  (pot.keeps() * percent / 100 / per_ml / 10 * 10).clamp(10, 800)
+}
+
+// A routine counts from the last watering, whoever gave it. The saucer is emptied a day later.
+pub fn Resident.pass_day(edit self) {
+  if @routine.is_on {
+    days_dry = @plant.days_since_watering() else @routine.days
+    if @routine.empties_saucer and days_dry >= 1 { @plant.empty_saucer() }
+    if days_dry >= @routine.days { @plant.water(@routine.place.spout, @routine.ml) }
+  }
+
+  @plant.pass_day()
+}
+
+pub data Sill { day: Int = 1, residents: List<Resident> } where 1 <= residents.size <= most_plants
+
+pub fn Sill.pass_day(edit self) {
+  for edit resident in @residents { resident.pass_day() }
+  @day += 1
+}
