@@ -4,16 +4,85 @@
 
 :root {
   --font-heading: "Iowan Old Style", "Palatino Linotype", Palatino, Georgia, serif;
-  --paper: light-dark(#fbf7ee, #221d19);
   --radius: 10px;
+  --paper: light-dark(#fbf7ee, #221d19);
+  --inset: light-dark(#f2ebdb, #2f2822);
+  --water: light-dark(#2c76a3, #7cc0e8);
 }
 
 body { background: var(--paper) }
 
 .app { display: grid; grid-template-columns: minmax(0, 1fr) 25rem; height: 100dvh }
 
-.stage { position: relative; overflow: hidden }
-.stage canvas { position: absolute; inset: 0; width: 100%; height: 100% }
+/* The stage */
+
+.stage { position: relative; overflow: hidden; user-select: none }
+.stage canvas { position: absolute; inset: 0; width: 100%; height: 100%; touch-action: none; cursor: pointer }
 .stage h1 { position: absolute; top: 1rem; left: 1.4rem; margin: 0; color: #27372c; pointer-events: none }
 
-.panel { overflow-y: auto; padding: 0.8rem 1.4rem 1.4rem; border-left: 1px solid var(--border) }
+.overlay {
+  position: absolute;
+  inset: auto 0.5rem 0.7rem;
+  display: grid;
+  justify-items: center;
+  gap: 0.35rem;
+  pointer-events: none;
+}
+
+.hint { margin: 0; padding: 0.1rem 0.7rem; border-radius: 1rem; background: #2a2019b8; color: #fbf3e3; font-size: 0.82rem; text-align: center }
+
+.bar {
+  display: flex;
+  align-items: center;
+  gap: 0.4rem;
+  padding: 0.4rem;
+  border-radius: 14px;
+  background: var(--paper);
+  box-shadow: 0 2px 14px #3a241033;
+  white-space: nowrap;
+  pointer-events: auto;
+}
+
+.date { min-width: 8.2rem; margin: 0 0 0 0.6rem; color: var(--muted-foreground); font-variant-numeric: tabular-nums }
+.date strong { color: var(--foreground) }
+
+/* The panel */
+
+.panel { display: flex; flex-direction: column; min-height: 0; border-left: 1px solid var(--border) }
+.panel [role="tablist"] { flex: none; margin: 0.7rem 1.4rem 0 }
+.sheet { flex: 1; display: flex; flex-direction: column; gap: 1.25rem; overflow-y: auto; padding: 1.1rem 1.4rem }
+.sheet section { display: grid; gap: 0.6rem }
+.sheet p, .sheet ul, .sheet ol, .sheet dl, .sheet h2, .sheet h3 { margin: 0 }
+.sheet h2, .sheet h3 { font-family: var(--font-heading) }
+.sheet h2 { margin-bottom: 0.2rem; font-size: 1.7rem }
+.sheet h3 { display: flex; justify-content: space-between; align-items: baseline; font-size: 1.08rem }
+.sheet h3 small { color: var(--muted-foreground); font: 0.82rem var(--font-sans) }
+.sheet .segmented { display: flex; width: 100% }
+.sheet .segmented button { flex: 1; padding-inline: 0.3rem }
+.sheet input[type="range"] { width: 100% }
+
+.pair { display: grid; grid-template-columns: 1fr 1fr; gap: 0.5rem }
+.pair button { padding-inline: 0.4rem }
+.pour { border-color: var(--water); color: var(--water) }
+.repeat select { width: auto }
+
+.clues { display: grid; gap: 0.4rem; padding: 0; list-style: none }
+.clues li { padding: 0.55rem 0.8rem; border-left: 4px solid var(--tone, #b4552d); border-radius: 6px; background: var(--inset) }
+.clues strong { display: block }
+.clue-content { --tone: #4f9a45 }
+.clue-drooping { --tone: #4b9ccc }
+.clue-yellowing { --tone: #dcb62e }
+.clue-scorched { --tone: #8a5a30 }
+
+/* On a phone the picture stays at the top, and the panel scrolls beneath it. */
+@media (max-width: 760px) {
+  .app { grid-template-columns: minmax(0, 1fr); grid-template-rows: 52dvh minmax(0, 1fr) }
+  .panel { border-left: 0 }
+  .panel [role="tablist"] { margin: 0.2rem 1rem 0 }
+  .sheet { padding: 0.8rem 1rem }
+  .stage h1 { top: 0.6rem; left: 0.9rem; font-size: 1.25rem }
+  .bar { gap: 0.25rem; padding: 0.25rem }
+  .bar button { padding-inline: 0.5rem }
+  .date { min-width: 3.2rem; font-size: 0.75rem; line-height: 1.15 }
+  .date strong { display: block }
+}

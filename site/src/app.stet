@@ -1,14 +1,15 @@
 import widgets/tabs
 import ./state/home
+import ./views/calendar { Calendar }
+import ./views/care { Care }
 import ./views/stage { Stage }
 
 view Page() {
-  live plant = home.sill.residents[home.chosen].plant
-
   <main class="app">
     <div class="stage">
       <Stage/>
       <h1>"Time to Repot"</h1>
+      <div class="overlay"><Calendar/></div>
     </div>
     <aside class="panel">
       <tabs.Tabs
@@ -20,14 +21,7 @@ view Page() {
       >
         view label(index) { {home.sill.residents[index].plant.name} }
       </tabs.Tabs>
-      <tabs.Panel id="plants">
-        <h2>{@plant.name}</h2>
-        <ul class="clues">
-          for clue in @plant.foliage.clues() {
-            <li><strong>{clue.sign}</strong>" {clue.meaning}"</li>
-          }
-        </ul>
-      </tabs.Panel>
+      <tabs.Panel id="plants" class="sheet"><Care/></tabs.Panel>
     </aside>
   </main>
 }

@@ -15,6 +15,8 @@ table Season | sky: Int | haze: Int | trees: Int {
   winter     | 0xb7c4d6 | 0xf1ebea  | 0xbcc3c9
 }
 
+pub fn season_on(day: Int) -> Str { Season.all[(day / 91).floor_mod(4)].name }
+
 data Weather { sky: Color, haze: Color, trees: Color }
 
 fn weather_on(day: Int) -> Weather {

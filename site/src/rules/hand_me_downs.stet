@@ -28,7 +28,7 @@ fn penny() -> Resident {
   resident
 }
 
-// He has only ever been watered from one side.
+// He has only ever been watered from one side, and still is.
 fn monty() -> Resident {
   pot = Pot {
     shape: :long_tom,
@@ -39,6 +39,7 @@ fn monty() -> Resident {
 
   var resident = Resident("Monty", :monstera, 11, pot)
   keep(edit resident, Routine { days: 3, ml: 150, place: :left }, 75)
+  resident.routine.is_on = true
   resident
 }
 

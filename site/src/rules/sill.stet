@@ -7,11 +7,11 @@ import ./water { per_ml }
 
 pub const most_plants = 5
 
-pub table Place | label: Str         | spout: Spout {
-  middle        | "From above"       | :above(0)
-  left          | "At the left rim"  | :above(-100)
-  right         | "At the right rim" | :above(100)
-  saucer        | "From below"       | :below
+pub table Place | label: Str  | spout: Spout {
+  middle        | "Above"     | :above(0)
+  left          | "Left rim"  | :above(-100)
+  right         | "Right rim" | :above(100)
+  saucer        | "Below"     | :below
 }
 
 pub type Interval = Int where 1 <= it <= 21

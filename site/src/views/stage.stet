@@ -1,70 +1,87 @@
-// The canvas, and the loop that paints it.
+// The canvas: the loop that paints it, and what the pointer does on it.
 import browser
-import ../paint/camera { Camera, Flat, Frame }
-import ../paint/leaves { Pose }
+import ../paint/camera { Camera, Flat }
 import ../paint/pen { Pen }
-import ../paint/potted
-import ../paint/room
-import ../state/home
+import ./sill_scene
 
-live positions = camera.positions(home.sill.residents.map(resident => resident.plant.bed.pot))
+// The view as it was last painted, which is what the pointer is pointing at.
+var view: Camera? = none
 
-live wanted_frame = camera.frame_plant(
-  home.plant.bed.pot,
-  leaves.reach(home.plant.kind, home.plant.foliage),
-  @positions[home.chosen],
-)
+// Only the pointer that began a gesture can carry it on.
+var pressed_by: Int? = none
 
 fn animate(canvas: HTMLCanvasElement) {
   pen = canvas.get_context("2d") else return
-  var frame = @wanted_frame
+  var frame = sill_scene.frame
+  var motion = sill_scene.Motion {}
   var last_frame = await Window.next_frame()
   loop {
     now = await Window.next_frame()
-    catch_up = 1.0 - (-(now - last_frame) / 160.0).exp()
+    is_calm = Window.matches_media("(prefers-reduced-motion: reduce)")
+    catch_up = if is_calm { 1.0 } else { 1.0 - (-(now - last_frame) / 150.0).exp() }
     last_frame = now
-    frame += (@wanted_frame - frame) * catch_up
-    view = Camera {
-      frame,
-      canvas: Flat { x: F64(canvas.client_width), y: F64(canvas.client_height) },
-    }
+    frame += (sill_scene.frame - frame) * catch_up
+    motion.follow(catch_up, if is_calm { 0.0 } else { now / 1000.0 })
 
-    aim_pen(pen, canvas, view)
-    paint(pen, view, now / 1000.0)
+    size = Flat { x: max(F64(canvas.client_width), 1.0), y: max(F64(canvas.client_height), 1.0) }
+    seen = Camera { frame, canvas: size }
+    @view = seen
+    aim_pen(pen, canvas, seen)
+    sill_scene.paint(pen, seen, motion)
   }
 }
 
 // Sizes the canvas for the screen, and has the pen draw in the scene's millimeters.
-fn aim_pen(pen: Pen, canvas: HTMLCanvasElement, view: Camera) {
+fn aim_pen(pen: Pen, canvas: HTMLCanvasElement, seen: Camera) {
   density = window.device_pixel_ratio.clamp(1.0, 2.0)
-  (width, height) = (
-    (view.canvas.x * density).to_int_clamped(1, 8000),
-    (view.canvas.y * density).to_int_clamped(1, 8000),
-  )
+  width = (seen.canvas.x * density).to_int_clamped(1, 8000)
+  height = (seen.canvas.y * density).to_int_clamped(1, 8000)
   if canvas.width != width { canvas.width = width }
   if canvas.height != height { canvas.height = height }
-  origin = view.to_canvas(Flat {}) * density
-  pen.set_transform(view.zoom() * density, 0, 0, view.zoom() * density, origin.x, origin.y)
+  origin = seen.to_canvas(Flat {}) * density
+  pen.set_transform(seen.zoom() * density, 0, 0, seen.zoom() * density, origin.x, origin.y)
   pen.line_cap = :round
   pen.line_join = :round
 }
 
-fn paint(pen: Pen, view: Camera, seconds: F64) {
-  room.draw(pen, view, home.sill.day, seconds)
-  for index, resident in home.sill.residents {
-    plant = resident.plant
-    crown = camera.crown(plant.bed.pot, @positions[index])
-    pen.save()
-    pen.translate(crown.x, crown.y)
-    potted.draw(pen, potted.outside_of(plant), Pose {
-      droop: 1.0 - F64(plant.foliage.turgor) / 100.0,
-      seconds,
-    })
+fn place_of(event: PointerEvent) -> Flat? { @view?.to_scene(Flat { x: event.x, y: event.y }) }
 
-    pen.restore()
+fn press(event: PointerEvent) {
+  if event.button != 0 or @pressed_by is not none { return }
+  place = place_of(event) else return
+  @pressed_by = event.id
+  sill_scene.press(place)
+}
+
+fn move(event: PointerEvent) {
+  if @pressed_by is some(id) and id != event.id { return }
+  sill_scene.point_at(place_of(event))
+}
+
+fn release(event: PointerEvent) {
+  if @pressed_by != some(event.id) { return }
+  @pressed_by = none
+  sill_scene.release()
+}
+
+// A button that's released in another window is never reported.
+task release_on_leaving {
+  loop {
+    await Window.wait_for(["blur"])
+    @pressed_by = none
+    sill_scene.release()
   }
 }
 
 pub view Stage() {
-  <canvas role="img" aria-label="The windowsill" on.mount={await animate(element)}></canvas>
+  <canvas
+    role="img"
+    aria-label={sill_scene.description}
+    on.mount={await animate(element)}
+    on.pointerdown={press(event)}
+    on.pointermove={move(event)}
+    on.pointerup={release(event)}
+    on.pointercancel={release(event)}
+    on.pointerleave={sill_scene.point_at(none)}
+  ></canvas>
 }

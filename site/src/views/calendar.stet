@@ -1,0 +1,27 @@
+// The bar along the bottom of the sill, which lets time pass.
+import ../paint/room
+import ../state/can
+import ../state/home
+
+pub view Calendar() {
+  <p class="hint" role="status">
+    if can.pour is some(pour) {
+      "{pour.ml} ml {if pour.spout == :below { "into the saucer" } else { "from above" }}"
+    } else {
+      "Hold on the plant to water it, or on its saucer."
+    }
+  </p>
+  <div class="bar">
+    <p class="date"><strong>"Day {home.sill.day}"</strong>" {room.season_on(home.sill.day)}"</p>
+    <Wait days={1} label="Wait a day"/>
+    <Wait days={7} label="A week"/>
+    <Wait days={30} label="A month"/>
+    <button class="ghost" disabled={not home.pass_days.running} on.click={home.pass_days.stop()}>
+      "Stop"
+    </button>
+  </div>
+}
+
+view Wait(days: Int, label: Str) {
+  <button on.click={home.pass_days(days)}>{label}</button>
+}

@@ -1,0 +1,83 @@
+import test_tabs { css, wait }
+import ../helpers { open_page, press_canvas, text_of }
+
+with test_tabs
+
+test "a drooping plant perks up the day after it's watered" {
+  tab = open_page()
+  expect text_of(tab, ".clues strong") == "New leaves are small and pale."
+  tab.click("Lily")
+  expect text_of(tab, ".clues strong") == "The leaves are drooping."
+  tab.click("Above")
+  tab.type("How much to pour", "150")
+  tab.click("Pour 150 ml")
+  expect text_of(tab, ".last-watered") == "Watered today"
+  tab.click("Wait a day")
+  wait(1s)
+  expect text_of(tab, ".clues strong") == "The leaves are firm and green."
+  expect text_of(tab, ".last-watered") == "Watered 1 day ago"
+}
+
+test "water from below stands in the saucer until it's emptied" {
+  tab = open_page()
+  tab.click("Lily")
+  tab.click("Pour 90 ml")
+  tab.click("Empty saucer (90 ml)")
+  expect tab.is_disabled("The saucer is dry")
+}
+
+test "holding the pointer on the saucer pours until it's let go" {
+  tab = open_page()
+  press_canvas(tab, 450.0, 630.0)
+  wait(950ms)
+  expect text_of(tab, ".hint") == "100 ml into the saucer"
+  tab.pointer_up()
+  wait(1s)
+  expect tab.is_visible("Empty saucer (100 ml)")
+}
+
+test "a pour stops when its touch is canceled, or another plant is chosen" {
+  tab = open_page()
+  tab.finger_down(css("canvas"), 450.0, 630.0)
+  wait(150ms)
+  tab.cancel_touch()
+  wait(1s)
+  expect tab.is_visible("Empty saucer (20 ml)")
+
+  press_canvas(tab, 450.0, 630.0)
+  tab.press_in("Old Penny", "left")
+  wait(1s)
+  expect text_of(tab, "h2") == "Lily" and tab.is_visible("The saucer is dry")
+}
+
+test "a press on a neighbor chooses it without watering it" {
+  tab = open_page()
+  press_canvas(tab, 20.0, 600.0)
+  wait(1s)
+  tab.pointer_up()
+  expect text_of(tab, "h2") == "Lily" and text_of(tab, ".last-watered") != "Watered today"
+}
+
+test "waits add up, and Stop ends them all" {
+  tab = open_page()
+  tab.click("A week")
+  tab.click("Wait a day")
+  wait(5s)
+  expect text_of(tab, ".date") == "Day 9 spring"
+  tab.click("A month")
+  tab.click("A month")
+  wait(250ms)
+  tab.click("Stop")
+  wait(9s)
+  expect text_of(tab, ".date") == "Day 12 spring"
+}
+
+test "a routine waters while time passes" {
+  tab = open_page()
+  tab.click("Pour 280 ml")
+  tab.click("Repeat this")
+  tab.type("How often", "every 5 days")
+  tab.click("A week")
+  wait(3s)
+  expect text_of(tab, ".last-watered") == "Watered 2 days ago"
+}
