@@ -74,6 +74,35 @@ body { background: var(--paper) }
 .clue-yellowing { --tone: #dcb62e }
 .clue-scorched { --tone: #8a5a30 }
 
+.panel > footer { display: flex; gap: 0.5rem; padding: 0.8rem 1.4rem; border-top: 1px solid var(--border) }
+.panel > footer button { flex: 1; min-height: 2.6rem }
+
+/* The bench */
+
+.on-bench .stage h1 { color: #f1e9d2 }
+.on-bench .stage canvas { cursor: grab }
+.bar input[type="range"] { width: 8rem; min-width: 0; margin-inline: 0.5rem }
+
+.figures { display: grid; grid-template-columns: repeat(4, 1fr); gap: 0.4rem }
+.figures div { display: flex; flex-direction: column-reverse; padding: 0.5rem 0.2rem; border-radius: 8px; background: var(--inset); text-align: center }
+.figures dt { color: var(--muted-foreground); font-size: 0.78rem }
+.figures dd { margin: 0; font: 600 1.25rem var(--font-heading) }
+.findings { display: grid; gap: 0.2rem; padding: 0; list-style: none }
+
+.key { display: grid; gap: 0.25rem; padding: 0; list-style: none }
+.key li { display: flex; align-items: center; gap: 0.55rem }
+.key i { width: 0.85rem; height: 0.85rem; border-radius: 50%; box-shadow: inset 0 0 0 1px #0003 }
+.key span { flex: 1 }
+.key span::first-letter { text-transform: uppercase }
+.key b { font-weight: 500; font-variant-numeric: tabular-nums }
+.replay { display: flex; align-items: center; gap: 0.7rem }
+
+.shares { display: flex; height: 0.8rem; overflow: hidden; border-radius: 0.4rem; background: var(--inset) }
+.share-held { background: #3b8fcb }
+.share-drained { background: #8a7f76 }
+.share-drunk { background: #5aa350 }
+.share-evaporated { background: #e3bd5a }
+
 /* On a phone the picture stays at the top, and the panel scrolls beneath it. */
 @media (max-width: 760px) {
   .app { grid-template-columns: minmax(0, 1fr); grid-template-rows: 52dvh minmax(0, 1fr) }

@@ -59,6 +59,12 @@ pub fn frame_plant(pot: Pot, reach: F64, x: F64) -> Frame {
   Frame { center: Flat { x, y: (top + bottom) / 2.0 }, size: Flat { x: width, y: bottom - top } }
 }
 
+// A root ball of this size that hangs from `stem`, with the foot of its leaves.
+pub fn frame_ball(radius: F64, depth: F64, stem: Flat) -> Frame {
+  size = Flat { x: 2.5 * radius, y: (depth + 2.0 * radius * tilt) * 1.42 }
+  Frame { center: stem + Flat { y: depth * 0.5 }, size }
+}
+
 test "a pixel leads back to the place that it shows" {
   frame = Frame { center: Flat { x: 100.0, y: -50.0 }, size: Flat { x: 200.0, y: 100.0 } }
   camera = Camera { frame, canvas: Flat { x: 800.0, y: 600.0 } }

@@ -21,6 +21,7 @@ pub fn outside_of(plant: Plant) -> Outside {
 pub fn draw(pen: Pen, seen: Outside, pose: Pose) {
   pottery.draw_saucer_back(pen, seen.pot, seen.saucer_fullness)
   pottery.draw_back(pen, seen.pot)
+  pottery.draw_surface(pen, seen.pot)
   pottery.draw_front(pen, seen.pot)
   pottery.draw_saucer_front(pen, seen.pot)
   leaves.draw(pen, seen.kind, seen.foliage, pose)

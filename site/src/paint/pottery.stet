@@ -44,7 +44,7 @@ fn rounded_shading(pen: Pen, color: Color, radius: F64) -> CanvasGradient {
   ])
 }
 
-// The inside of the rim and the top of the mix, which the leaves rise from.
+// The rim and the inside of the wall.
 pub fn draw_back(pen: Pen, pot: Pot) {
   mouth = pot.radius_at(0.0)
   color = color_of(pot)
@@ -57,6 +57,11 @@ pub fn draw_back(pen: Pen, pot: Pot) {
     color.toward(rgb(0xfff1dc), 0.3).css(),
   )
   fill_oval(pen, rim, mouth, mouth * tilt - 0.8, color.toward(rgb(0x24140f), 0.45).css())
+}
+
+// The top of the mix, which the leaves rise from.
+pub fn draw_surface(pen: Pen, pot: Pot) {
+  mouth = pot.radius_at(0.0)
   top = rgb(mix_color(pot.layers[0]))
   fill_oval(pen, Flat { y: -2.0 }, mouth, mouth * tilt, top.css())
   for crumb in 0..70 {

@@ -58,7 +58,7 @@ fn Leaf.is_spent(self) -> Bool { @yellow == 100 or @scorch == 100 }
 
 // More roots bear more leaves and larger ones, until they run out of room.
 fn Foliage.open_bud(edit self, kind: Species, supply: Supply) {
-  size = 75 + min(supply.living_roots / 40, 80)
+  size = 75 + min(supply.living_roots / 70, 80)
   @leaves.push(Leaf {
     number: (@leaves.last()?.number else 0) + 1,
     size: if supply.is_pot_bound { size * 6 / 10 } else { size },
@@ -66,7 +66,7 @@ fn Foliage.open_bud(edit self, kind: Species, supply: Supply) {
   })
 
   @bud = if supply.is_pot_bound { -150 } else { 0 }
-  can_bear = kind.most_leaves * (45 + min(supply.living_roots / 50, 55)) / 100
+  can_bear = kind.most_leaves * (45 + min(supply.living_roots / 85, 55)) / 100
   if @leaves.size > max(can_bear, fewest_leaves) { _ = @leaves.remove(0) }
 }
 

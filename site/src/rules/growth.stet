@@ -28,7 +28,7 @@ pub fn grow(edit ball: Roots, around: Surroundings, day: Day, edit rng: Rng) {
   claim if old ball.fits(around.pot) { ball.fits(around.pot) }
 
   var tips = ball.tips()
-  for _ in 0..min(day.tips - tips.size, 4) { branch(edit ball, around, day, edit rng) }
+  for _ in 0..min(day.tips - tips.size, 7) { branch(edit ball, around, day, edit rng) }
   for _ in 0..2 {
     tips = ball.tips()
     rng.shuffle(edit tips)
@@ -71,7 +71,7 @@ fn advance(edit ball: Roots, id: Id, around: Surroundings, day: Day, edit rng: R
 // A tip starts circling when it meets the wall, and seldom loses the habit, even in a wider pot.
 fn wall_to_follow(tip: Length, heading: Point, pot: Pot, day: Day, edit rng: Rng) -> Int? {
   if steering.meets_wall(pot, tip.end, heading) { return day.home }
-  if rng.chance(0.02) { none } else { tip.circles }
+  if rng.chance(0.04) { none } else { tip.circles }
 }
 
 // Starts a new root, from the stem while the plant is young and otherwise from a comfortable place.
@@ -81,14 +81,14 @@ fn branch(edit ball: Roots, around: Surroundings, day: Day, edit rng: Rng) {
 
   if ball.lengths.size >= around.pot.girth.room { return }
   main_roots = ball.lengths.count((_, length) => length.parent == stem and length.is_alive())
-  is_main = main_roots < 5 + day.home
+  is_main = main_roots < 7 + 2 * day.home
   parent = if is_main { stem } else { branching_place(ball, around, edit rng) else return }
   from = ball.lengths.get(parent) else Length { parent: stem, end: Point {} }
   heading =
-    (steering.any_direction(edit rng) + down * (if is_main { 1.1 } else { 0.2 })).with_length(1.0)
+    (steering.any_direction(edit rng) + down * (if is_main { 0.7 } else { 0.1 })).with_length(1.0)
   way = steering.best_way(around.open_ways(from.end, heading, edit rng), around.comfort) else return
-  vigor = if is_main or rng.chance(0.2) { 30 + rng.below(50) } else { 3 + rng.below(7) }
-  circles = if rng.chance(0.5) { from.circles } else { none }
+  vigor = if is_main or rng.chance(0.2) { 45 + rng.below(70) } else { 3 + rng.below(7) }
+  circles = if rng.chance(0.3) { from.circles } else { none }
   ball.sprout(Length { parent, end: way.end, born: day.number, home: day.home, vigor, circles })
 }
 

@@ -7,7 +7,7 @@ fn grown(pot: Pot, days: Int, damp_in: fn(grid.Cell) -> Int) -> Roots {
   var ball = Roots(), rng = random.new(3)
   for number in 0..days {
     around = Surroundings { pot, climate, crowds: census(ball, pot), comfort: 200 }
-    grow(edit ball, around, Day { number, home: 0, tips: 12 }, edit rng)
+    grow(edit ball, around, Day { number, home: 0, tips: 20 }, edit rng)
   }
 
   ball
@@ -16,13 +16,15 @@ fn grown(pot: Pot, days: Int, damp_in: fn(grid.Cell) -> Int) -> Roots {
 test "roots fill a damp pot and stop, and those that circle are at its wall" {
   pot = plain_pot(shape: :jar)
   ball = grown(pot, 90, _ => 900)
-  expect ball.lengths.size == 1100
+  expect ball.lengths.size == 1900
   circling = ball.lengths.values().filter(length => length.circles is not none)
   at_wall = circling.count(length => pot.radius_at(length.end.y) - length.end.radius() < 2.0)
   expect circling.size > 400 and at_wall * 10 > circling.size * 8
 }
 
-test "roots hardly start in a dry pot" { expect grown(plain_pot(), 40, _ => 0).lengths.size == 5 }
+test "the seven main roots get no further than the stem in a dry pot" {
+  expect grown(plain_pot(), 40, _ => 0).lengths.size == 7
+}
 
 test "roots gather on the damp side" {
   ball =

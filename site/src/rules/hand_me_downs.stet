@@ -38,7 +38,7 @@ fn monty() -> Resident {
   }
 
   var resident = Resident("Monty", :monstera, 11, pot)
-  keep(edit resident, Routine { days: 3, ml: 150, place: :left }, 75)
+  keep(edit resident, Routine { days: 3, ml: 100, place: :left }, 75)
   resident.routine.is_on = true
   resident
 }

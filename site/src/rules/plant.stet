@@ -11,7 +11,7 @@ import ./steering { Surroundings }
 import ./water { Amount, per_ml }
 
 // The microliters that one length of root can draw from damp mix in a tick.
-const sip = 26
+const sip = 17
 
 // Below this dampness, the mix won't give up its water.
 const too_dry = 100
@@ -54,6 +54,15 @@ pub fn Plant.new(name: Name, kind: Species, seed: u32, pot: Pot) -> Plant {
 // The pots are numbered from 0, in the order that the plant lived in them.
 pub fn Plant.home(self) -> Int { @stays.size }
 pub fn Plant.pots(self) -> List<Pot> { @stays.map(stay => stay.pot) + [@bed.pot] }
+
+// The plant's age when it moved into a pot, and how long it has spent there.
+pub fn Plant.moved_in(self, home: Int) -> Int {
+  if home == 0 { 0 } else { @stays[home - 1].until }
+}
+
+pub fn Plant.days_in(self, home: Int) -> Int {
+  (@stays.get(home)?.until else @age) - @moved_in(home)
+}
 
 pub fn Plant.days_since_watering(self) -> Int? { @age - try @watered_on }
 
@@ -113,7 +122,7 @@ pub fn Plant.pass_day(edit self) {
 
   var rng = random.stream(@seed, @age)
   around = Surroundings { pot: @bed.pot, climate, crowds, comfort: @kind.comfort() }
-  tips = (6 + crowds.sum() / 260 + @foliage.leaves.size / 2) * (30 + @foliage.turgor) / 130
+  tips = (10 + crowds.sum() / 260 + @foliage.leaves.size) * (30 + @foliage.turgor) / 130
   growth.decay(edit @ball, @bed.pot, @airless_days, @age, edit rng)
   growth.grow(edit @ball, around, growth.Day { number: @age, home: @stays.size, tips }, edit rng)
   supply = Supply {
@@ -167,7 +176,7 @@ fn drink(edit soil: Bed, crowds: [Size], wanted: Int) {
 }
 
 fn stem_share(cell: grid.Cell) -> Int {
-  if grid.row_of(cell) < 3 and grid.column_of(cell) < grid.slice_count { 2 } else { 0 }
+  if grid.row_of(cell) < 3 and grid.column_of(cell) < grid.slice_count { 3 } else { 0 }
 }
 
 fn offer(climate: Climate, lengths: Int) -> Int {

@@ -16,9 +16,9 @@ pub table Shape | label: Str  | radius: F64 | depth: F64 {
 // `room` is how many lengths of root the pot takes before they stop growing, and `stride` is how
 // long each one is.
 pub table Girth | label: Str | scale: F64 | room: Int | stride: F64 {
-  small         | "Small"    | 1.0        | 1100      | 5.0
-  medium        | "Medium"   | 1.45       | 2700      | 6.2
-  large         | "Large"    | 1.95       | 4800      | 7.6
+  small         | "Small"    | 1.0        | 1900      | 5.2
+  medium        | "Medium"   | 1.45       | 4600      | 6.8
+  large         | "Large"    | 1.95       | 8000      | 8.6
 }
 
 pub table Finish | label: Str | note: Str {

@@ -18,7 +18,8 @@ pub type Comfort = Int where 1 <= it <= 1000
 // All that a tip can sense. `crowds` counts the living roots in each cell.
 pub data Surroundings { pot: Pot, climate: List<Climate>, crowds: List<Size>, comfort: Comfort }
 
-// `habit` stands for the tip's own leanings: to go straight on, to go down, and to wander.
+// `habit` stands for the tip's own leanings: to go straight on, to go down and outward, and to
+// wander.
 pub data Way { end: Point, is_open: Bool, climate: Climate, crowd: Size, habit: i16 }
 
 // From 0 to 900. A place has to be both damp and airy to score.
@@ -30,7 +31,7 @@ fn comfort_of(climate: Climate, comfort: Comfort) -> Int {
 }
 
 fn appeal(way: Way, comfort: Comfort) -> Int {
-  comfort_of(way.climate, comfort) - 3 * way.crowd + way.habit
+  comfort_of(way.climate, comfort) - 2 * way.crowd + way.habit
 }
 
 // More damp, more air or fewer roots never make a way less appealing.
@@ -89,10 +90,11 @@ pub fn Surroundings.open_ways(self, tip: Point, heading: Point, edit rng: Rng) -
     heading
   }
 
+  leaning = down * 1.4 + Point { ..tip, y: 0.0 }.with_length(1.0)
   var ways = List<Way>()
   for _ in 0..8 {
     direction = (ahead + any_direction(edit rng) * 0.6).with_length(1.0)
-    habit = 260.0 * direction.dot(ahead) + 85.0 * direction.dot(down) + 50.0 * rng.float()
+    habit = 260.0 * direction.dot(ahead) + 40.0 * direction.dot(leaning) + 50.0 * rng.float()
     way = @way(tip, tip + direction * stride, habit)
     ways.push(Way { ..way, is_open: way.is_open and not is_in_a_grain(@pot, way.end) })
   }
@@ -113,7 +115,7 @@ pub fn Surroundings.circling_ways(self, tip: Point, heading: Point, edit rng: Rn
   is_at_wall = @pot.radius_at(tip.y) - tip.radius() < 1.5 * stride
   var ways = List<Way>()
   for _ in 0..4 {
-    slope = (0.7 * heading.y + 0.36 * (rng.float() - 0.40)).clamp(-0.5, 0.6)
+    slope = (0.7 * heading.y + 0.26 * (rng.float() - 0.41)).clamp(-0.5, 0.6)
     depth = (tip.y + slope * stride).clamp(2.0, @pot.depth() - 0.8)
     wall = @pot.radius_at(depth) - 0.8 - 0.5 * rng.float()
     radius = if is_at_wall { wall } else { min(tip.radius(), wall) }

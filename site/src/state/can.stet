@@ -51,3 +51,10 @@ task stream {
 
   let_go()
 }
+
+pub fn put_down() {
+  pour_dose.stop()
+  @is_held = false
+  @pour = none
+  @hovering = none
+}

@@ -45,17 +45,15 @@ fn can_wanted() -> Can? {
   Can { target: watering_can.target(@pot, try can.hovering), presence: 0.85 }
 }
 
+pub fn Motion.pose(self, plant: Int) -> Pose { Pose { droop: @droops[plant], seconds: @seconds } }
+
 pub fn paint(pen: Pen, seen: Camera, motion: Motion) {
   room.draw(pen, seen, home.sill.day, motion.seconds)
   for index, resident in home.sill.residents {
     at = camera.crown(resident.plant.bed.pot, @positions[index])
     pen.save()
     pen.translate(at.x, at.y)
-    potted.draw(pen, potted.outside_of(resident.plant), Pose {
-      droop: motion.droops[index],
-      seconds: motion.seconds,
-    })
-
+    potted.draw(pen, potted.outside_of(resident.plant), motion.pose(index))
     pen.restore()
   }
 

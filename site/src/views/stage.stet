@@ -2,6 +2,9 @@
 import browser
 import ../paint/camera { Camera, Flat }
 import ../paint/pen { Pen }
+import ../state/bench
+import ../state/home
+import ./bench_scene
 import ./sill_scene
 
 // The view as it was last painted, which is what the pointer is pointing at.
@@ -10,24 +13,32 @@ var view: Camera? = none
 // Only the pointer that began a gesture can carry it on.
 var pressed_by: Int? = none
 
+live wanted_frame = if bench.is_out { bench_scene.frame } else { sill_scene.frame }
+
 fn animate(canvas: HTMLCanvasElement) {
   pen = canvas.get_context("2d") else return
-  var frame = sill_scene.frame
-  var motion = sill_scene.Motion {}
+  var frame = @wanted_frame, on_sill = sill_scene.Motion {}, on_bench = bench_scene.Motion {}
   var last_frame = await Window.next_frame()
   loop {
     now = await Window.next_frame()
+
+    // For someone who asks for less motion, every movement is over at once.
     is_calm = Window.matches_media("(prefers-reduced-motion: reduce)")
-    catch_up = if is_calm { 1.0 } else { 1.0 - (-(now - last_frame) / 150.0).exp() }
+    elapsed = if is_calm { 60.0 } else { (now - last_frame) / 1000.0 }
+    catch_up = 1.0 - (-elapsed / 0.18).exp()
     last_frame = now
-    frame += (sill_scene.frame - frame) * catch_up
-    motion.follow(catch_up, if is_calm { 0.0 } else { now / 1000.0 })
+    frame += (@wanted_frame - frame) * catch_up
+    on_sill.follow(catch_up, if is_calm { 0.0 } else { now / 1000.0 })
+    on_bench.follow(catch_up, elapsed)
 
     size = Flat { x: max(F64(canvas.client_width), 1.0), y: max(F64(canvas.client_height), 1.0) }
     seen = Camera { frame, canvas: size }
     @view = seen
     aim_pen(pen, canvas, seen)
-    sill_scene.paint(pen, seen, motion)
+    if on_bench.cover() < 1.0 { sill_scene.paint(pen, seen, on_sill) }
+    if on_bench.cover() > 0.0 {
+      bench_scene.paint(pen, seen, on_bench, on_sill.pose(home.chosen))
+    }
   }
 }
 
@@ -50,38 +61,38 @@ fn press(event: PointerEvent) {
   if event.button != 0 or @pressed_by is not none { return }
   place = place_of(event) else return
   @pressed_by = event.id
-  sill_scene.press(place)
+  if bench.is_out { bench_scene.press(place) } else { sill_scene.press(place) }
 }
 
 fn move(event: PointerEvent) {
   if @pressed_by is some(id) and id != event.id { return }
-  sill_scene.point_at(place_of(event))
+  place = place_of(event) else return
+  if bench.is_out { bench_scene.point_at(place) } else { sill_scene.point_at(place) }
 }
 
-fn release(event: PointerEvent) {
-  if @pressed_by != some(event.id) { return }
+fn release() {
   @pressed_by = none
   sill_scene.release()
+  bench_scene.release()
 }
 
 // A button that's released in another window is never reported.
 task release_on_leaving {
   loop {
     await Window.wait_for(["blur"])
-    @pressed_by = none
-    sill_scene.release()
+    release()
   }
 }
 
 pub view Stage() {
   <canvas
     role="img"
-    aria-label={sill_scene.description}
+    aria-label={if bench.is_out { bench_scene.description } else { sill_scene.description }}
     on.mount={await animate(element)}
     on.pointerdown={press(event)}
     on.pointermove={move(event)}
-    on.pointerup={release(event)}
-    on.pointercancel={release(event)}
+    on.pointerup={if @pressed_by == some(event.id) { release() }}
+    on.pointercancel={if @pressed_by == some(event.id) { release() }}
     on.pointerleave={sill_scene.point_at(none)}
   ></canvas>
 }

@@ -1,0 +1,67 @@
+// What can be read from a root ball once it's out of its pot.
+import ./pot { Pot }
+import ./roots { Roots }
+
+// Apart from `rotten`, these count living lengths. The thirds are those of the pot's depth, and
+// left and right are as the plant stood on the sill.
+pub data Survey {
+  millimeters: F64 = 0.0,
+  living: Int = 0,
+  rotten: Int = 0,
+  circling: Int = 0,
+  top: Int = 0,
+  bottom: Int = 0,
+  left: Int = 0,
+}
+
+pub fn of(ball: Roots, pot: Pot) -> Survey {
+  var found = Survey {}
+  for _, length in ball.lengths {
+    if not length.is_alive() {
+      found.rotten += 1
+      continue
+    }
+
+    found.living += 1
+    found.millimeters += (length.end - ball.start_of(length)).length()
+    if length.circles is not none { found.circling += 1 }
+    if length.end.y < pot.depth() / 3.0 { found.top += 1 }
+    if length.end.y > pot.depth() * 2.0 / 3.0 { found.bottom += 1 }
+    if length.end.x < 0.0 { found.left += 1 }
+  }
+
+  found
+}
+
+// Rounds up, so that only none at all shows as 0%.
+fn percent(part: Int, whole: Int) -> Int { (part * 100).ceil_div(max(whole, 1)) }
+
+pub fn Survey.circling_percent(self) -> Int { percent(@circling, @living) }
+pub fn Survey.rotten_percent(self) -> Int { percent(@rotten, @living + @rotten) }
+pub fn Survey.room_percent(self, pot: Pot) -> Int { (@living + @rotten) * 100 / pot.girth.room }
+
+pub table Finding | title: Str          | cause: Str {
+  bare            | "Hardly any roots." | "Keep it just damp, and it will make more."
+  bound           | "Pot-bound."        | "There's no room left for new roots."
+  rotting         | "Rot."              | "The gray roots drowned in mix that had no air."
+  shallow         | "Shallow."          | "The bottom of the pot was too dry, or too wet, to be worth the trip."
+  deep            | "Deep."             | "The roots went down after the damp."
+  leaning_left    | "Lopsided."         | "The roots found more to like on the left."
+  leaning_right   | "Lopsided."         | "The roots found more to like on the right."
+  even            | "Well spread."      | "The roots found damp and air all through the pot."
+}
+
+pub fn Survey.findings(self, pot: Pot) -> List<Finding> {
+  var found = List<Finding>()
+  if @room_percent(pot) >= 97 { found.push(:bound) }
+  if @rotten_percent() >= 3 { found.push(:rotting) }
+  if @living < 60 { return found + [:bare] }
+
+  var habits = List<Finding>()
+  if percent(@top, @living) > 58 { habits.push(:shallow) }
+  if percent(@bottom, @living) > 52 { habits.push(:deep) }
+  if percent(@left, @living) > 68 { habits.push(:leaning_left) }
+  if percent(@living - @left, @living) > 68 { habits.push(:leaning_right) }
+  if habits.is_empty() and not found.has(:rotting) { habits.push(:even) }
+  found + habits
+}

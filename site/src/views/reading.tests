@@ -1,0 +1,124 @@
+import test_tabs { BrowserTab, css, wait }
+import ../helpers { open_page, press_canvas, text_of }
+import ../rules/hand_me_downs
+
+with test_tabs
+
+fn milliliters(text: Str) -> Int {
+  (number, _) = text.cut(' ')
+  number.replace(",", "").to_int() else panic("{text} doesn't start with a number")
+}
+
+// Held, drained, drunk and evaporated.
+fn ledger(tab: BrowserTab) -> List<Int> {
+  tab.texts(css(".ledger b")).map(text => milliliters(text))
+}
+
+test "the roots and the water are hidden until the plant is tipped out" {
+  tab = open_page()
+  expect tab.count(css(".figures")) == 0 and tab.count(css(".ledger")) == 0
+  tab.click("Tip it out")
+  expect tab.count(css(".figures")) == 1 and tab.count(css(".ledger")) == 1
+  expect text_of(tab, ".pots span") == "Small clay pot | Medium glazed belly jar"
+  expect text_of(tab, ".pots b") == "70 days | 77 days"
+  tab.click("Slide it back in")
+  expect tab.count(css(".figures")) == 0
+}
+
+test "the figures are those of the plant that was tipped out" {
+  set_time_limit(120s)
+  monty = hand_me_downs.first_sill().residents[2].plant
+  lengths = monty.ball.lengths.values()
+  var millimeters = 0.0
+  for length in lengths {
+    millimeters += (length.end - monty.ball.start_of(length)).length()
+  }
+
+  circling = (lengths.count(length => length.circles is not none) * 100).ceil_div(lengths.size)
+
+  tab = open_page()
+  tab.click("Monty")
+  tab.click("Tip it out")
+  expect text_of(tab, ".figures dd")
+    == "{(millimeters / 1000.0).to_fixed(1)} m | {lengths.size / 46}% | {circling}% | 0%"
+  expect tab.has_text(css(".findings"), "more to like on the left")
+  account = monty.bed.water.account()
+  expect ledger(tab) == [account.held, account.drained, account.drunk, account.evaporated]
+}
+
+test "a pour shows in the ledger as held, and an emptied saucer as drained" {
+  tab = open_page()
+  tab.click("Lily")
+  tab.click("Tip it out")
+  (poured, before) = (milliliters(text_of(tab, ".poured")), ledger(tab))
+  tab.click("Slide it back in")
+  tab.click("Pour 90 ml")
+  tab.click("Empty saucer (90 ml)")
+  tab.type("How much to pour", "40")
+  tab.click("Pour 40 ml")
+  tab.click("Tip it out")
+  expect ledger(tab) == [before[0] + 40, before[1] + 90, before[2], before[3]]
+  expect milliliters(text_of(tab, ".poured")) == poured + 130 and ledger(tab).sum() == poured + 130
+}
+
+test "tipping a plant out stops the days" {
+  tab = open_page()
+  tab.click("A month")
+  tab.click("Tip it out")
+  wait(2s)
+  expect text_of(tab, ".age") == "148 days old"
+}
+
+// How many of some points down the canvas show a bright root.
+fn root_pixels(tab: BrowserTab, x: F64) -> Int {
+  List
+    .filled_by(60, step => tab.color_at(css("canvas"), x, 260.0 + 6.0 * F64(step)))
+    .count(color => color.r > 70)
+}
+
+test "lopsided roots are drawn on their own side, until the ball is turned or rewound" {
+  set_time_limit(120s)
+  tab = open_page()
+  tab.click("Monty")
+  tab.click("Tip it out")
+  wait(400ms)
+  expect root_pixels(tab, 370.0) > 2 * root_pixels(tab, 530.0) + 4
+  tab.type("Turn the root ball", "180")
+  wait(400ms)
+  expect root_pixels(tab, 530.0) > 2 * root_pixels(tab, 370.0) + 4
+  tab.type("Age of the roots", "0")
+  wait(400ms)
+  expect root_pixels(tab, 530.0) == 0 and text_of(tab, ".age") == "0 days old"
+}
+
+test "the slice is blue on the side that's watered, and turns with the ball" {
+  tab = open_page()
+  tab.click("Monty")
+  tab.click("Tip it out")
+  tab.click("Water")
+  wait(400ms)
+  expect tab.color_at(css("canvas"), 340.0, 185.0).b
+    > tab.color_at(css("canvas"), 560.0, 185.0).b + 40
+  tab.type("Turn the root ball", "180")
+  wait(400ms)
+  expect tab.color_at(css("canvas"), 560.0, 185.0).b
+    > tab.color_at(css("canvas"), 340.0, 185.0).b + 40
+}
+
+test "a drag turns the ball, and a replay ends at today" {
+  tab = open_page()
+  tab.click("Tip it out")
+  wait(400ms)
+  press_canvas(tab, 450.0, 400.0)
+  tab.point_at(css("canvas"), 300.0, 400.0)
+  tab.pointer_up()
+  tab.point_at(css("canvas"), 100.0, 400.0)
+
+  // The ball's radius is about 302 pixels, so that drag is half a radian.
+  expect tab.value("Turn the root ball") == "28"
+  tab.click("Replay")
+  wait(2520ms)
+  expect text_of(tab, ".age") == "73 days old"
+  wait(3s)
+  expect text_of(tab, ".age") == "147 days old"
+}
