@@ -71,7 +71,7 @@ fn advance(edit ball: Roots, id: Id, around: Surroundings, day: Day, edit rng: R
 // A tip starts circling when it meets the wall, and seldom loses the habit, even in a wider pot.
 fn wall_to_follow(tip: Length, heading: Point, pot: Pot, day: Day, edit rng: Rng) -> Int? {
   if steering.meets_wall(pot, tip.end, heading) { return day.home }
-  if rng.chance(0.04) { none } else { tip.circles }
+  if rng.chance(0.025) { none } else { tip.circles }
 }
 
 // Starts a new root, from the stem while the plant is young and otherwise from a comfortable place.
@@ -88,7 +88,7 @@ fn branch(edit ball: Roots, around: Surroundings, day: Day, edit rng: Rng) {
     (steering.any_direction(edit rng) + down * (if is_main { 0.7 } else { 0.1 })).with_length(1.0)
   way = steering.best_way(around.open_ways(from.end, heading, edit rng), around.comfort) else return
   vigor = if is_main or rng.chance(0.2) { 45 + rng.below(70) } else { 3 + rng.below(7) }
-  circles = if rng.chance(0.3) { from.circles } else { none }
+  circles = if rng.chance(0.6) { from.circles } else { none }
   ball.sprout(Length { parent, end: way.end, born: day.number, home: day.home, vigor, circles })
 }
 

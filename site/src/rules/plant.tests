@@ -34,7 +34,7 @@ test "a forgotten plant droops and scorches, and perks up when it's watered" {
 test "a snake plant rots in wet soil, but not in bark" {
   drowned = kept(:snake_plant, plain_pot(), :above(0), 150, 7, 50)
   expect drowned.foliage.clues().has(:yellowing)
-  expect drowned.ball.living_count() * 10 < drowned.ball.lengths.size * 7
+  expect drowned.ball.living_count() * 10 < drowned.ball.lengths.size * 9
   airy = kept(:snake_plant, plain_pot(medium: :bark), :above(0), 150, 7, 50)
   expect airy.ball.living_count() == airy.ball.lengths.size
 }

@@ -29,9 +29,9 @@ pub fn Point.turned(self, angle: F64) -> Point {
   Point { x: @x * cos - @z * sin, y: @y, z: @x * sin + @z * cos }
 }
 
-// A tenth of a millimeter is finer than can be seen, and keeps a saved plant small.
+// A hundredth of a millimeter is finer than can be seen, and keeps a saved plant small.
 pub fn Point.rounded(self) -> Point {
-  Point { x: @x.round_to(1), y: @y.round_to(1), z: @z.round_to(1) }
+  Point { x: @x.round_to(2), y: @y.round_to(2), z: @z.round_to(2) }
 }
 
 expect Point { x: 3.0, z: 4.0 }.with_length(10.0) == Point { x: 6.0, z: 8.0 }

@@ -147,6 +147,11 @@ pub fn Roots.set_tip(edit self, id: Id, vigor: Int, circles: Int?) {
   }
 }
 
+// Moves the end of a length. Whatever grows from there starts at the new place.
+pub fn Roots.bend(edit self, id: Id, end: Point) {
+  if edit @lengths.get(id) is some(length) { length.end = end }
+}
+
 pub fn Roots.living_count(self) -> Int { @lengths.count((_, length) => length.is_alive()) }
 
 pub fn Roots.tips(self) -> List<Id> {

@@ -1,0 +1,106 @@
+// What a gardener does to a root ball: trimming it, and teasing it loose.
+import ./point { Point, down }
+import ./pot { Pot }
+import ./roots { Id, Length, Roots, is_beyond }
+
+const stump_vigor = 30
+
+// Roots from earlier pots have turned woody, and give only this much.
+const woody_give = 0.25
+
+pub fn select(ball: Roots, is_wanted: pure fn(Length) -> Bool) -> Set<Id> {
+  claim every id, length in ball.lengths { result.has(id) == is_wanted(length) }
+
+  var found = Set<Id>()
+  for id, length in ball.lengths {
+    if is_wanted(length) { found.add(id) }
+  }
+
+  found
+}
+
+pub fn rotten(ball: Roots) -> Set<Id> { select(ball, length => not length.is_alive()) }
+
+pub fn outside(ball: Roots, pot: Pot) -> Set<Id> {
+  select(ball, length => not pot.contains(length.end))
+}
+
+pub fn lowest_fifth(ball: Roots) -> Set<Id> {
+  (_, depth) = extent(ball)
+  select(ball, length => length.end.y > depth * 0.8)
+}
+
+// How far the ball reaches outward and downward.
+pub fn extent(ball: Roots) -> (F64, F64) {
+  var radius = 0.0, depth = 0.0
+  for _, length in ball.lengths {
+    radius = max(radius, length.end.radius())
+    depth = max(depth, length.end.y)
+  }
+
+  (radius, depth)
+}
+
+// Cuts the roots, and each living stump becomes a fresh tip that has forgotten how to circle.
+pub fn trim(edit ball: Roots, cuts: Set<Id>) {
+  claim every id: Id {
+    ball.lengths.has(id)
+      == ((old ball.lengths).has(id) and not is_beyond(old ball.lengths, id, cuts))
+  }
+
+  claim every id, length in ball.lengths {
+    (old ball.lengths).get(id) is some(before) and identical(length.end, before.end)
+  }
+
+  var stumps = List<Id>()
+  for id in cuts {
+    if ball.lengths.get(id) is some(length) { stumps.push(length.parent) }
+  }
+
+  ball.cut(cuts)
+  for id in stumps {
+    if ball.lengths.get(id) is some(stump) and stump.is_alive() {
+      ball.set_tip(id, stump_vigor, none)
+    }
+  }
+}
+
+pub fn trim_to_fit(edit ball: Roots, pot: Pot) {
+  claim ball.fits(pot)
+
+  trim(edit ball, outside(ball, pot))
+}
+
+// Draws each held length along by `pull`, which stops it circling. No length stretches, so whatever
+// is beyond a held one trails after it like a chain.
+pub fn tease(edit ball: Roots, held: Set<Id>, home: Int, pull: fn(Point) -> Point) {
+  // Teasing never loses a root, or joins one to a different parent.
+  claim every id: Id {
+    ball.lengths.get(id)?.parent == (old ball.lengths).get(id)?.parent
+  }
+
+  before = copy ball
+  for id in before.ids() {
+    length = before.lengths.get(id) else continue
+    (old_start, start) = (before.start_of(length), ball.start_of(length))
+    if start == old_start and not held.has(id) { continue }
+    give = if not held.has(id) { 0.0 } else if length.home < home { woody_give } else { 1.0 }
+    wanted = length.end + pull(length.end) * give
+    end = start + (wanted - start).with_length((length.end - old_start).length())
+
+    // A root that would rise above the stem is folded down again.
+    ball.bend(
+      id,
+      (if end.y < 0.0 { Point { ..end, y: 2.0 * start.y - end.y } } else { end }).rounded(),
+    )
+    if held.has(id) { ball.set_tip(id, length.vigor, none) }
+  }
+}
+
+// Works the newest circling roots loose all round the ball, and lets them hang.
+pub fn loosen(edit ball: Roots, home: Int) {
+  held = select(ball, length => length.circles is not none and length.home >= home - 1)
+  for _ in 0..6 {
+    tease(edit ball, held, home, end => Point { ..end, y: 0.0 }.with_length(1.3) + down * 2.4)
+  }
+}

@@ -1,0 +1,93 @@
+import ./helpers { plain_pot }
+import ./plant { Plant }
+import ./roots { stem }
+
+fn pot_bound() -> Plant {
+  var grown = Plant("Test", :pilea, 5, plain_pot(finish: :clay))
+  for day in 0..60 {
+    if day % 4 == 0 { grown.water(:above(0), 140) }
+    grown.pass_day()
+  }
+
+  grown
+}
+
+fn circling(ball: Roots) -> Int {
+  ball.lengths.count((_, length) => length.circles is not none)
+}
+
+fn hanging_chain() -> Roots {
+  var ball = Roots()
+  for id in 0..3 {
+    ball.sprout(Length { parent: id, end: down * F64(5 * id + 5), circles: 0 })
+  }
+
+  ball
+}
+
+test "a stump becomes a tip, and a trim to fit spares what's inside" {
+  var ball = hanging_chain()
+  ball.sprout(Length { parent: 3, end: down * 60.0 })
+  ball.sprout(Length { parent: 4, end: down * 20.0 })
+  trim_to_fit(edit ball, plain_pot(shape: :bowl))
+  expect ball.ids() == [1, 2, 3] and ball.tips() == [3] and circling(ball) == 2
+}
+
+test "a held root swings toward the pull, and the rest of it follows" {
+  var ball = hanging_chain()
+  tease(edit ball, Set.of([2]), 0, _ => Point { x: 3.0, y: -1.0 })
+  ends = ball.lengths.values().map(length => length.end)
+  expect ends == [down * 5.0, Point { x: 3.0, y: 9.0 }, Point { x: 0.76, y: 13.47 }]
+  expect circling(ball) == 2
+}
+
+test "a woody root gives less than a young one" {
+  var ball = hanging_chain()
+  tease(edit ball, Set.of([2]), 1, _ => Point { x: 3.0, y: -1.0 })
+  expect ball.lengths.get(2)?.end == some(Point { x: 0.78, y: 9.94 })
+}
+
+test "no pull stretches a root, or lifts it above the stem" (pulls: List<(i8, i8, i8)>) {
+  var ball = hanging_chain()
+  for (x, y, z) in pulls {
+    before = copy ball
+    tease(edit ball, Set.of([1, 3]), 0, _ => Point { x: F64(x), y: F64(y), z: F64(z) })
+    for id, length in ball.lengths {
+      was = before.lengths.get(id) else panic("teasing loses no root")
+      expect (length.end - ball.start_of(length)).length()
+        .is_near((was.end - before.start_of(was)).length(), 0.01)
+      expect length.end.y >= 0.0
+    }
+  }
+}
+
+// How many new lengths have got well clear of the old ball after three weeks in a larger pot.
+fn explorers(take repotted: Plant, ball: Roots) -> Int {
+  expect repotted.repot(ball, plain_pot(girth: :large))
+  for day in 0..21 {
+    if day % 7 == 0 { repotted.water(:above(0), 600) }
+    repotted.pass_day()
+  }
+
+  repotted.ball.lengths.count((_, length) => length.home == 1 and length.end.radius() > 60.0)
+}
+
+test "a loosened ball spreads into a new pot faster than one that's left circling" {
+  grown = pot_bound()
+  var loose = copy grown.ball
+  loosen(edit loose, 0)
+  expect circling(grown.ball) > 500 and circling(loose) == 0
+  expect explorers(grown, loose) * 2 > explorers(grown, grown.ball) * 3
+}
+
+test "a plant that has lost every root makes new ones" {
+  var grown = pot_bound(), ball = copy grown.ball
+  trim(edit ball, select(ball, length => length.parent == stem))
+  expect ball.lengths.is_empty() and grown.put_back(ball)
+  for day in 0..60 {
+    if day % 4 == 0 { grown.water(:above(0), 140) }
+    grown.pass_day()
+  }
+
+  expect grown.ball.living_count() > 500 and grown.foliage.turgor > 75
+}
