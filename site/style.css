@@ -80,7 +80,9 @@ body { background: var(--paper) }
 /* The bench */
 
 .on-bench .stage h1 { color: #f1e9d2 }
-.on-bench .stage canvas { cursor: grab }
+.stage .tool-turn { cursor: ew-resize }
+.stage .tool-tease { cursor: grab }
+.stage .tool-snip { cursor: crosshair }
 .bar input[type="range"] { width: 8rem; min-width: 0; margin-inline: 0.5rem }
 
 .figures { display: grid; grid-template-columns: repeat(4, 1fr); gap: 0.4rem }

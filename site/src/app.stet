@@ -1,24 +1,54 @@
 import icons { Icon }
+import widgets/dialog
+import widgets/shortcuts { Command }
 import widgets/tabs
 import ./state/bench
 import ./state/home
+import ./state/hand
+import ./views/bench_panel { BenchControls, BenchPanel }
 import ./views/calendar { Calendar }
 import ./views/care { Care }
-import ./views/reading { Lenses, Reading }
 import ./views/stage { Stage }
 
+type Shortcut = undo | redo | cancel
+
+live commands: List<Command<Shortcut>> = if bench.is_out {
+  [
+    Command { id: :undo, label: "Undo", keys: "mod+z" },
+    Command { id: :redo, label: "Redo", keys: "mod+shift+z" },
+    Command { id: :cancel, label: "Cancel a cut", keys: "escape" },
+  ]
+} else {
+  []
+}
+
+fn run(shortcut: Shortcut) {
+  match shortcut {
+    :undo => bench.undo_step()
+    :redo => bench.redo_step()
+    :cancel => hand.cancel()
+  }
+}
+
 view Page() {
-  <main class="app" class.on-bench={bench.is_out}>
+  var listener = shortcuts.Listener()
+
+  <main
+    class="app"
+    class.on-bench={bench.is_out}
+    on.keydown={if @listener.press(event, @commands) is some(shortcut) { run(shortcut) }}
+  >
     <div class="stage">
       <Stage/>
       <h1>"Time to Repot"</h1>
       <div class="overlay">
-        if bench.is_out { <Lenses/> } else { <Calendar/> }
+        if bench.is_out { <BenchControls/> } else { <Calendar/> }
       </div>
     </div>
     <aside class="panel">
       if bench.is_out { <BenchPanel/> } else { <SillPanel/> }
     </aside>
+    <dialog.ConfirmDialog/>
   </main>
 }
 
@@ -40,9 +70,4 @@ view SillPanel() {
       <Icon name={icons.shovel}/>"Tip it out"
     </button>
   </footer>
-}
-
-view BenchPanel() {
-  <div class="sheet"><Reading/></div>
-  <footer><button on.click={bench.put_back()}>"Slide it back in"</button></footer>
 }

@@ -97,9 +97,9 @@ pub fn tease(edit ball: Roots, held: Set<Id>, home: Int, pull: fn(Point) -> Poin
   }
 }
 
-// Works the newest circling roots loose all round the ball, and lets them hang.
+// Works the circling roots loose all round the ball, and lets them hang.
 pub fn loosen(edit ball: Roots, home: Int) {
-  held = select(ball, length => length.circles is not none and length.home >= home - 1)
+  held = select(ball, length => length.circles is not none)
   for _ in 0..6 {
     tease(edit ball, held, home, end => Point { ..end, y: 0.0 }.with_length(1.3) + down * 2.4)
   }

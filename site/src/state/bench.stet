@@ -1,7 +1,15 @@
 // The potting bench, where the chosen plant lies while it's out of its pot. Time stands still here.
-import ../rules/roots { Roots }
+import extra/undo
+import ../rules/grooming
+import ../rules/point { Point }
+import ../rules/roots { Id, Roots }
 import ./can
 import ./home
+
+pub table Step | label: Str {
+  look         | "Look"
+  groom        | "Tease and trim"
+}
 
 pub table Lens | label: Str {
   roots        | "Roots"
@@ -9,10 +17,15 @@ pub table Lens | label: Str {
 }
 
 pub var is_out = false
+pub var step = Step.look
+pub var lens = Lens.roots
 
 // The work is done on a copy of the roots, which the plant takes when it's back in a pot.
 pub var ball = Roots()
-pub var lens = Lens.roots
+pub var history = undo.History<Roots>.new(max_steps: 30)
+
+// This goes up whenever something happens that a gesture in progress shouldn't outlive.
+pub var interruptions = 0
 
 // How far the ball has been turned from the way that it stood on the sill.
 pub var degrees = 0.0
@@ -21,37 +34,54 @@ pub var degrees = 0.0
 var rewound_to: Int? = none
 pub live age_shown = @rewound_to else home.plant.age
 
+// The ball as it was before the last cut, and which of its lengths are falling away.
+pub data Offcuts { ball: Roots, ids: Set<Id> }
+pub var offcuts: Offcuts? = none
+
 pub fn tip_out() {
   home.pass_days.stop()
   can.put_down()
   @ball = home.plant.ball
-  @lens = :roots
+  @history.clear()
   @degrees = 0.0
-  @rewound_to = none
+  go_to(:look)
   @is_out = true
 }
 
+// Roots that have been teased beyond the pot's wall are trimmed off.
 pub fn put_back() {
-  show_today()
+  grooming.trim_to_fit(edit @ball, home.plant.bed.pot)
+  home.put_back(@ball)
+  leave()
+}
+
+fn leave() {
+  go_to(:look)
   @is_out = false
 }
 
+pub fn go_to(next: Step) {
+  look_at(:roots)
+  interrupt()
+  @step = next
+}
+
+pub fn interrupt() {
+  @interruptions += 1
+  @offcuts = none
+}
+
 pub fn look_at(chosen: Lens) {
-  show_today()
+  replay.stop()
+  @rewound_to = none
   @lens = chosen
 }
 
 pub fn turn_to(angle: F64) { @degrees = (angle + 180.0).floor_mod(360.0) - 180.0 }
 
 pub fn rewind_to(age: Int) {
-  replay.stop()
-  @lens = :roots
+  look_at(:roots)
   @rewound_to = age
-}
-
-fn show_today() {
-  replay.stop()
-  @rewound_to = none
 }
 
 // Grows the roots again from the first day, in about five seconds.
@@ -59,10 +89,41 @@ pub action replay() {
   restart if running
 
   @lens = :roots
-  for step in 0..100 {
-    @rewound_to = home.plant.age * step / 100
+  for percent in 0..100 {
+    @rewound_to = home.plant.age * percent / 100
     await sleep(50ms)
   }
 
   @rewound_to = none
+}
+
+pub fn trim(cuts: Set<Id>) {
+  if cuts.is_empty() { return }
+  checkpoint()
+  interrupt()
+  @offcuts = Offcuts { ball: @ball, ids: @ball.beyond(cuts) }
+  grooming.trim(edit @ball, cuts)
+}
+
+pub fn loosen() {
+  checkpoint()
+  interrupt()
+  grooming.loosen(edit @ball, home.plant.home())
+}
+
+// A whole stroke of teasing is undone at once, so it begins with a checkpoint.
+pub fn tease(held: Set<Id>, pull: Point) {
+  grooming.tease(edit @ball, held, home.plant.home(), _ => pull)
+}
+
+pub fn checkpoint() { @history.record(copy @ball) }
+
+pub fn undo_step() {
+  interrupt()
+  @history.undo(edit @ball)
+}
+
+pub fn redo_step() {
+  interrupt()
+  @history.redo(edit @ball)
 }

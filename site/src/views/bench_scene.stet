@@ -1,4 +1,4 @@
-// The bench as the canvas shows it, and what the pointer does there.
+// The bench as the canvas shows it.
 import browser
 import math { tau }
 import ../paint/camera { Camera, Flat, Frame }
@@ -6,9 +6,11 @@ import ../paint/cutaway
 import ../paint/leaves { Pose }
 import ../paint/pen { Pen, ease, gradient, rgb }
 import ../paint/pottery
-import ../paint/root_ball { Showing }
+import ../paint/root_ball { Showing, Strand }
+import ../rules/grooming
 import ../rules/pot { Pot }
 import ../state/bench
+import ../state/hand
 import ../state/home
 import ./sill_scene
 
@@ -16,20 +18,42 @@ const seconds_to_reveal = 2.6
 
 live pot = home.plant.bed.pot
 live strands = root_ball.strands_of(bench.ball, home.plant.home())
+live doomed = if hand.cuts.is_empty() { Set() } else { bench.ball.beyond(hand.cuts) }
+
+live offcuts: List<Strand> = if bench.offcuts is some(cut) {
+  root_ball.strands_of(cut.ball, home.plant.home()).filter(strand => cut.ids.has(strand.id))
+} else {
+  []
+}
+
 live climate = home.plant.bed.climate()
 
-pub live frame = camera.frame_ball(@pot.widest(), @pot.depth(), sill_scene.crown)
+// The view takes in the pot, and any roots that have been teased beyond it.
+live extent = grooming.extent(bench.ball)
+live radius = max(@pot.widest(), @extent.0 * 0.9)
+pub live frame = camera.frame_ball(@radius, max(@pot.depth(), @extent.1 * 0.9), sill_scene.crown)
 pub live description = "The root ball of {home.plant.name}, out of its pot"
 
 // `reveal` runs from 0 when the plant is in its pot to 1 when it's on the bench, and `water` from 0
-// to 1 as the cutaway fades in.
-pub data Motion { plant: Int = 0, reveal: F64 = 0.0, water: F64 = 0.0 }
+// to 1 as the cutaway fades in. `fall` does the same for offcuts, and starts over at each cut.
+pub data Motion {
+  plant: Int = 0,
+  reveal: F64 = 0.0,
+  water: F64 = 0.0,
+  fall: F64 = 1.0,
+  interruptions: Int = 0,
+}
 
 pub fn Motion.follow(edit self, catch_up: F64, elapsed: F64) {
   step = elapsed / seconds_to_reveal
   @reveal = (if bench.is_out { @reveal + step } else { min(@reveal, 0.45) - step }).clamp(0.0, 1.0)
   if @plant != home.chosen and not bench.is_out { @reveal = 0.0 }
   @plant = home.chosen
+  @fall = (if @interruptions == bench.interruptions { @fall } else { 0.0 }) + elapsed / 0.8
+  @interruptions = bench.interruptions
+
+  // The flourish gives way to a hand that wants to work.
+  if bench.is_out and bench.step != :look { @reveal = 1.0 }
   @water += ((if bench.lens == :water { 1.0 } else { 0.0 }) - @water) * catch_up
 }
 
@@ -49,10 +73,18 @@ pub fn paint(pen: Pen, seen: Camera, motion: Motion, pose: Pose) {
   pen.global_alpha = ease(motion.reveal, 0.4, 0.7) * (1.0 - motion.water)
   paint_earlier_pots(pen)
   pen.global_alpha = 1.0 - 0.4 * motion.water
-  root_ball.draw(pen, @strands, Showing { turn, radius: @pot.widest(), day: bench.age_shown })
+  root_ball.draw(pen, @strands, Showing {
+    turn,
+    radius: @radius,
+    day: bench.age_shown,
+    doomed: @doomed,
+  })
+
+  paint_offcuts(pen, turn, motion.fall)
   paint_pot(pen, pot_gone, pottery.draw_front)
   pen.global_alpha = 1
   leaves.draw(pen, home.plant.kind, home.plant.foliage, pose)
+  paint_hand(pen)
   pen.restore()
   shade_top(pen, seen, motion.cover())
 }
@@ -116,15 +148,21 @@ fn paint_pot(pen: Pen, gone: F64, draw_part: fn(Pen, Pot)) {
   pen.restore()
 }
 
-// Where the pointer was last, while it's pressed.
-var hand: Flat? = none
-
-pub fn press(place: Flat) { @hand = place }
-
-pub fn point_at(place: Flat) {
-  from = @hand else return
-  bench.turn_to(bench.degrees - ((place.x - from.x) / @pot.widest()).to_degrees())
-  @hand = place
+fn paint_offcuts(pen: Pen, turn: F64, fall: F64) {
+  if fall >= 1.0 { return }
+  pen.save()
+  pen.global_alpha = 1.0 - fall
+  pen.translate(0, fall * fall * @pot.depth())
+  root_ball.draw(pen, @offcuts, Showing { turn, radius: @radius, day: bench.age_shown })
+  pen.restore()
 }
 
-pub fn release() { @hand = none }
+// A ring shows what the fingers would catch, and a line where the blade has been.
+fn paint_hand(pen: Pen) {
+  pen.begin_path()
+  if hand.tool == :tease and hand.place is some(at) { pen.arc(at.x, at.y, hand.reach, 0, tau) }
+  for at in hand.blade_path { pen.line_to(at.x, at.y) }
+  pen.stroke_style = "#9fe0ff"
+  pen.line_width = 0.6
+  pen.stroke()
+}

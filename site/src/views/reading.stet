@@ -7,6 +7,12 @@ import ../state/bench { Lens }
 import ../state/home
 
 pub view Reading() {
+  <Figures/>
+  <History/>
+  <Ledger account={home.plant.bed.water.account()}/>
+}
+
+pub view Figures() {
   live pot = home.plant.bed.pot
   live found = survey.of(bench.ball, @pot)
 
@@ -23,8 +29,6 @@ pub view Reading() {
       }
     </ul>
   </section>
-  <History/>
-  <Ledger account={home.plant.bed.water.account()}/>
 }
 
 view History() {

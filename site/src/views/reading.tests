@@ -94,6 +94,7 @@ test "lopsided roots are drawn on their own side, until the ball is turned or re
 test "the slice is blue on the side that's watered, and turns with the ball" {
   tab = open_page()
   tab.click("Monty")
+  tab.click("Pour 100 ml")
   tab.click("Tip it out")
   tab.click("Water")
   wait(400ms)

@@ -70,8 +70,4 @@ pub fn press(place: Flat) {
   home.choose(distances.find(distances.min() else return) else return)
 }
 
-pub fn point_at(place: Flat?) {
-  can.aim(if place is some(at) { watering_can.spout_at(@pot, at - @crown) } else { none })
-}
-
-pub fn release() { can.let_go() }
+pub fn point_at(place: Flat) { can.aim(watering_can.spout_at(@pot, place - @crown)) }

@@ -3,6 +3,8 @@ import browser
 import ../paint/camera { Camera, Flat }
 import ../paint/pen { Pen }
 import ../state/bench
+import ../state/can
+import ../state/hand
 import ../state/home
 import ./bench_scene
 import ./sill_scene
@@ -27,7 +29,12 @@ fn animate(canvas: HTMLCanvasElement) {
     elapsed = if is_calm { 60.0 } else { (now - last_frame) / 1000.0 }
     catch_up = 1.0 - (-elapsed / 0.18).exp()
     last_frame = now
-    frame += (@wanted_frame - frame) * catch_up
+
+    // The view holds still under a hand that's at work on the roots.
+    if not (bench.is_out and @pressed_by is not none) {
+      frame += (@wanted_frame - frame) * catch_up
+    }
+
     on_sill.follow(catch_up, if is_calm { 0.0 } else { now / 1000.0 })
     on_bench.follow(catch_up, elapsed)
 
@@ -61,38 +68,49 @@ fn press(event: PointerEvent) {
   if event.button != 0 or @pressed_by is not none { return }
   place = place_of(event) else return
   @pressed_by = event.id
-  if bench.is_out { bench_scene.press(place) } else { sill_scene.press(place) }
+  if bench.is_out { hand.press(place - sill_scene.crown) } else { sill_scene.press(place) }
 }
 
 fn move(event: PointerEvent) {
   if @pressed_by is some(id) and id != event.id { return }
   place = place_of(event) else return
-  if bench.is_out { bench_scene.point_at(place) } else { sill_scene.point_at(place) }
+  if bench.is_out { hand.move_to(place - sill_scene.crown) } else { sill_scene.point_at(place) }
 }
 
 fn release() {
+  hand.release()
+  cancel()
+}
+
+fn cancel() {
   @pressed_by = none
-  sill_scene.release()
-  bench_scene.release()
+  can.let_go()
+  hand.cancel()
+}
+
+fn leave() {
+  can.aim(none)
+  hand.leave()
 }
 
 // A button that's released in another window is never reported.
-task release_on_leaving {
+task cancel_on_leaving {
   loop {
     await Window.wait_for(["blur"])
-    release()
+    cancel()
   }
 }
 
 pub view Stage() {
   <canvas
     role="img"
+    class={if bench.is_out { "tool-{hand.tool.name}" } else { "tool-can" }}
     aria-label={if bench.is_out { bench_scene.description } else { sill_scene.description }}
     on.mount={await animate(element)}
     on.pointerdown={press(event)}
     on.pointermove={move(event)}
     on.pointerup={if @pressed_by == some(event.id) { release() }}
-    on.pointercancel={if @pressed_by == some(event.id) { release() }}
-    on.pointerleave={sill_scene.point_at(none)}
+    on.pointercancel={if @pressed_by == some(event.id) { cancel() }}
+    on.pointerleave={leave()}
   ></canvas>
 }
