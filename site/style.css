@@ -105,12 +105,33 @@ body { background: var(--paper) }
 .share-drunk { background: #5aa350 }
 .share-evaporated { background: #e3bd5a }
 
+/* Choosing a pot */
+
+.shapes { display: grid; grid-template-columns: repeat(5, 1fr); gap: 0.25rem }
+.shapes button { display: grid; justify-items: center; gap: 0.2rem; padding: 0.4rem 0; border-radius: 8px; font-size: 0.78rem; white-space: nowrap }
+.shapes button[aria-pressed="true"] { background: var(--inset); box-shadow: inset 0 0 0 2px var(--primary) }
+.shapes svg { width: 2.9rem; height: 2.6rem }
+.pot-choices { display: grid; grid-template-columns: 3fr 2fr; gap: 0.5rem }
+
+.layers { display: grid; grid-template-columns: 3.6rem repeat(3, 1fr); align-items: center; gap: 0.25rem }
+.layers button { padding: 0.35rem; border-radius: 6px; background: var(--inset); color: var(--muted-foreground); text-align: center }
+.layers button[aria-pressed="true"] { background: var(--medium); color: white; font-weight: 600; box-shadow: inset 0 0 0 1px #fff4 }
+.medium-soil { --medium: #4d382a }
+.medium-bark { --medium: #96552b }
+.medium-grit { --medium: #6f6b65 }
+
+.fit { display: flex; align-items: center; gap: 0.6rem; min-height: 3.4rem; padding: 0.4rem 1.4rem; background: var(--inset) }
+.fit p { flex: 1; margin: 0 }
+.toasts { --toasts-inset: 1rem 26rem auto auto }
+
 /* On a phone the picture stays at the top, and the panel scrolls beneath it. */
 @media (max-width: 760px) {
   .app { grid-template-columns: minmax(0, 1fr); grid-template-rows: 52dvh minmax(0, 1fr) }
   .panel { border-left: 0 }
   .panel [role="tablist"] { margin: 0.2rem 1rem 0 }
   .sheet { padding: 0.8rem 1rem }
+  .panel > footer, .fit { min-height: 0; padding: 0.4rem 1rem }
+  .toasts { --toasts-inset: 0.5rem 0.5rem auto auto }
   .stage h1 { top: 0.6rem; left: 0.9rem; font-size: 1.25rem }
   .bar { gap: 0.25rem; padding: 0.25rem }
   .bar button { padding-inline: 0.5rem }

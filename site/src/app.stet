@@ -2,10 +2,11 @@ import icons { Icon }
 import widgets/dialog
 import widgets/shortcuts { Command }
 import widgets/tabs
+import widgets/toasts
 import ./state/bench
 import ./state/home
 import ./state/hand
-import ./views/bench_panel { BenchControls, BenchPanel }
+import ./views/bench_panel { BenchControls, BenchPanel, is_first_click }
 import ./views/calendar { Calendar }
 import ./views/care { Care }
 import ./views/stage { Stage }
@@ -49,6 +50,7 @@ view Page() {
       if bench.is_out { <BenchPanel/> } else { <SillPanel/> }
     </aside>
     <dialog.ConfirmDialog/>
+    <toasts.ToastList/>
   </main>
 }
 
@@ -66,7 +68,7 @@ view SillPanel() {
   </tabs.Tabs>
   <tabs.Panel id="plants" class="sheet"><Care/></tabs.Panel>
   <footer>
-    <button class="primary" on.click={bench.tip_out()}>
+    <button class="primary" on.click={if is_first_click(event) { bench.tip_out() }}>
       <Icon name={icons.shovel}/>"Tip it out"
     </button>
   </footer>

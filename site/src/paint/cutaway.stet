@@ -4,29 +4,37 @@ import ../rules/bed { Climate }
 import ../rules/grid { Row, row_count }
 import ../rules/point { Point }
 import ../rules/pot { Medium, Pot, layer_count }
-import ./camera { Flat }
+import ./camera { Flat, headroom, wall }
 import ./pen { Pen, fill_oval, gradient, rgb, scatter }
 import ./pottery
 
 // The middles of the rings, from the left wall to the right one.
 const across_rings = [-0.92, -0.7, -0.3, 0.3, 0.7, 0.92]
 
-fn clip_to_slice(pen: Pen, pot: Pot) {
+// Goes down the right wall and up the left, `margin` outside the mix.
+fn trace_slice(pen: Pen, pot: Pot, top: F64 = 0.0, margin: F64 = 0.0) {
+  depths = List.filled_by(25, step => top + (pot.depth() + margin - top) * F64(step) / 24.0)
   pen.begin_path()
-  for step in 0..=24 {
-    pen.line_to(pot.radius_at(pot.depth() * F64(step) / 24.0), pot.depth() * F64(step) / 24.0)
-  }
+  for depth in depths { pen.line_to(pot.radius_at(depth) + margin, depth) }
+  for depth in reverse depths { pen.line_to(-pot.radius_at(depth) - margin, depth) }
+}
 
-  for step in reverse 0..=24 {
-    pen.line_to(-pot.radius_at(pot.depth() * F64(step) / 24.0), pot.depth() * F64(step) / 24.0)
-  }
-
-  pen.clip()
+// The mix inside the pot's wall, dimmed so that roots show against it.
+pub fn draw_potted(pen: Pen, pot: Pot) {
+  draw_mix(pen, pot)
+  trace_slice(pen, pot)
+  pen.fill_style = "rgb(14 21 18 / 0.35)"
+  pen.fill()
+  trace_slice(pen, pot, top: -headroom, margin: wall / 2.0)
+  pen.stroke_style = pottery.color_of(pot).css()
+  pen.line_width = wall
+  pen.stroke()
 }
 
 pub fn draw_mix(pen: Pen, pot: Pot) {
   pen.save()
-  clip_to_slice(pen, pot)
+  trace_slice(pen, pot)
+  pen.clip()
   height = pot.depth() / F64(layer_count)
   for index, medium in pot.layers {
     top = height * F64(index)
@@ -56,7 +64,8 @@ table grain_of(medium: Medium) -> Flat {
 // Damp is blue, and where there's less air than `needs_air` it's purple.
 pub fn draw_water(pen: Pen, pot: Pot, climate: [Climate], needs_air: Int, turn: F64) {
   pen.save()
-  clip_to_slice(pen, pot)
+  trace_slice(pen, pot)
+  pen.clip()
   for row in 0..row_count {
     radius = pot.radius_of(row)
     top = F64(row) * pot.row_height()

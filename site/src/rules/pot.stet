@@ -99,6 +99,10 @@ pub fn Pot.keeps(self) -> Int {
 
 pub fn Pot.saucer_volume(self) -> Int { @volume() * 3 / 10 }
 
+pub fn Pot.next_size_up(self) -> Pot {
+  Pot { ..self, girth: Girth.all.get(Int(@girth) + 1) else @girth }
+}
+
 // Such as "small clay long tom".
 pub fn Pot.description(self) -> Text {
   noun = if @shape == :classic { "pot" } else { @shape.label }

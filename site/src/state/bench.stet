@@ -2,6 +2,7 @@
 import extra/undo
 import ../rules/grooming
 import ../rules/point { Point }
+import ../rules/pot { Pot }
 import ../rules/roots { Id, Roots }
 import ./can
 import ./home
@@ -9,6 +10,7 @@ import ./home
 pub table Step | label: Str {
   look         | "Look"
   groom        | "Tease and trim"
+  repot        | "New pot"
 }
 
 pub table Lens | label: Str {
@@ -23,6 +25,11 @@ pub var lens = Lens.roots
 // The work is done on a copy of the roots, which the plant takes when it's back in a pot.
 pub var ball = Roots()
 pub var history = undo.History<Roots>.new(max_steps: 30)
+
+// The pot that's being tried for size, and the roots that go through its wall.
+var picked: Pot? = none
+pub live new_pot = @picked else home.plant.bed.pot.next_size_up()
+pub live overhang = grooming.outside(@ball, @new_pot)
 
 // This goes up whenever something happens that a gesture in progress shouldn't outlive.
 pub var interruptions = 0
@@ -43,6 +50,7 @@ pub fn tip_out() {
   can.put_down()
   @ball = home.plant.ball
   @history.clear()
+  @picked = none
   @degrees = 0.0
   go_to(:look)
   @is_out = true
@@ -53,6 +61,12 @@ pub fn put_back() {
   grooming.trim_to_fit(edit @ball, home.plant.bed.pot)
   home.put_back(@ball)
   leave()
+}
+
+pub fn pick(pot: Pot) { @picked = pot }
+
+pub fn repot() {
+  if home.repot(@ball, @new_pot) { leave() }
 }
 
 fn leave() {

@@ -1,6 +1,7 @@
 // The sill, which of its plants is being looked at, and the passing of time.
 import ../rules/bed { Spout }
 import ../rules/hand_me_downs
+import ../rules/pot { Pot }
 import ../rules/roots { Roots }
 import ../rules/sill { Routine }
 import ../rules/water { Amount }
@@ -15,6 +16,7 @@ pub fn choose(index: Int) { @chosen = index.clamp(0, @sill.residents.size - 1) }
 pub fn water_plant(spout: Spout, ml: Amount) { @sill.residents[@chosen].plant.water(spout, ml) }
 pub fn empty_saucer() { @sill.residents[@chosen].plant.empty_saucer() }
 pub fn put_back(ball: Roots) { _ = @sill.residents[@chosen].plant.put_back(ball) }
+pub fn repot(ball: Roots, pot: Pot) -> Bool { @sill.residents[@chosen].plant.repot(ball, pot) }
 pub fn set_routine(changed: Routine) { @sill.residents[@chosen].routine = changed }
 
 // The days go by one at a time, so that the leaves can be watched. A second wait follows the first.

@@ -1,10 +1,13 @@
 // The panel and the controls for a plant that's out of its pot.
 import widgets/dialog
 import widgets/tabs
+import widgets/toasts
+import ../rules/survey
 import ../state/bench { Step }
 import ../state/home
-import ./grooming_panel { Grooming, Tools }
-import ./reading { Lenses, Reading }
+import ./grooming_panel { Grooming, Tools, UndoButtons }
+import ./pot_picker { PotPicker }
+import ./reading { Lenses, Reading, Turner }
 
 pub view BenchPanel() {
   <tabs.Tabs
@@ -20,11 +23,61 @@ pub view BenchPanel() {
     match bench.step {
       :look => <Reading/>
       :groom => <Grooming/>
+      :repot => <PotPicker pot={bench.new_pot} on.pick={bench.pick(value)}/>
     }
   </tabs.Panel>
+  if bench.step == :repot { <Fit/> }
   <footer>
-    <button autofocus on.click={await slide_back()}>"Slide it back in"</button>
+    <button on.click={if is_first_click(event) { await slide_back() }}>
+      "Slide it back in"
+    </button>
+    <button
+      class="primary"
+      autofocus
+      disabled={bench.step == :repot and not bench.overhang.is_empty()}
+      on.click={if is_first_click(event) { go_on() }}
+    >
+      match bench.step {
+        :look => "Next: tease and trim"
+        :groom => "Next: choose a pot"
+        :repot => "Repot"
+      }
+    </button>
   </footer>
+}
+
+// The footer's buttons take each other's places, so the second click of a double one is ignored.
+pub fn is_first_click(event: PointerEvent) -> Bool { event.click_count <= 1 }
+
+fn go_on() {
+  match bench.step {
+    :look => bench.go_to(:groom)
+    :groom => bench.go_to(:repot)
+    :repot => {
+      bench.repot()
+      toasts.show(
+        "{home.plant.name} has a new pot. Fresh mix is dry, so water it in.",
+        kind: :success,
+      )
+    }
+  }
+}
+
+view Fit() {
+  live room = survey.of(bench.ball, bench.new_pot).room_percent(bench.new_pot)
+  live lost =
+    (bench.ball.beyond(bench.overhang).size * 100).ceil_div(max(bench.ball.lengths.size, 1))
+
+  <div class="fit" role="status">
+    if not bench.overhang.is_empty() {
+      <p class="danger">"Too tight. Trimming would take {@lost}% of the roots."</p>
+      <button on.click={bench.trim(copy bench.overhang)}>"Trim to fit"</button>
+    } else if @room >= 97 {
+      <p class="warning">"It fits, but leaves the roots no room to grow."</p>
+    } else {
+      <p class="success">"It fits, and the roots would use {@room}% of the room."</p>
+    }
+  </div>
 }
 
 fn slide_back() {
@@ -46,5 +99,9 @@ pub view BenchControls() {
   match bench.step {
     :look => <Lenses/>
     :groom => <Tools/>
+    :repot => {
+      <p class="hint">"Drag to turn the root ball. Trimming to fit would take everything red."</p>
+      <div class="bar"><Turner/><UndoButtons/></div>
+    }
   }
 }

@@ -18,7 +18,9 @@ const seconds_to_reveal = 2.6
 
 live pot = home.plant.bed.pot
 live strands = root_ball.strands_of(bench.ball, home.plant.home())
-live doomed = if hand.cuts.is_empty() { Set() } else { bench.ball.beyond(hand.cuts) }
+live is_trying_pot = bench.step == :repot
+live cuts = if @is_trying_pot { bench.overhang } else { hand.cuts }
+live doomed = if @cuts.is_empty() { Set() } else { bench.ball.beyond(@cuts) }
 
 live offcuts: List<Strand> = if bench.offcuts is some(cut) {
   root_ball.strands_of(cut.ball, home.plant.home()).filter(strand => cut.ids.has(strand.id))
@@ -30,8 +32,12 @@ live climate = home.plant.bed.climate()
 
 // The view takes in the pot, and any roots that have been teased beyond it.
 live extent = grooming.extent(bench.ball)
-live radius = max(@pot.widest(), @extent.0 * 0.9)
-pub live frame = camera.frame_ball(@radius, max(@pot.depth(), @extent.1 * 0.9), sill_scene.crown)
+live pot_shown = if @is_trying_pot { bench.new_pot } else { @pot }
+live radius = max(@pot_shown.widest(), @extent.0 * 0.9)
+
+pub live frame =
+  camera.frame_ball(@radius, max(@pot_shown.depth(), @extent.1 * 0.9), sill_scene.crown)
+
 pub live description = "The root ball of {home.plant.name}, out of its pot"
 
 // `reveal` runs from 0 when the plant is in its pot to 1 when it's on the bench, and `water` from 0
@@ -71,7 +77,7 @@ pub fn paint(pen: Pen, seen: Camera, motion: Motion, pose: Pose) {
   paint_pot(pen, pot_gone, pottery.draw_back)
   paint_mix(pen, max(motion.water, 1.0 - ease(motion.reveal, 0.3, 0.55)), motion.water, turn)
   pen.global_alpha = ease(motion.reveal, 0.4, 0.7) * (1.0 - motion.water)
-  paint_earlier_pots(pen)
+  if @is_trying_pot { cutaway.draw_potted(pen, bench.new_pot) } else { paint_earlier_pots(pen) }
   pen.global_alpha = 1.0 - 0.4 * motion.water
   root_ball.draw(pen, @strands, Showing {
     turn,

@@ -1,0 +1,81 @@
+import test_tabs { BrowserTab, css, wait }
+import ../helpers { open_page, text_of }
+
+with test_tabs
+
+fn choosing_a_pot() -> BrowserTab {
+  tab = open_page()
+  tab.click("Tip it out")
+  tab.click("Next: tease and trim")
+  tab.click("Next: choose a pot")
+  tab
+}
+
+test "a repotted plant keeps its roots and its water, and remembers the pot that it left" {
+  tab = open_page()
+  tab.click("Tip it out")
+  (meters, poured) = (tab.texts(css(".figures dd"))[0], text_of(tab, ".poured"))
+  tab.click("New pot")
+  tab.click("Classic")
+  tab.click("Clay")
+
+  // Her 4,600 lengths go in a pot that has room for 8,000.
+  expect text_of(tab, ".fit") == "It fits, and the roots would use 57% of the room."
+  tab.click("Repot")
+  expect tab.has_text(css(".about"), "Pilea in a large clay pot.")
+  tab.click("Tip it out")
+  expect text_of(tab, ".pots span") == "Small clay pot | Medium glazed belly jar | Large clay pot"
+  expect text_of(tab, ".pots b") == "70 days | 77 days | 0 days"
+  expect tab.texts(css(".figures dd"))[0] == meters and text_of(tab, ".poured") == poured
+}
+
+test "a pot that's too tight can't be used until the roots are trimmed" {
+  tab = choosing_a_pot()
+  tab.click("Medium")
+  expect text_of(tab, ".fit") == "It fits, but leaves the roots no room to grow."
+  tab.click("Bowl")
+  expect tab.is_disabled("Repot")
+  words = text_of(tab, ".fit p").words().list()
+  lost = words[5].replace("%", "").to_int() else panic("the warning gives a percentage")
+  tab.click("Trim to fit")
+  expect text_of(tab, ".fit") == "It fits, and the roots would use {100 - lost}% of the room."
+  tab.click("Undo")
+  expect tab.is_disabled("Repot")
+  tab.click("Redo")
+  tab.click("Repot")
+  expect tab.has_text(css(".about"), "medium glazed bowl")
+}
+
+test "the layers decide how much water the pot keeps, and are drawn from the top down" {
+  tab = choosing_a_pot()
+  tab.click("Classic")
+  tab.click("Bottom layer: Soil")
+
+  // That's 44% of 487 ml × 1.95³, less a little rounding in each cell.
+  expect text_of(tab, ".volume") == "3.6 liters"
+    and text_of(tab, ".keeps") == "Keeps 1,589 ml of water"
+  tab.click("Bottom layer: Grit")
+  wait(400ms)
+  (soil, grit) =
+    (tab.color_at(css("canvas"), 200.0, 215.0), tab.color_at(css("canvas"), 290.0, 600.0))
+  expect grit.b > soil.b + 20
+}
+
+test "a pot that was only tried leaves the plant as it was" {
+  tab = choosing_a_pot()
+  tab.click("Hourglass")
+  tab.click("Slide it back in")
+  expect tab.has_text(css(".about"), "medium glazed belly jar")
+  tab.click("Lily")
+  tab.click("Tip it out")
+  tab.click("New pot")
+  expect tab.texts(css(".shapes [aria-pressed=true]")) == ["Bowl"]
+}
+
+test "a double click doesn't repot by accident" {
+  tab = open_page()
+  tab.click("Tip it out")
+  tab.click("Tease and trim")
+  tab.double_click("Next: choose a pot")
+  expect tab.is_enabled("Repot")
+}
