@@ -67,11 +67,12 @@ body { background: var(--paper) }
 .repeat select { width: auto }
 
 .clues { display: grid; gap: 0.4rem; padding: 0; list-style: none }
-.clues li { padding: 0.55rem 0.8rem; border-left: 4px solid var(--tone, #b4552d); border-radius: 6px; background: var(--inset) }
+.clues li { padding: 0.55rem 0.8rem; border-left: 4px solid var(--tone); border-radius: 6px; background: var(--inset) }
 .clues strong { display: block }
 .clue-content { --tone: #4f9a45 }
 .clue-drooping { --tone: #4b9ccc }
 .clue-yellowing { --tone: #dcb62e }
+.clue-stunted { --tone: #d2632f }
 .clue-scorched { --tone: #8a5a30 }
 
 .panel > footer { display: flex; gap: 0.5rem; padding: 0.8rem 1.4rem; border-top: 1px solid var(--border) }
@@ -123,6 +124,15 @@ body { background: var(--paper) }
 .fit { display: flex; align-items: center; gap: 0.6rem; min-height: 3.4rem; padding: 0.4rem 1.4rem; background: var(--inset) }
 .fit p { flex: 1; margin: 0 }
 .toasts { --toasts-inset: 1rem 26rem auto auto }
+
+/* Plants coming and going */
+
+.panel [role="tab"] { white-space: nowrap }
+.dot { display: inline-block; width: 0.5rem; height: 0.5rem; border-radius: 50%; background: var(--tone) }
+.comings-and-goings { justify-content: space-between; margin: auto -0.7rem -0.5rem }
+.cutting { width: 28rem; background: var(--paper) }
+.cutting .sheet { gap: 0.9rem; overflow: visible; padding: 0 }
+.cutting footer { display: flex; justify-content: end; gap: 0.5rem; margin-top: 0.9rem }
 
 /* On a phone the picture stays at the top, and the panel scrolls beneath it. */
 @media (max-width: 760px) {

@@ -1,14 +1,11 @@
-import icons { Icon }
 import widgets/dialog
 import widgets/shortcuts { Command }
-import widgets/tabs
 import widgets/toasts
 import ./state/bench
-import ./state/home
 import ./state/hand
-import ./views/bench_panel { BenchControls, BenchPanel, is_first_click }
+import ./views/bench_panel { BenchControls, BenchPanel }
 import ./views/calendar { Calendar }
-import ./views/care { Care }
+import ./views/sill_panel { SillPanel }
 import ./views/stage { Stage }
 
 type Shortcut = undo | redo | cancel
@@ -52,24 +49,4 @@ view Page() {
     <dialog.ConfirmDialog/>
     <toasts.ToastList/>
   </main>
-}
-
-view SillPanel() {
-  live indexes = List.filled_by(home.sill.residents.size, index => Int(index))
-
-  <tabs.Tabs
-    id="plants"
-    aria-label="Plants"
-    items={@indexes}
-    selected={home.chosen}
-    on.select={home.choose(value)}
-  >
-    view label(index) { {home.sill.residents[index].plant.name} }
-  </tabs.Tabs>
-  <tabs.Panel id="plants" class="sheet"><Care/></tabs.Panel>
-  <footer>
-    <button class="primary" on.click={if is_first_click(event) { bench.tip_out() }}>
-      <Icon name={icons.shovel}/>"Tip it out"
-    </button>
-  </footer>
 }

@@ -1,0 +1,53 @@
+// The dialog in which a new plant is started from a cutting.
+import unicode
+import widgets/dialog
+import ../rules/plant { Name }
+import ../rules/pot { Pot }
+import ../rules/sill { Resident }
+import ../rules/species { Species }
+import ../state/home
+import ./pot_picker { PotPicker }
+
+pub view NewCutting(on.close) {
+  var name = ""
+  var kind = Species.snake_plant
+  var pot = Pot {
+    shape: :hourglass,
+    girth: :small,
+    finish: :clay,
+    layers: [:bark, :soil, :bark, :grit],
+  }
+
+  // A plant that isn't given a name goes by its kind.
+  fn plant_it() {
+    given = Name.of(unicode.trim(@name)) else Name.of(@kind.label) else return
+    home.adopt(Resident(given, @kind, u32(Random.below(1_000_000_000)), @pot))
+    on.close()
+  }
+
+  <dialog.Dialog aria-label="Pot up a cutting" class="cutting" on.close={on.close()}>
+    <div class="sheet">
+      <section>
+        <h2>"Pot up a cutting"</h2>
+        <div class="segmented" role="group" aria-label="Kind of plant">
+          for choice in Species.all {
+            <button aria-pressed={@kind == choice} on.click={@kind = choice}>{choice.label}</button>
+          }
+        </div>
+        <p class="muted">{@kind.likes}</p>
+        <input
+          aria-label="Name"
+          placeholder="Give it a name, if you like"
+          maxlength="20"
+          value={edit @name}
+          on.keydown.enter.prevent={plant_it()}
+        />
+      </section>
+      <PotPicker pot={@pot} on.pick={@pot = value}/>
+    </div>
+    <footer>
+      <button on.click={on.close()}>"Cancel"</button>
+      <button class="primary" on.click={plant_it()}>"Put it on the sill"</button>
+    </footer>
+  </dialog.Dialog>
+}

@@ -1,0 +1,71 @@
+// The panel for the sill: a tab for each plant, and the care of the chosen one.
+import icons { Icon }
+import widgets/dialog
+import widgets/tabs
+import ../rules/foliage { Clue }
+import ../rules/sill { most_plants }
+import ../state/bench
+import ../state/home
+import ./bench_panel { is_first_click }
+import ./care { Care }
+import ./cutting { NewCutting }
+
+pub view SillPanel() {
+  var is_adding = false
+  live count = home.sill.residents.size
+  live indexes = List.filled_by(@count, index => Int(index))
+
+  <tabs.Tabs
+    id="plants"
+    aria-label="Plants"
+    items={@indexes}
+    selected={home.chosen}
+    on.select={home.choose(value)}
+  >
+    view label(index) { <PlantLabel index={index}/> }
+  </tabs.Tabs>
+  <tabs.Panel id="plants" class="sheet">
+    <Care/>
+    <div class="row comings-and-goings">
+      <button class="ghost" disabled={@count >= most_plants} on.click={@is_adding = true}>
+        <Icon name={icons.sprout}/>
+        if @count >= most_plants { "The sill is full" } else { "Pot up a cutting" }
+      </button>
+      <button class="ghost" disabled={@count == 1} on.click={await give_away()}>
+        <Icon name={icons.gift}/>"Give it away"
+      </button>
+    </div>
+  </tabs.Panel>
+  <footer>
+    <button
+      class="primary"
+      autofocus={bench.interruptions > 0}
+      on.click={if is_first_click(event) { bench.tip_out() }}
+    >
+      <Icon name={icons.shovel}/>"Tip it out"
+    </button>
+  </footer>
+  if @is_adding { <NewCutting on.close={@is_adding = false}/> }
+}
+
+// The dot has the color of the plant's first clue, so trouble shows while another is being tended.
+view PlantLabel(index: Int) {
+  resident = home.sill.residents.get(index) else return
+  clue = resident.plant.foliage.clues().first() else Clue.content
+
+  <i class="dot clue-{clue.name}" title={clue.sign} aria-hidden="true"></i>
+  {resident.plant.name}
+}
+
+fn give_away() {
+  (name, seed) = (copy home.plant.name, home.plant.seed)
+  detail = "Its roots and its history go with it, and won't come back."
+  if await dialog.confirm(
+    "Give {name} to a friend?",
+    detail: detail,
+    accept: "Give away",
+    is_destructive: true,
+  ) {
+    home.give_away(seed)
+  }
+}
