@@ -1,4 +1,5 @@
 // A bed is a pot of mix with the water that's in it. This is how that water seeps and lingers.
+import json { Json }
 import math { tau }
 import ./grid { Cell, Column, Row, cell_count, column_count, row_count }
 import ./pot { Medium, Pot }
@@ -20,6 +21,7 @@ pub type Spout = above(Aim) | below
 pub data Climate { damp: Int, air: Int }
 
 pub type Bed { pub readonly pot: Pot, pub readonly water: Water }
+pub Bed is Json
 
 // The medium's percentages as microliters, for each cell of one row.
 data Stratum { medium: Medium, volume: Int, pores: Int, catches: Int, holds: Int }

@@ -1,4 +1,5 @@
 // The leaves, which are the only clues to what's going on in the pot.
+import json { Json }
 import ./species { Species }
 
 pub type Percent = Int where 0 <= it <= 100
@@ -15,6 +16,7 @@ pub data Leaf {
 
 // The leaves run from oldest to newest. `bud` is how near the next one is to opening.
 pub data Foliage { leaves: List<Leaf>, turgor: Percent = 100, bud: Int = 0 }
+pub Foliage is Json
 
 // What the roots have told the leaves today.
 pub data Supply { quenched: Percent, is_suffocating: Bool, is_pot_bound: Bool, living_roots: Int }

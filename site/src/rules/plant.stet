@@ -1,4 +1,5 @@
 // One houseplant: its leaves, its roots, the bed that they're in, and the pots that it has left.
+import json { Json }
 import random
 import ./bed { Bed, Climate, Spout, ticks_per_day }
 import ./foliage { Foliage, Percent, Supply }
@@ -36,6 +37,8 @@ pub type Plant {
   // No root ever goes through the pot.
   claim @ball.fits(@bed.pot)
   claim @airless_days.size == cell_count
+
+pub Plant is Json
 
 pub fn Plant.new(name: Name, kind: Species, seed: u32, pot: Pot) -> Plant {
   claim result.bed.water.poured == 0

@@ -1,5 +1,6 @@
 // A plant's roots, as a tree of short lengths. A length starts where its parent ends, so the tree
 // can have no gaps in it as long as every parent is there.
+import json { Json }
 import ./point { Point }
 import ./pot { Pot }
 
@@ -21,6 +22,17 @@ pub data Length {
   rotted_on: Int? = none,
 }
 
+// A sill may have tens of thousands of these to save, so their fields go by one letter.
+pub Length is Json {
+  parent as "p"
+  end as "e"
+  born as "b"
+  home as "h"
+  vigor as "v"
+  circles as "c"
+  rotted_on as "r"
+}
+
 pub fn Length.is_alive(self) -> Bool { @rotted_on is none }
 
 pub type Roots { pub readonly lengths: Map<Id, Length> = Map(), next_id: Id = 1 }
@@ -31,6 +43,8 @@ pub type Roots { pub readonly lengths: Map<Id, Length> = Map(), next_id: Id = 1 
   claim every _, length in @lengths {
     if length.is_alive() { can_bear(@lengths, length.parent) }
   }
+
+pub Roots is Json
 
 fn can_bear(lengths: Map<Id, Length>, id: Id) -> Bool {
   id == stem or (lengths.get(id) is some(length) and length.is_alive())

@@ -1,4 +1,5 @@
 // The windowsill: its plants, and the routines by which they're watered while time passes.
+import json { Json }
 import ./bed { Spout }
 import ./plant { Name, Plant }
 import ./pot { Pot }
@@ -51,6 +52,7 @@ pub fn Resident.pass_day(edit self) {
 }
 
 pub data Sill { day: Int = 1, residents: List<Resident> } where 1 <= residents.size <= most_plants
+pub Sill is Json
 
 pub fn Sill.pass_day(edit self) {
   for edit resident in @residents { resident.pass_day() }

@@ -1,5 +1,6 @@
 // The account of a plant's water. Amounts are whole microliters, so nothing is lost to rounding.
 // Other files can only change them through `pour`, `move` and `lose`.
+import json { Json }
 import ./grid { cell_count }
 
 pub const per_ml = 1000
@@ -21,6 +22,8 @@ pub type Water {
   claim @stores.size == saucer + 1
   // All the water that was poured is held, drained, drunk or evaporated.
   claim @poured == @stores.sum() + @drained + @drunk + @evaporated
+
+pub Water is Json
 
 pub fn Water.new() -> Water {
   claim result.poured == 0

@@ -66,10 +66,12 @@ pub fn put_back() {
 pub fn pick(pot: Pot) { @picked = pot }
 
 pub fn repot() {
-  if home.repot(@ball, @new_pot) { leave() }
+  if not @overhang.is_empty() { return }
+  home.repot(@ball, @new_pot)
+  leave()
 }
 
-fn leave() {
+pub fn leave() {
   go_to(:look)
   @is_out = false
 }

@@ -1,13 +1,25 @@
 // The sill, which of its plants is being looked at, and the passing of time.
+import json { Json }
+import storage
 import ../rules/bed { Spout }
 import ../rules/hand_me_downs
 import ../rules/pot { Pot }
 import ../rules/roots { Roots }
-import ../rules/sill { Resident, Routine, most_plants }
+import ../rules/sill { Resident, Routine, Sill, most_plants }
 import ../rules/water { Amount }
+import ./bench
+import ./can
 
-pub var sill = hand_me_downs.first_sill()
-pub var chosen = 1
+data Saved { sill: Sill? = none, chosen: Int = 1 }
+Saved is Json
+
+live saved = storage.slot("time-to-repot", Saved {}, on.outside_change: follow_other_tab())
+
+// A sill is too large to save at every change, so this is a working copy.
+pub var sill = @saved.value.sill else hand_me_downs.first_sill()
+pub var chosen = @saved.value.chosen.clamp(0, @sill.residents.size - 1)
+var unsaved_changes = 0
+
 pub live plant = @sill.residents[@chosen].plant
 pub live routine = @sill.residents[@chosen].routine
 
@@ -16,6 +28,7 @@ pub fn choose(index: Int) { @chosen = index.clamp(0, @sill.residents.size - 1) }
 pub fn adopt(resident: Resident) {
   if @sill.residents.size >= most_plants { return }
   @sill.residents.push(resident)
+  @unsaved_changes += 1
   choose(@sill.residents.size - 1)
 }
 
@@ -24,14 +37,20 @@ pub fn give_away(seed: u32) {
   index = @sill.residents.find_where(resident => resident.plant.seed == seed) else return
   if @sill.residents.size == 1 { return }
   _ = @sill.residents.remove(index)
+  @unsaved_changes += 1
   choose(@chosen)
 }
 
-pub fn water_plant(spout: Spout, ml: Amount) { @sill.residents[@chosen].plant.water(spout, ml) }
-pub fn empty_saucer() { @sill.residents[@chosen].plant.empty_saucer() }
-pub fn put_back(ball: Roots) { _ = @sill.residents[@chosen].plant.put_back(ball) }
-pub fn repot(ball: Roots, pot: Pot) -> Bool { @sill.residents[@chosen].plant.repot(ball, pot) }
-pub fn set_routine(changed: Routine) { @sill.residents[@chosen].routine = changed }
+pub fn water_plant(spout: Spout, ml: Amount) { tend(resident => resident.plant.water(spout, ml)) }
+pub fn empty_saucer() { tend(resident => resident.plant.empty_saucer()) }
+pub fn set_routine(changed: Routine) { tend(resident => resident.routine = changed) }
+pub fn put_back(ball: Roots) { tend(resident => _ = resident.plant.put_back(ball)) }
+pub fn repot(ball: Roots, pot: Pot) { tend(resident => _ = resident.plant.repot(ball, pot)) }
+
+fn tend(change: fn(edit Resident)) {
+  change(edit @sill.residents[@chosen])
+  @unsaved_changes += 1
+}
 
 // The days go by one at a time, so that the leaves can be watched. A second wait follows the first.
 pub action pass_days(count: Int) {
@@ -39,6 +58,38 @@ pub action pass_days(count: Int) {
 
   for _ in 0..count {
     @sill.pass_day()
+    @unsaved_changes += 1
     await sleep(if count > 7 { 110ms } else { 220ms })
   }
+}
+
+fn save() {
+  if @unsaved_changes == 0 { return }
+  @saved.set(Saved { sill: @sill, chosen: @chosen })
+  @unsaved_changes = 0
+}
+
+task save_when_quiet {
+  restart on @unsaved_changes
+
+  await sleep(600ms)
+  save()
+}
+
+task save_on_leaving {
+  loop {
+    await Window.wait_for(["pagehide", "visibilitychange", "blur"])
+    save()
+  }
+}
+
+// The latest save wins, so whatever this tab was in the middle of is dropped.
+fn follow_other_tab() {
+  theirs = @saved.value.sill else return
+  pass_days.stop()
+  can.put_down()
+  bench.leave()
+  @sill = theirs
+  @unsaved_changes = 0
+  choose(@chosen)
 }

@@ -1,0 +1,68 @@
+import test_tabs { BrowserTab, wait }
+import ../helpers { open_page, text_of }
+
+with test_tabs
+
+fn reading(tab: BrowserTab) -> Text {
+  tab.click("Tip it out")
+  found = text_of(tab, ".figures dd, .pots li, .ledger b")
+  tab.click("Slide it back in")
+  found
+}
+
+test "the sill is the same after a reload, even straight after a change" {
+  set_time_limit(120s)
+  tab = open_page()
+  tab.click("Monty")
+  tab.click("Wait a day")
+  tab.click("Tip it out")
+  tab.click("New pot")
+  tab.click("Repot")
+  before = reading(tab)
+  tab.click("Below")
+  tab.reload()
+  expect text_of(tab, ".date") == "Day 2 spring" and reading(tab) == before
+  expect tab.attribute("Below", "aria-pressed") == some("true")
+}
+
+test "work on the bench is dropped by a reload" {
+  set_time_limit(120s)
+  tab = open_page()
+  before = reading(tab)
+  tab.click("Tip it out")
+  tab.click("Tease and trim")
+  tab.click("Slice off the bottom")
+  wait(1s)
+  tab.reload()
+  expect reading(tab) == before
+}
+
+test "a save whose water doesn't add up, or whose roots float free, isn't believed" {
+  set_time_limit(120s)
+  tab = open_page()
+  tab.click("Wait a day")
+  wait(1s)
+  text = tab.stored(:local, "time-to-repot") else panic("the sill has been saved")
+  damaged = if each(true, false) {
+    text.replace(`"poured":`, `"poured":1`)
+  } else {
+    text.replace(`[[1,{"p":0,`, `[[1,{"p":99999,`)
+  }
+
+  expect damaged != text
+  tab.store(:local, "time-to-repot", damaged)
+  tab.reload()
+  expect text_of(tab, ".date") == "Day 1 spring"
+}
+
+test "a tab follows another's changes, and doesn't put a stale root ball over them" {
+  set_time_limit(120s)
+  first = open_page()
+  second = open_page()
+  first.click("Tip it out")
+  second.click("Give it away")
+  second.click("Give away")
+  wait(1s)
+  expect text_of(first, "h2") == "Monty" and not first.is_visible("Slide it back in")
+  expect reading(first) == reading(second)
+}
