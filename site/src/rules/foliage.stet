@@ -80,9 +80,11 @@ pub table Clue | sign: Str                        | meaning: Str {
   content      | "The leaves are firm and green." | "Whatever is going on down there, it suits them."
 }
 
+pub fn Foliage.is_drooping(self) -> Bool { @turgor < drooping_below }
+
 pub fn Foliage.clues(self) -> List<Clue> {
   var found = List<Clue>()
-  if @turgor < drooping_below { found.push(:drooping) }
+  if @is_drooping() { found.push(:drooping) }
   if @leaves.any(leaf => leaf.yellow >= 25) { found.push(:yellowing) }
   if @leaves.last()?.is_stunted == some(true) { found.push(:stunted) }
   if @leaves.any(leaf => leaf.scorch >= 15) { found.push(:scorched) }

@@ -54,7 +54,17 @@ pub fn Resident.pass_day(edit self) {
 pub data Sill { day: Int = 1, residents: List<Resident> } where 1 <= residents.size <= most_plants
 pub Sill is Json
 
-pub fn Sill.pass_day(edit self) {
-  for edit resident in @residents { resident.pass_day() }
+// Returns the names of the plants that began to droop today, and have no routine to rescue them.
+pub fn Sill.pass_day(edit self) -> List<Text> {
+  var wilting = List<Text>()
+  for edit resident in @residents {
+    was_drooping = resident.plant.foliage.is_drooping()
+    resident.pass_day()
+    if resident.plant.foliage.is_drooping() and not was_drooping and not resident.routine.is_on {
+      wilting.push(resident.plant.name)
+    }
+  }
+
   @day += 1
+  wilting
 }

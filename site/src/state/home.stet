@@ -1,6 +1,7 @@
 // The sill, which of its plants is being looked at, and the passing of time.
 import json { Json }
 import storage
+import widgets/toasts
 import ../rules/bed { Spout }
 import ../rules/hand_me_downs
 import ../rules/pot { Pot }
@@ -52,13 +53,16 @@ fn tend(change: fn(edit Resident)) {
   @unsaved_changes += 1
 }
 
-// The days go by one at a time, so that the leaves can be watched. A second wait follows the first.
+// The days go by one at a time, so that the leaves can be watched. A second wait follows the first,
+// and they all end early if a plant needs the player.
 pub action pass_days(count: Int) {
   queue if running
 
   for _ in 0..count {
-    @sill.pass_day()
+    wilting = @sill.pass_day()
     @unsaved_changes += 1
+    for name in wilting { toasts.show("{name} has begun to droop.", kind: :warning) }
+    if not wilting.is_empty() { pass_days.stop() }
     await sleep(if count > 7 { 110ms } else { 220ms })
   }
 }

@@ -1,5 +1,6 @@
 import test_tabs { css, wait }
 import ../helpers { open_page, press_canvas, text_of }
+import ../rules/hand_me_downs
 
 with test_tabs
 
@@ -60,6 +61,7 @@ test "a press on a neighbor chooses it without watering it" {
 
 test "waits add up, and Stop ends them all" {
   tab = open_page()
+  tab.click("Repeat this")
   tab.click("A week")
   tab.click("Wait a day")
   wait(5s)
@@ -70,6 +72,22 @@ test "waits add up, and Stop ends them all" {
   tab.click("Stop")
   wait(9s)
   expect text_of(tab, ".date") == "Day 12 spring"
+}
+
+test "waiting ends on the day that a plant with no routine begins to droop" {
+  set_time_limit(120s)
+  var penny = copy hand_me_downs.first_sill().residents[1].plant, day = 1
+  while penny.foliage.turgor >= 75 {
+    penny.pass_day()
+    day += 1
+  }
+
+  tab = open_page()
+  tab.click("A month")
+  tab.click("A month")
+  wait(4s)
+  expect tab.is_visible("Old Penny has begun to droop.") and tab.is_disabled("Stop")
+  expect text_of(tab, ".date") == "Day {day} spring"
 }
 
 test "a routine waters while time passes" {
