@@ -18,7 +18,19 @@ body { background: var(--paper) }
 
 .stage { position: relative; overflow: hidden; user-select: none }
 .stage canvas { position: absolute; inset: 0; width: 100%; height: 100%; touch-action: none; cursor: pointer }
-.stage h1 { position: absolute; top: 1rem; left: 1.4rem; margin: 0; color: #27372c; pointer-events: none }
+.stage > header {
+  position: absolute;
+  top: 0.8rem;
+  left: 0.8rem;
+  display: flex;
+  align-items: center;
+  padding: 0.2rem 0.3rem 0.2rem 0.9rem;
+  border-radius: 14px;
+  background: var(--paper);
+  box-shadow: 0 2px 14px #3a241033;
+}
+
+.stage h1 { margin: 0 0.5rem 0 0; font-size: 1.35rem }
 
 .overlay {
   position: absolute;
@@ -80,7 +92,6 @@ body { background: var(--paper) }
 
 /* The bench */
 
-.on-bench .stage h1 { color: #f1e9d2 }
 .stage .tool-turn { cursor: ew-resize }
 .stage .tool-tease { cursor: grab }
 .stage .tool-snip { cursor: crosshair }
@@ -130,6 +141,11 @@ body { background: var(--paper) }
 .panel [role="tab"] { white-space: nowrap }
 .dot { display: inline-block; width: 0.5rem; height: 0.5rem; border-radius: 50%; background: var(--tone) }
 .comings-and-goings { justify-content: space-between; margin: auto -0.7rem -0.5rem }
+.welcome { padding: 0.8rem 1rem; border: 1px dashed var(--primary); border-radius: 10px; font: 1.02rem/1.45 var(--font-heading) }
+.help { width: 34rem; background: var(--paper) }
+.help dt { margin-top: 0.8rem; font-weight: 600 }
+.help dd { margin: 0 }
+.help footer { margin-top: 1rem; text-align: end }
 .cutting { width: 28rem; background: var(--paper) }
 .cutting .sheet { gap: 0.9rem; overflow: visible; padding: 0 }
 .cutting footer { display: flex; justify-content: end; gap: 0.5rem; margin-top: 0.9rem }
@@ -142,7 +158,9 @@ body { background: var(--paper) }
   .sheet { padding: 0.8rem 1rem }
   .panel > footer, .fit { min-height: 0; padding: 0.4rem 1rem }
   .toasts { --toasts-inset: 0.5rem 0.5rem auto auto }
-  .stage h1 { top: 0.6rem; left: 0.9rem; font-size: 1.25rem }
+  .stage > header { top: 0.4rem; left: 0.4rem; padding-block: 0 }
+  .stage h1 { font-size: 1rem }
+  .hint { font-size: 0.72rem }
   .bar { gap: 0.25rem; padding: 0.25rem }
   .bar button { padding-inline: 0.5rem }
   .date { min-width: 3.2rem; font-size: 0.75rem; line-height: 1.15 }

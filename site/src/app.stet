@@ -1,3 +1,4 @@
+import icons { Icon }
 import widgets/dialog
 import widgets/shortcuts { Command }
 import widgets/toasts
@@ -5,6 +6,7 @@ import ./state/bench
 import ./state/hand
 import ./views/bench_panel { BenchControls, BenchPanel }
 import ./views/calendar { Calendar }
+import ./views/help { Help }
 import ./views/sill_panel { SillPanel }
 import ./views/stage { Stage }
 
@@ -29,6 +31,7 @@ fn run(shortcut: Shortcut) {
 }
 
 view Page() {
+  var shows_help = false
   var listener = shortcuts.Listener()
 
   <main
@@ -38,7 +41,25 @@ view Page() {
   >
     <div class="stage">
       <Stage/>
-      <h1>"Time to Repot"</h1>
+      <header>
+        <h1>"Time to Repot"</h1>
+        <button
+          class="ghost icon"
+          aria-label="How to play"
+          title="How to play"
+          on.click={@shows_help = true}
+        >
+          <Icon name={icons.circle_question_mark}/>
+        </button>
+        <button
+          class="ghost icon"
+          aria-label="Save a picture"
+          title="Save a picture"
+          on.click={await stage.save_picture()}
+        >
+          <Icon name={icons.camera}/>
+        </button>
+      </header>
       <div class="overlay">
         if bench.is_out { <BenchControls/> } else { <Calendar/> }
       </div>
@@ -46,6 +67,7 @@ view Page() {
     <aside class="panel">
       if bench.is_out { <BenchPanel/> } else { <SillPanel/> }
     </aside>
+    if @shows_help { <Help on.close={@shows_help = false}/> }
     <dialog.ConfirmDialog/>
     <toasts.ToastList/>
   </main>

@@ -8,15 +8,15 @@ import ./pen { Color, Pen, fill_oval, gradient, rgb, scatter }
 
 const golden_angle = 2.39996
 
-// A usual leaf's stalk and blade in millimeters, how far old stalks lean in radians, and how far
-// the blade nods beyond that.
-data Build { stalk: F64, blade: F64, lean: F64, nod: F64, green: Int }
+// A usual leaf's stalk and blade in millimeters, how far old stalks lean in radians, how much
+// further they flop in a drought, and how far the blade nods beyond its stalk.
+data Build { stalk: F64, blade: F64, lean: F64, flop: F64, nod: F64, green: Int }
 
 table build_of(kind: Species) -> Build {
-  :pilea       => Build { stalk: 88.0, blade: 38.0, lean: 1.45, nod: 0.6, green: 0x4f9a45 }
-  :peace_lily  => Build { stalk: 74.0, blade: 84.0, lean: 0.8, nod: 0.75, green: 0x2f7a45 }
-  :monstera    => Build { stalk: 118.0, blade: 74.0, lean: 0.95, nod: 1.5, green: 0x27794c }
-  :snake_plant => Build { stalk: 2.0, blade: 150.0, lean: 0.3, nod: 0.0, green: 0x336b48 }
+  :pilea       => Build { stalk: 88.0, blade: 38.0, lean: 1.45, flop: 1.1, nod: 0.6, green: 0x4f9a45 }
+  :peace_lily  => Build { stalk: 74.0, blade: 84.0, lean: 0.8, flop: 1.35, nod: 0.75, green: 0x2f7a45 }
+  :monstera    => Build { stalk: 118.0, blade: 74.0, lean: 0.95, flop: 0.85, nod: 1.5, green: 0x27794c }
+  :snake_plant => Build { stalk: 2.0, blade: 150.0, lean: 0.3, flop: 0.45, nod: 0.0, green: 0x336b48 }
 }
 
 // The right half of a blade that joins its stalk at (0, 0) and points up.
@@ -71,7 +71,7 @@ fn draw_leaf(pen: Pen, kind: Species, placing: Placing, pose: Pose) {
   sway = 0.014 * (pose.seconds * 0.9 + F64(leaf.number) * 1.7).sin()
   limpness = max(pose.droop, F64(leaf.yellow) / 220.0) * (0.6 + 0.4 * maturity)
   lean =
-    side * build.lean * (0.25 + 0.75 * maturity) + outward * limpness * build.lean * 0.85 + sway
+    side * build.lean * (0.25 + 0.75 * maturity) + outward * limpness * build.flop + sway
   stalk = build.stalk * size * (0.8 + 0.35 * scatter(leaf.number))
     * (1.0 - 0.5 * max(nearness, 0.0) * maturity)
   base = Flat {

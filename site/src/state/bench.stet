@@ -19,6 +19,7 @@ pub table Lens | label: Str {
 }
 
 pub var is_out = false
+pub var has_been_used = false
 pub var step = Step.look
 pub var lens = Lens.roots
 
@@ -54,6 +55,7 @@ pub fn tip_out() {
   @degrees = 0.0
   go_to(:look)
   @is_out = true
+  @has_been_used = true
 }
 
 // Roots that have been teased beyond the pot's wall are trimmed off.

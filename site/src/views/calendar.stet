@@ -8,7 +8,7 @@ pub view Calendar() {
     if can.pour is some(pour) {
       "{pour.ml} ml {if pour.spout == :below { "into the saucer" } else { "from above" }}"
     } else {
-      "Hold on the plant to water it, or on its saucer."
+      "Press and hold on the plant or its saucer to pour."
     }
   </p>
   <div class="bar">

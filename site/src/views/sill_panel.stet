@@ -26,6 +26,12 @@ pub view SillPanel() {
   </tabs.Tabs>
   <tabs.Panel id="plants" class="sheet">
     <Care/>
+    if home.sill.day == 1 and not bench.has_been_used {
+      <p class="welcome">
+        "A friend has left you some houseplants. Their roots have taken the shape of every pot that they've lived in. "
+        <strong>"Tip one out to see."</strong>
+      </p>
+    }
     <div class="row comings-and-goings">
       <button class="ghost" disabled={@count >= most_plants} on.click={@is_adding = true}>
         <Icon name={icons.sprout}/>
@@ -39,7 +45,7 @@ pub view SillPanel() {
   <footer>
     <button
       class="primary"
-      autofocus={bench.interruptions > 0}
+      autofocus={bench.has_been_used}
       on.click={if is_first_click(event) { bench.tip_out() }}
     >
       <Icon name={icons.shovel}/>"Tip it out"

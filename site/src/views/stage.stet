@@ -101,8 +101,16 @@ task cancel_on_leaving {
   }
 }
 
+pub fn save_picture() {
+  canvas = document.element("canvas#scene")
+  name = "{home.plant.name}, day {home.sill.day}.png"
+  picture = await canvas.blob("image/png") else return
+  Files.download(File([picture], name, type: "image/png"))
+}
+
 pub view Stage() {
   <canvas
+    id="scene"
     role="img"
     class={if bench.is_out { "tool-{hand.tool.name}" } else { "tool-can" }}
     aria-label={if bench.is_out { bench_scene.description } else { sill_scene.description }}
