@@ -70,8 +70,7 @@ fn draw_leaf(pen: Pen, kind: Species, placing: Placing, pose: Pose) {
   outward = if side < 0.0 { -1.0 } else { 1.0 }
   sway = 0.014 * (pose.seconds * 0.9 + F64(leaf.number) * 1.7).sin()
   limpness = max(pose.droop, F64(leaf.yellow) / 220.0) * (0.6 + 0.4 * maturity)
-  lean =
-    side * build.lean * (0.25 + 0.75 * maturity) + outward * limpness * build.flop + sway
+  lean = side * build.lean * (0.25 + 0.75 * maturity) + outward * limpness * build.flop + sway
   stalk = build.stalk * size * (0.8 + 0.35 * scatter(leaf.number))
     * (1.0 - 0.5 * max(nearness, 0.0) * maturity)
   base = Flat {

@@ -45,6 +45,9 @@ pub fn Foliage.pass_day(edit self, kind: Species, supply: Supply) {
   }
 
   if @turgor >= drooping_below and not supply.is_suffocating { @bud += 13 }
+
+  // A plant that has been given room is quick to show it.
+  if @has_stunted_growth() and not supply.is_pot_bound { @bud = max(@bud, 90) }
   if @bud >= 100 { @open_bud(kind, supply) }
 }
 
@@ -80,13 +83,14 @@ pub table Clue | sign: Str                        | meaning: Str {
   content      | "The leaves are firm and green." | "Whatever is going on down there, it suits them."
 }
 
+fn Foliage.has_stunted_growth(self) -> Bool { @leaves.last()?.is_stunted else false }
 pub fn Foliage.is_drooping(self) -> Bool { @turgor < drooping_below }
 
 pub fn Foliage.clues(self) -> List<Clue> {
   var found = List<Clue>()
   if @is_drooping() { found.push(:drooping) }
   if @leaves.any(leaf => leaf.yellow >= 25) { found.push(:yellowing) }
-  if @leaves.last()?.is_stunted == some(true) { found.push(:stunted) }
+  if @has_stunted_growth() { found.push(:stunted) }
   if @leaves.any(leaf => leaf.scorch >= 15) { found.push(:scorched) }
   if found.is_empty() { [:content] } else { found }
 }

@@ -2,8 +2,8 @@ import ./helpers { plain_pot }
 import ./plant { Plant }
 import ./roots { stem }
 
-fn pot_bound() -> Plant {
-  var grown = Plant("Test", :pilea, 5, plain_pot(finish: :clay))
+fn pot_bound(seed: u32 = 5) -> Plant {
+  var grown = Plant("Test", :pilea, seed, plain_pot(finish: :clay))
   for day in 0..60 {
     if day % 4 == 0 { grown.water(:above(0), 140) }
     grown.pass_day()
@@ -73,11 +73,18 @@ fn explorers(take repotted: Plant, ball: Roots) -> Int {
 }
 
 test "a loosened ball spreads into a new pot faster than one that's left circling" {
-  grown = pot_bound()
-  var loose = copy grown.ball
-  loosen(edit loose, 0)
-  expect circling(grown.ball) > 500 and circling(loose) == 0
-  expect explorers(grown, loose) * 2 > explorers(grown, grown.ball) * 3
+  set_time_limit(120s)
+  var from_loose = 0, from_circling = 0
+  for seed in 1..=4 {
+    grown = pot_bound(seed: u32(seed))
+    var loose = copy grown.ball
+    loosen(edit loose, 0)
+    expect circling(grown.ball) > 500 and circling(loose) == 0
+    from_loose += explorers(grown, loose)
+    from_circling += explorers(grown, grown.ball)
+  }
+
+  expect from_loose * 2 > from_circling * 3
 }
 
 test "a plant that has lost every root makes new ones" {

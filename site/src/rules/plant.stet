@@ -69,8 +69,6 @@ pub fn Plant.days_in(self, home: Int) -> Int {
 
 pub fn Plant.days_since_watering(self) -> Int? { @age - try @watered_on }
 
-pub fn Plant.is_pot_bound(self) -> Bool { @ball.lengths.size * 100 >= @bed.pot.girth.room * 97 }
-
 pub fn Plant.water(edit self, spout: Spout, ml: Amount) {
   claim @bed.water.poured == old @bed.water.poured + ml * per_ml
 
@@ -131,7 +129,7 @@ pub fn Plant.pass_day(edit self) {
   supply = Supply {
     quenched,
     is_suffocating: @is_suffocating(crowds),
-    is_pot_bound: @is_pot_bound(),
+    is_pot_bound: @bed.pot.is_filled_by(@ball.lengths.size),
     living_roots: crowds.sum(),
   }
 

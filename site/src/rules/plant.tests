@@ -59,3 +59,15 @@ test "a pot that's too shallow is refused, and a larger one takes the ball and i
   expect plant.repot(ball, plain_pot(girth: :medium))
   expect plant.bed.water.held() == held and plant.pots().map(pot => pot.girth) == [:small, :medium]
 }
+
+test "old roots stay just where they grew, and the leaves soon show that there's room again" {
+  var plant = kept(:pilea, plain_pot(finish: :clay), :above(0), 140, 4, 85)
+  old_ball = copy plant.ball
+  expect plant.repot(old_ball, plain_pot(shape: :jar, girth: :large))
+  plant.water(:above(0), 700)
+  for _ in 0..3 { plant.pass_day() }
+  expect plant.foliage.clues() == [:content]
+  for _ in 0..14 { plant.pass_day() }
+  expect plant.ball.lengths.size > old_ball.lengths.size + 300
+  for id, length in old_ball.lengths { expect plant.ball.lengths.get(id)?.end == some(length.end) }
+}

@@ -97,6 +97,8 @@ pub fn Pot.keeps(self) -> Int {
   total
 }
 
+pub fn Pot.is_filled_by(self, lengths: Int) -> Bool { lengths * 100 >= @girth.room * 97 }
+
 pub fn Pot.saucer_volume(self) -> Int { @volume() * 3 / 10 }
 
 pub fn Pot.next_size_up(self) -> Pot {

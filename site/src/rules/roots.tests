@@ -27,3 +27,20 @@ test "rot kills what's beyond it, and nothing sprouts from the dead" {
   roots.sprout(Length { parent: 42, end: point.down })
   expect roots.lengths.size == 5 and roots.living_count() == 3
 }
+
+test "a cut agrees with walking from each length to the stem" (parents: List<u8>, cut_at: u8) {
+  var roots = Roots()
+  for count, parent in parents {
+    roots.sprout(Length { parent: Int(parent) % (count + 1), end: point.down })
+  }
+
+  cut = Int(cut_at) % (parents.size + 1) + 1
+  survivors = roots.ids().filter(id => {
+    var at = id
+    while at != stem and at != cut { at = roots.lengths.get(at)?.parent else stem }
+    at == stem
+  })
+
+  roots.cut(Set.of([cut]))
+  expect roots.ids() == survivors
+}

@@ -44,8 +44,8 @@ pub table Finding | title: Str          | cause: Str {
   bare            | "Hardly any roots." | "Keep it just damp, and it will make more."
   bound           | "Pot-bound."        | "There's no room left for new roots."
   rotting         | "Rot."              | "The gray roots drowned in mix that had no air."
-  shallow         | "Shallow."          | "The bottom of the pot was too dry, or too wet, to be worth the trip."
-  deep            | "Deep."             | "The roots went down after the damp."
+  shallow         | "Shallow."          | "Most roots are near the top. They won't go down into dust or mud."
+  deep            | "Deep."             | "Most roots are near the bottom, where the damp lasts longest."
   leaning_left    | "Lopsided."         | "The roots found more to like on the left."
   leaning_right   | "Lopsided."         | "The roots found more to like on the right."
   even            | "Well spread."      | "The roots found damp and air all through the pot."
@@ -53,7 +53,7 @@ pub table Finding | title: Str          | cause: Str {
 
 pub fn Survey.findings(self, pot: Pot) -> List<Finding> {
   var found = List<Finding>()
-  if @room_percent(pot) >= 97 { found.push(:bound) }
+  if pot.is_filled_by(@living + @rotten) { found.push(:bound) }
   if @rotten_percent() >= 3 { found.push(:rotting) }
   if @living < 60 { return found + [:bare] }
 

@@ -47,7 +47,7 @@ pub data Offcuts { ball: Roots, ids: Set<Id> }
 pub var offcuts: Offcuts? = none
 
 pub fn tip_out() {
-  home.pass_days.stop()
+  home.stop_waiting()
   can.put_down()
   @ball = home.plant.ball
   @history.clear()

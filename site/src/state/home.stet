@@ -53,17 +53,22 @@ fn tend(change: fn(edit Resident)) {
   @unsaved_changes += 1
 }
 
-// The days go by one at a time, so that the leaves can be watched. A second wait follows the first,
-// and they all end early if a plant needs the player.
-pub action pass_days(count: Int) {
-  queue if running
+pub var days_to_wait = 0
 
-  for _ in 0..count {
+pub fn wait_for(days: Int) { @days_to_wait += days }
+pub fn stop_waiting() { @days_to_wait = 0 }
+
+// The days go by one at a time, so that the leaves can be watched, and stop if a plant needs the
+// player.
+task pass_days {
+  run while @days_to_wait > 0
+
+  loop {
     wilting = @sill.pass_day()
     @unsaved_changes += 1
     for name in wilting { toasts.show("{name} has begun to droop.", kind: :warning) }
-    if not wilting.is_empty() { pass_days.stop() }
-    await sleep(if count > 7 { 110ms } else { 220ms })
+    @days_to_wait = if wilting.is_empty() { @days_to_wait - 1 } else { 0 }
+    await sleep(if @days_to_wait > 7 { 110ms } else { 220ms })
   }
 }
 
@@ -90,7 +95,7 @@ task save_on_leaving {
 // The latest save wins, so whatever this tab was in the middle of is dropped.
 fn follow_other_tab() {
   theirs = @saved.value.sill else return
-  pass_days.stop()
+  stop_waiting()
   can.put_down()
   bench.leave()
   @sill = theirs

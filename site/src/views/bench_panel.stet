@@ -72,7 +72,7 @@ view Fit() {
     if not bench.overhang.is_empty() {
       <p class="danger">"Too tight. Trimming would take {@lost}% of the roots."</p>
       <button on.click={bench.trim(copy bench.overhang)}>"Trim to fit"</button>
-    } else if @room >= 97 {
+    } else if bench.new_pot.is_filled_by(bench.ball.lengths.size) {
       <p class="warning">"It fits, but leaves the roots no room to grow."</p>
     } else {
       <p class="success">"It fits, and the roots would use {@room}% of the room."</p>

@@ -16,12 +16,12 @@ pub view Calendar() {
     <Wait days={1} label="Wait a day"/>
     <Wait days={7} label="A week"/>
     <Wait days={30} label="A month"/>
-    <button class="ghost" disabled={not home.pass_days.running} on.click={home.pass_days.stop()}>
+    <button class="ghost" disabled={home.days_to_wait == 0} on.click={home.stop_waiting()}>
       "Stop"
     </button>
   </div>
 }
 
 view Wait(days: Int, label: Str) {
-  <button on.click={home.pass_days(days)}>{label}</button>
+  <button on.click={home.wait_for(days)}>{label}</button>
 }

@@ -5,13 +5,21 @@ pub view Help(on.close) {
     <h2>"How to play"</h2>
     <dl>
       <dt>"Water, and wait"</dt>
-      <dd>"Time passes only when you wait. Pour by hand, or have a dose repeated while you skip ahead."</dd>
+      <dd>
+        "Time passes only when you wait. Pour by hand, or have a dose repeated while you skip ahead."
+      </dd>
       <dt>"Read the leaves"</dt>
-      <dd>"They're your only clues. Roots go where there's both damp and air. They stall in dust, rot in mud, and circle when they meet the wall."</dd>
+      <dd>
+        "They're your only clues. Roots go where there's both damp and air. They stall in dust, rot in mud, and circle when they meet the wall."
+      </dd>
       <dt>"Tip it out"</dt>
-      <dd>"See what your watering has built. Tease the roots loose, trim them, and move them to a new pot. They'll keep the shape of the old one."</dd>
+      <dd>
+        "See what your watering has built. Tease the roots loose, trim them, and move them to a new pot. They'll keep the shape of the old one."
+      </dd>
       <dt>"Things to try"</dt>
-      <dd>"Give a cutting sips from above, and its twin the same from below. Water only at one rim. Leave a saucer full for a month. Grow a bowl inside an hourglass."</dd>
+      <dd>
+        "Give a cutting sips from above, and its twin the same from below. Water only at one rim. Leave a saucer full for a month. Grow a bowl inside an hourglass."
+      </dd>
     </dl>
     <footer><button class="primary" on.click={on.close()}>"Back to the plants"</button></footer>
   </dialog.Dialog>

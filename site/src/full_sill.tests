@@ -1,0 +1,41 @@
+// The most that a player can have: five plants, each of which has filled a large pot.
+import json
+import test_tabs { css, wait }
+import ./helpers { open_page, press_canvas, text_of }
+import ./rules/pot { Pot, Shape }
+import ./rules/sill { Resident, Routine, Sill }
+
+fn full_sill() -> Sill {
+  var full = Sill {
+    residents: Shape.all.map(shape => {
+      pot = Pot { shape, girth: :large, finish: :clay, layers: [:soil, :soil, :soil, :bark] }
+      Resident {
+        ..Resident("A {shape.label} plant", :pilea, 1, pot),
+        routine: Routine { is_on: true, days: 4, ml: 600 },
+      }
+    }),
+  }
+
+  for _ in 0..150 { _ = full.pass_day() }
+  full
+}
+
+test "a full sill can be tended, and fits in a browser's storage" with test_tabs {
+  set_time_limit(5m)
+  tab = open_page()
+  tab.store(:local, "time-to-repot", "\{\"sill\":{json.encode(full_sill())}}")
+  tab.click("A week")
+  wait(3s)
+  expect text_of(tab, ".date") == "Day 158 summer"
+  expect 3_000_000 < (tab.stored(:local, "time-to-repot") else "").size < 4_000_000
+
+  tab.click("Tip it out")
+  wait(2s)
+  expect tab.texts(css(".figures dd"))[1] == "100%"
+  tab.click("Tease and trim")
+  press_canvas(tab, 400.0, 450.0)
+  for step in 1..=10 { tab.point_at(css("canvas"), 400.0 - 10.0 * F64(step), 450.0) }
+  tab.pointer_up()
+  tab.click("Loosen all round")
+  expect tab.texts(css(".figures dd"))[1..3] == ["100%", "0%"]
+}
