@@ -13,6 +13,10 @@ pub fn select(ball: Roots, is_wanted: pure fn(Length) -> Bool) -> Set<Id> {
 
   var found = Set<Id>()
   for id, length in ball.lengths {
+    invariant every other, seen in ball.lengths {
+      found.has(other) == (not _rest.has(other) and is_wanted(seen))
+    }
+
     if is_wanted(length) { found.add(id) }
   }
 
@@ -79,22 +83,25 @@ pub fn tease(edit ball: Roots, held: Set<Id>, home: Int, pull: fn(Point) -> Poin
     ball.lengths.get(id)?.parent == (old ball.lengths).get(id)?.parent
   }
 
-  before = copy ball
-  for id in before.ids() {
-    length = before.lengths.get(id) else continue
-    (old_start, start) = (before.start_of(length), ball.start_of(length))
-    if start == old_start and not held.has(id) { continue }
+  // Where each length that has been moved used to end.
+  var moved = Map<Id, Point>()
+  for id in ball.ids() {
+    length = copy ball.lengths.get(id) else continue
+    if not held.has(id) and not moved.has(length.parent) { continue }
+    start = ball.start_of(length)
+    span = (length.end - (moved.get(length.parent) else start)).length()
     give = if not held.has(id) { 0.0 } else if length.home < home { woody_give } else { 1.0 }
-    wanted = length.end + pull(length.end) * give
-    end = start + (wanted - start).with_length((length.end - old_start).length())
-
-    // A root that would rise above the stem is folded down again.
-    ball.bend(
-      id,
-      (if end.y < 0.0 { Point { ..end, y: 2.0 * start.y - end.y } } else { end }).rounded(),
-    )
+    end = swing(start, length.end + pull(length.end) * give, span)
+    if end != length.end { moved[id] = length.end }
+    ball.bend(id, end)
     if held.has(id) { ball.set_tip(id, length.vigor, none) }
   }
+}
+
+// The end of a length that points at `target`. If that's above the stem, it's folded down again.
+fn swing(start: Point, target: Point, span: F64) -> Point {
+  end = start + (target - start).with_length(span)
+  (if end.y < 0.0 { Point { ..end, y: 2.0 * start.y - end.y } } else { end }).rounded()
 }
 
 // Works the circling roots loose all round the ball, and lets them hang.

@@ -63,12 +63,12 @@ pub fn stop_waiting() { @days_to_wait = 0 }
 task pass_days {
   run while @days_to_wait > 0
 
-  loop {
+  while @days_to_wait > 0 {
     wilting = @sill.pass_day()
     @unsaved_changes += 1
     for name in wilting { toasts.show("{name} has begun to droop.", kind: :warning) }
-    @days_to_wait = if wilting.is_empty() { @days_to_wait - 1 } else { 0 }
     await sleep(if @days_to_wait > 7 { 110ms } else { 220ms })
+    @days_to_wait = if wilting.is_empty() { @days_to_wait - 1 } else { 0 }
   }
 }
 

@@ -9,8 +9,8 @@ import ../paint/pottery
 import ../paint/root_ball { Showing, Strand }
 import ../rules/grooming
 import ../rules/pot { Pot }
-import ../state/bench
-import ../state/hand
+import ../state/bench { Step }
+import ../state/hand { Tool }
 import ../state/home
 import ./sill_scene
 
@@ -61,6 +61,41 @@ pub fn Motion.follow(edit self, catch_up: F64, elapsed: F64) {
   // The flourish gives way to a hand that wants to work.
   if bench.is_out and bench.step != :look { @reveal = 1.0 }
   @water += ((if bench.lens == :water { 1.0 } else { 0.0 }) - @water) * catch_up
+}
+
+// All that the picture depends on once the plant is on the bench. Thousands of roots are slow to
+// paint, so they're painted again only if this has changed.
+pub type Still {
+  numbers: List<F64>,
+  interruptions: Int,
+  pot: Pot,
+  step: Step,
+  tool: Tool,
+  hand: Flat?,
+}
+
+pub fn Motion.still(self, seen: Camera) -> Still? {
+  if @reveal < 1.0 { return none }
+  (corner, size) = (seen.to_canvas(Flat {}), seen.canvas)
+  numbers: List<F64> = [
+    corner.x,
+    corner.y,
+    size.x,
+    size.y,
+    seen.zoom(),
+    @water,
+    min(@fall, 1.0),
+    bench.degrees,
+    F64(bench.age_shown),
+  ]
+  Still {
+    numbers: numbers.map(number => number.round_to(3)),
+    interruptions: bench.interruptions,
+    pot: bench.new_pot,
+    step: bench.step,
+    tool: hand.tool,
+    hand: hand.place,
+  }
 }
 
 // How much of the room the bench hides.

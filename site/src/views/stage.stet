@@ -20,6 +20,7 @@ live wanted_frame = if bench.is_out { bench_scene.frame } else { sill_scene.fram
 fn animate(canvas: HTMLCanvasElement) {
   pen = canvas.get_context("2d") else return
   var frame = @wanted_frame, on_sill = sill_scene.Motion {}, on_bench = bench_scene.Motion {}
+  var painted: bench_scene.Still? = none
   var last_frame = await Window.next_frame()
   loop {
     now = await Window.next_frame()
@@ -41,6 +42,9 @@ fn animate(canvas: HTMLCanvasElement) {
     size = Flat { x: max(F64(canvas.client_width), 1.0), y: max(F64(canvas.client_height), 1.0) }
     seen = Camera { frame, canvas: size }
     @view = seen
+    still = on_bench.still(seen)
+    if still is not none and still == painted { continue }
+    painted = still
     aim_pen(pen, canvas, seen)
     if on_bench.cover() < 1.0 { sill_scene.paint(pen, seen, on_sill) }
     if on_bench.cover() > 0.0 {
