@@ -1,4 +1,4 @@
-import test_tabs { BrowserTab, css, open_blank_tab, wait }
+import test_tabs { BrowserTab, TestColor, css, open_blank_tab, wait }
 
 // The canvas is then 900 pixels wide and 800 high. Few frames are painted, to keep tests quick.
 pub fn open_page() -> BrowserTab {
@@ -12,6 +12,19 @@ pub fn open_page() -> BrowserTab {
 }
 
 pub fn text_of(tab: BrowserTab, selector: Str) -> Text { tab.texts(css(selector)).join(" | ") }
+
+// How many of 40 pixels along a line of the next frame have a color that's being looked for.
+pub fn count_pixels(tab: BrowserTab, from: (F64, F64), to: (F64, F64), is_wanted: fn(TestColor) -> Bool) -> Int {
+  wait(400ms)
+  var found = 0
+  for step in 0..40 {
+    share = F64(step) / 39.0
+    (x, y) = (from.0 + (to.0 - from.0) * share, from.1 + (to.1 - from.1) * share)
+    if is_wanted(tab.color_at(css("canvas"), x, y)) { found += 1 }
+  }
+
+  found
+}
 
 pub fn press_canvas(tab: BrowserTab, x: F64, y: F64) {
   tab.point_at(css("canvas"), x, y)

@@ -64,3 +64,11 @@ fn draw_stream(pen: Pen, from: Flat, to: Flat, seconds: F64) {
     fill_oval(pen, to + leap, 1.0, 1.2, "rgb(170 220 245 / {(1.0 - flight).round_to(2)})")
   }
 }
+
+test "the can pours where the pointer is" {
+  pot = Pot { shape: :classic, girth: :small, finish: :clay, layers: [:soil; 4] }
+  expect spout_at(pot, Flat { x: -18.0, y: -40.0 }) == some(:above(-50))
+  expect target(pot, :above(-50)).x == -18.0
+  expect spout_at(pot, Flat { x: 70.0 }) == some(:above(100))
+  expect spout_at(pot, Flat { y: 80.0 }) == some(:below) and spout_at(pot, Flat { x: 90.0 }) is none
+}

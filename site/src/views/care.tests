@@ -1,30 +1,47 @@
-import test_tabs { css, wait }
-import ../helpers { open_page, press_canvas, text_of }
+import test_tabs { BrowserTab, css, wait }
+import ../helpers { count_pixels, open_page, press_canvas, text_of }
 import ../rules/hand_me_downs
 
 with test_tabs
 
+// Lily's leaves reach this high only when they stand up.
+fn high_leaves(tab: BrowserTab) -> Int {
+  count_pixels(
+    tab,
+    (350.0, 200.0),
+    (550.0, 200.0),
+    color => color.g < 170 and color.g > color.r + 25,
+  )
+}
+
+fn saucer_water(tab: BrowserTab) -> Int {
+  count_pixels(tab, (325.0, 580.0), (325.0, 630.0), color => color.b > color.r + 50)
+}
+
 test "a drooping plant perks up the day after it's watered" {
+  set_time_limit(120s)
   tab = open_page()
   expect text_of(tab, ".clues strong") == "New leaves are small and pale."
   tab.click("Lily")
-  expect text_of(tab, ".clues strong") == "The leaves are drooping."
+  expect text_of(tab, ".clues strong") == "The leaves are drooping." and high_leaves(tab) == 0
   tab.click("Above")
   tab.type("How much to pour", "150")
   tab.click("Pour 150 ml")
   expect text_of(tab, ".last-watered") == "Watered today"
   tab.click("Wait a day")
   wait(1s)
-  expect text_of(tab, ".clues strong") == "The leaves are firm and green."
+  expect text_of(tab, ".clues strong") == "The leaves are firm and green." and high_leaves(tab) > 3
   expect text_of(tab, ".last-watered") == "Watered 1 day ago"
 }
 
 test "water from below stands in the saucer until it's emptied" {
+  set_time_limit(120s)
   tab = open_page()
   tab.click("Lily")
   tab.click("Pour 90 ml")
+  expect saucer_water(tab) > 3
   tab.click("Empty saucer (90 ml)")
-  expect tab.is_disabled("The saucer is dry")
+  expect tab.is_disabled("The saucer is dry") and saucer_water(tab) == 0
 }
 
 test "holding the pointer on the saucer pours until it's let go" {

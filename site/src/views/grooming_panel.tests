@@ -1,5 +1,5 @@
 import test_tabs { BrowserTab, css, wait }
-import ../helpers { open_page, press_canvas, text_of }
+import ../helpers { count_pixels, open_page, press_canvas, text_of }
 
 with test_tabs
 
@@ -44,8 +44,28 @@ test "what's about to be cut is drawn in red" {
 }
 
 fn red_pixels(tab: BrowserTab) -> Int {
-  colors = List.filled_by(30, step => tab.color_at(css("canvas"), 450.0, 300.0 + 7.0 * F64(step)))
-  colors.count(color => color.r > 100 and color.r > color.g * 2)
+  count_pixels(
+    tab,
+    (450.0, 300.0),
+    (450.0, 510.0),
+    color => color.r > 100 and color.r > color.g * 2,
+  )
+}
+
+test "teased roots follow the hand, even when the ball has been turned round" {
+  set_time_limit(120s)
+  tab = at_the_bench("Tease")
+  tab.click("Look")
+  tab.type("Turn the root ball", "180")
+  tab.click("Tease and trim")
+  expect roots_left_of_the_pot(tab) == 0
+  press_canvas(tab, 200.0, 400.0)
+  for step in 1..=12 { tab.point_at(css("canvas"), 200.0 - 12.0 * F64(step), 400.0) }
+  expect roots_left_of_the_pot(tab) > 0
+}
+
+fn roots_left_of_the_pot(tab: BrowserTab) -> Int {
+  count_pixels(tab, (125.0, 340.0), (125.0, 460.0), color => color.r > 90 and color.r > color.b)
 }
 
 test "a snip that's interrupted cuts nothing" {

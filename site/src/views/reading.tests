@@ -1,5 +1,5 @@
 import test_tabs { BrowserTab, css, wait }
-import ../helpers { open_page, press_canvas, text_of }
+import ../helpers { count_pixels, open_page, press_canvas, text_of }
 import ../rules/hand_me_downs
 
 with test_tabs
@@ -71,9 +71,20 @@ test "tipping a plant out stops the days" {
 
 // How many of some points down the canvas show a bright root.
 fn root_pixels(tab: BrowserTab, x: F64) -> Int {
-  List
-    .filled_by(60, step => tab.color_at(css("canvas"), x, 260.0 + 6.0 * F64(step)))
-    .count(color => color.r > 70)
+  count_pixels(tab, (x, 260.0), (x, 614.0), color => color.r > 70)
+}
+
+test "the first pot's roots are drawn in its own color, inside the second's" {
+  set_time_limit(120s)
+  tab = open_page()
+  tab.click("Tip it out")
+  expect amber_pixels(tab, 400.0) > 5
+    and amber_pixels(tab, 220.0) == 0
+    and root_pixels(tab, 220.0) > 3
+}
+
+fn amber_pixels(tab: BrowserTab, x: F64) -> Int {
+  count_pixels(tab, (x, 260.0), (x, 540.0), color => color.r > color.b + 70)
 }
 
 test "lopsided roots are drawn on their own side, until the ball is turned or rewound" {
