@@ -23,7 +23,7 @@ You start with three hand-me-down plants, and the sill has room for five.
 
 | Rule | Proved | Only tested |
 |-|-|-|
-| All water poured is held, drained, drunk or evaporated. | The four add up to what was poured, to the microliter, whatever is done. A watering adds exactly its dose to that total, and waiting and repotting add nothing. The rounded figures add up too, and each is within a milliliter. | That the page shows each figure under its own name. |
+| All water poured is held, drained, drunk or evaporated. | The four add up to what was poured, to the microliter, whatever is done. A watering adds exactly its dose to that total, and neither a passing day nor a new pot adds anything. The rounded figures add up too, and each is within a milliliter. | That the page shows each figure under its own name. |
 | Every living root stays connected to the stem. | Every length has its parent, and a living one reaches the stem through living root alone. | That the roots are drawn where they are. |
 | Cutting a root removes everything beyond it. | A trim removes exactly the cut lengths and those beyond them, and moves no other. Teasing loses no root, and joins none to another parent. | Which roots the pointer has crossed, and that teasing stretches none. |
 | Each tip chooses its direction from the moisture, air and obstacles beside it. | Of the ways that it feels, a tip is given the most appealing one that's open, and none only if all are blocked. More damp, more air or fewer roots never make a way less appealing. | What it senses along each way, that it really turns to the damp, and that it circles at a wall. |

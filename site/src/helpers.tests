@@ -14,7 +14,12 @@ pub fn open_page() -> BrowserTab {
 pub fn text_of(tab: BrowserTab, selector: Str) -> Text { tab.texts(css(selector)).join(" | ") }
 
 // How many of 40 pixels along a line of the next frame have a color that's being looked for.
-pub fn count_pixels(tab: BrowserTab, from: (F64, F64), to: (F64, F64), is_wanted: fn(TestColor) -> Bool) -> Int {
+pub fn count_pixels(
+  tab: BrowserTab,
+  from: (F64, F64),
+  to: (F64, F64),
+  is_wanted: fn(TestColor) -> Bool,
+) -> Int {
   wait(400ms)
   var found = 0
   for step in 0..40 {

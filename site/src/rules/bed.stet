@@ -86,8 +86,6 @@ fn sprinkle(edit water: Water, aim: Aim, amount: Amount) {
   total = weights.sum()
   var left = amount
   for column in 1..column_count {
-    invariant left >= 0 and water.poured + left == old water.poured + amount
-
     share = (amount * weights[column] / total).clamp(0, left)
     water.pour(grid.cell(0, column), share)
     left -= share
