@@ -69,6 +69,57 @@ test "tipping a plant out stops the days" {
   expect text_of(tab, ".age") == "148 days old"
 }
 
+const well_spread = "Well spread. The roots found damp and air all through the pot."
+const sparse = "Sparse. The roots have reached only a little of this pot."
+
+fn tipped_out(name: Str) -> BrowserTab {
+  tab = open_page()
+  tab.click(name)
+  tab.click("Tip it out")
+  tab
+}
+
+fn verdict(tab: BrowserTab) -> List<Text> { tab.texts(css(".findings li")) }
+fn room_used(tab: BrowserTab) -> Text { tab.texts(css(".figures dd"))[1] }
+
+test "each hand-me-down has its verdict" {
+  set_time_limit(120s)
+  expect verdict(tipped_out("Lily")) == [well_spread]
+  expect verdict(tipped_out("Old Penny"))
+    == ["Pot-bound. There's no room left for new roots.", well_spread]
+  expect verdict(tipped_out("Monty")) == ["Lopsided. The roots found more to like on the left."]
+}
+
+test "a cutting that's never watered is sparse" {
+  set_time_limit(5m)
+  tab = open_page()
+  tab.click("Pot up a cutting")
+  tab.click("Pilea")
+  tab.click("Put it on the sill")
+
+  // A wait ends early whenever a plant begins to droop.
+  while day(tab) < 101 {
+    tab.click(if day(tab) <= 94 { "A week" } else { "Wait a day" })
+    wait(2s)
+  }
+
+  tab.click("Tip it out")
+  expect text_of(tab, ".pots li") == "Small clay hourglass 100 days"
+  expect verdict(tab) == [sparse]
+}
+
+fn day(tab: BrowserTab) -> Int {
+  text_of(tab, ".date strong").replace("Day ", "").to_int() else panic("the date has a number")
+}
+
+test "a ball that's trimmed to under a quarter of the room is sparse" {
+  tab = tipped_out("Lily")
+  tab.click("Tease and trim")
+  for _ in 0..2 { tab.click("Slice off the bottom") }
+  expect room_used(tab) == "22%"
+  expect verdict(tab) == [sparse]
+}
+
 // How many of some points down the canvas show a bright root.
 fn root_pixels(tab: BrowserTab, x: F64) -> Int {
   count_pixels(tab, (x, 260.0), (x, 614.0), color => color.r > 70)
