@@ -1,6 +1,6 @@
 // What can be read from a root ball once it's out of its pot.
 import ./pot { Pot }
-import ./roots { Roots }
+import ./roots { Length, Roots }
 
 // Apart from `rotten`, these count living lengths. The thirds are those of the pot's depth, and
 // left and right are as the plant stood on the sill.
@@ -14,7 +14,13 @@ pub data Survey {
   left: Int = 0,
 }
 
+spec fn living_where(ball: Roots, is_counted: pure fn(Length) -> Bool) -> Int {
+  ball.lengths.values().count(length => length.is_alive() and is_counted(length))
+}
+
 pub fn of(ball: Roots, pot: Pot) -> Survey {
+  claim result.living == living_where(ball, _ => true)
+
   var found = Survey {}
   for _, length in ball.lengths {
     if not length.is_alive() {
@@ -64,4 +70,10 @@ pub fn Survey.findings(self, pot: Pot) -> List<Finding> {
   if percent(@living - @left, @living) > 68 { habits.push(:leaning_right) }
   if habits.is_empty() and not found.has(:rotting) { habits.push(:even) }
   found + habits
+}
+
+pub proof fn a_well_spread_ball_reaches_all_through_its_pot(ball: Roots, pot: Pot) {
+  spec is_praised = of(ball, pot).findings(pot).has(:even)
+  spec living = living_where(ball, _ => true)
+  claim if is_praised { living * 4 >= pot.girth.room }
 }
