@@ -50,6 +50,7 @@ pub table Finding | title: Str          | cause: Str {
   bare            | "Hardly any roots." | "Keep it just damp, and it will make more."
   bound           | "Pot-bound."        | "There's no room left for new roots."
   rotting         | "Rot."              | "The gray roots drowned in mix that had no air."
+  sparse          | "Sparse."           | "The roots have reached only a little of this pot."
   shallow         | "Shallow."          | "Most roots are near the top. They won't go down into dust or mud."
   deep            | "Deep."             | "Most roots are near the bottom, where the damp lasts longest."
   leaning_left    | "Lopsided."         | "The roots found more to like on the left."
@@ -62,6 +63,7 @@ pub fn Survey.findings(self, pot: Pot) -> List<Finding> {
   if pot.is_filled_by(@living + @rotten) { found.push(:bound) }
   if @rotten_percent() >= 3 { found.push(:rotting) }
   if @living < 60 { return found + [:bare] }
+  if @living * 4 < pot.girth.room { return found + [:sparse] }
 
   var habits = List<Finding>()
   if percent(@top, @living) > 58 { habits.push(:shallow) }

@@ -17,9 +17,21 @@ test "the living roots are measured, and the rotten ones only counted" {
 
 test "each finding has its cause" {
   pot = plain_pot()
-  even = Survey { living: 100, top: 33, bottom: 33, left: 50 }
+  even = Survey { living: 1000, top: 330, bottom: 330, left: 500 }
   expect even.findings(pot) == [:even] and Survey {}.findings(pot) == [:bare]
-  expect Survey { ..even, top: 60, left: 80 }.findings(pot) == [:shallow, :leaning_left]
-  expect Survey { ..even, bottom: 60, left: 20 }.findings(pot) == [:deep, :leaning_right]
-  expect Survey { ..even, rotten: 1800 }.findings(pot) == [:bound, :rotting]
+  expect Survey { ..even, top: 600, left: 800 }.findings(pot) == [:shallow, :leaning_left]
+  expect Survey { ..even, bottom: 600, left: 200 }.findings(pot) == [:deep, :leaning_right]
+  expect Survey { ..even, rotten: 900 }.findings(pot) == [:bound, :rotting]
+}
+
+test "under a quarter of the room is sparse, whatever the shape, and rot doesn't help to fill it" {
+  pot = plain_pot()
+  quarter = Survey { living: 475, top: 160, bottom: 160, left: 240 }
+  expect quarter.findings(pot) == [:even]
+  expect quarter.findings(plain_pot(girth: :medium)) == [:sparse]
+  expect Survey { ..quarter, living: 474 }.findings(pot) == [:sparse]
+  expect Survey { ..quarter, living: 474, rotten: 1400 }.findings(pot)
+    == [:bound, :rotting, :sparse]
+  expect Survey { living: 60, top: 60, left: 60 }.findings(pot) == [:sparse]
+  expect Survey { living: 59, top: 59, left: 59 }.findings(pot) == [:bare]
 }
