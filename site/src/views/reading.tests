@@ -70,6 +70,7 @@ test "tipping a plant out stops the days" {
 }
 
 const well_spread = "Well spread. The roots found damp and air all through the pot."
+const not_rooted_in = "Not rooted in. The roots still have the shape of an earlier pot."
 const sparse = "Sparse. The roots have reached only a little of this pot."
 
 fn tipped_out(name: Str) -> BrowserTab {
@@ -118,6 +119,29 @@ test "a ball that's trimmed to under a quarter of the room is sparse" {
   for _ in 0..2 { tab.click("Slice off the bottom") }
   expect room_used(tab) == "22%"
   expect verdict(tab) == [sparse]
+}
+
+fn repotted_and_tipped_out(name: Str, shape: Str) -> BrowserTab {
+  tab = tipped_out(name)
+  for label in ["New pot", shape, "Large", "Repot", "Tip it out"] { tab.click(label) }
+  tab
+}
+
+test "a ball that's just been repotted isn't rooted in, however little room it uses" {
+  tab = repotted_and_tipped_out("Lily", "Classic")
+  expect room_used(tab) == "16%"
+  expect verdict(tab) == [not_rooted_in]
+}
+
+test "a ball that's just been repotted is neither shallow nor lopsided, until it has rooted in" {
+  set_time_limit(120s)
+  tab = repotted_and_tipped_out("Monty", "Long tom")
+  expect verdict(tab) == [not_rooted_in]
+  tab.click("Slide it back in")
+  tab.click("A month")
+  wait(6s)
+  tab.click("Tip it out")
+  expect verdict(tab).has("Lopsided. The roots found more to like on the left.")
 }
 
 // How many of some points down the canvas show a bright root.
