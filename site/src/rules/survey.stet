@@ -79,3 +79,11 @@ pub proof fn a_well_spread_ball_reaches_all_through_its_pot(ball: Roots, pot: Po
   spec living = living_where(ball, _ => true)
   claim if is_praised { living * 4 >= pot.girth.room }
 }
+
+// The other findings blame or praise the present pot, and how it has been watered.
+pub proof fn only_a_ball_that_has_rooted_in_is_judged(ball: Roots, pot: Pot, home: Int) {
+  spec grown_here = living_where(ball, length => length.home == home)
+  claim if grown_here * 10 < living_where(ball, _ => true) {
+    every finding in of(ball, pot).findings(pot) { finding is :bound | :rotting | :bare }
+  }
+}
