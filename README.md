@@ -26,8 +26,9 @@ The verdict is read from where the roots are now, so it follows each cut, tease 
 A ball is **Pot-bound** when its lengths, living or rotten, use 97% of the pot's room, and has **Rot** when more than 2% of them are rotten. After those, the first of these that applies is all that's said about its shape. They count only living lengths, though the figure for "Room used" counts rotten ones too.
 
 1. **Hardly any roots:** there are fewer than 60.
-2. **Sparse:** they use less than a quarter of the pot's room.
-3. Otherwise, whichever of these apply:
+2. **Not rooted in:** less than a tenth grew in the present pot.
+3. **Sparse:** they use less than a quarter of the pot's room.
+4. Otherwise, whichever of these apply:
    - **Shallow:** more than 58% are in the top third of the pot's depth.
    - **Deep:** more than 52% are in the bottom third.
    - **Lopsided:** more than 68% are on the left, or on the right.

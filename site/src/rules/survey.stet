@@ -9,6 +9,7 @@ pub data Survey {
   living: Int = 0,
   rotten: Int = 0,
   circling: Int = 0,
+  grown_here: Int = 0,
   top: Int = 0,
   bottom: Int = 0,
   left: Int = 0,
@@ -18,8 +19,10 @@ spec fn living_where(ball: Roots, is_counted: pure fn(Length) -> Bool) -> Int {
   ball.lengths.values().count(length => length.is_alive() and is_counted(length))
 }
 
-pub fn of(ball: Roots, pot: Pot) -> Survey {
+// `home` is the number of `pot` among those that the plant has lived in.
+pub fn of(ball: Roots, pot: Pot, home: Int) -> Survey {
   claim result.living == living_where(ball, _ => true)
+  claim result.grown_here == living_where(ball, length => length.home == home)
 
   var found = Survey {}
   for _, length in ball.lengths {
@@ -31,6 +34,7 @@ pub fn of(ball: Roots, pot: Pot) -> Survey {
     found.living += 1
     found.millimeters += (length.end - ball.start_of(length)).length()
     if length.circles is not none { found.circling += 1 }
+    if length.home == home { found.grown_here += 1 }
     if length.end.y < pot.depth() / 3.0 { found.top += 1 }
     if length.end.y > pot.depth() * 2.0 / 3.0 { found.bottom += 1 }
     if length.end.x < 0.0 { found.left += 1 }
@@ -42,6 +46,8 @@ pub fn of(ball: Roots, pot: Pot) -> Survey {
 // Rounds up, so that only none at all shows as 0%.
 fn percent(part: Int, whole: Int) -> Int { (part * 100).ceil_div(max(whole, 1)) }
 
+fn Survey.is_under_a_tenth(self, lengths: Int) -> Bool { lengths * 10 < @living }
+
 pub fn Survey.circling_percent(self) -> Int { percent(@circling, @living) }
 pub fn Survey.rotten_percent(self) -> Int { percent(@rotten, @living + @rotten) }
 pub fn Survey.room_percent(self, pot: Pot) -> Int { (@living + @rotten) * 100 / pot.girth.room }
@@ -50,6 +56,7 @@ pub table Finding | title: Str          | cause: Str {
   bare            | "Hardly any roots." | "Keep it just damp, and it will make more."
   bound           | "Pot-bound."        | "There's no room left for new roots."
   rotting         | "Rot."              | "The gray roots drowned in mix that had no air."
+  not_rooted_in   | "Not rooted in."    | "The roots still have the shape of an earlier pot."
   sparse          | "Sparse."           | "The roots have reached only a little of this pot."
   shallow         | "Shallow."          | "Most roots are near the top. They won't go down into dust or mud."
   deep            | "Deep."             | "Most roots are near the bottom, where the damp lasts longest."
@@ -63,6 +70,7 @@ pub fn Survey.findings(self, pot: Pot) -> List<Finding> {
   if pot.is_filled_by(@living + @rotten) { found.push(:bound) }
   if @rotten_percent() >= 3 { found.push(:rotting) }
   if @living < 60 { return found + [:bare] }
+  if @is_under_a_tenth(@grown_here) { return found + [:not_rooted_in] }
   if @living * 4 < pot.girth.room { return found + [:sparse] }
 
   var habits = List<Finding>()
@@ -74,8 +82,8 @@ pub fn Survey.findings(self, pot: Pot) -> List<Finding> {
   found + habits
 }
 
-pub proof fn a_well_spread_ball_reaches_all_through_its_pot(ball: Roots, pot: Pot) {
-  spec is_praised = of(ball, pot).findings(pot).has(:even)
+pub proof fn a_well_spread_ball_reaches_all_through_its_pot(ball: Roots, pot: Pot, home: Int) {
+  spec is_praised = of(ball, pot, home).findings(pot).has(:even)
   spec living = living_where(ball, _ => true)
   claim if is_praised { living * 4 >= pot.girth.room }
 }
@@ -84,6 +92,8 @@ pub proof fn a_well_spread_ball_reaches_all_through_its_pot(ball: Roots, pot: Po
 pub proof fn only_a_ball_that_has_rooted_in_is_judged(ball: Roots, pot: Pot, home: Int) {
   spec grown_here = living_where(ball, length => length.home == home)
   claim if grown_here * 10 < living_where(ball, _ => true) {
-    every finding in of(ball, pot).findings(pot) { finding is :bound | :rotting | :bare }
+    every finding in of(ball, pot, home).findings(pot) {
+      finding is :bound | :rotting | :bare | :not_rooted_in
+    }
   }
 }

@@ -64,7 +64,8 @@ fn go_on() {
 }
 
 view Fit() {
-  live room = survey.of(bench.ball, bench.new_pot).room_percent(bench.new_pot)
+  live room =
+    survey.of(bench.ball, bench.new_pot, home.plant.home() + 1).room_percent(bench.new_pot)
   live lost =
     (bench.ball.beyond(bench.overhang).size * 100).ceil_div(max(bench.ball.lengths.size, 1))
 

@@ -14,7 +14,7 @@ pub view Reading() {
 
 pub view Figures() {
   live pot = home.plant.bed.pot
-  live found = survey.of(bench.ball, @pot)
+  live found = survey.of(bench.ball, @pot, home.plant.home())
 
   <section>
     <dl class="figures">

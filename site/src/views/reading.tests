@@ -97,16 +97,18 @@ test "a cutting that's never watered is sparse" {
   tab.click("Pot up a cutting")
   tab.click("Pilea")
   tab.click("Put it on the sill")
-
-  // A wait ends early whenever a plant begins to droop.
-  while day(tab) < 101 {
-    tab.click(if day(tab) <= 94 { "A week" } else { "Wait a day" })
-    wait(2s)
-  }
-
+  wait_until_day(tab, 101)
   tab.click("Tip it out")
   expect text_of(tab, ".pots li") == "Small clay hourglass 100 days"
   expect verdict(tab) == [sparse]
+}
+
+// A wait ends early whenever a plant begins to droop.
+fn wait_until_day(tab: BrowserTab, wanted: Int) {
+  while day(tab) < wanted {
+    tab.click(if day(tab) + 7 <= wanted { "A week" } else { "Wait a day" })
+    wait(2s)
+  }
 }
 
 fn day(tab: BrowserTab) -> Int {
@@ -138,8 +140,7 @@ test "a ball that's just been repotted is neither shallow nor lopsided, until it
   tab = repotted_and_tipped_out("Monty", "Long tom")
   expect verdict(tab) == [not_rooted_in]
   tab.click("Slide it back in")
-  tab.click("A month")
-  wait(6s)
+  wait_until_day(tab, 31)
   tab.click("Tip it out")
   expect verdict(tab).has("Lopsided. The roots found more to like on the left.")
 }
