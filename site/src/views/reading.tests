@@ -70,6 +70,7 @@ test "tipping a plant out stops the days" {
 }
 
 const well_spread = "Well spread. The roots found damp and air all through the pot."
+const shallow = "Shallow. Few roots are near the bottom. New or trimmed ones need time, and none go down into dust or mud."
 const not_rooted_in = "Not rooted in. The roots still have the shape of an earlier pot."
 const sparse = "Sparse. The roots have reached only a little of this pot."
 
@@ -121,6 +122,20 @@ test "a ball that's trimmed to under a quarter of the room is sparse" {
   for _ in 0..2 { tab.click("Slice off the bottom") }
   expect room_used(tab) == "22%"
   expect verdict(tab) == [sparse]
+}
+
+test "a ball that has lost its bottom is shallow, until the cut is undone" {
+  tab = tipped_out("Old Penny")
+  tab.click("Tease and trim")
+  tab.click("Slice off the bottom")
+  expect room_used(tab) == "88%" and verdict(tab) == [well_spread]
+  tab.click("Slice off the bottom")
+  expect room_used(tab) == "69%"
+  expect verdict(tab) == [shallow]
+  tab.click("Slice off the bottom")
+  expect verdict(tab) == [shallow]
+  for _ in 0..2 { tab.click("Undo") }
+  expect verdict(tab) == [well_spread]
 }
 
 fn repotted_and_tipped_out(name: Str, shape: Str) -> BrowserTab {
