@@ -85,7 +85,14 @@ pub fn Survey.findings(self, pot: Pot) -> List<Finding> {
 pub proof fn a_well_spread_ball_reaches_all_through_its_pot(ball: Roots, pot: Pot, home: Int) {
   spec is_praised = of(ball, pot, home).findings(pot).has(:even)
   spec living = living_where(ball, _ => true)
+  spec top = living_where(ball, length => length.end.y < pot.depth() / 3.0)
+  spec middle =
+    living_where(ball, length => pot.depth() / 3.0 <= length.end.y <= pot.depth() * 2.0 / 3.0)
+  spec bottom = living_where(ball, length => pot.depth() * 2.0 / 3.0 < length.end.y <= pot.depth())
   claim if is_praised { living * 4 >= pot.girth.room }
+  claim if is_praised {
+    top * 10 >= living and middle * 10 >= living and bottom * 10 >= living
+  }
 }
 
 // The other findings blame or praise the present pot, and how it has been watered.
