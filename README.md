@@ -29,10 +29,12 @@ A ball is **Pot-bound** when its lengths, living or rotten, use 97% of the pot's
 2. **Not rooted in:** less than a tenth grew in the present pot.
 3. **Sparse:** they use less than a quarter of the pot's room.
 4. Otherwise, whichever of these apply:
-   - **Shallow:** more than 58% are in the top third of the pot's depth.
+   - **Shallow:** more than 58% are in the top third of the pot's depth, or less than a tenth are in the bottom third.
    - **Deep:** more than 52% are in the bottom third.
    - **Lopsided:** more than 68% are on the left, or on the right.
-   - **Well spread:** it's none of those three, and has no Rot.
+   - **Well spread:** it's none of those three, has no Rot, and has at least a tenth in each third of the depth.
+
+If none applies, nothing is said about its shape. Roots that have been teased down past the pot's floor count with the bottom third for Shallow and Deep, but they're outside the pot, so they don't make up a third's tenth for Well spread.
 
 ## The rules, and how they're checked
 

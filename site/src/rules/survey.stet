@@ -3,7 +3,8 @@ import ./pot { Pot }
 import ./roots { Length, Roots }
 
 // Apart from `rotten`, these count living lengths. The thirds are those of the pot's depth, and
-// left and right are as the plant stood on the sill.
+// `hanging` roots have been teased down past its floor. Left and right are as the plant stood on
+// the sill.
 pub data Survey {
   millimeters: F64 = 0.0,
   living: Int = 0,
@@ -11,7 +12,9 @@ pub data Survey {
   circling: Int = 0,
   grown_here: Int = 0,
   top: Int = 0,
+  middle: Int = 0,
   bottom: Int = 0,
+  hanging: Int = 0,
   left: Int = 0,
 }
 
@@ -19,11 +22,21 @@ spec fn living_where(ball: Roots, is_counted: pure fn(Length) -> Bool) -> Int {
   ball.lengths.values().count(length => length.is_alive() and is_counted(length))
 }
 
+spec fn thirds(ball: Roots, depth: F64) -> (Int, Int, Int) {
+  (
+    living_where(ball, length => length.end.y < depth / 3.0),
+    living_where(ball, length => depth / 3.0 <= length.end.y <= depth * 2.0 / 3.0),
+    living_where(ball, length => depth * 2.0 / 3.0 < length.end.y <= depth),
+  )
+}
+
 // `home` is the number of `pot` among those that the plant has lived in.
 pub fn of(ball: Roots, pot: Pot, home: Int) -> Survey {
   claim result.living == living_where(ball, _ => true)
   claim result.grown_here == living_where(ball, length => length.home == home)
+  claim (result.top, result.middle, result.bottom) == thirds(ball, pot.depth())
 
+  depth = pot.depth()
   var found = Survey {}
   for _, length in ball.lengths {
     if not length.is_alive() {
@@ -35,8 +48,10 @@ pub fn of(ball: Roots, pot: Pot, home: Int) -> Survey {
     found.millimeters += (length.end - ball.start_of(length)).length()
     if length.circles is not none { found.circling += 1 }
     if length.home == home { found.grown_here += 1 }
-    if length.end.y < pot.depth() / 3.0 { found.top += 1 }
-    if length.end.y > pot.depth() * 2.0 / 3.0 { found.bottom += 1 }
+    if length.end.y < depth / 3.0 { found.top += 1 }
+    if depth / 3.0 <= length.end.y <= depth * 2.0 / 3.0 { found.middle += 1 }
+    if depth * 2.0 / 3.0 < length.end.y <= depth { found.bottom += 1 }
+    if length.end.y > depth { found.hanging += 1 }
     if length.end.x < 0.0 { found.left += 1 }
   }
 
@@ -58,7 +73,7 @@ pub table Finding | title: Str          | cause: Str {
   rotting         | "Rot."              | "The gray roots drowned in mix that had no air."
   not_rooted_in   | "Not rooted in."    | "The roots still have the shape of an earlier pot."
   sparse          | "Sparse."           | "The roots have reached only a little of this pot."
-  shallow         | "Shallow."          | "Most roots are near the top. They won't go down into dust or mud."
+  shallow         | "Shallow."          | "Few roots are near the bottom. New or trimmed ones need time, and none go down into dust or mud."
   deep            | "Deep."             | "Most roots are near the bottom, where the damp lasts longest."
   leaning_left    | "Lopsided."         | "The roots found more to like on the left."
   leaning_right   | "Lopsided."         | "The roots found more to like on the right."
@@ -73,26 +88,23 @@ pub fn Survey.findings(self, pot: Pot) -> List<Finding> {
   if @is_under_a_tenth(@grown_here) { return found + [:not_rooted_in] }
   if @living * 4 < pot.girth.room { return found + [:sparse] }
 
+  low = @bottom + @hanging
   var habits = List<Finding>()
-  if percent(@top, @living) > 58 { habits.push(:shallow) }
-  if percent(@bottom, @living) > 52 { habits.push(:deep) }
+  if percent(@top, @living) > 58 or @is_under_a_tenth(low) { habits.push(:shallow) }
+  if percent(low, @living) > 52 { habits.push(:deep) }
   if percent(@left, @living) > 68 { habits.push(:leaning_left) }
   if percent(@living - @left, @living) > 68 { habits.push(:leaning_right) }
-  if habits.is_empty() and not found.has(:rotting) { habits.push(:even) }
+  has_thin_third = @is_under_a_tenth(min(@top, min(@middle, @bottom)))
+  if habits.is_empty() and not has_thin_third and not found.has(:rotting) { habits.push(:even) }
   found + habits
 }
 
 pub proof fn a_well_spread_ball_reaches_all_through_its_pot(ball: Roots, pot: Pot, home: Int) {
   spec is_praised = of(ball, pot, home).findings(pot).has(:even)
   spec living = living_where(ball, _ => true)
-  spec top = living_where(ball, length => length.end.y < pot.depth() / 3.0)
-  spec middle =
-    living_where(ball, length => pot.depth() / 3.0 <= length.end.y <= pot.depth() * 2.0 / 3.0)
-  spec bottom = living_where(ball, length => pot.depth() * 2.0 / 3.0 < length.end.y <= pot.depth())
+  spec by_depth = thirds(ball, pot.depth())
   claim if is_praised { living * 4 >= pot.girth.room }
-  claim if is_praised {
-    top * 10 >= living and middle * 10 >= living and bottom * 10 >= living
-  }
+  claim if is_praised { min(by_depth.0, min(by_depth.1, by_depth.2)) * 10 >= living }
 }
 
 // The other findings blame or praise the present pot, and how it has been watered.
