@@ -1,5 +1,7 @@
+import json { Json }
 import test_tabs { BrowserTab, css, wait }
 import ../helpers { open_page, text_of }
+import ../rules/sill { Sill }
 
 with test_tabs
 
@@ -78,4 +80,43 @@ test "a double click doesn't repot by accident" {
   tab.click("Tease and trim")
   tab.double_click("Next: choose a pot")
   expect tab.is_enabled("Repot")
+}
+
+fn loosened(name: Str) -> BrowserTab {
+  tab = open_page()
+  for label in [name, "Tip it out", "Tease and trim", "Loosen all round"] { tab.click(label) }
+  tab
+}
+
+data Saved { sill: Sill, chosen: Int = 1 }
+Saved is Json
+
+// How many lengths the chosen plant has in its pot, living or rotten.
+fn saved_lengths(tab: BrowserTab) -> Int {
+  wait(1s)
+  text = tab.stored(:local, "time-to-repot") else panic("the sill has been saved")
+  saved = json.decode<Saved>(text)
+  saved.sill.residents[saved.chosen].plant.ball.lengths.size
+}
+
+test "the question before a trim to slide back in gives its cost" {
+  set_time_limit(120s)
+  tab = loosened("Lily")
+  before = text_of(tab, ".figures dd")
+  tab.click("Slide it back in")
+  expect text_of(tab, "dialog p")
+    == "The teased roots now reach beyond the old pot. Trimming would take 55% of the roots."
+  tab.click("Cancel")
+  expect text_of(tab, ".figures dd") == before
+  tab.click("Slide it back in")
+  tab.click("Trim and slide in")
+  expect saved_lengths(tab) == 600
+  tab.click("Tip it out")
+  expect tab.texts(css(".figures dd"))[1] == "31%"
+}
+
+test "each plant is asked about its own cost" {
+  tab = loosened("Old Penny")
+  tab.click("Slide it back in")
+  expect tab.has_text(css("dialog p"), "Trimming would take 29% of the roots.")
 }
