@@ -120,3 +120,37 @@ test "each plant is asked about its own cost" {
   tab.click("Slide it back in")
   expect tab.has_text(css("dialog p"), "Trimming would take 29% of the roots.")
 }
+
+// Two weeks in mud rot some of Old Penny's roots, and a trim takes those too.
+fn drown_old_penny(tab: BrowserTab) {
+  tab.type("How much to pour", "600")
+  tab.click("Repeat this")
+  tab.type("How often", "every day")
+  for label in ["Empty the saucer between waterings", "A week", "A week"] { tab.click(label) }
+  wait(4s)
+}
+
+test "every trim to fit takes the share of the roots that it was said to, rounded up" {
+  set_time_limit(5m)
+  tab = open_page()
+  drown_old_penny(tab)
+  name = each("Lily", "Old Penny", "Monty")
+  for label in [name, "Tip it out", "Slide it back in"] { tab.click(label) }
+  before = saved_lengths(tab)
+  for label in ["Tip it out", "Tease and trim", "Loosen all round"] { tab.click(label) }
+  expect tab.has_text(css(".findings"), "Rot.") == (name == "Old Penny")
+
+  var told = ""
+  if each(true, false) {
+    tab.click("Slide it back in")
+    told = text_of(tab, "dialog p")
+    tab.click("Trim and slide in")
+  } else {
+    for label in ["New pot", "Small"] { tab.click(label) }
+    told = text_of(tab, ".fit p")
+    for label in ["Trim to fit", "Repot"] { tab.click(label) }
+  }
+
+  taken = before - saved_lengths(tab)
+  expect told.ends_with("Trimming would take {(taken * 100).ceil_div(before)}% of the roots.")
+}
