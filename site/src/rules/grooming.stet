@@ -45,6 +45,15 @@ pub fn extent(ball: Roots) -> (F64, F64) {
   (radius, depth)
 }
 
+// The share of all the lengths, living or rotten, that these cuts would take. It's rounded up.
+pub fn percent_lost(ball: Roots, cuts: Set<Id>) -> Int {
+  (ball.count_beyond(cuts) * 100).ceil_div(max(ball.lengths.size, 1))
+}
+
+spec fn percent_gone(before: Roots, after: Roots) -> Int {
+  ((before.lengths.size - after.lengths.size) * 100).ceil_div(max(before.lengths.size, 1))
+}
+
 // Cuts the roots, and each living stump becomes a fresh tip that has forgotten how to circle.
 pub fn trim(edit ball: Roots, cuts: Set<Id>) {
   claim every id: Id {
@@ -56,6 +65,8 @@ pub fn trim(edit ball: Roots, cuts: Set<Id>) {
     (old ball.lengths).get(id) is some(before) and identical(length.end, before.end)
   }
 
+  claim percent_gone(old ball, ball) == percent_lost(old ball, cuts)
+
   var stumps = List<Id>()
   for id in cuts {
     if ball.lengths.get(id) is some(length) { stumps.push(length.parent) }
@@ -63,6 +74,8 @@ pub fn trim(edit ball: Roots, cuts: Set<Id>) {
 
   ball.cut(cuts)
   for id in stumps {
+    invariant percent_gone(old ball, ball) == percent_lost(old ball, cuts)
+
     if ball.lengths.get(id) is some(stump) and stump.is_alive() {
       ball.set_tip(id, stump_vigor, none)
     }
@@ -71,6 +84,7 @@ pub fn trim(edit ball: Roots, cuts: Set<Id>) {
 
 pub fn trim_to_fit(edit ball: Roots, pot: Pot) {
   claim ball.fits(pot)
+  claim percent_gone(old ball, ball) == percent_lost(old ball, outside(old ball, pot))
 
   trim(edit ball, outside(ball, pot))
 }

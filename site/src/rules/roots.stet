@@ -121,6 +121,11 @@ pub fn Roots.beyond(self, marks: Set<Id>) -> Set<Id> {
   found
 }
 
+pub fn Roots.count_beyond(self, marks: Set<Id>) -> Int {
+  found = @beyond(marks)
+  @lengths.count((id, _) => found.has(id))
+}
+
 // Cutting removes everything beyond the cuts, and changes nothing else.
 pub fn Roots.cut(edit self, cuts: Set<Id>) {
   claim every id: Id {
@@ -130,6 +135,8 @@ pub fn Roots.cut(edit self, cuts: Set<Id>) {
       identical(@lengths.get(id), (old @lengths).get(id))
     }
   }
+
+  claim @lengths.size == old @lengths.size - (old self).count_beyond(cuts)
 
   severed = @beyond(cuts)
   @lengths.retain((id, _) => not severed.has(id))

@@ -2,6 +2,8 @@
 import widgets/dialog
 import widgets/tabs
 import widgets/toasts
+import ../rules/grooming
+import ../rules/roots { Id }
 import ../rules/survey
 import ../state/bench { Step }
 import ../state/home
@@ -66,12 +68,10 @@ fn go_on() {
 view Fit() {
   live room =
     survey.of(bench.ball, bench.new_pot, home.plant.home() + 1).room_percent(bench.new_pot)
-  live lost =
-    (bench.ball.beyond(bench.overhang).size * 100).ceil_div(max(bench.ball.lengths.size, 1))
 
   <div class="fit" role="status">
     if not bench.overhang.is_empty() {
-      <p class="danger">"Too tight. Trimming would take {@lost}% of the roots."</p>
+      <p class="danger">"Too tight. {cost_of(bench.overhang)}"</p>
       <button on.click={bench.trim(copy bench.overhang)}>"Trim to fit"</button>
     } else if bench.new_pot.is_filled_by(bench.ball.lengths.size) {
       <p class="warning">"It fits, but leaves the roots no room to grow."</p>
@@ -81,9 +81,14 @@ view Fit() {
   </div>
 }
 
+fn cost_of(cuts: Set<Id>) -> Text {
+  "Trimming would take {grooming.percent_lost(bench.ball, cuts)}% of the roots."
+}
+
 fn slide_back() {
-  if not bench.ball.fits(home.plant.bed.pot) {
-    detail = "Some of the teased roots now reach beyond the old pot."
+  cuts = grooming.outside(bench.ball, home.plant.bed.pot)
+  if not cuts.is_empty() {
+    detail = "The teased roots now reach beyond the old pot. {cost_of(cuts)}"
     if not await dialog.confirm(
       "Trim the roots to fit?",
       detail: detail,
