@@ -154,3 +154,16 @@ test "every trim to fit takes the share of the roots that it was said to, rounde
   taken = before - saved_lengths(tab)
   expect told.ends_with("Trimming would take {(taken * 100).ceil_div(before)}% of the roots.")
 }
+
+test "a snip that's let go behind the question cuts nothing" {
+  tab = loosened("Lily")
+  tab.click("Snip")
+  wait(400ms)
+  tab.finger_down(css("canvas"), 100.0, 350.0)
+  tab.finger_move(css("canvas"), 450.0, 350.0)
+  tab.click("Slide it back in")
+  tab.finger_up()
+  expect tab.has_text(css("dialog p"), "take 55%")
+  tab.click("Trim and slide in")
+  expect saved_lengths(tab) == 600
+}
