@@ -2,6 +2,7 @@ import json { Json }
 import test_tabs { BrowserTab, css, wait }
 import ../helpers { open_page, text_of }
 import ../rules/sill { Sill }
+import ../state/hand { Tool }
 
 with test_tabs
 
@@ -164,6 +165,21 @@ test "a snip that's let go behind the question cuts nothing" {
   tab.click("Slide it back in")
   tab.finger_up()
   expect tab.has_text(css("dialog p"), "take 55%")
+  tab.click("Trim and slide in")
+  expect saved_lengths(tab) == 600
+}
+
+test "no tool or key changes the ball between being told a cost and agreeing to it" {
+  set_time_limit(5m)
+  tab = loosened("Lily")
+  for label in ["Slice off the bottom", "Undo", each(Tool.all).label] { tab.click(label) }
+  wait(400ms)
+  tab.finger_down(css("canvas"), 450.0, 350.0)
+  tab.click("Slide it back in")
+  expect tab.has_text(css("dialog p"), "take 55%")
+  for step in 0..6 { tab.finger_move(css("dialog"), -40.0 * F64(step), 0.0) }
+  tab.finger_up()
+  tab.press(each("ctrl+z", "ctrl+shift+z"))
   tab.click("Trim and slide in")
   expect saved_lengths(tab) == 600
 }
