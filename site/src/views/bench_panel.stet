@@ -86,6 +86,8 @@ fn cost_of(cuts: Set<Id>) -> Text {
 }
 
 fn slide_back() {
+  // A stroke that's under way would go on behind the question, and change what the trim takes.
+  bench.interrupt()
   cuts = grooming.outside(bench.ball, home.plant.bed.pot)
   if not cuts.is_empty() {
     detail = "The teased roots now reach beyond the old pot. {cost_of(cuts)}"
