@@ -38,4 +38,10 @@ test "a full sill can be tended, and fits in a browser's storage" with test_tabs
   tab.pointer_up()
   tab.click("Loosen all round")
   expect tab.texts(css(".figures dd"))[1..3] == ["100%", "0%"]
+  tab.click("Slide it back in")
+  words = text_of(tab, "dialog p").words().list()
+  lost = words[12].replace("%", "").to_int() else panic("the question gives a percentage")
+  tab.click("Trim and slide in")
+  tab.click("Tip it out")
+  expect tab.texts(css(".figures dd"))[1] == "{100 - lost}%"
 }

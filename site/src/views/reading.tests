@@ -138,6 +138,14 @@ test "a ball that has lost its bottom is shallow, until the cut is undone" {
   expect verdict(tab) == [well_spread]
 }
 
+test "the verdict follows a tease, and counts the roots that hang below the pot as deep" {
+  tab = tipped_out("Lily")
+  for label in ["Tease and trim", "Loosen all round"] { tab.click(label) }
+  expect verdict(tab) == ["Deep. Most roots are near the bottom, where the damp lasts longest."]
+  tab.click("Undo")
+  expect verdict(tab) == [well_spread]
+}
+
 fn repotted_and_tipped_out(name: Str, shape: Str) -> BrowserTab {
   tab = tipped_out(name)
   for label in ["New pot", shape, "Large", "Repot", "Tip it out"] { tab.click(label) }
