@@ -43,6 +43,8 @@ If none applies, nothing is said about its shape. Roots that have been teased do
 | All water poured is held, drained, drunk or evaporated. | The four add up to what was poured, to the microliter, whatever is done. A watering adds exactly its dose to that total, and neither a passing day nor a new pot adds anything. The rounded figures add up too, and each is within a milliliter. | That the page shows each figure under its own name. |
 | Every living root stays connected to the stem. | Every length has its parent, and a living one reaches the stem through living root alone. | That the roots are drawn where they are. |
 | Cutting a root removes everything beyond it. | A trim removes exactly the cut lengths and those beyond them, and moves no other. Teasing loses no root, and joins none to another parent. | Which roots the pointer has crossed, and that teasing stretches none. |
+| A trim takes the share of the roots that you're told it will. | The cost that's worked out for a trim is the share of all the lengths, living or rotten, that it removes, rounded up to a whole percent. | That "New pot" and the question before sliding back show that figure, and that the ball can't change while you're being asked. |
+| The verdict says only what's so. | A ball is never called well spread while a third of its pot's depth has less than a tenth of its living roots, or while they use less than a quarter of the room. It's never called sparse, shallow, deep, lopsided or well spread while less than a tenth grew in the present pot. | That each verdict is given when it applies, its other limits, and that the page judges the ball on the bench against the pot it came out of. |
 | Each tip chooses its direction from the moisture, air and obstacles beside it. | Of the ways that it feels, a tip is given the most appealing one that's open, and none only if all are blocked. More damp, more air or fewer roots never make a way less appealing. | What it senses along each way, that it really turns to the damp, and that it circles at a wall. |
 | The root ball remembers every pot. | A potted plant's roots all end inside its pot. Repotting succeeds just when the ball fits, moves no root, and records the pot that was left. | That old roots stay put as new ones grow. |
 | Water seeps and lingers according to the mix. | | How each medium, finish and way of watering behaves. |
@@ -55,7 +57,7 @@ The rules are in site/src/rules, which has no vars or views. site/src/paint draw
 - Roots grow in three dimensions, so that they can really circle. The numbers are tuned for play, and aren't botany.
 - The saucer is outside the pot, so you can see what's in it. Its water counts as held until it overflows or is emptied, and then as drained.
 - Fresh mix is dry, but the water that the old mix held goes along with the roots.
-- Roots are never squeezed into a pot. A ball that doesn't fit has to be trimmed first.
+- Roots are never squeezed into a pot. A ball that doesn't fit has to be trimmed first, and you're told the cost beforehand. Pressing "Slide it back in" ends any stroke that's under way.
 - A pot takes only so many roots. Rotten ones fall away after about six weeks.
 - No plant dies. One that has lost every root makes more, as a cutting does.
 - The sill is saved in the browser, and the latest save from any tab wins. Work on the bench counts only once the plant is back in a pot, so a reload drops it.
