@@ -3,7 +3,7 @@ import json { Json }
 import math { tau }
 import ./grid { Cell, Column, Row, cell_count, column_count, row_count }
 import ./pot { Medium, Pot }
-import ./water { Amount, Store, Water, per_ml, saucer }
+import ./water { Amount, Store, Water, has_only_lost, has_only_moved, per_ml, saucer }
 
 pub const ticks_per_day = 8
 
@@ -65,6 +65,10 @@ fn air_through_wall(pot: Pot, cell: Cell) -> Int {
 
 pub fn Bed.pour(edit self, spout: Spout, amount: Amount) {
   claim @water.poured == old @water.poured + amount and @pot == old @pot
+  claim @water.drunk == old @water.drunk and @water.evaporated == old @water.evaporated
+
+  // Nothing drains unless the saucer is left brimming.
+  claim @water.drained == old @water.drained or @water.at(saucer) == @pot.saucer_volume()
 
   match spout {
     :above(aim) => sprinkle(edit @water, aim, amount)
@@ -77,7 +81,8 @@ pub fn Bed.pour(edit self, spout: Spout, amount: Amount) {
 
 // A can over the middle wets the whole surface, and one over the rim wets only that side.
 fn sprinkle(edit water: Water, aim: Aim, amount: Amount) {
-  claim water.poured == old water.poured + amount
+  claim water.poured == old water.poured + amount and water.held() == old water.held() + amount
+  claim water.drunk == old water.drunk and water.evaporated == old water.evaporated
 
   weights = List.filled_by(column_count, column => {
     (100.0 + 3.0 * F64(aim) * grid.across(column)).to_int_clamped(0, 400)
@@ -98,6 +103,15 @@ fn sprinkle(edit water: Water, aim: Aim, amount: Amount) {
 pub fn Bed.tick(edit self) {
   claim @water.poured == old @water.poured and @pot == old @pot
 
+  // Only a plant drinks, and only a saucer that's too full drains.
+  claim @water.drunk == old @water.drunk
+  claim @water.drained == old @water.drained
+    or (any overflow(brimming, pot) returned _ {
+      pot == @pot
+        and brimming.at(saucer) == pot.saucer_volume()
+        and brimming.drained == @water.drained
+    })
+
   strata = strata_of(@pot)
   wick(edit @water, strata)
   run_down(edit @water, strata, is_seeping: true)
@@ -109,7 +123,7 @@ pub fn Bed.tick(edit self) {
 
 // What a cell can't catch falls to the one below at once. Given time, more seeps after it.
 fn run_down(edit water: Water, strata: [Stratum], is_seeping: Bool = true) {
-  claim water.poured == old water.poured
+  claim has_only_moved(old water, water)
 
   for cell in 0..cell_count {
     stratum = strata[grid.row_of(cell)]
@@ -123,7 +137,7 @@ fn run_down(edit water: Water, strata: [Stratum], is_seeping: Bool = true) {
 // Dampness spreads to the cells that are next to it. It spreads sideways more slowly, since the
 // cells are wider than they're tall.
 fn wick(edit water: Water, strata: [Stratum]) {
-  claim water.poured == old water.poured
+  claim has_only_moved(old water, water)
 
   for cell in 0..cell_count {
     (row, column) = (grid.row_of(cell), grid.column_of(cell))
@@ -137,7 +151,7 @@ fn wick(edit water: Water, strata: [Stratum]) {
 }
 
 fn even_out(edit water: Water, strata: [Stratum], a: Cell, b: Cell, resistance: Int) {
-  claim water.poured == old water.poured
+  claim has_only_moved(old water, water)
 
   (first, second) = (strata[grid.row_of(a)], strata[grid.row_of(b)])
   surplus = (water.at(a) * second.holds - water.at(b) * first.holds) / (first.holds + second.holds)
@@ -148,7 +162,7 @@ fn even_out(edit water: Water, strata: [Stratum], a: Cell, b: Cell, resistance: 
 // Water climbs from the saucer, and fills less of each row that it reaches. First it dampens the
 // mix. If some is still left standing, it floods `flood_percent` of the air spaces too.
 fn soak_up(edit water: Water, pot: Pot, strata: [Stratum], flood_percent: Int) {
-  claim water.poured == old water.poured
+  claim has_only_moved(old water, water)
 
   var strength = 1.0
   for row in reverse 0..row_count {
@@ -166,11 +180,15 @@ fn soak_up(edit water: Water, pot: Pot, strata: [Stratum], flood_percent: Int) {
 }
 
 fn overflow(edit water: Water, pot: Pot) {
+  claim has_only_lost(old water, water, :drained)
+  claim water.drained == old water.drained + max(old water.at(saucer) - pot.saucer_volume(), 0)
+  claim every cell: Cell { water.at(cell) == old water.at(cell) }
+
   water.lose(saucer, water.at(saucer) - pot.saucer_volume(), :drained)
 }
 
 fn evaporate(edit water: Water, pot: Pot, strata: [Stratum]) {
-  claim water.poured == old water.poured
+  claim has_only_lost(old water, water, :evaporated)
 
   for row in 0..row_count {
     (top, wall) = exposure(pot, row)
@@ -195,14 +213,17 @@ fn exposure(pot: Pot, row: Row) -> (Int, Int) {
 }
 
 pub fn Bed.drink(edit self, cell: Cell, wanted: Int) {
-  claim @water.poured == old @water.poured and @pot == old @pot
+  spec taken = wanted.clamp(0, old @water.at(cell))
+  claim has_only_lost(old @water, @water, :drunk) and @pot == old @pot
+  claim @water.drunk == old @water.drunk + taken and @water.at(cell) == old @water.at(cell) - taken
 
   @water.lose(cell, wanted, :drunk)
 }
 
 pub fn Bed.empty_saucer(edit self) {
   claim @water.at(saucer) == 0 and @water.drained == old @water.drained + old @water.at(saucer)
-  claim @water.poured == old @water.poured and @pot == old @pot
+  claim has_only_lost(old @water, @water, :drained) and @pot == old @pot
+  claim every cell: Cell { @water.at(cell) == old @water.at(cell) }
 
   @water.lose(saucer, @water.at(saucer), :drained)
 }
@@ -210,7 +231,7 @@ pub fn Bed.empty_saucer(edit self) {
 // The fresh mix is dry. The water that the old mix held goes along with the roots, and whatever the
 // new mix can't catch runs through it.
 pub fn Bed.move_to(edit self, pot: Pot) {
-  claim @water.poured == old @water.poured and @pot == pot
+  claim has_only_lost(old @water, @water, :drained) and @pot == pot
 
   @empty_saucer()
   @pot = pot

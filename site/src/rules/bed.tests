@@ -62,6 +62,23 @@ test "what a saucer can't take is drained" {
     == water.Account { poured: 200, held: 147, drained: 53, drunk: 0, evaporated: 0 }
 }
 
+test "water that's left in a saucer under grit dries up, and none is drained or drunk" {
+  bed = watered(plain_pot(medium: :grit), :below, 100, 60)
+  expect bed.water.at(saucer) == 0 and bed.water.evaporated > 80_000
+  expect bed.water.drained == 0 and bed.water.drunk == 0
+}
+
+test "a glazed pot dries from its surface, and a clay one from its wall too" (finish: pot.Finish) {
+  bed = watered(plain_pot(finish: finish), :above(0), 250, 1)
+  var dried = copy bed.water
+  evaporate(edit dried, bed.pot, strata_of(bed.pot))
+  for cell in 0..cell_count {
+    is_exposed =
+      grid.row_of(cell) == 0 or (finish == :clay and grid.touches_wall(grid.column_of(cell)))
+    expect (dried.at(cell) < bed.water.at(cell)) == is_exposed
+  }
+}
+
 type Step = pour(Spout, u8) | wait | empty | move(Pot)
 
 test "no cell holds more than its pores, and no saucer more than its volume" (

@@ -9,7 +9,7 @@ import ./pot { Pot }
 import ./roots { Roots }
 import ./species { Species }
 import ./steering { Surroundings }
-import ./water { Amount, per_ml }
+import ./water { Amount, has_only_lost, per_ml, saucer }
 
 // The microliters that one length of root can draw from damp mix in a tick.
 const sip = 17
@@ -71,13 +71,18 @@ pub fn Plant.days_since_watering(self) -> Int? { @age - try @watered_on }
 
 pub fn Plant.water(edit self, spout: Spout, ml: Amount) {
   claim @bed.water.poured == old @bed.water.poured + ml * per_ml
+  claim @bed.water.drunk == old @bed.water.drunk
+  claim @bed.water.evaporated == old @bed.water.evaporated
+  claim @bed.water.drained == old @bed.water.drained
+    or @bed.water.at(saucer) == @bed.pot.saucer_volume()
 
   @bed.pour(spout, ml * per_ml)
   @watered_on = @age
 }
 
 pub fn Plant.empty_saucer(edit self) {
-  claim @bed.water.poured == old @bed.water.poured
+  claim has_only_lost(old @bed.water, @bed.water, :drained) and @bed.water.at(saucer) == 0
+  claim @bed.water.drained == old @bed.water.drained + old @bed.water.at(saucer)
 
   @bed.empty_saucer()
 }
@@ -91,7 +96,7 @@ pub fn Plant.repot(edit self, ball: Roots, pot: Pot) -> Bool {
     @stays == old @stays + [Stay { pot: old @bed.pot, until: @age }]
   }
 
-  claim @bed.water.poured == old @bed.water.poured
+  claim has_only_lost(old @bed.water, @bed.water, :drained)
 
   if not ball.fits(pot) { return false }
   @stays.push(Stay { pot: @bed.pot, until: @age })
@@ -164,7 +169,7 @@ fn drink_all_day(edit soil: Bed, crowds: [Size], thirst: Int) -> Percent {
 // Each cell gives in proportion to its roots and its dampness. A cutting that has hardly any roots
 // yet drinks through the foot of its stem.
 fn drink(edit soil: Bed, crowds: [Size], wanted: Int) {
-  claim soil.water.poured == old soil.water.poured and soil.pot == old soil.pot
+  claim has_only_lost(old soil.water, soil.water, :drunk) and soil.pot == old soil.pot
 
   climate = soil.climate()
   offers = List.filled_by(cell_count, cell => offer(climate[cell], crowds[cell] + stem_share(cell)))

@@ -22,6 +22,10 @@ pub type Water {
   claim @stores.size == saucer + 1
   // All the water that was poured is held, drained, drunk or evaporated.
   claim @poured == @stores.sum() + @drained + @drunk + @evaporated
+  // Water that has left the pot never comes back, or changes its name.
+  claim every method {
+    @drained >= old @drained and @drunk >= old @drunk and @evaporated >= old @evaporated
+  }
 
 pub Water is Json
 
@@ -34,8 +38,21 @@ pub fn Water.new() -> Water {
 pub fn Water.at(self, store: Store) -> Amount { @stores[store] }
 pub fn Water.held(self) -> Int { @stores.sum() }
 
+// Whether water has at most gone from one store to another.
+pub spec fn has_only_moved(before: Water, after: Water) -> Bool {
+  identical(after, Water { ..before, stores: after.stores })
+}
+
+// Whether nothing was poured, and whatever the stores have lost was booked as `fate`.
+pub spec fn has_only_lost(before: Water, after: Water, fate: Fate) -> Bool {
+  after.poured == before.poured
+    and (fate == :drained or after.drained == before.drained)
+    and (fate == :drunk or after.drunk == before.drunk)
+    and (fate == :evaporated or after.evaporated == before.evaporated)
+}
+
 pub fn Water.pour(edit self, store: Store, amount: Amount) {
-  claim @poured == old @poured + amount
+  claim identical(self, Water { ..old self, stores: @stores, poured: old @poured + amount })
   claim @at(store) == old @at(store) + amount
 
   @stores[store] += amount
@@ -44,7 +61,7 @@ pub fn Water.pour(edit self, store: Store, amount: Amount) {
 
 // Moves as much of `wanted` as there is. Nothing moves if `wanted` is below zero.
 pub fn Water.move(edit self, from: Store, to: Store, wanted: Int) {
-  claim identical(self, Water { ..old self, stores: @stores })
+  claim has_only_moved(old self, self)
 
   amount = wanted.clamp(0, @stores[from])
   @stores[from] -= amount
