@@ -24,10 +24,16 @@ pub type Bed { pub readonly pot: Pot, pub readonly water: Water }
 pub Bed is Json
 
 // The medium's percentages as microliters, for each cell of one row.
-data Stratum { medium: Medium, volume: Int, pores: Int, catches: Int, holds: Int }
+data Stratum { medium: Medium, volume: Int, pores: Int, catches: Amount, holds: Int }
+
+// What a passing stream can leave in one cell of a row.
+spec fn most_caught(pot: Pot, row: Row) -> Int {
+  pot.cell_volume(row) * pot.medium_in(row).catches / 100
+}
 
 fn strata_of(pot: Pot) -> List<Stratum> {
   claim result.size == row_count
+  claim every row: Row { result[row].catches == most_caught(pot, row) }
 
   List.filled_by(row_count, row => {
     medium = pot.medium_in(row)
@@ -121,11 +127,58 @@ pub fn Bed.tick(edit self) {
   evaporate(edit @water, @pot, strata)
 }
 
+// A cell's own water, and all that the cells above it can't catch.
+spec fn reaching(water: Water, strata: [Stratum], cell: Cell) -> Int {
+  require strata.size == row_count
+  decreases cell
+
+  if cell < column_count { return water.at(cell) }
+  above = cell - column_count
+  water.at(cell) + max(reaching(water, strata, above) - strata[grid.row_of(above)].catches, 0)
+}
+
+spec fn has_room(water: Water, strata: [Stratum]) -> Bool {
+  require strata.size == row_count
+
+  every cell: Cell { water.at(cell) <= strata[grid.row_of(cell)].catches }
+}
+
+proof fn same_cells(a: Water, b: Water, strata: [Stratum], cell: Cell) {
+  require strata.size == row_count
+  require every other: Cell { a.at(other) == b.at(other) }
+  claim reaching(a, strata, cell) == reaching(b, strata, cell)
+  decreases cell
+
+  if cell >= column_count { same_cells(a, b, strata, cell - column_count) }
+}
+
 // What a cell can't catch falls to the one below at once. Given time, more seeps after it.
 fn run_down(edit water: Water, strata: [Stratum], is_seeping: Bool = true) {
+  require strata.size == row_count
   claim has_only_moved(old water, water)
+  claim if not is_seeping {
+    every cell: Cell {
+      water.at(cell) == min(reaching(old water, strata, cell), strata[grid.row_of(cell)].catches)
+    }
+  }
+
+  claim if not is_seeping and has_room(old water, strata) { identical(water, old water) }
 
   for cell in 0..cell_count {
+    invariant if not is_seeping and has_room(old water, strata) { identical(water, old water) }
+    invariant if not is_seeping {
+      every other: Cell {
+        water.at(other)
+          == if other < cell {
+            min(reaching(old water, strata, other), strata[grid.row_of(other)].catches)
+          } else if other < cell + column_count {
+            reaching(old water, strata, other)
+          } else {
+            old water.at(other)
+          }
+      }
+    }
+
     stratum = strata[grid.row_of(cell)]
     caught = min(water.at(cell), stratum.catches)
     loose = if is_seeping { max(caught - stratum.holds, 0) } else { 0 }
@@ -232,9 +285,25 @@ pub fn Bed.empty_saucer(edit self) {
 // new mix can't catch runs through it.
 pub fn Bed.move_to(edit self, pot: Pot) {
   claim has_only_lost(old @water, @water, :drained) and @pot == pot
+  claim @water.at(saucer) == 0
+  claim every cell: Cell {
+    @water.at(cell)
+      == min(reaching(old @water, strata_of(pot), cell), most_caught(pot, grid.row_of(cell)))
+  }
+
+  // A mix that has room for it all loses nothing but what stood in the old saucer.
+  claim if has_room(old @water, strata_of(pot)) {
+    @water.drained == old @water.drained + old @water.at(saucer)
+  }
 
   @empty_saucer()
   @pot = pot
+  prove every cell: Cell {
+    reaching(@water, strata_of(pot), cell) == reaching(old @water, strata_of(pot), cell)
+  } by {
+    same_cells(@water, old @water, strata_of(pot), cell)
+  }
+
   run_down(edit @water, strata_of(pot), is_seeping: false)
   @empty_saucer()
 }

@@ -79,6 +79,22 @@ test "a glazed pot dries from its surface, and a clay one from its wall too" (fi
   }
 }
 
+test "a move drains the old saucer, and what the new mix can't catch" {
+  var bed = watered(plain_pot(), :above(0), 260, 0)
+  bed.pour(:below, 40 * per_ml)
+  expect bed.water.at(saucer) == 40 * per_ml
+
+  // Soil catches 57% of the pot's 487 ml, which is more than it has been given.
+  bed.move_to(plain_pot(finish: :clay))
+  expect bed.water.account()
+    == water.Account { poured: 300, held: 260, drained: 40, drunk: 0, evaporated: 0 }
+
+  // Grit catches 11%.
+  bed.move_to(plain_pot(medium: :grit))
+  expect bed.water.account()
+    == water.Account { poured: 300, held: 54, drained: 246, drunk: 0, evaporated: 0 }
+}
+
 type Step = pour(Spout, u8) | wait | empty | move(Pot)
 
 test "no cell holds more than its pores, and no saucer more than its volume" (

@@ -62,6 +62,7 @@ pub fn Water.pour(edit self, store: Store, amount: Amount) {
 // Moves as much of `wanted` as there is. Nothing moves if `wanted` is below zero.
 pub fn Water.move(edit self, from: Store, to: Store, wanted: Int) {
   claim has_only_moved(old self, self)
+  claim if wanted <= 0 { identical(self, old self) }
 
   amount = wanted.clamp(0, @stores[from])
   @stores[from] -= amount
