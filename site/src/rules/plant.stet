@@ -67,10 +67,13 @@ pub fn Plant.days_in(self, home: Int) -> Int {
   (@stays.get(home)?.until else @age) - @moved_in(home)
 }
 
+pub spec fn Plant.last_watered(self) -> Int? { @watered_on }
 pub fn Plant.days_since_watering(self) -> Int? { @age - try @watered_on }
 
 pub fn Plant.water(edit self, spout: Spout, ml: Amount) {
   claim @bed.water.poured == old @bed.water.poured + ml * per_ml
+  claim before Bed.pour(_, aimed, _) { aimed == spout }
+  claim identical(self, Plant { ..old self, bed: @bed, watered_on: @age })
   claim @bed.water.drunk == old @bed.water.drunk
   claim @bed.water.evaporated == old @bed.water.evaporated
   claim @bed.water.drained == old @bed.water.drained
@@ -83,6 +86,7 @@ pub fn Plant.water(edit self, spout: Spout, ml: Amount) {
 pub fn Plant.empty_saucer(edit self) {
   claim has_only_lost(old @bed.water, @bed.water, :drained) and @bed.water.at(saucer) == 0
   claim @bed.water.drained == old @bed.water.drained + old @bed.water.at(saucer)
+  claim identical(self, Plant { ..old self, bed: @bed })
 
   @bed.empty_saucer()
 }
@@ -118,6 +122,7 @@ pub fn Plant.put_back(edit self, ball: Roots) -> Bool {
 
 pub fn Plant.pass_day(edit self) {
   claim @bed.water.poured == old @bed.water.poured
+  claim @age == old @age + 1 and @watered_on == old @watered_on
 
   crowds = growth.census(@ball, @bed.pot)
   quenched = drink_all_day(edit @bed, crowds, @foliage.thirst(@kind))

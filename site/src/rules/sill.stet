@@ -40,8 +40,35 @@ fn share_of_mix(pot: Pot, percent: Int) -> Dose {
   (pot.keeps() * percent / 100 / per_ml / 10 * 10).clamp(10, 800)
 }
 
-// A routine counts from the last watering, whoever gave it. The saucer is emptied a day later.
+// A routine counts from the last watering, whoever gave it.
+spec fn is_due(resident: Resident) -> Bool {
+  resident.routine.is_on and not was_watered_within(resident.plant, resident.routine.days)
+}
+
+spec fn was_watered_within(plant: Plant, days: Int) -> Bool {
+  plant.last_watered() is some(day) and plant.age - day < days
+}
+
+// A day has passed, with one dose if that was due and otherwise with none.
+spec fn has_kept_routine(before: Resident, after: Resident) -> Bool {
+  after.routine == before.routine
+    and after.plant.age == before.plant.age + 1
+    and after.plant.bed.water.poured - before.plant.bed.water.poured
+      == (if is_due(before) { before.routine.ml * per_ml } else { 0 })
+    and after.plant.last_watered()
+      == (if is_due(before) { some(before.plant.age) } else { before.plant.last_watered() })
+}
+
+// The saucer is emptied a day after a watering, and before the next.
 pub fn Resident.pass_day(edit self) {
+  claim has_kept_routine(old self, self)
+  claim before Plant.water(_, spout, _) { spout == old @routine.place.spout }
+  claim (Plant.empty_saucer called)
+    == (@routine.is_on and @routine.empties_saucer and not was_watered_within(old @plant, 1))
+
+  // A dose is never tipped away on the day that it's given.
+  claim before Plant.empty_saucer(_) { Plant.water never called }
+
   if @routine.is_on {
     days_dry = @plant.days_since_watering() else @routine.days
     if @routine.empties_saucer and days_dry >= 1 { @plant.empty_saucer() }
@@ -54,8 +81,19 @@ pub fn Resident.pass_day(edit self) {
 pub data Sill { day: Int = 1, residents: List<Resident> } where 1 <= residents.size <= most_plants
 pub Sill is Json
 
+spec fn needs_rescue(before: Resident, after: Resident) -> Bool {
+  not before.routine.is_on
+    and not before.plant.foliage.is_drooping()
+    and after.plant.foliage.is_drooping()
+}
+
 // Returns the names of the plants that began to droop today, and have no routine to rescue them.
 pub fn Sill.pass_day(edit self) -> List<Text> {
+  claim @day == old @day + 1 and @residents.size == old @residents.size
+  claim every index, resident in @residents { has_kept_routine((old @residents)[index], resident) }
+  claim result.is_empty()
+    == (every index, resident in @residents { not needs_rescue((old @residents)[index], resident) })
+
   var wilting = List<Text>()
   for edit resident in @residents {
     was_drooping = resident.plant.foliage.is_drooping()
