@@ -24,8 +24,19 @@ pub fn census(ball: Roots, pot: Pot) -> List<Size> {
   crowds
 }
 
+// The old lengths are all as they were, and each new one is marked with the day and the pot.
+spec fn has_only_grown(before: Roots, after: Roots, day: Day) -> Bool {
+  roots.remembers(before, after)
+    and roots.stays_put(before, after)
+    and roots.loses_none(before, after)
+    and roots.is_as_healthy(before, after)
+    and roots.marks_new_lengths(before, after, day.number, day.home)
+}
+
 pub fn grow(edit ball: Roots, around: Surroundings, day: Day, edit rng: Rng) {
   claim if old ball.fits(around.pot) { ball.fits(around.pot) }
+  claim has_only_grown(old ball, ball, day)
+  claim ball.lengths.size <= max(old ball.lengths.size, around.pot.girth.room)
 
   var tips = ball.tips()
   for _ in 0..min(day.tips - tips.size, 7) { branch(edit ball, around, day, edit rng) }
@@ -41,6 +52,7 @@ pub fn grow(edit ball: Roots, around: Surroundings, day: Day, edit rng: Rng) {
 // A tip in a poor place hardly moves, and in the end gives up.
 fn advance(edit ball: Roots, id: Id, around: Surroundings, day: Day, edit rng: Rng) {
   claim if old ball.fits(around.pot) { ball.fits(around.pot) }
+  claim has_only_grown(old ball, ball, day)
 
   tip = ball.lengths.get(id) else return
   if rng.below(650) >= around.comfort_at(tip.end) {
@@ -78,6 +90,7 @@ fn wall_to_follow(tip: Length, heading: Point, pot: Pot, day: Day, edit rng: Rng
 // Most are short feeders, and a few are explorers.
 fn branch(edit ball: Roots, around: Surroundings, day: Day, edit rng: Rng) {
   claim if old ball.fits(around.pot) { ball.fits(around.pot) }
+  claim has_only_grown(old ball, ball, day)
 
   if ball.lengths.size >= around.pot.girth.room { return }
   main_roots = ball.lengths.count((_, length) => length.parent == stem and length.is_alive())
@@ -105,13 +118,66 @@ fn branching_place(ball: Roots, around: Surroundings, edit rng: Rng) -> Id? {
   best
 }
 
+// Each length that has fallen away was long dead, or hung from one that has fallen.
+spec fn has_shed_the_long_dead(before: Roots, after: Roots, today: Int) -> Bool {
+  every id, was in before.lengths {
+    after.lengths.has(id)
+      == (not is_long_dead(was, today) and (was.parent == stem or after.lengths.has(was.parent)))
+  }
+}
+
+spec fn is_long_dead(length: Length, today: Int) -> Bool {
+  length.rotted_on is some(day) and today - day > days_to_decay
+}
+
+pub spec fn keeps_the_living(before: Roots, after: Roots) -> Bool {
+  every id, was in before.lengths {
+    if was.is_alive() { after.lengths.has(id) }
+  }
+}
+
+// A length that has changed was alive until today, and has long been without air or has a dead
+// parent.
+spec fn rots_only_without_air(
+  before: Roots,
+  after: Roots,
+  pot: Pot,
+  airless_days: [Int],
+  today: Int,
+) -> Bool {
+  require airless_days.size == cell_count
+
+  every id, length in after.lengths {
+    if before.lengths.get(id) is some(was) and length.rotted_on != was.rotted_on {
+      was.is_alive()
+        and length.rotted_on == some(today)
+        and (airless_days[pot.cell_at(was.end)] >= days_to_suffocate
+          or (after.lengths.get(was.parent) is some(parent) and not parent.is_alive()))
+    }
+  }
+}
+
 // Young roots rot first, since old ones are woody. In time, what has rotted falls away.
 pub fn decay(edit ball: Roots, pot: Pot, airless_days: [Int], today: Int, edit rng: Rng) {
+  require airless_days.size == cell_count
   claim if old ball.fits(pot) { ball.fits(pot) }
+  claim roots.remembers(old ball, ball) and roots.stays_put(old ball, ball)
+  claim every id, _ in ball.lengths { (old ball.lengths).has(id) }
+  claim has_shed_the_long_dead(old ball, ball, today)
+  claim keeps_the_living(old ball, ball)
+  claim rots_only_without_air(old ball, ball, pot, airless_days, today)
 
   is_any_airless = airless_days.any(days => days >= days_to_suffocate)
   var rotting = Set<Id>(), decayed = Set<Id>()
   for id, length in ball.lengths {
+    invariant every other, seen in ball.lengths {
+      decayed.has(other) == (not _rest.has(other) and is_long_dead(seen, today))
+    }
+
+    invariant every other, seen in ball.lengths {
+      if rotting.has(other) { airless_days[pot.cell_at(seen.end)] >= days_to_suffocate }
+    }
+
     if length.rotted_on is some(day) {
       if today - day > days_to_decay { decayed.add(id) }
     } else if is_any_airless and airless_days[pot.cell_at(length.end)] >= days_to_suffocate {
@@ -119,6 +185,7 @@ pub fn decay(edit ball: Roots, pot: Pot, airless_days: [Int], today: Int, edit r
     }
   }
 
-  if not rotting.is_empty() { ball.rot(rotting, today) }
   if not decayed.is_empty() { ball.cut(decayed) }
+  prove has_shed_the_long_dead(old ball, ball, today) and keeps_the_living(old ball, ball)
+  if not rotting.is_empty() { ball.rot(rotting, today) }
 }

@@ -41,6 +41,8 @@ test "roots rot only after days without air, and later fall away" {
   decay(edit ball, pot, List.filled(cell_count, 4), 30, edit rng)
   living = ball.living_count()
   expect living < size and ball.lengths.size == size
+  decay(edit ball, pot, List.filled(cell_count, 0), 75, edit rng)
+  expect ball.lengths.size == size
   decay(edit ball, pot, List.filled(cell_count, 0), 76, edit rng)
   expect ball.lengths.size == living
 }

@@ -37,6 +37,8 @@ pub type Plant {
   // No root ever goes through the pot.
   claim @ball.fits(@bed.pot)
   claim @airless_days.size == cell_count
+  // Only repotting changes the pot or the list of earlier ones.
+  claim every method except [repot] { @bed.pot == old @bed.pot and @stays == old @stays }
 
 pub Plant is Json
 
@@ -55,7 +57,12 @@ pub fn Plant.new(name: Name, kind: Species, seed: u32, pot: Pot) -> Plant {
 }
 
 // The pots are numbered from 0, in the order that the plant lived in them.
-pub fn Plant.home(self) -> Int { @stays.size }
+pub fn Plant.home(self) -> Int {
+  claim result == @pots().size - 1 and @pots()[result] == @bed.pot
+
+  @stays.size
+}
+
 pub fn Plant.pots(self) -> List<Pot> { @stays.map(stay => stay.pot) + [@bed.pot] }
 
 // The plant's age when it moved into a pot, and how long it has spent there.
@@ -123,6 +130,11 @@ pub fn Plant.put_back(edit self, ball: Roots) -> Bool {
 pub fn Plant.pass_day(edit self) {
   claim @bed.water.poured == old @bed.water.poured
   claim @age == old @age + 1 and @watered_on == old @watered_on
+  claim roots.remembers(old @ball, @ball) and roots.stays_put(old @ball, @ball)
+  claim roots.marks_new_lengths(old @ball, @ball, old @age, @home())
+  claim growth.keeps_the_living(old @ball, @ball)
+
+  claim @ball.lengths.size <= max(old @ball.lengths.size, @bed.pot.girth.room)
 
   crowds = growth.census(@ball, @bed.pot)
   quenched = drink_all_day(edit @bed, crowds, @foliage.thirst(@kind))

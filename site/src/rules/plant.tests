@@ -90,3 +90,20 @@ test "old roots stay just where they grew, and the leaves soon show that there's
   expect plant.ball.lengths.size > old_ball.lengths.size + 300
   for id, length in old_ball.lengths { expect plant.ball.lengths.get(id)?.end == some(length.end) }
 }
+
+test "each root is marked with the pot that the plant was in on the day that it grew" {
+  var plant = kept(:pilea, plain_pot(), :above(0), 150, 6, 12)
+  for girth in [pot.Girth.medium, :medium, :large] {
+    expect plant.repot(copy plant.ball, plain_pot(girth: girth))
+    plant.water(:above(0), 300)
+    for _ in 0..12 { plant.pass_day() }
+  }
+
+  for _, length in plant.ball.lengths { expect length.home == length.born / 12 }
+  for home in 0..4 {
+    expect plant.moved_in(home) == 12 * home and plant.days_in(home) == 12
+    expect plant.ball.lengths.any(
+      (_, length) => length.home == home and length.parent == roots.stem
+    )
+  }
+}

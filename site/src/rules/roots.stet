@@ -43,8 +43,47 @@ pub type Roots { pub readonly lengths: Map<Id, Length> = Map(), next_id: Id = 1 
   claim every _, length in @lengths {
     if length.is_alive() { can_bear(@lengths, length.parent) }
   }
+  // Nothing rewrites a length's past. Only bending moves one, and only cutting removes one.
+  claim every method { remembers(old self, self) }
+  claim every method except [bend] { stays_put(old self, self) }
+  claim every method except [cut] { loses_none(old self, self) }
 
 pub Roots is Json
+
+// Each length that's left has the parent that it had, and still says when and in which pot it grew.
+// No id has been used again.
+pub spec fn remembers(before: Roots, after: Roots) -> Bool {
+  after.next_id >= before.next_id
+    and (every id, length in after.lengths {
+      id >= before.next_id
+        or (before.lengths.get(id) is some(was)
+          and (length.parent, length.born, length.home) == (was.parent, was.born, was.home))
+    })
+}
+
+pub spec fn stays_put(before: Roots, after: Roots) -> Bool {
+  every id, length in after.lengths {
+    if before.lengths.get(id) is some(was) { identical(length.end, was.end) }
+  }
+}
+
+pub spec fn loses_none(before: Roots, after: Roots) -> Bool {
+  every id, _ in before.lengths { after.lengths.has(id) }
+}
+
+// No length has died, or come back to life.
+pub spec fn is_as_healthy(before: Roots, after: Roots) -> Bool {
+  every id, length in after.lengths {
+    if before.lengths.get(id) is some(was) { length.rotted_on == was.rotted_on }
+  }
+}
+
+// Each length that's been added is alive, and is marked with this day and this pot.
+pub spec fn marks_new_lengths(before: Roots, after: Roots, day: Int, home: Int) -> Bool {
+  every id, length in after.lengths {
+    before.lengths.has(id) or (length.born == day and length.home == home and length.is_alive())
+  }
+}
 
 fn can_bear(lengths: Map<Id, Length>, id: Id) -> Bool {
   id == stem or (lengths.get(id) is some(length) and length.is_alive())
@@ -77,6 +116,24 @@ pub spec fn is_beyond(lengths: Map<Id, Length>, id: Id, marks: Set<Id>) -> Bool 
 
   length = lengths.get(id) else return false
   marks.has(id) or (stem < length.parent < id and is_beyond(lengths, length.parent, marks))
+}
+
+spec fn are_all_rotten(lengths: Map<Id, Length>, marks: Set<Id>) -> Bool {
+  every id, length in lengths {
+    if marks.has(id) { not length.is_alive() }
+  }
+}
+
+proof fn nothing_lives_beyond_rot(roots: Roots, id: Id, marks: Set<Id>) {
+  claim if are_all_rotten(roots.lengths, marks)
+      and roots.lengths.get(id) is some(length)
+      and length.is_alive() {
+    not is_beyond(roots.lengths, id, marks)
+  }
+
+  decreases id
+
+  if roots.lengths.get(id) is some(length) { nothing_lives_beyond_rot(roots, length.parent, marks) }
 }
 
 pub fn Roots.new() -> Roots {
@@ -138,6 +195,24 @@ pub fn Roots.cut(edit self, cuts: Set<Id>) {
 
   claim @lengths.size == old @lengths.size - (old self).count_beyond(cuts)
 
+  // So a length stays just if it wasn't cut itself, and still has something to hang from.
+  claim every id, was in old @lengths {
+    @lengths.has(id) == (not cuts.has(id) and (was.parent == stem or @lengths.has(was.parent)))
+  }
+
+  // Cutting out rot never costs a living root.
+  claim if are_all_rotten(old @lengths, cuts) {
+    every id, was in old @lengths {
+      if was.is_alive() { @lengths.has(id) }
+    }
+  }
+
+  prove every id, was in @lengths {
+    if are_all_rotten(@lengths, cuts) and was.is_alive() { not is_beyond(@lengths, id, cuts) }
+  } by {
+    nothing_lives_beyond_rot(self, id, cuts)
+  }
+
   severed = @beyond(cuts)
   @lengths.retain((id, _) => not severed.has(id))
 }
@@ -149,6 +224,12 @@ pub fn Roots.rot(edit self, marks: Set<Id>, day: Int) {
     (old @lengths).get(id) is some(before)
       and identical(length.end, before.end)
       and length.is_alive() == (before.is_alive() and not is_beyond(old @lengths, id, marks))
+  }
+
+  claim every id, length in @lengths {
+    (old @lengths).get(id) is some(before)
+      and length.rotted_on
+        == (if before.is_alive() and not length.is_alive() { some(day) } else { before.rotted_on })
   }
 
   doomed = @beyond(marks)
