@@ -23,7 +23,11 @@ pub fn select(ball: Roots, is_wanted: pure fn(Length) -> Bool) -> Set<Id> {
   found
 }
 
-pub fn rotten(ball: Roots) -> Set<Id> { select(ball, length => not length.is_alive()) }
+pub fn rotten(ball: Roots) -> Set<Id> {
+  claim every id, length in ball.lengths { result.has(id) == not length.is_alive() }
+
+  select(ball, length => not length.is_alive())
+}
 
 pub fn outside(ball: Roots, pot: Pot) -> Set<Id> {
   select(ball, length => not pot.contains(length.end))
@@ -65,6 +69,7 @@ pub fn trim(edit ball: Roots, cuts: Set<Id>) {
     (old ball.lengths).get(id) is some(before) and identical(length.end, before.end)
   }
 
+  claim roots.remembers(old ball, ball) and roots.is_as_healthy(old ball, ball)
   claim percent_gone(old ball, ball) == percent_lost(old ball, cuts)
 
   var stumps = List<Id>()
@@ -84,9 +89,34 @@ pub fn trim(edit ball: Roots, cuts: Set<Id>) {
 
 pub fn trim_to_fit(edit ball: Roots, pot: Pot) {
   claim ball.fits(pot)
+  claim roots.remembers(old ball, ball)
+    and roots.stays_put(old ball, ball)
+    and roots.is_as_healthy(old ball, ball)
+
+  // A root inside the pot is lost only with the one that it hangs from.
+  claim every id, was in old ball.lengths {
+    ball.lengths.has(id)
+      == (pot.contains(was.end) and (was.parent == roots.stem or ball.lengths.has(was.parent)))
+  }
+
   claim percent_gone(old ball, ball) == percent_lost(old ball, outside(old ball, pot))
 
   trim(edit ball, outside(ball, pot))
+}
+
+// The ball has just the lengths that it had, with the same parents, pasts and health.
+spec fn is_only_rearranged(before: Roots, after: Roots) -> Bool {
+  roots.remembers(before, after)
+    and roots.is_as_healthy(before, after)
+    and roots.loses_none(before, after)
+    and roots.loses_none(after, before)
+}
+
+spec fn moves_only_beyond(before: Roots, after: Roots, held: Set<Id>) -> Bool {
+  every id, length in after.lengths {
+    is_beyond(before.lengths, id, held)
+      or (before.lengths.get(id) is some(was) and identical(length.end, was.end))
+  }
 }
 
 // Draws each held length along by `pull`, which stops it circling. No length stretches, so whatever
@@ -97,9 +127,28 @@ pub fn tease(edit ball: Roots, held: Set<Id>, home: Int, pull: fn(Point) -> Poin
     ball.lengths.get(id)?.parent == (old ball.lengths).get(id)?.parent
   }
 
+  claim is_only_rearranged(old ball, ball)
+  claim moves_only_beyond(old ball, ball, held)
+  claim every id, length in ball.lengths {
+    length.circles == (if held.has(id) { none } else { (old ball.lengths)[id].circles })
+  }
+
   // Where each length that has been moved used to end.
   var moved = Map<Id, Point>()
-  for id in ball.ids() {
+  ids = ball.ids()
+  for done, id in ids {
+    invariant is_only_rearranged(old ball, ball)
+    invariant moves_only_beyond(old ball, ball, held)
+    invariant every other, _ in moved { is_beyond(old ball.lengths, other, held) }
+    invariant every other, seen in ball.lengths {
+      seen.circles
+        == (if held.has(other) and ids[..done].has(other) {
+          none
+        } else {
+          (old ball.lengths)[other].circles
+        })
+    }
+
     length = copy ball.lengths.get(id) else continue
     if not held.has(id) and not moved.has(length.parent) { continue }
     start = ball.start_of(length)
@@ -120,6 +169,9 @@ fn swing(start: Point, target: Point, span: F64) -> Point {
 
 // Works the circling roots loose all round the ball, and lets them hang.
 pub fn loosen(edit ball: Roots, home: Int) {
+  claim is_only_rearranged(old ball, ball)
+  claim every _, length in ball.lengths { length.circles is none }
+
   held = select(ball, length => length.circles is not none)
   for _ in 0..6 {
     tease(edit ball, held, home, end => Point { ..end, y: 0.0 }.with_length(1.3) + down * 2.4)

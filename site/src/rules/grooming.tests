@@ -61,6 +61,30 @@ test "no pull stretches a root, or lifts it above the stem" (pulls: List<(i8, i8
   }
 }
 
+// The most that any length has been stretched or squashed, in millimeters.
+fn worst_strain(before: Roots, after: Roots) -> F64 {
+  var worst = 0.0
+  for id, was in before.lengths {
+    length = after.lengths.get(id) else panic("teasing loses no root")
+    span = (length.end - after.start_of(length)).length()
+    worst = max(worst, (span - (was.end - before.start_of(was)).length()).abs())
+  }
+
+  worst
+}
+
+test "loosening a grown ball stretches no root, and leaves its rot in place" {
+  var before = copy pot_bound().ball
+  before.rot(Set.of([3]), 60)
+  var loose = copy before
+  loosen(edit loose, 0)
+
+  // Each of the six pulls rounds an end to a hundredth of a millimeter.
+  expect worst_strain(before, loose) < 6.0 * 0.009
+  expect rotten(loose) == rotten(before) and rotten(loose).size > 10
+  expect extent(loose).1 > extent(before).1 + 5.0
+}
+
 // How many new lengths have got well clear of the old ball after three weeks in a larger pot.
 fn explorers(take repotted: Plant, ball: Roots) -> Int {
   expect repotted.repot(ball, plain_pot(girth: :large))

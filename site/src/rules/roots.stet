@@ -143,7 +143,11 @@ pub fn Roots.new() -> Roots {
 }
 
 // The ids in the order that they grew, so each comes after its parent.
-pub fn Roots.ids(self) -> List<Id> { @lengths.keys().sorted() }
+pub fn Roots.ids(self) -> List<Id> {
+  claim every id: Id { result.has(id) == @lengths.has(id) }
+
+  @lengths.keys().sorted()
+}
 
 pub fn Roots.start_of(self, length: Length) -> Point {
   @lengths.get(length.parent)?.end else Point {}
