@@ -4,7 +4,7 @@ import ./grid { cell_count }
 import ./point { Point, down }
 import ./pot { Pot }
 import ./roots { Id, Length, Roots, stem }
-import ./steering { Surroundings }
+import ./steering { Surroundings, Way }
 
 // A length that's been without air for this many days may rot.
 pub const days_to_suffocate = 4
@@ -38,6 +38,11 @@ pub fn grow(edit ball: Roots, around: Surroundings, day: Day, edit rng: Rng) {
   claim has_only_grown(old ball, ball, day)
   claim ball.lengths.size <= max(old ball.lengths.size, around.pot.girth.room)
 
+  // A root grows in only these two ways, and each is told what's really around it.
+  claim never uses Roots.sprout except [advance, branch]
+  claim before advance(around: sensed) { identical(sensed, around) }
+  claim before branch(around: sensed) { identical(sensed, around) }
+
   var tips = ball.tips()
   for _ in 0..min(day.tips - tips.size, 7) { branch(edit ball, around, day, edit rng) }
   for _ in 0..2 {
@@ -49,10 +54,37 @@ pub fn grow(edit ball: Roots, around: Surroundings, day: Day, edit rng: Rng) {
   }
 }
 
+// The length ends where the best way does, of those that were felt from its start.
+spec fn took_best_way(ball: Roots, length: Length, around: Surroundings) -> Bool {
+  any steering.best_way(ways, comfort) returned some(best) {
+    identical(best.end, length.end)
+      and comfort == around.comfort
+      and were_felt(ways, ball.start_of(length), around)
+  }
+}
+
+spec fn were_felt(ways: [Way], from: Point, around: Surroundings) -> Bool {
+  (any Surroundings.open_ways(sensed, tip) returned felt {
+    identical((sensed, tip), (around, from)) and identical(felt, ways)
+  })
+    or (any Surroundings.circling_ways(sensed, tip) returned felt {
+      identical((sensed, tip), (around, from)) and identical(felt, ways)
+    })
+}
+
+spec fn was_given_a_way() -> Bool { steering.best_way returned some(_) }
+
 // A tip in a poor place hardly moves, and in the end gives up.
 fn advance(edit ball: Roots, id: Id, around: Surroundings, day: Day, edit rng: Rng) {
   claim if old ball.fits(around.pot) { ball.fits(around.pot) }
   claim has_only_grown(old ball, ball, day)
+  claim every new, length in ball.lengths {
+    (old ball.lengths).has(new) or (length.parent == id and took_best_way(ball, length, around))
+  }
+
+  claim if (old ball.lengths).get(id) is some(tip) and tip.is_alive() {
+    ball.lengths.size == old ball.lengths.size + (if was_given_a_way() { 1 } else { 0 })
+  }
 
   tip = ball.lengths.get(id) else return
   if rng.below(650) >= around.comfort_at(tip.end) {
@@ -91,6 +123,11 @@ fn wall_to_follow(tip: Length, heading: Point, pot: Pot, day: Day, edit rng: Rng
 fn branch(edit ball: Roots, around: Surroundings, day: Day, edit rng: Rng) {
   claim if old ball.fits(around.pot) { ball.fits(around.pot) }
   claim has_only_grown(old ball, ball, day)
+  claim every new, length in ball.lengths {
+    (old ball.lengths).has(new) or took_best_way(ball, length, around)
+  }
+
+  claim ball.lengths.size == old ball.lengths.size + (if was_given_a_way() { 1 } else { 0 })
 
   if ball.lengths.size >= around.pot.girth.room { return }
   main_roots = ball.lengths.count((_, length) => length.parent == stem and length.is_alive())
@@ -107,6 +144,8 @@ fn branch(edit ball: Roots, around: Surroundings, day: Day, edit rng: Rng) {
 
 // The best of a few places that are picked at random.
 fn branching_place(ball: Roots, around: Surroundings, edit rng: Rng) -> Id? {
+  claim if result is some(id) { ball.lengths.get(id) is some(length) and length.is_alive() }
+
   var best: Id? = none, best_score = 0
   for id in rng.sample(ball.lengths.keys(), min(5, ball.lengths.size)) {
     length = ball.lengths.get(id) else continue

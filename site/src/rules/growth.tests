@@ -32,6 +32,45 @@ test "roots gather on the damp side" {
   expect ball.lengths.count((_, length) => length.end.x > 0.0) * 10 > ball.lengths.size * 8
 }
 
+// A root that's heading along `heading` and ends at `end`, after its tip has had one turn to grow.
+fn next_length(end: Point, heading: Point, climate: List<Climate>, seed: Int) -> Length {
+  pot = plain_pot()
+  var ball = Roots(), rng = random.new(seed)
+  ball.sprout(Length { parent: stem, end: end - heading })
+  ball.sprout(Length { parent: 1, end, vigor: 9 })
+  around = Surroundings { pot, climate, crowds: List.filled(cell_count, 0), comfort: 200 }
+  for _ in 0..100 {
+    if ball.lengths.size == 2 {
+      advance(edit ball, 2, around, Day { number: 5, home: 1, tips: 1 }, edit rng)
+    }
+  }
+
+  ball.lengths.get(3) else panic("the tip has grown")
+}
+
+test "a tip that's heading down between air and mud turns to the air" (is_airy_on_right: Bool) {
+  climate = List.filled_by(cell_count, cell => {
+    Climate {
+      damp: 900,
+      air: if (grid.across(grid.column_of(cell)) > 0.0) == is_airy_on_right { 200 } else { 40 },
+    }
+  })
+
+  turns = List.filled_by(100, seed => next_length(Point { y: 20.0 }, down, climate, seed))
+  expect turns.count(length => (length.end.x >= 0.0) == is_airy_on_right) >= 95
+}
+
+test "a tip circles the pot that it's in once it meets the wall, and not before" (seed: u8) {
+  climate = List.filled(cell_count, Climate { damp: 900, air: 300 })
+  outward = Point { x: 1.0 }
+
+  // The wall is 44.7 mm out at this depth, and a stride is 5.2 mm.
+  early = next_length(Point { x: 38.0, y: 30.0 }, outward, climate, seed)
+  expect early.circles is none and early.end.x > 41.0
+  at_wall = next_length(Point { x: 43.0, y: 30.0 }, outward, climate, seed)
+  expect at_wall.circles == some(1) and at_wall.end.z.abs() > 4.0
+}
+
 test "roots rot only after days without air, and later fall away" {
   pot = plain_pot()
   var ball = grown(pot, 30, _ => 900), rng = random.new(1)

@@ -136,6 +136,15 @@ pub fn Plant.pass_day(edit self) {
 
   claim @ball.lengths.size <= max(old @ball.lengths.size, @bed.pot.girth.room)
 
+  // The tips sense today's mix, by this kind's need for air.
+  claim never uses Roots.sprout except [growth.grow]
+  claim every growth.grow(around: sensed) returned _ {
+    sensed.pot == @bed.pot
+      and sensed.climate == @bed.climate()
+      and sensed.comfort == @kind.comfort()
+      and sensed.crowds == growth.census(old @ball, @bed.pot)
+  }
+
   crowds = growth.census(@ball, @bed.pot)
   quenched = drink_all_day(edit @bed, crowds, @foliage.thirst(@kind))
   climate = @bed.climate()

@@ -41,6 +41,18 @@ pub proof fn tips_seek_damp_and_air(worse: Way, better: Way, comfort: Comfort) {
   claim appeal(better, comfort) >= appeal(worse, comfort)
 }
 
+// Nor are they ignored. Until there's enough of each, a tip likes more damp and more air.
+pub proof fn tips_notice_damp_and_air(worse: Way, better: Way, comfort: Comfort) {
+  require better.crowd == worse.crowd and better.habit == worse.habit
+
+  spec (less, more) = (worse.climate, better.climate)
+  spec is_preferred = appeal(better, comfort) > appeal(worse, comfort)
+  claim if more.air >= comfort and 0 <= less.damp < more.damp <= enough_damp { is_preferred }
+  claim if more.damp >= enough_damp and 0 <= less.air and less.air + 2 <= more.air <= comfort {
+    is_preferred
+  }
+}
+
 pub fn best_way(ways: [Way], comfort: Comfort) -> Way? {
   claim (result is none) == (every way in ways { not way.is_open })
   claim if result is some(best) {
@@ -64,6 +76,12 @@ pub fn Surroundings.comfort_at(self, place: Point) -> Int {
   comfort_of(@climate[@pot.cell_at(place)], @comfort)
 }
 
+// A way is judged by the mix that lies further along it.
+spec fn senses_ahead(around: Surroundings, tip: Point, way: Way) -> Bool {
+  cell = around.pot.cell_at(tip + (way.end - tip) * feeler)
+  around.climate.get(cell) == some(way.climate) and around.crowds.get(cell) == some(way.crowd)
+}
+
 fn Surroundings.way(self, tip: Point, to: Point, habit: F64) -> Way {
   end = to.rounded()
   cell = @pot.cell_at(tip + (end - tip) * feeler)
@@ -78,8 +96,10 @@ fn Surroundings.way(self, tip: Point, to: Point, habit: F64) -> Way {
 
 // The ways that fan out ahead of a tip in the open. On the floor, they spread toward the wall.
 pub fn Surroundings.open_ways(self, tip: Point, heading: Point, edit rng: Rng) -> List<Way> {
+  claim result.size > 1
   claim every way in result {
-    if way.is_open { @pot.contains(way.end) }
+    senses_ahead(self, tip, way)
+      and way.is_open == (@pot.contains(way.end) and not is_in_a_grain(@pot, way.end))
   }
 
   stride = @pot.girth.stride
@@ -105,8 +125,9 @@ pub fn Surroundings.open_ways(self, tip: Point, heading: Point, edit rng: Rng) -
 // The ways on round the pot, each a little higher or lower. If the wall has gone, because the plant
 // has been moved to a wider pot, the tip goes round where it used to be.
 pub fn Surroundings.circling_ways(self, tip: Point, heading: Point, edit rng: Rng) -> List<Way> {
+  claim result.size > 1
   claim every way in result {
-    if way.is_open { @pot.contains(way.end) }
+    senses_ahead(self, tip, way) and way.is_open == @pot.contains(way.end)
   }
 
   stride = @pot.girth.stride
