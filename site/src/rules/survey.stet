@@ -35,6 +35,10 @@ pub fn of(ball: Roots, pot: Pot, home: Int) -> Survey {
   claim result.living == living_where(ball, _ => true)
   claim result.grown_here == living_where(ball, length => length.home == home)
   claim (result.top, result.middle, result.bottom) == thirds(ball, pot.depth())
+  claim result.hanging == living_where(ball, length => length.end.y > pot.depth())
+  claim result.left == living_where(ball, length => length.end.x < 0.0)
+  claim result.circling == living_where(ball, length => length.circles is not none)
+  claim result.living + result.rotten == ball.lengths.size
 
   depth = pot.depth()
   var found = Survey {}
@@ -59,7 +63,11 @@ pub fn of(ball: Roots, pot: Pot, home: Int) -> Survey {
 }
 
 // Rounds up, so that only none at all shows as 0%.
-fn percent(part: Int, whole: Int) -> Int { (part * 100).ceil_div(max(whole, 1)) }
+fn percent(part: Int, whole: Int) -> Int {
+  claim if whole > 0 { (result - 1) * whole < part * 100 <= result * whole }
+
+  (part * 100).ceil_div(max(whole, 1))
+}
 
 fn Survey.is_under_a_tenth(self, lengths: Int) -> Bool { lengths * 10 < @living }
 
@@ -80,7 +88,49 @@ pub table Finding | title: Str          | cause: Str {
   even            | "Well spread."      | "The roots found damp and air all through the pot."
 }
 
+// When each finding applies, in the words of README.md.
+spec fn applies(finding: Finding, found: Survey, room: Int) -> Bool {
+  (living, all) = (found.living, found.living + found.rotten)
+  has_rot = found.rotten * 100 > all * 2
+  is_rooted_in = found.grown_here * 10 >= living
+  has_shape = living >= 60 and is_rooted_in and living * 4 >= room
+  thinnest_third = min(found.top, min(found.middle, found.bottom))
+  match finding {
+    :bound => all * 100 >= room * 97
+    :rotting => has_rot
+    :bare => living < 60
+    :not_rooted_in => living >= 60 and not is_rooted_in
+    :sparse => living >= 60 and is_rooted_in and living * 4 < room
+    :even => has_shape and has_no_habit(found) and not has_rot and thinnest_third * 10 >= living
+    else => has_shape and is_habit(finding, found)
+  }
+}
+
+spec fn is_habit(finding: Finding, found: Survey) -> Bool {
+  (living, low) = (found.living, found.bottom + found.hanging)
+  match finding {
+    :shallow => found.top * 100 > living * 58 or low * 10 < living
+    :deep => low * 100 > living * 52
+    :leaning_left => found.left * 100 > living * 68
+    :leaning_right => (living - found.left) * 100 > living * 68
+    else => false
+  }
+}
+
+spec fn has_no_habit(found: Survey) -> Bool {
+  not (is_habit(:shallow, found)
+    or is_habit(:deep, found)
+    or is_habit(:leaning_left, found)
+    or is_habit(:leaning_right, found))
+}
+
 pub fn Survey.findings(self, pot: Pot) -> List<Finding> {
+  claim if @living >= 0 and @rotten >= 0 {
+    every finding: Finding {
+      result.has(finding) == applies(finding, self, pot.girth.room)
+    }
+  }
+
   var found = List<Finding>()
   if pot.is_filled_by(@living + @rotten) { found.push(:bound) }
   if @rotten_percent() >= 3 { found.push(:rotting) }
@@ -88,15 +138,29 @@ pub fn Survey.findings(self, pot: Pot) -> List<Finding> {
   if @is_under_a_tenth(@grown_here) { return found + [:not_rooted_in] }
   if @living * 4 < pot.girth.room { return found + [:sparse] }
 
-  low = @bottom + @hanging
-  var habits = List<Finding>()
-  if percent(@top, @living) > 58 or @is_under_a_tenth(low) { habits.push(:shallow) }
-  if percent(low, @living) > 52 { habits.push(:deep) }
-  if percent(@left, @living) > 68 { habits.push(:leaning_left) }
-  if percent(@living - @left, @living) > 68 { habits.push(:leaning_right) }
+  var habits = @habits()
   has_thin_third = @is_under_a_tenth(min(@top, min(@middle, @bottom)))
   if habits.is_empty() and not has_thin_third and not found.has(:rotting) { habits.push(:even) }
   found + habits
+}
+
+fn Survey.habits(self) -> List<Finding> {
+  require @living > 0
+  claim every finding: Finding { result.has(finding) == is_habit(finding, self) }
+  claim result.is_empty() == has_no_habit(self)
+
+  low = @bottom + @hanging
+  var found = List<Finding>()
+  if percent(@top, @living) > 58 or @is_under_a_tenth(low) { found.push(:shallow) }
+  if percent(low, @living) > 52 { found.push(:deep) }
+  if percent(@left, @living) > 68 { found.push(:leaning_left) }
+  if percent(@living - @left, @living) > 68 { found.push(:leaning_right) }
+  prove found.has(:shallow) == is_habit(:shallow, self)
+  prove found.has(:deep) == is_habit(:deep, self)
+  prove found.has(:leaning_left) == is_habit(:leaning_left, self)
+  prove found.has(:leaning_right) == is_habit(:leaning_right, self)
+  prove every finding in found { finding is :shallow | :deep | :leaning_left | :leaning_right }
+  found
 }
 
 pub proof fn a_well_spread_ball_reaches_all_through_its_pot(ball: Roots, pot: Pot, home: Int) {

@@ -33,6 +33,16 @@ test "each finding has its cause" {
   expect Survey { ..even, rotten: 900 }.findings(pot) == [:bound, :rotting]
 }
 
+test "rot starts above 2%, a pot is full at 97%, and a lean starts above 68%" {
+  pot = plain_pot()
+  even = Survey { living: 980, grown_here: 980, top: 330, middle: 320, bottom: 330, left: 500 }
+  expect Survey { ..even, rotten: 20 }.findings(pot) == [:even]
+  expect Survey { ..even, rotten: 21 }.findings(pot) == [:rotting]
+  expect not pot.is_filled_by(1842) and pot.is_filled_by(1843)
+  leaning = [313, 314, 666, 667].map(left => Survey { ..even, left }.findings(pot))
+  expect leaning == [[:leaning_right], [:even], [:even], [:leaning_left]]
+}
+
 test "under a quarter of the room is sparse, whatever the shape, and rot doesn't help to fill it" {
   pot = plain_pot()
   quarter = Survey { living: 475, grown_here: 400, top: 160, middle: 155, bottom: 160, left: 240 }
