@@ -37,6 +37,9 @@ pub fn Foliage.thirst(self, kind: Species) -> Int {
 }
 
 pub fn Foliage.pass_day(edit self, kind: Species, supply: Supply) {
+  // No plant dies, however it's treated.
+  claim @leaves.size >= min(old @leaves.size, fewest_leaves)
+
   pace = if supply.quenched > @turgor { max(kind.wilts, 60) } else { kind.wilts }
   @turgor = (@turgor * (100 - pace) + supply.quenched * pace).ceil_div(100).clamp(0, 100)
   for index, edit leaf in @leaves { leaf.age(index, @turgor, supply) }

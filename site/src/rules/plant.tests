@@ -1,3 +1,5 @@
+import json
+import ./grooming
 import ./helpers { plain_pot }
 import ./point
 
@@ -106,4 +108,76 @@ test "each root is marked with the pot that the plant was in on the day that it 
       (_, length) => length.home == home and length.parent == roots.stem
     )
   }
+}
+
+type Care = pour(Spout, u8) | wait | drown | empty | loosen | slice | cut_rot | repot(Pot)
+type Life = List<Care> where it.size <= 8
+
+fn give(edit plant: Plant, care: Care) {
+  var ball = copy plant.ball
+  match care {
+    :pour(spout, glasses) => return plant.water(spout, Int(glasses) * 10)
+    :empty => return plant.empty_saucer()
+    :wait | :drown => {
+      for _ in 0..7 {
+        if care == :drown { plant.water(:above(0), 800) }
+        plant.pass_day()
+      }
+
+      return
+    }
+    :repot(pot) => {
+      grooming.trim_to_fit(edit ball, pot)
+      expect plant.repot(ball, pot)
+      return
+    }
+    :loosen => grooming.loosen(edit ball, plant.home())
+    :slice => grooming.trim(edit ball, grooming.lowest_fifth(ball))
+    :cut_rot => grooming.trim(edit ball, grooming.rotten(ball))
+  }
+
+  grooming.trim_to_fit(edit ball, plant.bed.pot)
+  expect plant.put_back(ball)
+}
+
+// A save is refused if it breaks a rule, so one that's refused would cost the player every plant.
+fn expect_to_be_saved_whole(plant: Plant) { expect json.decode<Plant>(json.encode(plant)) == plant }
+
+test "whatever is done to a plant, it's saved whole, and its roots know their pots" (
+  kind: Species,
+  pot: Pot,
+  life: Life,
+) {
+  set_time_limit(120s)
+  var plant = kept(kind, pot, :above(0), 150, 7, 7)
+  for care in life { give(edit plant, care) }
+  expect_to_be_saved_whole(plant)
+  for _, length in plant.ball.lengths {
+    expect 0 <= length.born - plant.moved_in(length.home) < plant.days_in(length.home)
+  }
+}
+
+test "a plant that has been loosened, repotted and drowned is saved whole" {
+  var plant = kept(:snake_plant, plain_pot(medium: :bark), :above(0), 150, 7, 20)
+  for care in [Care.loosen, :repot(plain_pot(girth: :medium)), :wait, :drown, :drown] {
+    give(edit plant, care)
+  }
+
+  expect plant.ball.lengths.any((_, length) => length.home == 1 and not length.is_alive())
+  expect plant.ball.lengths.any((_, length) => length.circles is not none)
+  expect_to_be_saved_whole(plant)
+}
+
+test "a plant of any kind comes back from losing every root, and from months of neglect" {
+  set_time_limit(120s)
+  var plant = kept(each(Species.all), plain_pot(medium: :bark), :above(0), 150, 999, 20)
+  expect plant.put_back(Roots())
+  for _ in 0..120 { plant.pass_day() }
+  for day in 0..40 {
+    if day % 3 == 0 { plant.water(:above(0), 100) }
+    plant.empty_saucer()
+    plant.pass_day()
+  }
+
+  expect plant.ball.living_count() > 200 and not plant.foliage.is_drooping()
 }
