@@ -2,13 +2,27 @@ import icons { Icon }
 import widgets/dialog
 import widgets/shortcuts { Command }
 import widgets/toasts
+import ./rules/grooming
+import ./rules/plant { Plant }
+import ./rules/roots { Roots }
+import ./rules/water { Water }
 import ./state/bench
 import ./state/hand
+import ./state/home
 import ./views/bench_panel { BenchControls, BenchPanel }
 import ./views/calendar { Calendar }
 import ./views/help { Help }
 import ./views/sill_panel { SillPanel }
 import ./views/stage { Stage }
+
+// No handler can go around the rules to pour water, or to grow, move or remove a root.
+claim never uses Water.pour except [Plant.water]
+claim never uses Roots.sprout except [Plant.pass_day]
+claim never uses Roots.bend except [grooming.tease]
+claim never uses Roots.cut except [grooming.trim, Plant.pass_day]
+
+// A plant that's given away doesn't come back.
+claim before home.give_away(_) { dialog.confirm returned true }
 
 type Shortcut = undo | redo | cancel
 

@@ -46,6 +46,17 @@ pub live age_shown = @rewound_to else home.plant.age
 pub data Offcuts { ball: Roots, ids: Set<Id> }
 pub var offcuts: Offcuts? = none
 
+// Nothing happens to a plant while it's out, so its copy of the roots can't go stale.
+tested claim if @is_out { home.days_to_wait == 0 and can.pour is none }
+
+// The roots on the bench are this plant's own, less any that have been cut.
+tested claim if @is_out {
+  every id, length in @ball.lengths {
+    home.plant.ball.lengths.get(id) is some(potted)
+      and (length.parent, length.born, length.home) == (potted.parent, potted.born, potted.home)
+  }
+}
+
 pub fn tip_out() {
   home.stop_waiting()
   can.put_down()

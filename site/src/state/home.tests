@@ -1,4 +1,4 @@
-import test_tabs { BrowserTab, wait }
+import test_tabs { BrowserTab, css, wait }
 import ../helpers { open_page, text_of }
 
 with test_tabs
@@ -65,4 +65,50 @@ test "a tab follows another's changes, and doesn't put a stale root ball over th
   wait(1s)
   expect text_of(first, "h2") == "Monty" and not first.is_visible("Slide it back in")
   expect reading(first) == reading(second)
+}
+
+test "a trim that's agreed to after another tab's change is dropped" {
+  set_time_limit(120s)
+  first = open_page()
+  second = open_page()
+  for label in ["Tip it out", "Tease and trim", "Loosen all round", "Slide it back in"] {
+    first.click(label)
+  }
+
+  for label in ["Give it away", "Give away"] { second.click(label) }
+  monty = reading(second)
+  wait(1s)
+  first.click("Trim and slide in")
+  expect text_of(first, "h2") == "Monty" and reading(first) == monty
+}
+
+test "the plant that's given away is the one that was named, though another tab has moved it" {
+  set_time_limit(120s)
+  first = open_page()
+  second = open_page()
+  first.click("Give it away")
+  for label in [each("Lily", "Old Penny"), "Give it away", "Give away"] { second.click(label) }
+  wait(1s)
+  left = first.texts(css("[role=tab]")).filter(name => name != "Old Penny")
+  first.click("Give away")
+  wait(1s)
+  expect first.texts(css("[role=tab]")) == left and second.texts(css("[role=tab]")) == left
+}
+
+test "another tab's change ends a wait" {
+  set_time_limit(120s)
+  first = open_page()
+  second = open_page()
+  for label in ["Repeat this", "A month"] { first.click(label) }
+  second.click("Pour 280 ml")
+  wait(5s)
+  expect text_of(first, ".date") == "Day 1 spring"
+    and text_of(first, ".last-watered") == "Watered today"
+}
+
+test "a new cutting is still there after a reload" {
+  tab = open_page()
+  for label in ["Pot up a cutting", "Put it on the sill"] { tab.click(label) }
+  tab.reload()
+  expect tab.texts(css("[role=tab]")) == ["Lily", "Old Penny", "Monty", "Snake plant"]
 }

@@ -68,6 +68,17 @@ test "a pour stops when its touch is canceled, or another plant is chosen" {
   expect text_of(tab, "h2") == "Lily" and tab.is_visible("The saucer is dry")
 }
 
+test "a pour stops when the plant is tipped out" {
+  tab = open_page()
+  tab.finger_down(css("canvas"), 450.0, 630.0)
+  wait(150ms)
+  tab.click("Tip it out")
+  wait(1s)
+  tab.finger_up()
+  tab.click("Slide it back in")
+  expect tab.is_visible("Empty saucer (20 ml)")
+}
+
 test "a press on a neighbor chooses it without watering it" {
   tab = open_page()
   press_canvas(tab, 20.0, 600.0)

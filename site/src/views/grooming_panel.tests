@@ -103,6 +103,19 @@ test "teasing stops roots circling without losing any, and a stroke is one step 
   expect figures(tab) == before and tab.is_disabled("Undo")
 }
 
+test "Undo can't bring one plant's roots to another" {
+  tab = at_the_bench("Turn")
+  for label in ["Slice off the bottom", "Slice off the bottom", "Undo", "Slide it back in"] {
+    tab.click(label)
+  }
+
+  for label in ["Lily", "Tip it out", "Tease and trim"] { tab.click(label) }
+  before = figures(tab)
+  expect tab.is_disabled("Undo") and tab.is_disabled("Redo")
+  tab.press(each("ctrl+z", "ctrl+shift+z"))
+  expect figures(tab) == before
+}
+
 test "a trim lasts once the plant is back in its pot" {
   tab = at_the_bench("Turn")
   expect tab.is_disabled("Cut out the rot")
