@@ -1,4 +1,7 @@
+import json { Json }
 import test_tabs { BrowserTab, TestColor, css, open_blank_tab, wait }
+import ./rules/roots { Roots }
+import ./rules/sill { Sill }
 
 // The canvas is then 900 pixels wide and 800 high. Few frames are painted, to keep tests quick.
 pub fn open_page() -> BrowserTab {
@@ -34,4 +37,15 @@ pub fn count_pixels(
 pub fn press_canvas(tab: BrowserTab, x: F64, y: F64) {
   tab.point_at(css("canvas"), x, y)
   tab.pointer_down()
+}
+
+data Saved { sill: Sill, chosen: Int = 1 }
+Saved is Json
+
+// The roots that the chosen plant has in its pot.
+pub fn saved_ball(tab: BrowserTab) -> Roots {
+  wait(1s)
+  text = tab.stored(:local, "time-to-repot") else panic("the sill has been saved")
+  saved = json.decode<Saved>(text)
+  saved.sill.residents[saved.chosen].plant.ball
 }

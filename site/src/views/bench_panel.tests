@@ -1,7 +1,5 @@
-import json { Json }
 import test_tabs { BrowserTab, css, wait }
-import ../helpers { open_page, text_of }
-import ../rules/sill { Sill }
+import ../helpers { open_page, saved_ball, text_of }
 import ../state/hand { Tool }
 
 with test_tabs
@@ -89,16 +87,8 @@ fn loosened(name: Str) -> BrowserTab {
   tab
 }
 
-data Saved { sill: Sill, chosen: Int = 1 }
-Saved is Json
-
 // How many lengths the chosen plant has in its pot, living or rotten.
-fn saved_lengths(tab: BrowserTab) -> Int {
-  wait(1s)
-  text = tab.stored(:local, "time-to-repot") else panic("the sill has been saved")
-  saved = json.decode<Saved>(text)
-  saved.sill.residents[saved.chosen].plant.ball.lengths.size
-}
+fn saved_lengths(tab: BrowserTab) -> Int { saved_ball(tab).lengths.size }
 
 test "the question before a trim to slide back in gives its cost" {
   set_time_limit(120s)

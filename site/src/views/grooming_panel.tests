@@ -1,5 +1,6 @@
 import test_tabs { BrowserTab, css, wait }
-import ../helpers { count_pixels, open_page, press_canvas, text_of }
+import ../helpers { count_pixels, open_page, press_canvas, saved_ball, text_of }
+import ../rules/grooming
 
 with test_tabs
 
@@ -101,6 +102,38 @@ test "teasing stops roots circling without losing any, and a stroke is one step 
   expect figures(tab)[..2] == before[..2] and figures(tab)[2] < before[2]
   tab.click("Undo")
   expect figures(tab) == before and tab.is_disabled("Undo")
+}
+
+// How many millimeters one piece of work draws Lily's roots below the floor of her bowl.
+fn drawn_down(is_repotted: Bool, is_by_hand: Bool) -> F64 {
+  tab = open_page()
+  for label in ["Lily", "Tip it out"] { tab.click(label) }
+  if is_repotted {
+    for label in ["New pot", "Small", "Repot", "Tip it out"] { tab.click(label) }
+  }
+
+  tab.click("Tease and trim")
+  wait(400ms)
+  if is_by_hand {
+    press_canvas(tab, 450.0, 450.0)
+    for step in 1..=6 { tab.point_at(css("canvas"), 450.0, 450.0 + 25.0 * F64(step)) }
+    tab.pointer_up()
+  } else {
+    tab.click("Loosen all round")
+  }
+
+  for label in ["New pot", "Classic", "Large", "Repot"] { tab.click(label) }
+  (_, depth) = grooming.extent(saved_ball(tab))
+  tab.store(:local, "time-to-repot", none)
+  tab.close()
+  depth - 54.0
+}
+
+test "roots from an earlier pot give less, by hand or by the button" {
+  set_time_limit(5m)
+  is_by_hand = each(true, false)
+  (woody, young) = (drawn_down(true, is_by_hand), drawn_down(false, is_by_hand))
+  expect 0.0 < woody < young / 2.0
 }
 
 test "Undo can't bring one plant's roots to another" {

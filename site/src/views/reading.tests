@@ -44,6 +44,9 @@ test "the figures are those of the plant that was tipped out" {
   expect tab.has_text(css(".findings"), "more to like on the left")
   account = monty.bed.water.account()
   expect ledger(tab) == [account.held, account.drained, account.drunk, account.evaporated]
+  expect text_of(tab, ".figures dt") == "Living root | Room used | Circling | Rotten"
+  expect text_of(tab, ".ledger span")
+    == "Held in the mix and saucer | Drained away | Drunk by the plant | Evaporated"
 }
 
 test "a pour shows in the ledger as held, and an emptied saucer as drained" {
