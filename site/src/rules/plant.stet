@@ -9,7 +9,7 @@ import ./pot { Pot }
 import ./roots { Roots }
 import ./species { Species }
 import ./steering { Surroundings }
-import ./water { Amount, has_only_lost, per_ml, saucer }
+import ./water { Amount, Water, has_only_lost, per_ml, saucer }
 
 // The microliters that one length of root can draw from damp mix in a tick.
 const sip = 17
@@ -108,6 +108,7 @@ pub fn Plant.repot(edit self, ball: Roots, pot: Pot) -> Bool {
   }
 
   claim has_only_lost(old @bed.water, @bed.water, :drained)
+  claim never uses Water.lose except [Bed.move_to]
 
   if not ball.fits(pot) { return false }
   @stays.push(Stay { pot: @bed.pot, until: @age })
@@ -130,6 +131,7 @@ pub fn Plant.put_back(edit self, ball: Roots) -> Bool {
 pub fn Plant.pass_day(edit self) {
   claim @bed.water.poured == old @bed.water.poured
   claim @age == old @age + 1 and @watered_on == old @watered_on
+  claim never uses Water.lose except [Bed.tick, Bed.drink]
   claim roots.remembers(old @ball, @ball) and roots.stays_put(old @ball, @ball)
   claim roots.marks_new_lengths(old @ball, @ball, old @age, @home())
   claim growth.keeps_the_living(old @ball, @ball)
