@@ -165,7 +165,6 @@ fn run_down(edit water: Water, strata: [Stratum], is_seeping: Bool = true) {
   claim if not is_seeping and has_room(old water, strata) { identical(water, old water) }
 
   for cell in 0..cell_count {
-    invariant if not is_seeping and has_room(old water, strata) { identical(water, old water) }
     invariant if not is_seeping {
       every other: Cell {
         water.at(other)

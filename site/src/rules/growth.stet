@@ -82,6 +82,7 @@ fn advance(edit ball: Roots, id: Id, around: Surroundings, day: Day, edit rng: R
     (old ball.lengths).has(new) or (length.parent == id and took_best_way(ball, length, around))
   }
 
+  claim ball.lengths.size <= old ball.lengths.size + 1
   claim if (old ball.lengths).get(id) is some(tip) and tip.is_alive() {
     ball.lengths.size == old ball.lengths.size + (if was_given_a_way() { 1 } else { 0 })
   }
@@ -128,6 +129,7 @@ fn branch(edit ball: Roots, around: Surroundings, day: Day, edit rng: Rng) {
   }
 
   claim ball.lengths.size == old ball.lengths.size + (if was_given_a_way() { 1 } else { 0 })
+  claim ball.lengths.size <= max(old ball.lengths.size, around.pot.girth.room)
 
   if ball.lengths.size >= around.pot.girth.room { return }
   main_roots = ball.lengths.count((_, length) => length.parent == stem and length.is_alive())

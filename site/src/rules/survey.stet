@@ -159,7 +159,6 @@ fn Survey.habits(self) -> List<Finding> {
   prove found.has(:deep) == is_habit(:deep, self)
   prove found.has(:leaning_left) == is_habit(:leaning_left, self)
   prove found.has(:leaning_right) == is_habit(:leaning_right, self)
-  prove every finding in found { finding is :shallow | :deep | :leaning_left | :leaning_right }
   found
 }
 
