@@ -60,6 +60,20 @@ test "a snake plant rots in wet soil, but not in bark" {
   expect airy.ball.living_count() == airy.ball.lengths.size
 }
 
+test "fresh mix ends a drowning at once, and the yellow fades" {
+  var plant = kept(:snake_plant, plain_pot(), :above(0), 150, 7, 50)
+  expect plant.foliage.clues().has(:yellowing) and plant.airless_days.any(days => days > 0)
+  expect plant.repot(copy plant.ball, plain_pot(medium: :bark, girth: :medium))
+  expect plant.airless_days.all(days => days == 0)
+
+  // The leaves go on noticing rot for a week.
+  for _ in 0..7 { plant.pass_day() }
+  before = copy plant.foliage.leaves[0]
+  plant.pass_day()
+  after = plant.foliage.leaves[0]
+  expect after.number == before.number and after.yellow < before.yellow
+}
+
 test "sips from above build shallow roots, and the same from below build deep ones" {
   above = kept(:pilea, plain_pot(), :above(0), 40, 4, 45)
   below = kept(:pilea, plain_pot(), :below, 40, 4, 45)

@@ -87,12 +87,12 @@ test "the plant that's given away is the one that was named, though another tab 
   first = open_page()
   second = open_page()
   first.click("Give it away")
-  for label in [each("Lily", "Old Penny"), "Give it away", "Give away"] { second.click(label) }
+  (given, left) = each(("Lily", "Monty"), ("Old Penny", "Lily | Monty"))
+  for label in [given, "Give it away", "Give away"] { second.click(label) }
   wait(1s)
-  left = first.texts(css("[role=tab]")).filter(name => name != "Old Penny")
   first.click("Give away")
   wait(1s)
-  expect first.texts(css("[role=tab]")) == left and second.texts(css("[role=tab]")) == left
+  expect text_of(first, "[role=tab]") == left and text_of(second, "[role=tab]") == left
 }
 
 test "another tab's change ends a wait" {
