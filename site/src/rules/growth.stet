@@ -82,6 +82,11 @@ fn advance(edit ball: Roots, id: Id, around: Surroundings, day: Day, edit rng: R
     (old ball.lengths).has(new) or (length.parent == id and took_best_way(ball, length, around))
   }
 
+  claim every new, length in ball.lengths {
+    (old ball.lengths).has(new)
+      or (Surroundings.circling_ways called) == (length.circles is not none)
+  }
+
   claim ball.lengths.size <= old ball.lengths.size + 1
   claim if (old ball.lengths).get(id) is some(tip) and tip.is_alive() {
     ball.lengths.size == old ball.lengths.size + (if was_given_a_way() { 1 } else { 0 })
@@ -128,6 +133,7 @@ fn branch(edit ball: Roots, around: Surroundings, day: Day, edit rng: Rng) {
     (old ball.lengths).has(new) or took_best_way(ball, length, around)
   }
 
+  claim never uses Surroundings.circling_ways
   claim ball.lengths.size == old ball.lengths.size + (if was_given_a_way() { 1 } else { 0 })
   claim ball.lengths.size <= max(old ball.lengths.size, around.pot.girth.room)
 
@@ -160,7 +166,7 @@ fn branching_place(ball: Roots, around: Surroundings, edit rng: Rng) -> Id? {
 }
 
 // Each length that has fallen away was long dead, or hung from one that has fallen.
-spec fn has_shed_the_long_dead(before: Roots, after: Roots, today: Int) -> Bool {
+pub spec fn has_shed_the_long_dead(before: Roots, after: Roots, today: Int) -> Bool {
   every id, was in before.lengths {
     after.lengths.has(id)
       == (not is_long_dead(was, today) and (was.parent == stem or after.lengths.has(was.parent)))
@@ -179,7 +185,7 @@ pub spec fn keeps_the_living(before: Roots, after: Roots) -> Bool {
 
 // A length that has changed was alive until today, and has long been without air or has a dead
 // parent.
-spec fn rots_only_without_air(
+pub spec fn rots_only_without_air(
   before: Roots,
   after: Roots,
   pot: Pot,

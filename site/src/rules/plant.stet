@@ -135,6 +135,9 @@ pub fn Plant.pass_day(edit self) {
   claim roots.remembers(old @ball, @ball) and roots.stays_put(old @ball, @ball)
   claim roots.marks_new_lengths(old @ball, @ball, old @age, @home())
   claim growth.keeps_the_living(old @ball, @ball)
+  claim growth.has_shed_the_long_dead(old @ball, @ball, old @age)
+  claim growth.rots_only_without_air(old @ball, @ball, @bed.pot, @airless_days, old @age)
+  claim @foliage.leaves.size >= min(old @foliage.leaves.size, 2)
 
   claim @ball.lengths.size <= max(old @ball.lengths.size, @bed.pot.girth.room)
 

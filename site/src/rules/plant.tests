@@ -182,6 +182,12 @@ test "a plant that has been loosened, repotted and drowned is saved whole" {
   expect_to_be_saved_whole(plant)
 }
 
+test "a save with a root outside its pot is refused" {
+  text = json.encode(kept(:pilea, plain_pot(), :above(0), 150, 6, 30))
+  expect json.try_decode<Plant>(text) is not none
+  expect json.try_decode<Plant>(text.replace(`"classic"`, `"bowl"`)) is none
+}
+
 test "a plant of any kind comes back from losing every root, and from months of neglect" {
   set_time_limit(120s)
   var plant = kept(each(Species.all), plain_pot(medium: :bark), :above(0), 150, 999, 20)
