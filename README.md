@@ -41,22 +41,30 @@ If none applies, nothing is said about its shape. Roots that have been teased do
 | Rule | Proved | Only tested |
 |-|-|-|
 | All water poured is held, drained, drunk or evaporated. | The four add up to what was poured, to the microliter, whatever is done. A watering adds exactly its dose to that total, and neither a passing day nor a new pot adds anything. The rounded figures add up too, and each is within a milliliter. | That the page shows each figure under its own name. |
+| Water is booked under the right name. | What the roots take counts as drunk, what dries off as evaporated, and what overflows or is emptied from the saucer as drained. Seeping loses none, and a watering drains only from a full saucer. Repotting drains just the old saucer and what the new mix can't catch. | How much the plant drinks and how much dries off, and from where. |
+| A routine pours just its dose, on just its days. | Each day, each plant gets one dose if its routine is on and a whole interval has passed since its last watering, and otherwise none. The dose goes to the routine's spout. The saucer is emptied just when that's asked for and the last watering was a day or more ago, and never after that day's dose. | Where each spout wets the mix, and that the controls set the routine. |
 | Every living root stays connected to the stem. | Every length has its parent, and a living one reaches the stem through living root alone. | That the roots are drawn where they are. |
-| Cutting a root removes everything beyond it. | A trim removes exactly the cut lengths and those beyond them, and moves no other. Teasing loses no root, and joins none to another parent. | Which roots the pointer has crossed, and that teasing stretches none. |
+| Cutting a root removes everything beyond it. | A trim removes exactly the cut lengths and those beyond them, and moves no other. Cutting only rotten lengths takes no living one. | Which roots the pointer has crossed, and which "Slice off the bottom" picks. |
+| Teasing only rearranges. | Neither a tease nor "Loosen all round" loses, adds or kills a root, or joins one to another parent. A tease moves only what's held and what's beyond it, and loosening leaves no root circling. | Which roots the pointer holds, that woody ones give less, and that one pull changes no length by more than a hundredth of a millimeter. That rounding can add up over a long session. |
 | A trim takes the share of the roots that you're told it will. | The cost that's worked out for a trim is the share of all the lengths, living or rotten, that it removes, rounded up to a whole percent. | That "New pot" and the question before sliding back show that figure, and that the ball can't change while you're being asked. |
-| The verdict says only what's so. | A ball is never called well spread while a third of its pot's depth has less than a tenth of its living roots, or while they use less than a quarter of the room. It's never called sparse, shallow, deep, lopsided or well spread while less than a tenth grew in the present pot. | That each verdict is given when it applies, its other limits, and that the page judges the ball on the bench against the pot it came out of. |
-| Each tip chooses its direction from the moisture, air and obstacles beside it. | Of the ways that it feels, a tip is given the most appealing one that's open, and none only if all are blocked. More damp, more air or fewer roots never make a way less appealing. | What it senses along each way, that it really turns to the damp, and that it circles at a wall. |
-| The root ball remembers every pot. | A potted plant's roots all end inside its pot. Repotting succeeds just when the ball fits, moves no root, and records the pot that was left. | That old roots stay put as new ones grow. |
+| The verdict says only what's so. | Each verdict is given just when the limits above say so, from true counts of the ball's lengths. In particular, a ball is never called well spread while a third of its pot's depth has less than a tenth of its living roots, and its shape isn't judged while less than a tenth grew in the present pot. | The verdicts' words and order, the four figures above them, and that the page judges the ball on the bench against the pot it came out of. |
+| Each tip chooses its direction from the moisture, air and obstacles beside it. | Each new length ends where the most appealing open way does, of those felt from its start, and a living tip that's given a way takes it. Each way is judged by that day's damp, air and roots ahead of it. It's open just if it ends inside the pot and, unless the tip is circling, outside every stone or chip. More damp, more air or fewer roots never make a way less appealing, and neither damp nor air is ignored. | Which ways are felt, which tips get a turn, where the stones are, and how damp and air are worked out from the water. That damp and air outweigh a tip's habits, and that it circles at a wall. |
+| The root ball remembers every pot. | A passing day moves no root, and marks each new one with that day and the present pot. No growth, rot, trim or tease changes a length's parent, day or pot. A potted plant's roots all end inside its pot. Repotting succeeds just when the ball fits, moves no root, and records the pot that was left, and nothing else changes that list. | Where each shape's wall is, and that a save keeps all of this. That the ball which goes back in a pot is that plant's own, and that no time passes while it's out: those two are checked after every event of every page test. |
+| Only roots without air rot, and only rotten ones fall away. | A length rots only if its place has gone without air for days, or its parent is dead. It falls away just when it, or one that it hangs from, has been rotten for too long, so a day never takes a root that was alive that morning. Roots never grow past the pot's room. | Counting the days without air, that roots then do rot, and the limits of 4 days and 45. |
 | Water seeps and lingers according to the mix. | | How each medium, finish and way of watering behaves. |
-| Leaves are the only clues until the plant is tipped out. | | That the figures are hidden, and which treatment gives which clue. |
+| Leaves are the only clues until the plant is tipped out. | | That two sills which differ only in their roots and damp have the same words and colors, and which treatment gives which clue. |
+| No plant dies, or is lost by accident. | A passing day never takes a plant below two leaves. "Give it away" acts only after a question has been answered yes. | That one with no roots makes more, and that the plant which goes is the one that was named. |
+
+The proofs are about calls that finish, and don't rule out a panic. They stop at the rules, apart from the claims at the top of site/src/app.stet, which cover every handler: water is poured only by a watering, and a root is grown, bent or cut only by a passing day, a tease or a trim. A save is checked at run time, as it's loaded, and is refused if its water doesn't add up, a root floats free, or a root is outside its pot.
 
 The rules are in site/src/rules, which has no vars or views. site/src/paint draws, site/src/state has the vars, and site/src/views has the markup.
 
 ## Choices where the brief is silent
 
 - Roots grow in three dimensions, so that they can really circle. The numbers are tuned for play, and aren't botany.
+- A circling tip follows the wall whatever is in the mix, so stones and bark block only the others.
 - The saucer is outside the pot, so you can see what's in it. Its water counts as held until it overflows or is emptied, and then as drained.
-- Fresh mix is dry, but the water that the old mix held goes along with the roots.
+- Fresh mix is dry, but the water that the old mix held goes along with the roots. What the new mix can't catch drains away, and so does the old saucer.
 - Roots are never squeezed into a pot. A ball that doesn't fit has to be trimmed first, and you're told the cost beforehand. Pressing "Slide it back in" ends any stroke that's under way.
 - A pot takes only so many roots. Rotten ones fall away after about six weeks.
 - No plant dies. One that has lost every root makes more, as a cutting does.
