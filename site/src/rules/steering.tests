@@ -1,4 +1,5 @@
 import ./helpers { plain_pot }
+import ./plant { Plant }
 
 fn way_into(damp: Int, air: Int, is_open: Bool = true) -> Way {
   Way { end: Point {}, is_open, climate: Climate { damp, air }, crowd: 0, habit: 0 }
@@ -50,4 +51,18 @@ test "stones block about half of the ways through grit, and nothing blocks soil"
   places = List.filled_by(400, _ => Point { y: 40.0 } + any_direction(edit rng) * 25.0)
   expect 160 < places.count(place => is_in_a_grain(plain_pot(medium: :grit), place)) < 240
   expect not places.any(place => is_in_a_grain(plain_pot(), place))
+}
+
+test "roots circle a pot of bark or grit without growing into a chip or a stone" {
+  stony = plain_pot(medium: each(pot.Medium.bark, pot.Medium.grit), finish: :clay)
+  var grown = Plant("Test", :pilea, 1, stony)
+  for _ in 0..60 {
+    grown.water(:above(0), 100)
+    grown.empty_saucer()
+    grown.pass_day()
+  }
+
+  lengths = grown.ball.lengths.values()
+  expect lengths.count(length => length.circles is not none) * 8 > lengths.size
+  expect lengths.count(length => is_in_a_grain(stony, length.end)) == 0
 }
