@@ -33,9 +33,17 @@ spec fn has_only_grown(before: Roots, after: Roots, day: Day) -> Bool {
     and roots.marks_new_lengths(before, after, day.number, day.home)
 }
 
+// No new length ends in a stone or a chip, however it chose its way.
+pub spec fn avoids_grains(before: Roots, after: Roots, pot: Pot) -> Bool {
+  every id, length in after.lengths {
+    before.lengths.has(id) or not steering.is_in_a_grain(pot, length.end)
+  }
+}
+
 pub fn grow(edit ball: Roots, around: Surroundings, day: Day, edit rng: Rng) {
   claim if old ball.fits(around.pot) { ball.fits(around.pot) }
   claim has_only_grown(old ball, ball, day)
+  claim avoids_grains(old ball, ball, around.pot)
   claim ball.lengths.size <= max(old ball.lengths.size, around.pot.girth.room)
 
   // A root grows in only these two ways, and each is told what's really around it.
@@ -78,6 +86,7 @@ spec fn was_given_a_way() -> Bool { steering.best_way returned some(_) }
 fn advance(edit ball: Roots, id: Id, around: Surroundings, day: Day, edit rng: Rng) {
   claim if old ball.fits(around.pot) { ball.fits(around.pot) }
   claim has_only_grown(old ball, ball, day)
+  claim avoids_grains(old ball, ball, around.pot)
   claim every new, length in ball.lengths {
     (old ball.lengths).has(new) or (length.parent == id and took_best_way(ball, length, around))
   }
@@ -129,6 +138,7 @@ fn wall_to_follow(tip: Length, heading: Point, pot: Pot, day: Day, edit rng: Rng
 fn branch(edit ball: Roots, around: Surroundings, day: Day, edit rng: Rng) {
   claim if old ball.fits(around.pot) { ball.fits(around.pot) }
   claim has_only_grown(old ball, ball, day)
+  claim avoids_grains(old ball, ball, around.pot)
   claim every new, length in ball.lengths {
     (old ball.lengths).has(new) or took_best_way(ball, length, around)
   }

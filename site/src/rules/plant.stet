@@ -134,6 +134,7 @@ pub fn Plant.pass_day(edit self) {
   claim never uses Water.lose except [Bed.tick, Bed.drink]
   claim roots.remembers(old @ball, @ball) and roots.stays_put(old @ball, @ball)
   claim roots.marks_new_lengths(old @ball, @ball, old @age, @home())
+  claim growth.avoids_grains(old @ball, @ball, @bed.pot)
   claim growth.keeps_the_living(old @ball, @ball)
   claim growth.has_shed_the_long_dead(old @ball, @ball, old @age)
   claim growth.rots_only_without_air(old @ball, @ball, @bed.pot, @airless_days, old @age)

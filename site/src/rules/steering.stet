@@ -153,7 +153,7 @@ pub fn any_direction(edit rng: Rng) -> Point {
 }
 
 // Stones and chips of bark are scattered through their layers, and are always in the same places.
-fn is_in_a_grain(pot: Pot, place: Point) -> Bool {
+pub fn is_in_a_grain(pot: Pot, place: Point) -> Bool {
   [x, y, z] = [place.x, place.y, place.z].map(mm => (mm / 3.0).floor().to_int_clamped(-999, 999))
     else panic("a point has three parts")
   scatter = (x * 7919 + y * 104_729 + z * 1_299_709 + x * y * 31 + y * z * 17).floor_mod(100)
