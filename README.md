@@ -48,7 +48,7 @@ If none applies, nothing is said about its shape. Roots that have been teased do
 | Teasing only rearranges. | Neither a tease nor "Loosen all round" loses, adds or kills a root, or joins one to another parent. A tease moves only what's held and what's beyond it, and loosening leaves no root circling. | Which roots the pointer holds, that woody ones give less, and that one pull changes no length by more than a hundredth of a millimeter. That rounding can add up over a long session. |
 | A trim takes the share of the roots that you're told it will. | The cost that's worked out for a trim is the share of all the lengths, living or rotten, that it removes, rounded up to a whole percent. | That "New pot" and the question before sliding back show that figure, and that the ball can't change while you're being asked. |
 | The verdict says only what's so. | Each verdict is given just when the limits above say so, from true counts of the ball's lengths. In particular, a ball is never called well spread while a third of its pot's depth has less than a tenth of its living roots, and its shape isn't judged while less than a tenth grew in the present pot. | The verdicts' words and order, the four figures above them, and that the page judges the ball on the bench against the pot it came out of. |
-| Each tip chooses its direction from the moisture, air and obstacles beside it. | Each new length ends where the most appealing open way does, of those felt from its start, and a living tip that's given a way takes it. Each way is judged by that day's damp, air and roots ahead of it. It's open just if it ends inside the pot and, unless the tip is circling, outside every stone or chip. More damp, more air or fewer roots never make a way less appealing, and neither damp nor air is ignored. | Which ways are felt, which tips get a turn, where the stones are, and how damp and air are worked out from the water. That damp and air outweigh a tip's habits, and that it circles at a wall. |
+| Each tip chooses its direction from the moisture, air and obstacles beside it. | Each new length ends where the most appealing open way does, of those felt from its start, and a living tip that's given a way takes it. Each way is judged by that day's damp, air and roots ahead of it. It's open just if it ends inside the pot and outside every stone or chip, and no new length ever ends in one. More damp, more air or fewer roots never make a way less appealing, and neither damp nor air is ignored. | Which ways are felt, which tips get a turn, where the stones are, and how damp and air are worked out from the water. That damp and air outweigh a tip's habits, and that it circles at a wall. |
 | The root ball remembers every pot. | A passing day moves no root, and marks each new one with that day and the present pot. No growth, rot, trim or tease changes a length's parent, day or pot. A potted plant's roots all end inside its pot. Repotting succeeds just when the ball fits, moves no root, and records the pot that was left, and nothing else changes that list. | Where each shape's wall is, and that a save keeps all of this. That the ball which goes back in a pot is that plant's own, and that no time passes while it's out: those two are checked after every event of every page test. |
 | Only roots without air rot, and only rotten ones fall away. | A length rots only if its place has gone without air for days, or its parent is dead. It falls away just when it, or one that it hangs from, has been rotten for too long, so a day never takes a root that was alive that morning. Roots never grow past the pot's room. | Counting the days without air, that roots then do rot, and the limits of 4 days and 45. |
 | Water seeps and lingers according to the mix. | | How each medium, finish and way of watering behaves. |
@@ -62,7 +62,7 @@ The rules are in site/src/rules, which has no vars or views. site/src/paint draw
 ## Choices where the brief is silent
 
 - Roots grow in three dimensions, so that they can really circle. The numbers are tuned for play, and aren't botany.
-- A circling tip follows the wall whatever is in the mix, so stones and bark block only the others.
+- A circling tip goes over or under a stone or a chip, and stops if it can't. Fresh mix is packed round the old roots, so stones block only new growth.
 - The saucer is outside the pot, so you can see what's in it. Its water counts as held until it overflows or is emptied, and then as drained.
 - Fresh mix is dry, but the water that the old mix held goes along with the roots. What the new mix can't catch drains away, and so does the old saucer.
 - Roots are never squeezed into a pot. A ball that doesn't fit has to be trimmed first, and you're told the cost beforehand. Pressing "Slide it back in" ends any stroke that's under way.

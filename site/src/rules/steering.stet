@@ -76,10 +76,12 @@ pub fn Surroundings.comfort_at(self, place: Point) -> Int {
   comfort_of(@climate[@pot.cell_at(place)], @comfort)
 }
 
-// A way is judged by the mix that lies further along it.
-spec fn senses_ahead(around: Surroundings, tip: Point, way: Way) -> Bool {
+// A way is judged by the mix that lies further along it, and is open if there's room at its end.
+spec fn is_truly_felt(around: Surroundings, tip: Point, way: Way) -> Bool {
   cell = around.pot.cell_at(tip + (way.end - tip) * feeler)
-  around.climate.get(cell) == some(way.climate) and around.crowds.get(cell) == some(way.crowd)
+  around.climate.get(cell) == some(way.climate)
+    and around.crowds.get(cell) == some(way.crowd)
+    and way.is_open == (around.pot.contains(way.end) and not is_in_a_grain(around.pot, way.end))
 }
 
 fn Surroundings.way(self, tip: Point, to: Point, habit: F64) -> Way {
@@ -87,7 +89,7 @@ fn Surroundings.way(self, tip: Point, to: Point, habit: F64) -> Way {
   cell = @pot.cell_at(tip + (end - tip) * feeler)
   Way {
     end,
-    is_open: @pot.contains(end),
+    is_open: @pot.contains(end) and not is_in_a_grain(@pot, end),
     climate: @climate[cell],
     crowd: @crowds[cell],
     habit: i16(habit.to_int_clamped(-1000, 1000)),
@@ -97,10 +99,7 @@ fn Surroundings.way(self, tip: Point, to: Point, habit: F64) -> Way {
 // The ways that fan out ahead of a tip in the open. On the floor, they spread toward the wall.
 pub fn Surroundings.open_ways(self, tip: Point, heading: Point, edit rng: Rng) -> List<Way> {
   claim result.size > 1
-  claim every way in result {
-    senses_ahead(self, tip, way)
-      and way.is_open == (@pot.contains(way.end) and not is_in_a_grain(@pot, way.end))
-  }
+  claim every way in result { is_truly_felt(self, tip, way) }
 
   stride = @pot.girth.stride
   is_on_floor = tip.y + heading.y * stride > @pot.depth() - 1.0
@@ -115,36 +114,46 @@ pub fn Surroundings.open_ways(self, tip: Point, heading: Point, edit rng: Rng) -
   for _ in 0..8 {
     direction = (ahead + any_direction(edit rng) * 0.6).with_length(1.0)
     habit = 260.0 * direction.dot(ahead) + 40.0 * direction.dot(leaning) + 50.0 * rng.float()
-    way = @way(tip, tip + direction * stride, habit)
-    ways.push(Way { ..way, is_open: way.is_open and not is_in_a_grain(@pot, way.end) })
+    ways.push(@way(tip, tip + direction * stride, habit))
   }
 
   ways
 }
 
-// The ways on round the pot, each a little higher or lower. If the wall has gone, because the plant
-// has been moved to a wider pot, the tip goes round where it used to be.
+// The ways on round the pot, each a little higher or lower. Where one is blocked, the tip also
+// feels over and under whatever is in the way.
 pub fn Surroundings.circling_ways(self, tip: Point, heading: Point, edit rng: Rng) -> List<Way> {
   claim result.size > 1
-  claim every way in result {
-    senses_ahead(self, tip, way) and way.is_open == @pot.contains(way.end)
-  }
+  claim every way in result { is_truly_felt(self, tip, way) }
 
-  stride = @pot.girth.stride
-  is_clockwise = tip.x * heading.z - tip.z * heading.x >= 0.0
-  turn = (if is_clockwise { stride } else { -stride }) / max(tip.radius(), stride)
-  is_at_wall = @pot.radius_at(tip.y) - tip.radius() < 1.5 * stride
   var ways = List<Way>()
   for _ in 0..4 {
     slope = (0.7 * heading.y + 0.26 * (rng.float() - 0.41)).clamp(-0.5, 0.6)
-    depth = (tip.y + slope * stride).clamp(2.0, @pot.depth() - 0.8)
-    wall = @pot.radius_at(depth) - 0.8 - 0.5 * rng.float()
-    radius = if is_at_wall { wall } else { min(tip.radius(), wall) }
-    end = point.around(radius, tip.angle() + turn * (1.0 - slope * slope).sqrt(), depth)
-    ways.push(@way(tip, end, 260.0 * rng.float()))
+    (gap, habit) = (0.5 * rng.float(), 260.0 * rng.float())
+    way = @way(tip, stride_round(@pot, tip, heading, slope, gap), habit)
+    ways.push(way)
+    if way.is_open { continue }
+    for swerve in [-0.45, 0.45] {
+      steeper = (slope + swerve).clamp(-0.8, 0.8)
+      ways.push(@way(tip, stride_round(@pot, tip, heading, steeper, gap), habit - 260.0))
+    }
   }
 
   ways
+}
+
+// Where a stride round the pot ends, if it keeps `gap` further from the wall than it has to. If the
+// wall has gone, because the plant has been moved to a wider pot, it goes round where that used to
+// be.
+fn stride_round(pot: Pot, tip: Point, heading: Point, slope: F64, gap: F64) -> Point {
+  stride = pot.girth.stride
+  is_clockwise = tip.x * heading.z - tip.z * heading.x >= 0.0
+  turn = (if is_clockwise { stride } else { -stride }) / max(tip.radius(), stride)
+  is_at_wall = pot.radius_at(tip.y) - tip.radius() < 1.5 * stride
+  depth = (tip.y + slope * stride).clamp(2.0, pot.depth() - 0.8)
+  wall = pot.radius_at(depth) - 0.8 - gap
+  radius = if is_at_wall { wall } else { min(tip.radius(), wall) }
+  point.around(radius, tip.angle() + turn * (1.0 - slope * slope).sqrt(), depth)
 }
 
 pub fn any_direction(edit rng: Rng) -> Point {

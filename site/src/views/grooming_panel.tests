@@ -176,6 +176,7 @@ test "loosened roots aren't trimmed to fit the old pot without asking" {
 test "a drowned plant shows yellow leaves, and its rot can be cut out" {
   set_time_limit(120s)
   tab = open_page()
+  tab.click("Lily")
   tab.type("How much to pour", "600")
   tab.click("Repeat this")
   tab.type("How often", "every day")

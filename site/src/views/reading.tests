@@ -131,9 +131,9 @@ test "a ball that has lost its bottom is shallow, until the cut is undone" {
   tab = tipped_out("Old Penny")
   tab.click("Tease and trim")
   tab.click("Slice off the bottom")
-  expect room_used(tab) == "88%" and verdict(tab) == [well_spread]
+  expect room_used(tab) == "92%" and verdict(tab) == [well_spread]
   tab.click("Slice off the bottom")
-  expect room_used(tab) == "69%"
+  expect room_used(tab) == "76%"
   expect verdict(tab) == [shallow]
   tab.click("Slice off the bottom")
   expect verdict(tab) == [shallow]
