@@ -85,6 +85,18 @@ test "loosening a grown ball stretches no root, and leaves its rot in place" {
   expect extent(loose).1 > extent(before).1 + 5.0
 }
 
+test "ten seconds of slow combing stretches no root" {
+  before = copy pot_bound().ball
+  var combed = copy before
+  for step in 0..600 {
+    fingers = Point { x: F64(step) * 0.05, y: 40.0 }
+    held = select(combed, length => (Point { ..length.end, z: 0.0 } - fingers).length() < 8.5)
+    tease(edit combed, held, 0, _ => Point { x: 0.04 })
+  }
+
+  expect combed != before and worst_strain(before, combed) < 0.01
+}
+
 // How many new lengths have got well clear of the old ball after three weeks in a larger pot.
 fn explorers(take repotted: Plant, ball: Roots) -> Int {
   expect repotted.repot(ball, plain_pot(girth: :large))
