@@ -85,6 +85,35 @@ test "loosening a grown ball stretches no root, and leaves its rot in place" {
   expect extent(loose).1 > extent(before).1 + 5.0
 }
 
+type Offset = (i8, i8, i8)
+type Offsets = List<Offset> where 1 <= it.size <= 5
+
+// The same pull is given `times` times, in hundredths of a millimeter.
+data Tug { held: u8, pull: Offset, times: u8, is_woody: Bool }
+type Tugs = List<Tug> where it.size <= 5
+
+fn scaled(offset: Offset, scale: F64) -> Point {
+  Point { x: F64(offset.0), y: F64(offset.1), z: F64(offset.2) } * scale
+}
+
+test "however long a root is teased, it's as long as it grew" (chain: Offsets, tugs: Tugs) {
+  var grown = Roots(), end = Point {}
+  for parent, offset in chain {
+    end += scaled(offset, 0.07)
+    grown.sprout(Length { parent, end: Point { ..end, y: end.y.abs() }.rounded() })
+  }
+
+  var ball = copy grown
+  for tug in tugs {
+    held = Set.of([Int(tug.held) % chain.size + 1])
+    for _ in 0..tug.times {
+      tease(edit ball, held, if tug.is_woody { 1 } else { 0 }, _ => scaled(tug.pull, 0.01))
+    }
+
+    expect worst_strain(grown, ball) < 0.01
+  }
+}
+
 test "ten seconds of slow combing stretches no root" {
   before = copy pot_bound().ball
   var combed = copy before
