@@ -45,7 +45,7 @@ If none applies, nothing is said about its shape. Roots that have been teased do
 | A routine pours just its dose, on just its days. | Each day, each plant gets one dose if its routine is on and a whole interval has passed since its last watering, and otherwise none. The dose goes to the routine's spout. The saucer is emptied just when that's asked for and the last watering was a day or more ago, and never after that day's dose. | Where each spout wets the mix, and that the controls set the routine. |
 | Every living root stays connected to the stem. | Every length has its parent, and a living one reaches the stem through living root alone. | That the roots are drawn where they are. |
 | Cutting a root removes everything beyond it. | A trim removes exactly the cut lengths and those beyond them, and moves no other. Cutting only rotten lengths takes no living one. | Which roots the pointer has crossed, and which "Slice off the bottom" picks. |
-| Teasing only rearranges. | Neither a tease nor "Loosen all round" loses, adds or kills a root, or joins one to another parent. A tease moves only what's held and what's beyond it, and loosening leaves no root circling. | Which roots the pointer holds, that woody ones give less, and that one pull changes no length by more than a hundredth of a millimeter. That rounding can add up over a long session. |
+| Teasing only rearranges. | Neither a tease nor "Loosen all round" loses, adds or kills a root, or joins one to another parent. A tease moves only what's held and what's beyond it, and loosening leaves no root circling. | Which roots the pointer holds, that woody ones give less, and that no amount of teasing changes a length by as much as a hundredth of a millimeter. |
 | A trim takes the share of the roots that you're told it will. | The cost that's worked out for a trim is the share of all the lengths, living or rotten, that it removes, rounded up to a whole percent. | That "New pot" and the question before sliding back show that figure, and that the ball can't change while you're being asked. |
 | The verdict says only what's so. | Each verdict is given just when the limits above say so, from true counts of the ball's lengths. In particular, a ball is never called well spread while a third of its pot's depth has less than a tenth of its living roots, and its shape isn't judged while less than a tenth grew in the present pot. | The verdicts' words and order, the four figures above them, and that the page judges the ball on the bench against the pot it came out of. |
 | Each tip chooses its direction from the moisture, air and obstacles beside it. | Each new length ends where the most appealing open way does, of those felt from its start, and a living tip that's given a way takes it. Each way is judged by that day's damp, air and roots ahead of it. It's open just if it ends inside the pot and outside every stone or chip, and no new length ever ends in one. More damp, more air or fewer roots never make a way less appealing, and neither damp nor air is ignored. | Which ways are felt, which tips get a turn, where the stones are, and how damp and air are worked out from the water. That damp and air outweigh a tip's habits, and that it circles at a wall. |

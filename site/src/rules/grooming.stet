@@ -162,9 +162,11 @@ pub fn tease(edit ball: Roots, held: Set<Id>, home: Int, pull: fn(Point) -> Poin
 }
 
 // The end of a length that points at `target`. If that's above the stem, it's folded down again.
+// The span is rounded more coarsely than the end, so each pull undoes the last one's rounding.
 fn swing(start: Point, target: Point, span: F64) -> Point {
-  end = start + (target - start).with_length(span)
-  (if end.y < 0.0 { Point { ..end, y: 2.0 * start.y - end.y } } else { end }).rounded()
+  end = start + (target - start).with_length(span.round_to(2))
+  y = if end.y < 0.0 { 2.0 * start.y - end.y } else { end.y }
+  Point { x: end.x.round_to(3), y: y.round_to(3), z: end.z.round_to(3) }
 }
 
 // Works the circling roots loose all round the ball, and lets them hang.

@@ -37,14 +37,14 @@ test "a held root swings toward the pull, and the rest of it follows" {
   var ball = hanging_chain()
   tease(edit ball, Set.of([2]), 0, _ => Point { x: 3.0, y: -1.0 })
   ends = ball.lengths.values().map(length => length.end)
-  expect ends == [down * 5.0, Point { x: 3.0, y: 9.0 }, Point { x: 0.76, y: 13.47 }]
+  expect ends == [down * 5.0, Point { x: 3.0, y: 9.0 }, Point { x: 0.764, y: 13.472 }]
   expect circling(ball) == 2
 }
 
 test "a woody root gives less than a young one" {
   var ball = hanging_chain()
   tease(edit ball, Set.of([2]), 1, _ => Point { x: 3.0, y: -1.0 })
-  expect ball.lengths.get(2)?.end == some(Point { x: 0.78, y: 9.94 })
+  expect ball.lengths.get(2)?.end == some(Point { x: 0.78, y: 9.939 })
 }
 
 test "no pull stretches a root, or lifts it above the stem" (pulls: List<(i8, i8, i8)>) {
@@ -78,9 +78,7 @@ test "loosening a grown ball stretches no root, and leaves its rot in place" {
   before.rot(Set.of([3]), 60)
   var loose = copy before
   loosen(edit loose, 0)
-
-  // Each of the six pulls rounds an end to a hundredth of a millimeter.
-  expect worst_strain(before, loose) < 6.0 * 0.009
+  expect worst_strain(before, loose) < 0.01
   expect rotten(loose) == rotten(before) and rotten(loose).size > 10
   expect extent(loose).1 > extent(before).1 + 5.0
 }
@@ -140,7 +138,7 @@ fn explorers(take repotted: Plant, ball: Roots) -> Int {
 test "a loosened ball spreads into a new pot faster than one that's left circling" {
   set_time_limit(120s)
   var from_loose = 0, from_circling = 0
-  for seed in 1..=4 {
+  for seed in 1..=16 {
     grown = pot_bound(seed: u32(seed))
     var loose = copy grown.ball
     loosen(edit loose, 0)
