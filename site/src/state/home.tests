@@ -112,3 +112,24 @@ test "a new cutting is still there after a reload" {
   tab.reload()
   expect tab.texts(css("[role=tab]")) == ["Lily", "Old Penny", "Monty", "Snake plant"]
 }
+
+test "a tab that slept through another's saves doesn't put its old sill over them" {
+  set_time_limit(120s)
+  tab = open_page()
+  tab.click("Below")
+  wait(1s)
+  text = tab.stored(:local, "time-to-repot") else panic("the sill has been saved")
+  tab.store(:local, "time-to-repot", text.replace(`"day":1,`, `"day":200,`), is_heard: false)
+
+  // It catches up as soon as it's shown, and in any case before it saves.
+  if each(true, false) {
+    tab.hide()
+    tab.show()
+    expect text_of(tab, ".date strong") == "Day 200"
+  }
+
+  tab.click("Left rim")
+  wait(1s)
+  tab.reload()
+  expect text_of(tab, ".date strong") == "Day 200"
+}
