@@ -24,6 +24,9 @@ claim never uses Roots.cut except [grooming.trim, Plant.pass_day]
 // A plant that's given away doesn't come back.
 claim before home.give_away(_) { dialog.confirm returned true }
 
+// Every save goes by the one function that first catches up with other tabs.
+claim never uses Storage.set except [home.save]
+
 type Shortcut = undo | redo | cancel
 
 live commands: List<Command<Shortcut>> = if bench.is_out {

@@ -42,10 +42,15 @@ pub fn press_canvas(tab: BrowserTab, x: F64, y: F64) {
 data Saved { sill: Sill, chosen: Int = 1 }
 Saved is Json
 
+fn saved_in(tab: BrowserTab) -> Saved {
+  wait(1s)
+  json.decode<Saved>(tab.stored(:local, "time-to-repot") else panic("the sill has been saved"))
+}
+
+pub fn saved_sill(tab: BrowserTab) -> Sill { saved_in(tab).sill }
+
 // The roots that the chosen plant has in its pot.
 pub fn saved_ball(tab: BrowserTab) -> Roots {
-  wait(1s)
-  text = tab.stored(:local, "time-to-repot") else panic("the sill has been saved")
-  saved = json.decode<Saved>(text)
+  saved = saved_in(tab)
   saved.sill.residents[saved.chosen].plant.ball
 }

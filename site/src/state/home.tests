@@ -1,5 +1,5 @@
 import test_tabs { BrowserTab, css, wait }
-import ../helpers { open_page, text_of }
+import ../helpers { open_page, saved_sill, text_of }
 
 with test_tabs
 
@@ -132,4 +132,30 @@ test "a tab that slept through another's saves doesn't put its old sill over the
   wait(1s)
   tab.reload()
   expect text_of(tab, ".date strong") == "Day 200"
+}
+
+// The things that a player would most mind doing again. All but the first are done to Old Penny.
+type Deed = cutting | gift | trim | repotting
+
+fn carry_out(tab: BrowserTab, deed: Deed) {
+  labels: List<Text> = match deed {
+    :cutting => ["Pot up a cutting", "Put it on the sill"]
+    :gift => ["Give it away", "Give away"]
+    :trim => ["Tip it out", "Tease and trim", "Slice off the bottom", "Slide it back in"]
+    :repotting => ["Tip it out", "New pot", "Repot"]
+  }
+
+  for label in labels { tab.click(label) }
+}
+
+test "nothing that's done in a tab replaces a save that it hasn't seen" {
+  set_time_limit(5m)
+  tab = open_page()
+  tab.click("Below")
+  wait(1s)
+  text = tab.stored(:local, "time-to-repot") else panic("the sill has been saved")
+  tab.store(:local, "time-to-repot", text.replace(`"day":1,`, `"day":200,`), is_heard: false)
+  if each(true, false) { carry_out(tab, each(Deed.all)) } else { tab.click("A week") }
+  wait(3s)
+  expect saved_sill(tab).day >= 200
 }
