@@ -72,7 +72,9 @@ task pass_days {
   }
 }
 
+// A tab that's frozen hears nothing from the others, so this catches up with them first.
 fn save() {
+  @saved.read_again()
   if @unsaved_changes == 0 { return }
   @saved.set(Saved { sill: @sill, chosen: @chosen })
   @unsaved_changes = 0
@@ -85,9 +87,9 @@ task save_when_quiet {
   save()
 }
 
-task save_on_leaving {
+task save_on_coming_and_going {
   loop {
-    await Window.wait_for(["pagehide", "visibilitychange", "blur"])
+    await Window.wait_for(["pageshow", "pagehide", "visibilitychange", "focus", "blur"])
     save()
   }
 }
