@@ -159,3 +159,21 @@ test "nothing that's done in a tab replaces a save that it hasn't seen" {
   wait(3s)
   expect saved_sill(tab).day >= 200
 }
+
+test "a save that fails is tried again on leaving, and the browser asks while it's still owed" {
+  set_time_limit(120s)
+  tab = open_page()
+  tab.click("Below")
+  wait(1s)
+  tab.set_storage_full(true)
+  carry_out(tab, :cutting)
+  wait(1s)
+  tab.hide()
+  tab.show()
+  expect tab.count(css("[role=tab]")) == 4
+  tab.set_storage_full(false)
+  tab.reload()
+  expect tab.count(css("[role=tab]")) == 4 and tab.browser_messages() == ["Leave site?"]
+  tab.reload()
+  expect tab.browser_messages() == ["Leave site?"]
+}
