@@ -21,6 +21,9 @@ pub var sill = @saved.value.sill else hand_me_downs.first_sill()
 pub var chosen = @saved.value.chosen.clamp(0, @sill.residents.size - 1)
 var unsaved_changes = 0
 
+// A change counts as saved only once it's been stored.
+tested claim if @saved.has_failed { @unsaved_changes > 0 }
+
 pub live plant = @sill.residents[@chosen].plant
 pub live routine = @sill.residents[@chosen].routine
 
