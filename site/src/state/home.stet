@@ -1,5 +1,6 @@
 // The sill, which of its plants is being looked at, and the passing of time.
 import json { Json }
+import router
 import storage
 import widgets/toasts
 import ../rules/bed { Spout }
@@ -79,8 +80,11 @@ task pass_days {
 fn save() {
   @saved.read_again()
   if @unsaved_changes == 0 { return }
-  @saved.set(Saved { sill: @sill, chosen: @chosen })
-  @unsaved_changes = 0
+
+  // Unlike `set`, this won't erase what another tab saved after a save of ours had failed.
+  latest = Saved { sill: @sill, chosen: @chosen }
+  @saved.change(it => it = copy latest)
+  if not @saved.has_failed { @unsaved_changes = 0 }
 }
 
 task save_when_quiet {
@@ -95,6 +99,12 @@ task save_on_coming_and_going {
     await Window.wait_for(["pageshow", "pagehide", "visibilitychange", "focus", "blur"])
     save()
   }
+}
+
+task guard_unsaved_sill {
+  run while @saved.has_failed
+
+  await router.ask_before_leaving("Your plants couldn't be saved. Leave anyway?")
 }
 
 // The latest save wins, so whatever this tab was in the middle of is dropped.

@@ -177,3 +177,18 @@ test "a save that fails is tried again on leaving, and the browser asks while it
   tab.reload()
   expect tab.browser_messages() == ["Leave site?"]
 }
+
+test "trying a failed save again doesn't erase one that another tab has made since" {
+  set_time_limit(120s)
+  tab = open_page()
+  tab.click("Below")
+  wait(1s)
+  text = tab.stored(:local, "time-to-repot") else panic("the sill has been saved")
+  tab.set_storage_full(true)
+  tab.click("Left rim")
+  wait(1s)
+  tab.set_storage_full(false)
+  tab.store(:local, "time-to-repot", text.replace(`"day":1,`, `"day":200,`))
+  tab.reload()
+  expect text_of(tab, ".date strong") == "Day 200" and tab.browser_messages() == ["Leave site?"]
+}
