@@ -192,3 +192,13 @@ test "trying a failed save again doesn't erase one that another tab has made sin
   tab.reload()
   expect text_of(tab, ".date strong") == "Day 200" and tab.browser_messages() == ["Leave site?"]
 }
+
+test "a cutting isn't lost to a day that another tab began just before it" {
+  set_time_limit(120s)
+  (first, second) = (open_page(), open_page())
+  first.click("Wait a day")
+  wait(300ms)
+  carry_out(second, :cutting)
+  wait(2s)
+  expect text_of(second, "[role=tab]") == "Lily | Old Penny | Monty | Snake plant"
+}
