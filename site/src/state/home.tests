@@ -202,3 +202,19 @@ test "a cutting isn't lost to a day that another tab began just before it" {
   wait(2s)
   expect text_of(second, "[role=tab]") == "Lily | Old Penny | Monty | Snake plant"
 }
+
+test "a cutting, a gift, a trim or a repotting is stored before anything else can happen" {
+  set_time_limit(5m)
+  tab = open_page()
+  deed = each(Deed.all)
+  carry_out(tab, deed)
+  at_once = tab.stored(:local, "time-to-repot")
+  residents = saved_sill(tab).residents
+  expect at_once is not none and at_once == tab.stored(:local, "time-to-repot")
+  expect match deed {
+    :cutting => residents.size == 4
+    :gift => residents.size == 2
+    :trim => residents[1].plant.ball.lengths.size < 4600
+    :repotting => residents[1].plant.pots().size == 3
+  }
+}
