@@ -33,8 +33,8 @@ pub fn choose(index: Int) { @chosen = index.clamp(0, @sill.residents.size - 1) }
 pub fn adopt(resident: Resident) {
   if @sill.residents.size >= most_plants { return }
   @sill.residents.push(resident)
-  @unsaved_changes += 1
   choose(@sill.residents.size - 1)
+  save_at_once()
 }
 
 // The plant is known by its seed, since the sill may have changed while the player was asked.
@@ -42,16 +42,25 @@ pub fn give_away(seed: u32) {
   index = @sill.residents.find_where(resident => resident.plant.seed == seed) else return
   if @sill.residents.size == 1 { return }
   _ = @sill.residents.remove(index)
-  @unsaved_changes += 1
   choose(@chosen)
+  save_at_once()
 }
 
 pub fn water_plant(spout: Spout, ml: Amount) { tend(resident => resident.plant.water(spout, ml)) }
 pub fn empty_saucer() { tend(resident => resident.plant.empty_saucer()) }
 pub fn set_routine(changed: Routine) { tend(resident => resident.routine = changed) }
-pub fn put_back(ball: Roots) { tend(resident => _ = resident.plant.put_back(ball)) }
-pub fn repot(ball: Roots, pot: Pot) { tend(resident => _ = resident.plant.repot(ball, pot)) }
 
+pub fn put_back(ball: Roots) {
+  _ = @sill.residents[@chosen].plant.put_back(ball)
+  save_at_once()
+}
+
+pub fn repot(ball: Roots, pot: Pot) {
+  _ = @sill.residents[@chosen].plant.repot(ball, pot)
+  save_at_once()
+}
+
+// These changes can come many times a second, so they're saved once they've stopped.
 fn tend(change: fn(edit Resident)) {
   change(edit @sill.residents[@chosen])
   @unsaved_changes += 1
@@ -85,6 +94,12 @@ fn save() {
   latest = Saved { sill: @sill, chosen: @chosen }
   @saved.change(it => it = copy latest)
   if not @saved.has_failed { @unsaved_changes = 0 }
+}
+
+// A change that waits to be saved is lost if another tab saves first.
+fn save_at_once() {
+  @unsaved_changes += 1
+  save()
 }
 
 task save_when_quiet {
