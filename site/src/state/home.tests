@@ -25,7 +25,7 @@ test "the sill is the same after a reload, even straight after a change" {
   expect tab.attribute("Below", "aria-pressed") == some("true")
 }
 
-test "work on the bench is dropped by a reload" {
+test "work on the bench is dropped by a reload, once the browser has asked" {
   set_time_limit(120s)
   tab = open_page()
   before = reading(tab)
@@ -34,7 +34,7 @@ test "work on the bench is dropped by a reload" {
   tab.click("Slice off the bottom")
   wait(1s)
   tab.reload()
-  expect reading(tab) == before
+  expect reading(tab) == before and tab.browser_messages() == ["Leave site?"]
 }
 
 test "a save whose water doesn't add up, or whose roots float free, isn't believed" {
@@ -217,4 +217,21 @@ test "a cutting, a gift, a trim or a repotting is stored before anything else ca
     :trim => residents[1].plant.ball.lengths.size < 4600
     :repotting => residents[1].plant.pots().size == 3
   }
+}
+
+test "work on the bench outlasts another tab's watering of a different plant" {
+  set_time_limit(120s)
+  (first, second) = (open_page(), open_page())
+  for label in ["Tip it out", "Tease and trim", "Slice off the bottom"] { first.click(label) }
+  for label in ["Lily", "Pour 90 ml"] { second.click(label) }
+  wait(1s)
+  expect first.is_visible("Slide it back in") and first.is_enabled("Undo")
+}
+
+test "a tab stays with its plant when another gives away the one before it" {
+  set_time_limit(120s)
+  (first, second) = (open_page(), open_page())
+  for label in ["Lily", "Give it away", "Give away"] { second.click(label) }
+  wait(1s)
+  expect text_of(first, "[role=tab]") == "Old Penny | Monty" and text_of(first, "h2") == "Old Penny"
 }
