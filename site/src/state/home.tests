@@ -134,7 +134,7 @@ test "a tab that slept through another's saves doesn't put its old sill over the
   expect text_of(tab, ".date strong") == "Day 200"
 }
 
-// The things that a player would most mind doing again. All but the first are done to Old Penny.
+// The things that a player would most mind doing again.
 type Deed = cutting | gift | trim | repotting
 
 fn carry_out(tab: BrowserTab, deed: Deed) {
@@ -234,4 +234,36 @@ test "a tab stays with its plant when another gives away the one before it" {
   for label in ["Lily", "Give it away", "Give away"] { second.click(label) }
   wait(1s)
   expect text_of(first, "[role=tab]") == "Old Penny | Monty" and text_of(first, "h2") == "Old Penny"
+}
+
+const work_dropped = "Old Penny was changed in another tab, so your work on its roots was dropped."
+
+test "another tab's change takes work off the bench only if it's to that plant, and says so" {
+  set_time_limit(5m)
+  (first, second) = (open_page(), open_page())
+  for label in ["Tip it out", "Tease and trim", "Slice off the bottom"] { first.click(label) }
+  trimmed = text_of(first, ".figures dd")
+  (name, deed) = (each("Lily", "Old Penny"), each(Deed.all))
+  second.click(name)
+  carry_out(second, deed)
+  wait(1s)
+  is_changed = name == "Old Penny" and deed != :cutting
+  expect first.is_visible(work_dropped) == is_changed
+  if not is_changed {
+    first.click("Slide it back in")
+    expect text_of(first, "h2") == "Old Penny" and reading(first).starts_with(trimmed)
+  }
+
+  expect text_of(first, "[role=tab]") == text_of(second, "[role=tab]")
+}
+
+test "leaving the bench is asked about just when the roots have been changed" {
+  set_time_limit(5m)
+  tab = open_page()
+  for label in ["Tip it out", "Tease and trim", "Loosen all round"] { tab.click(label) }
+  (labels, is_asked): (List<Text>, Bool) =
+    each((["New pot"], true), (["Undo"], false), (["New pot", "Repot"], false))
+  for label in labels { tab.click(label) }
+  tab.reload()
+  expect tab.browser_messages().has("Leave site?") == is_asked
 }
