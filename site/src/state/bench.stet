@@ -1,5 +1,7 @@
 // The potting bench, where the chosen plant lies while it's out of its pot. Time stands still here.
 import extra/undo
+import router
+import widgets/toasts
 import ../rules/grooming
 import ../rules/point { Point }
 import ../rules/pot { Pot }
@@ -26,6 +28,7 @@ pub var lens = Lens.roots
 // The work is done on a copy of the roots, which the plant takes when it's back in a pot.
 pub var ball = Roots()
 pub var history = undo.History<Roots>.new(max_steps: 30)
+live has_work = @is_out and @ball != home.plant.ball
 
 // The pot that's being tried for size, and the roots that go through its wall.
 var picked: Pot? = none
@@ -84,7 +87,26 @@ pub fn repot() {
   leave()
 }
 
-pub fn leave() {
+task guard_work {
+  run while @has_work
+
+  await router.ask_before_leaving("The plant isn't back in a pot yet. Leave anyway?")
+}
+
+// Another tab has changed the plant, so these roots can't go back in it.
+pub fn drop_stale_work() {
+  if @has_work {
+    toasts.show(
+      "{home.plant.name} was changed in another tab, so your work on its roots was dropped.",
+      kind: :warning,
+      duration: 0s,
+    )
+  }
+
+  leave()
+}
+
+fn leave() {
   go_to(:look)
   @is_out = false
 }

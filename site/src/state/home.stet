@@ -122,13 +122,14 @@ task guard_unsaved_sill {
   await router.ask_before_leaving("Your plants couldn't be saved. Leave anyway?")
 }
 
-// The latest save wins, so whatever this tab was in the middle of is dropped.
+// The latest save wins. This tab stays with its plant, which stays on the bench if it's unchanged.
 fn follow_other_tab() {
   theirs = @saved.value.sill else return
   stop_waiting()
   can.put_down()
-  bench.leave()
+  index = theirs.residents.find_where(resident => resident.plant.seed == @plant.seed) else @chosen
+  if theirs.residents.get(index)?.plant != some(@plant) { bench.drop_stale_work() }
   @sill = theirs
   @unsaved_changes = 0
-  choose(@chosen)
+  choose(index)
 }
