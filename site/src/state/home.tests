@@ -37,6 +37,8 @@ test "work on the bench is dropped by a reload, once the browser has asked" {
   expect reading(tab) == before and tab.browser_messages() == ["Leave site?"]
 }
 
+const unreadable = "Your saved plants couldn't be read, so these are new ones."
+
 test "a save whose water doesn't add up, or whose roots float free, isn't believed" {
   set_time_limit(120s)
   tab = open_page()
@@ -49,10 +51,13 @@ test "a save whose water doesn't add up, or whose roots float free, isn't believ
     text.replace(`[[1,{"p":0,`, `[[1,{"p":99999,`)
   }
 
-  expect damaged != text
+  expect damaged != text and not tab.is_visible(unreadable)
   tab.store(:local, "time-to-repot", damaged)
   tab.reload()
-  expect text_of(tab, ".date") == "Day 1 spring"
+  expect text_of(tab, ".date") == "Day 1 spring" and tab.is_visible(unreadable)
+  tab.click("Wait a day")
+  wait(1s)
+  expect tab.stored(:local, "time-to-repot.unread") == some(damaged)
 }
 
 test "a tab follows another's changes, and doesn't put a stale root ball over them" {
