@@ -116,6 +116,16 @@ task save_on_coming_and_going {
   }
 }
 
+task tell_of_unreadable_save {
+  if @saved.is_unreadable {
+    toasts.show(
+      "Your saved plants couldn't be read, so these are new ones.",
+      kind: :error,
+      duration: 0s,
+    )
+  }
+}
+
 task guard_unsaved_sill {
   run while @saved.has_failed
 
