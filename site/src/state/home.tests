@@ -272,3 +272,19 @@ test "leaving the bench is asked about just when the roots have been changed" {
   tab.reload()
   expect tab.browser_messages().has("Leave site?") == is_asked
 }
+
+test "a cutting waits in its dialog if another tab has filled the sill" {
+  set_time_limit(120s)
+  (first, second) = (open_page(), open_page())
+  first.click("Pot up a cutting")
+  first.type("Name", "Fern")
+  for _ in 0..2 { carry_out(second, :cutting) }
+  wait(1s)
+  first.press_in("Name", "enter")
+  expect first.count(css("dialog")) == 1
+  expect first.is_disabled(css("dialog button", text: "The sill is full"))
+  carry_out(second, :gift)
+  wait(1s)
+  first.click("Put it on the sill")
+  expect text_of(first, "[role=tab]") == "Lily | Old Penny | Monty | Snake plant | Fern"
+}
