@@ -31,6 +31,8 @@ pub live routine = @sill.residents[@chosen].routine
 pub fn choose(index: Int) { @chosen = index.clamp(0, @sill.residents.size - 1) }
 
 pub fn adopt(resident: Resident) {
+  proved require @sill.residents.size < most_plants
+
   if @sill.residents.size >= most_plants { return }
   @sill.residents.push(resident)
   choose(@sill.residents.size - 1)
