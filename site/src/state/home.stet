@@ -30,10 +30,11 @@ pub live routine = @sill.residents[@chosen].routine
 
 pub fn choose(index: Int) { @chosen = index.clamp(0, @sill.residents.size - 1) }
 
-pub fn adopt(resident: Resident) {
-  proved require @sill.residents.size < most_plants
+pub fn is_full() -> Bool { @sill.residents.size >= most_plants }
 
-  if @sill.residents.size >= most_plants { return }
+pub fn adopt(resident: Resident) {
+  proved require not is_full()
+
   @sill.residents.push(resident)
   choose(@sill.residents.size - 1)
   save_at_once()

@@ -20,6 +20,7 @@ pub view NewCutting(on.close) {
 
   // A plant that isn't given a name goes by its kind.
   fn plant_it() {
+    if home.is_full() { return }
     given = Name.of(unicode.trim(@name)) else Name.of(@kind.label) else return
     home.adopt(Resident(given, @kind, u32(Random.below(1_000_000_000)), @pot))
     on.close()
@@ -47,7 +48,9 @@ pub view NewCutting(on.close) {
     </div>
     <footer>
       <button on.click={on.close()}>"Cancel"</button>
-      <button class="primary" on.click={plant_it()}>"Put it on the sill"</button>
+      <button class="primary" disabled={home.is_full()} on.click={plant_it()}>
+        if home.is_full() { "The sill is full" } else { "Put it on the sill" }
+      </button>
     </footer>
   </dialog.Dialog>
 }

@@ -3,7 +3,6 @@ import icons { Icon }
 import widgets/dialog
 import widgets/tabs
 import ../rules/foliage { Clue }
-import ../rules/sill { most_plants }
 import ../state/bench
 import ../state/home
 import ./bench_panel { is_first_click }
@@ -33,9 +32,9 @@ pub view SillPanel() {
       </p>
     }
     <div class="row comings-and-goings">
-      <button class="ghost" disabled={@count >= most_plants} on.click={@is_adding = true}>
+      <button class="ghost" disabled={home.is_full()} on.click={@is_adding = true}>
         <Icon name={icons.sprout}/>
-        if @count >= most_plants { "The sill is full" } else { "Pot up a cutting" }
+        if home.is_full() { "The sill is full" } else { "Pot up a cutting" }
       </button>
       <button class="ghost" disabled={@count == 1} on.click={await give_away()}>
         <Icon name={icons.gift}/>"Give it away"
