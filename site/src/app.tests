@@ -1,4 +1,4 @@
-import test_tabs { css, wait }
+import test_tabs { BrowserTab, css, wait }
 import ./helpers { open_page }
 
 with test_tabs
@@ -32,6 +32,29 @@ test "every screen fits a phone" {
     expect not tab.overflows_horizontally(css("html"))
       and not tab.overflows_horizontally(css(".sheet"))
   }
+}
+
+// Whether each element that `parts` matches is wholly between the left and right of `whole`.
+fn are_within(tab: BrowserTab, parts: Str, whole: Str) -> Bool {
+  outer = tab.bounding_box(css(whole))
+  boxes = tab.bounding_boxes(css(parts))
+  not boxes.is_empty()
+    and boxes.all(box => outer.x <= box.x and box.x + box.width <= outer.x + outer.width)
+}
+
+test "time can be passed and stopped on an upright tablet" {
+  tab = open_page()
+  tab.resize(768, 1024)
+  expect are_within(tab, ".bar button", ".stage")
+}
+
+test "all five plants have a tab that can be seen" {
+  tab = open_page()
+  for _ in 0..2 {
+    for label in ["Pot up a cutting", "Put it on the sill"] { tab.click(label) }
+  }
+
+  expect are_within(tab, "[role=tab]", ".panel")
 }
 
 test "nothing that's done at random breaks the page" {
