@@ -57,6 +57,25 @@ test "all five plants have a tab that can be seen" {
   expect are_within(tab, "[role=tab]", ".panel")
 }
 
+test "no control is cut off on any screen, at any width" {
+  set_time_limit(5m)
+  tab = open_page()
+  for name in ["Wilhelmina Wandering", "Bartholomew the Bold"] {
+    tab.click("Pot up a cutting")
+    tab.type("Name", name)
+    tab.click("Put it on the sill")
+  }
+
+  for screen in ["Old Penny", "Tip it out", "Tease and trim", "New pot"] {
+    tab.click(screen)
+    for width in [320, 360, 480, 600, 760, 761, 820, 880, 1024] {
+      tab.resize(width, 800)
+      expect are_within(tab, ".stage button, .stage input, .hint", ".stage")
+      expect are_within(tab, ".panel button, .panel input, .panel select", ".panel")
+    }
+  }
+}
+
 test "nothing that's done at random breaks the page" {
   set_time_limit(5m)
   tab = open_page()
