@@ -45,6 +45,8 @@ body { background: var(--paper) }
 
 .bar {
   display: flex;
+  flex-wrap: wrap;
+  justify-content: center;
   align-items: center;
   gap: 0.4rem;
   padding: 0.4rem;
@@ -61,7 +63,7 @@ body { background: var(--paper) }
 /* The panel */
 
 .panel { display: flex; flex-direction: column; min-height: 0; border-left: 1px solid var(--border) }
-.panel [role="tablist"] { flex: none; margin: 0.7rem 1.4rem 0 }
+.panel [role="tablist"] { flex: none; flex-wrap: wrap; row-gap: 0; margin: 0.7rem 1.4rem 0 }
 .sheet { flex: 1; display: flex; flex-direction: column; gap: 1.25rem; overflow-y: auto; padding: 1.1rem 1.4rem }
 .sheet section { display: grid; gap: 0.6rem }
 .sheet p, .sheet ul, .sheet ol, .sheet dl, .sheet h2, .sheet h3 { margin: 0 }
@@ -150,6 +152,15 @@ body { background: var(--paper) }
 .cutting .sheet { gap: 0.9rem; overflow: visible; padding: 0 }
 .cutting footer { display: flex; justify-content: end; gap: 0.5rem; margin-top: 0.9rem }
 
+/* On a tablet, the panel leaves the stage no more room than a phone has. */
+@media (max-width: 900px) {
+  .hint { font-size: 0.72rem }
+  .bar { gap: 0.25rem; padding: 0.25rem }
+  .bar button { padding-inline: 0.5rem }
+  .date { min-width: 3.2rem; font-size: 0.75rem; line-height: 1.15 }
+  .date strong { display: block }
+}
+
 /* On a phone the picture stays at the top, and the panel scrolls beneath it. */
 @media (max-width: 760px) {
   .app { grid-template-columns: minmax(0, 1fr); grid-template-rows: 52dvh minmax(0, 1fr) }
@@ -160,9 +171,4 @@ body { background: var(--paper) }
   .toasts { --toasts-inset: 0.5rem 0.5rem auto auto }
   .stage > header { top: 0.4rem; left: 0.4rem; padding-block: 0 }
   .stage h1 { font-size: 1rem }
-  .hint { font-size: 0.72rem }
-  .bar { gap: 0.25rem; padding: 0.25rem }
-  .bar button { padding-inline: 0.5rem }
-  .date { min-width: 3.2rem; font-size: 0.75rem; line-height: 1.15 }
-  .date strong { display: block }
 }
