@@ -11,15 +11,17 @@ import ./pottery
 pub const backdrop = 0x17211c
 const band_count = 7
 
-// The newest roots are white, and those from each earlier pot have a color of their own.
+const earlier_colors = [
+  0xf0a04b, 0x6fd0b4, 0xe98bb4, 0x93a9f5, 0xa2d95a, 0xc071f2, 0xf7e84a, 0x38c3f0,
+]
+
+// The newest roots are white, and those from each earlier pot have a color of their own. Once the
+// list has run out, each color is a new blend of two neighbors in it.
 pub fn color_of(pots_ago: Int) -> Color {
-  rgb(
-    if pots_ago <= 0 {
-      0xf7f0d8
-    } else {
-      [0xf0a04b, 0x6fd0b4, 0xe98bb4, 0x93a9f5][(pots_ago - 1) % 4]
-    }
-  )
+  if pots_ago <= 0 { return rgb(0xf7f0d8) }
+  (index, count) = (pots_ago - 1, earlier_colors.size)
+  blend = (F64(index / count) * 0.618).floor_mod(1.0)
+  rgb(earlier_colors[index % count]).toward(rgb(earlier_colors[(index + 1) % count]), blend)
 }
 
 pub type Tint = grown(pots_ago: Int) | rotten | doomed
