@@ -1,4 +1,4 @@
-import test_tabs { BrowserTab, css, wait }
+import test_tabs { BrowserTab, TestColor, css, wait }
 import ../helpers { count_pixels, open_page, press_canvas, text_of }
 import ../rules/hand_me_downs
 
@@ -235,4 +235,26 @@ test "a drag turns the ball, and a replay ends at today" {
   expect text_of(tab, ".age") == "73 days old"
   wait(3s)
   expect text_of(tab, ".age") == "147 days old"
+}
+
+// The colors along a line through the bottom of Old Penny's roots, where a full saucer rots them.
+fn lowest_roots(tab: BrowserTab) -> List<TestColor> {
+  wait(400ms)
+  List.filled_by(60, step => tab.color_at(css("canvas"), 270.0 + 6.0 * F64(step), 590.0))
+}
+
+test "roots that have rotted look sound when they're rewound to before that" {
+  set_time_limit(120s)
+  tab = tipped_out("Old Penny")
+  sound = lowest_roots(tab)
+  for label in ["Slide it back in", "Repeat this", "Empty the saucer between waterings"] {
+    tab.click(label)
+  }
+
+  tab.type("How often", "every day")
+  wait_until_day(tab, 15)
+  tab.click("Tip it out")
+  expect lowest_roots(tab) != sound
+  tab.type("Age of the roots", "147")
+  expect lowest_roots(tab) == sound
 }
