@@ -30,6 +30,11 @@ pub type Tint = grown(pots_ago: Int) | rotten | doomed
 // to its own middle or its tip. `girth` runs from 0 for a hair to 5.
 pub data Strand { id: Id, from: Point, joint: Point, to: Point, girth: Int, born: Int, tint: Tint }
 
+// How it looked on the morning of `day`, or none if it hadn't yet grown.
+fn Strand.tint_on(self, day: Int) -> Tint? {
+  if @born < day { @tint } else { none }
+}
+
 fn middle_of(ball: Roots, id: Id) -> Point {
   length = ball.lengths.get(id) else return Point { y: -5.0 }
   (ball.start_of(length) + length.end) / 2.0
@@ -65,14 +70,14 @@ data Batch { band: Int, girth: Int, tint: Tint }
 pub fn draw(pen: Pen, strands: [Strand], showing: Showing) {
   var paths = Map<Batch, Path2D>()
   for strand in strands {
-    if strand.born >= showing.day { continue }
+    tint = strand.tint_on(showing.day) else continue
     joint = strand.joint.turned(showing.turn)
     band =
       ((joint.z / showing.radius + 1.0) / 2.0 * F64(band_count)).to_int_clamped(0, band_count - 1)
     batch = Batch {
       band,
       girth: strand.girth,
-      tint: if showing.doomed.has(strand.id) { :doomed } else { strand.tint },
+      tint: if showing.doomed.has(strand.id) { :doomed } else { tint },
     }
 
     if not paths.has(batch) { paths[batch] = Path2D() }
