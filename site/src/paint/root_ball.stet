@@ -28,11 +28,21 @@ pub type Tint = grown(pots_ago: Int) | rotten | doomed
 
 // A length of root that's ready to draw. It curves from the middle of its parent, round the joint,
 // to its own middle or its tip. `girth` runs from 0 for a hair to 5.
-pub data Strand { id: Id, from: Point, joint: Point, to: Point, girth: Int, born: Int, tint: Tint }
+pub data Strand {
+  id: Id,
+  from: Point,
+  joint: Point,
+  to: Point,
+  girth: Int,
+  born: Int,
+  pots_ago: Int,
+  rotted_on: Int?,
+}
 
 // How it looked on the morning of `day`, or none if it hadn't yet grown.
 fn Strand.tint_on(self, day: Int) -> Tint? {
-  if @born < day { @tint } else { none }
+  if @born >= day { return none }
+  if @rotted_on is some(rotted) and rotted < day { :rotten } else { :grown(@pots_ago) }
 }
 
 fn middle_of(ball: Roots, id: Id) -> Point {
@@ -54,7 +64,8 @@ pub fn strands_of(ball: Roots, home: Int) -> List<Strand> {
       to: if load == 1 { length.end } else { middle_of(ball, id) },
       girth: [8, 40, 130, 350, 800].count(threshold => load >= threshold),
       born: length.born,
-      tint: if length.is_alive() { :grown(home - length.home) } else { :rotten },
+      pots_ago: home - length.home,
+      rotted_on: length.rotted_on,
     })
   }
 
