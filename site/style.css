@@ -18,6 +18,11 @@ body { background: var(--paper) }
 
 .stage { position: relative; overflow: hidden; user-select: none }
 .stage canvas { position: absolute; inset: 0; width: 100%; height: 100%; touch-action: none; cursor: pointer }
+.stage canvas:focus-visible { outline-offset: -3px }
+.key-pointer, .key-hint { display: none; position: absolute; pointer-events: none }
+.key-pointer { width: 12px; height: 12px; margin: -6px; border: 2px solid #9fe0ff; border-radius: 50%; box-shadow: 0 0 0 1px #0e1512 }
+.key-hint { top: 4rem; left: 0.8rem }
+canvas:focus-visible ~ :is(.key-pointer, .key-hint) { display: block }
 .stage > header {
   position: absolute;
   top: 0.8rem;

@@ -12,8 +12,13 @@ import ./sill_scene
 // The view as it was last painted, which is what the pointer is pointing at.
 var view: Camera? = none
 
-// Only the pointer that began a gesture can carry it on.
-var pressed_by: Int? = none
+// Only whichever began a gesture can carry it on.
+type Presser = pointer(id: Int) | keyboard
+var pressed_by: Presser? = none
+
+// The keyboard has a pointer of its own, which is this many percent across the canvas and down it.
+var key_across = 50
+var key_down = 50
 
 live wanted_frame = if bench.is_out { bench_scene.frame } else { sill_scene.frame }
 
@@ -66,19 +71,47 @@ fn aim_pen(pen: Pen, canvas: HTMLCanvasElement, seen: Camera) {
   pen.line_join = :round
 }
 
-fn place_of(event: PointerEvent) -> Flat? { @view?.to_scene(Flat { x: event.x, y: event.y }) }
-
-fn press(event: PointerEvent) {
-  if event.button != 0 or @pressed_by is not none { return }
-  place = place_of(event) else return
-  @pressed_by = event.id
+fn press(presser: Presser, pixel: Flat) {
+  if @pressed_by is not none { return }
+  place = @view?.to_scene(pixel) else return
+  @pressed_by = presser
   if bench.is_out { hand.press(place - sill_scene.crown) } else { sill_scene.press(place) }
 }
 
-fn move(event: PointerEvent) {
-  if @pressed_by is some(id) and id != event.id { return }
-  place = place_of(event) else return
+fn move(presser: Presser, pixel: Flat) {
+  if @pressed_by is some(owner) and owner != presser { return }
+  place = @view?.to_scene(pixel) else return
   if bench.is_out { hand.move_to(place - sill_scene.crown) } else { sill_scene.point_at(place) }
+}
+
+fn pixel_of(event: PointerEvent) -> Flat { Flat { x: event.x, y: event.y } }
+
+// The arrows move the keyboard's pointer, and Space is its button.
+fn press_key(event: KeyEvent) {
+  if event.ctrl or event.alt or event.meta { return }
+  match event.key {
+    "ArrowLeft" => @key_across = max(@key_across - 1, 0)
+    "ArrowRight" => @key_across = min(@key_across + 1, 100)
+    "ArrowUp" => @key_down = max(@key_down - 1, 0)
+    "ArrowDown" => @key_down = min(@key_down + 1, 100)
+    " " => {}
+    else => return
+  }
+
+  event.prevent_default()
+  size = @view?.canvas else return
+  pixel = Flat { x: size.x * F64(@key_across), y: size.y * F64(@key_down) } / 100.0
+  if event.key != " " {
+    move(:keyboard, pixel)
+  } else if not event.repeat {
+    press(:keyboard, pixel)
+  }
+}
+
+// A key that's let go once the focus has moved on is never reported here.
+fn lose_focus() {
+  if @pressed_by == some(:keyboard) { cancel() }
+  leave()
 }
 
 fn release() {
@@ -119,10 +152,16 @@ pub view Stage() {
     class={if bench.is_out { "tool-{hand.tool.name}" } else { "tool-can" }}
     aria-label={if bench.is_out { bench_scene.description } else { sill_scene.description }}
     on.mount={await animate(element)}
-    on.pointerdown={press(event)}
-    on.pointermove={move(event)}
-    on.pointerup={if @pressed_by == some(event.id) { release() }}
-    on.pointercancel={if @pressed_by == some(event.id) { cancel() }}
+    tabindex="0"
+    on.pointerdown={if event.button == 0 { press(:pointer(event.id), pixel_of(event)) }}
+    on.pointermove={move(:pointer(event.id), pixel_of(event))}
+    on.pointerup={if @pressed_by == some(:pointer(event.id)) { release() }}
+    on.pointercancel={if @pressed_by == some(:pointer(event.id)) { cancel() }}
     on.pointerleave={leave()}
+    on.keydown={press_key(event)}
+    on.keyup={if event.key == " " and @pressed_by == some(:keyboard) { release() }}
+    on.blur={lose_focus()}
   ></canvas>
+  <i class="key-pointer" style.left="{@key_across}%" style.top="{@key_down}%"></i>
+  <p class="hint key-hint">"The arrow keys move the ring. Hold Space to press."</p>
 }

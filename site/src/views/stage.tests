@@ -65,3 +65,26 @@ test "whatever a drag does on the canvas, the keys do just the same" {
 
   expect after_a_drag(route, is_by_keys: true) == after_a_drag(route, is_by_keys: false)
 }
+
+test "a snip by the keys is called off by Escape or by Tab, and the mouse can't drag it about" {
+  set_time_limit(120s)
+  tab = open_page()
+  for label in ["Tip it out", "Tease and trim", "Snip"] { tab.click(label) }
+  wait(400ms)
+  tab.focus(css("canvas"))
+  for key in ["escape", "tab"] {
+    tab.key_down("space")
+    for _ in 0..9 { tab.press("left") }
+    tab.press(key)
+    tab.key_up("space")
+    expect tab.is_disabled("Undo")
+  }
+
+  // This is in the air, and the mouse then crosses the whole ball.
+  tab.focus(css("canvas"))
+  for _ in 0..30 { tab.press("left") }
+  tab.key_down("space")
+  tab.point_at(css("canvas"), 850.0, 400.0)
+  tab.key_up("space")
+  expect tab.is_disabled("Undo")
+}
