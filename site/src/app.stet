@@ -3,6 +3,7 @@ import widgets/dialog
 import widgets/shortcuts { Command }
 import widgets/toasts
 import ./rules/grooming
+import ./rules/hand_me_downs
 import ./rules/plant { Plant }
 import ./rules/roots { Roots }
 import ./rules/water { Water }
@@ -15,11 +16,17 @@ import ./views/help { Help }
 import ./views/sill_panel { SillPanel }
 import ./views/stage { Stage }
 
-// No handler can go around the rules to pour water, or to grow, move or remove a root.
+// No handler can go around the rules to pour water, or to grow, move, remove or kill a root.
 claim never uses Water.pour except [Plant.water]
 claim never uses Roots.sprout except [Plant.pass_day]
 claim never uses Roots.bend except [grooming.tease]
 claim never uses Roots.cut except [grooming.trim, Plant.pass_day]
+claim never uses Roots.rot except [Plant.pass_day]
+claim never uses Roots.set_tip except [grooming.tease, grooming.trim, Plant.pass_day]
+
+// A potted plant takes a whole ball of roots only from the bench.
+claim never uses Plant.put_back except [bench.put_back]
+claim never uses Plant.repot except [bench.repot, hand_me_downs.first_sill]
 
 // A plant that's given away doesn't come back.
 claim before home.give_away(_) { dialog.confirm returned true }

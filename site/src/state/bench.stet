@@ -1,6 +1,6 @@
 // The potting bench, where the chosen plant lies while it's out of its pot. Time stands still here.
-import extra/undo
 import router
+import extra/undo
 import widgets/toasts
 import ../rules/grooming
 import ../rules/point { Point }
