@@ -23,7 +23,7 @@ fn penny() -> Resident {
 
   var resident = Resident("Old Penny", :pilea, 7, first)
   keep(edit resident, Routine { days: 4, ml: 150 }, 70)
-  _ = resident.plant.repot(copy resident.plant.ball, second)
+  if not resident.plant.repot(copy resident.plant.ball, second) { panic("the jar is the larger") }
   keep(edit resident, Routine { days: 6, ml: 280 }, 77)
   resident
 }

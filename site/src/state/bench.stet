@@ -82,7 +82,6 @@ pub fn put_back() {
 pub fn pick(pot: Pot) { @picked = pot }
 
 pub fn repot() {
-  if not @overhang.is_empty() { return }
   home.repot(@ball, @new_pot)
   leave()
 }

@@ -54,12 +54,12 @@ pub fn empty_saucer() { tend(resident => resident.plant.empty_saucer()) }
 pub fn set_routine(changed: Routine) { tend(resident => resident.routine = changed) }
 
 pub fn put_back(ball: Roots) {
-  _ = @sill.residents[@chosen].plant.put_back(ball)
+  if not @sill.residents[@chosen].plant.put_back(ball) { panic("the ball was trimmed to fit") }
   save_at_once()
 }
 
 pub fn repot(ball: Roots, pot: Pot) {
-  _ = @sill.residents[@chosen].plant.repot(ball, pot)
+  if not @sill.residents[@chosen].plant.repot(ball, pot) { panic("the ball fits its new pot") }
   save_at_once()
 }
 
