@@ -8,6 +8,16 @@ Keep houseplants whose hidden roots take the shape of every pot they have lived 
 
 It's written in Stet, whose pages are experimental. It has only been tried in Chromium.
 
+## Questions for the owner
+
+SPEC.md settles none of these, so each is left as it's described here.
+
+1. **Should the leaves show any rot?** They yellow only once a tenth of the roots are without air or have just rotted, but the verdict says Rot above 2%. So three weeks in a full saucer can cost Old Penny 8% of her roots with no clue. A lower limit would warn sooner, and more often for nothing.
+2. **Should work on the bench be saved?** It counts only once the plant is back in a pot. The browser asks before a reload drops it. Saving it would mean storing a second ball, of up to 0.7 MB.
+3. **Should two tabs be able to play at once?** The latest save wins. Days that are still passing in one tab, or a watering in its last 600 ms, are dropped if another saves first. The alternatives are to save each plant apart, or to let only one tab play.
+4. **May a player throw away a save that can't be read?** They're told, and it's kept under "time-to-repot.unread". If it's too large to keep beside a new one, nothing more can be saved until they clear the site's data. A button could discard it.
+5. **Should the canvas ignore a press just after a dialog closes?** The second half of a double click on a dialog's button lands on whatever was behind it, and can choose or water a plant. Ignoring it would also ignore a quick press that was meant.
+
 ## How to play
 
 You start with three hand-me-down plants, and the sill has room for five.
@@ -16,8 +26,10 @@ You start with three hand-me-down plants, and the sill has room for five.
 - **Wait** a day, a week or a month. Time passes only then, and stops early if a plant that has no routine begins to droop.
 - **Read the leaves.** They droop, yellow, scorch or come in small.
 - **Tip it out.** Turn the root ball, replay its growth, and see a slice through the damp mix and an account of the water. The roots from each pot have a color of their own.
-- **Tease and trim** with the pointer or the buttons. Ctrl+Z undoes a step, and Escape calls off a cut.
+- **Tease and trim** with the pointer or the buttons. Ctrl+Z undoes any of the last 30 steps, and Escape calls off a cut.
 - **Repot** in one of five shapes and three sizes, clay or glazed, with four layers of soil, bark or grit.
+
+Without a mouse, Tab to the picture. The arrow keys then move a ring, and Space presses where it is.
 
 ## The verdict on a root ball
 
@@ -43,7 +55,7 @@ If none applies, nothing is said about its shape. Roots that have been teased do
 | All water poured is held, drained, drunk or evaporated. | The four add up to what was poured, to the microliter, whatever is done. A watering adds exactly its dose to that total, and neither a passing day nor a new pot adds anything. The rounded figures add up too, and each is within a milliliter. | That the page shows each figure under its own name. |
 | Water is booked under the right name. | What the roots take counts as drunk, what dries off as evaporated, and what overflows or is emptied from the saucer as drained. Seeping loses none, and a watering drains only from a full saucer. Repotting drains just the old saucer and what the new mix can't catch. | How much the plant drinks and how much dries off, and from where. |
 | A routine pours just its dose, on just its days. | Each day, each plant gets one dose if its routine is on and a whole interval has passed since its last watering, and otherwise none. The dose goes to the routine's spout. The saucer is emptied just when that's asked for and the last watering was a day or more ago, and never after that day's dose. | Where each spout wets the mix, and that the controls set the routine. |
-| Every living root stays connected to the stem. | Every length has its parent, and a living one reaches the stem through living root alone. | That the roots are drawn where they are. |
+| Every living root stays connected to the stem. | Every length has its parent, and a living one reaches the stem through living root alone. | That the roots are drawn where they are, and that a replay shows each from the day that it grew, and sound until it rotted. |
 | Cutting a root removes everything beyond it. | A trim removes exactly the cut lengths and those beyond them, and moves no other. Cutting only rotten lengths takes no living one. | Which roots the pointer has crossed, and which "Slice off the bottom" picks. |
 | Teasing only rearranges. | Neither a tease nor "Loosen all round" loses, adds or kills a root, or joins one to another parent. A tease moves only what's held and what's beyond it, and loosening leaves no root circling. | Which roots the pointer holds, that woody ones give less, and that no amount of teasing changes a length by as much as a hundredth of a millimeter. |
 | A trim takes the share of the roots that you're told it will. | The cost that's worked out for a trim is the share of all the lengths, living or rotten, that it removes, rounded up to a whole percent. | That "New pot" and the question before sliding back show that figure, and that the ball can't change while you're being asked. |
@@ -54,21 +66,23 @@ If none applies, nothing is said about its shape. Roots that have been teased do
 | Water seeps and lingers according to the mix. | | How each medium, finish and way of watering behaves. |
 | Leaves are the only clues until the plant is tipped out. | | That two sills which differ only in their roots and damp have the same words and colors, and which treatment gives which clue. |
 | No plant dies, or is lost by accident. | A passing day never takes a plant below two leaves. "Give it away" acts only after a question has been answered yes. | That one with no roots makes more, and that the plant which goes is the one that was named. |
+| No cutting, trim or repotting is lost without a word. | A cutting is put on the sill only if there's room for it. Every save goes through one function. | That a tab catches up with the others before it saves, that a failed save is tried again, and that the player is asked or told before work on the bench is dropped. |
 
-The proofs are about calls that finish, and don't rule out a panic. They stop at the rules, apart from the claims at the top of site/src/app.stet, which cover every handler: water is poured only by a watering, and a root is grown, bent or cut only by a passing day, a tease or a trim. A save is checked at run time, as it's loaded, and is refused if its water doesn't add up, a root floats free, or a root is outside its pot.
+The proofs are about calls that finish, and don't rule out a panic. They stop at the rules, apart from the claims at the top of site/src/app.stet, which cover every handler: water is poured only by a watering, a root is grown, bent, cut or rotted only by a passing day, a tease or a trim, and a potted plant takes a whole ball only from the bench. That it's the right ball is only tested. A save is checked at run time, as it's loaded, and is refused if its water doesn't add up, a root floats free, or a root is outside its pot.
 
 The rules are in site/src/rules, which has no vars or views. site/src/paint draws, site/src/state has the vars, and site/src/views has the markup.
 
 ## Choices where the brief is silent
 
 - Roots grow in three dimensions, so that they can really circle. The numbers are tuned for play, and aren't botany.
-- A circling tip goes over or under a stone or a chip, and stops if it can't. Fresh mix is packed round the old roots, so stones block only new growth.
+- A circling tip goes over or under a stone or a chip, and stops if it can't. Fresh mix is packed round the old roots, so stones block only new growth, and only where a length would end.
 - The saucer is outside the pot, so you can see what's in it. Its water counts as held until it overflows or is emptied, and then as drained.
 - Fresh mix is dry, but the water that the old mix held goes along with the roots. What the new mix can't catch drains away, and so does the old saucer.
 - Roots are never squeezed into a pot. A ball that doesn't fit has to be trimmed first, and you're told the cost beforehand. Pressing "Slide it back in" ends any stroke that's under way.
 - A pot takes only so many roots. Rotten ones fall away after about six weeks.
 - No plant dies. One that has lost every root makes more, as a cutting does.
-- The sill is saved in the browser, and the latest save from any tab wins. Work on the bench counts only once the plant is back in a pot, so a reload drops it.
+- The sill is saved in the browser. A cutting, a gift, a trim or a repotting is saved at once, and anything else after 600 ms of quiet. If a save fails, it's tried again at the next change and on leaving, and the browser asks before the page goes.
+- A tab follows the others' saves, and stays with its own plant. Work on the bench is dropped, with a notice, only if another tab changes that plant.
 
 ## Stet's parts
 

@@ -1,5 +1,4 @@
-// The controls for teasing and trimming. The buttons do without a pointer what the tools do with
-// one.
+// The controls for teasing and trimming. A button works on the whole ball, and a tool on a part.
 import icons { Icon }
 import ../rules/grooming
 import ../state/bench
