@@ -9,6 +9,7 @@ import ./pot { Pot }
 import ./roots { Roots }
 import ./species { Species }
 import ./steering { Surroundings }
+import ./survey
 import ./water { Amount, Water, has_only_lost, per_ml, saucer }
 
 // The microliters that one length of root can draw from damp mix in a tick.
@@ -128,6 +129,11 @@ pub fn Plant.put_back(edit self, ball: Roots) -> Bool {
   true
 }
 
+// What the verdict would be, if the plant were tipped out now.
+spec fn is_judged_rot(plant: Plant) -> Bool {
+  survey.of(plant.ball, plant.bed.pot, plant.home()).findings(plant.bed.pot).has(:rotting)
+}
+
 pub fn Plant.pass_day(edit self) {
   claim @bed.water.poured == old @bed.water.poured
   claim @age == old @age + 1 and @watered_on == old @watered_on
@@ -139,6 +145,11 @@ pub fn Plant.pass_day(edit self) {
   claim growth.has_shed_the_long_dead(old @ball, @ball, old @age)
   claim growth.rots_only_without_air(old @ball, @ball, @bed.pot, @airless_days, old @age)
   claim @foliage.leaves.size >= min(old @foliage.leaves.size, 2)
+
+  // The leaves never hide rot.
+  claim if is_judged_rot(self) and old @foliage.leaves.size > 0 {
+    @foliage.clues().has(:yellowing) and not @foliage.clues().has(:content)
+  }
 
   claim @ball.lengths.size <= max(old @ball.lengths.size, @bed.pot.girth.room)
 
