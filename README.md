@@ -12,7 +12,6 @@ It's written in Stet, whose pages are experimental. It has only been tried in Ch
 
 SPEC.md settles none of these, so each is left as it's described here.
 
-1. **Should the leaves show any rot?** They yellow only once a tenth of the roots are without air or have just rotted, but the verdict says Rot above 2%. So three weeks in a full saucer can cost Old Penny 8% of her roots with no clue. A lower limit would warn sooner, and more often for nothing.
 2. **Should work on the bench be saved?** It counts only once the plant is back in a pot. The browser asks before a reload drops it. Saving it would mean storing a second ball, of up to 0.7 MB.
 3. **Should two tabs be able to play at once?** The latest save wins. Days that are still passing in one tab, or a watering in its last 600 ms, are dropped if another saves first. The alternatives are to save each plant apart, or to let only one tab play.
 4. **May a player throw away a save that can't be read?** They're told, and it's kept under "time-to-repot.unread". If it's too large to keep beside a new one, nothing more can be saved until they clear the site's data. A button could discard it.
@@ -65,6 +64,7 @@ If none applies, nothing is said about its shape. Roots that have been teased do
 | Only roots without air rot, and only rotten ones fall away. | A length rots only if its place has gone without air for days, or its parent is dead. It falls away just when it, or one that it hangs from, has been rotten for too long, so a day never takes a root that was alive that morning. Roots never grow past the pot's room. | Counting the days without air, that roots then do rot, and the limits of 4 days and 45. |
 | Water seeps and lingers according to the mix. | | How each medium, finish and way of watering behaves. |
 | Leaves are the only clues until the plant is tipped out. | | That two sills which differ only in their roots and damp have the same words and colors, and which treatment gives which clue. |
+| The leaves never hide rot. | At the end of any day on which the verdict would have Rot, a plant that has leaves gives the yellowing clue and isn't called content. The leaves are told of rot on just those days, and the oldest is then fully yellow. | That the picture shows that leaf plainly, how the yellow fades, and that the warning costs no leaf and no growth. |
 | No plant dies, or is lost by accident. | A passing day never takes a plant below two leaves. "Give it away" acts only after a question has been answered yes. | That one with no roots makes more, and that the plant which goes is the one that was named. |
 | No cutting, trim or repotting is lost without a word. | A cutting is put on the sill only if there's room for it. Every save goes through one function. | That a tab catches up with the others before it saves, that a failed save is tried again, and that the player is asked or told before work on the bench is dropped. |
 
@@ -80,6 +80,8 @@ The rules are in site/src/rules, which has no vars or views. site/src/paint draw
 - Fresh mix is dry, but the water that the old mix held goes along with the roots. What the new mix can't catch drains away, and so does the old saucer.
 - Roots are never squeezed into a pot. A ball that doesn't fit has to be trimmed first, and you're told the cost beforehand. Pressing "Slide it back in" ends any stroke that's under way.
 - A pot takes only so many roots. Rotten ones fall away after about six weeks.
+- On any day that ends with Rot, the oldest leaf is yellow, and is drawn in front of the others. That's only a warning. Leaves are lost and growth stops only while more than a tenth of the roots are without air or rotted in the last week. Once there's no Rot and the roots have air, the yellow fades, and the clue goes after nine days, or longer if the leaves were harmed.
+- Leaves change only as days pass. After work on the bench, or on opening an older save, they catch up with the next day.
 - No plant dies. One that has lost every root makes more, as a cutting does.
 - The sill is saved in the browser. A cutting, a gift, a trim or a repotting is saved at once, and anything else after 600 ms of quiet. If a save fails, it's tried again at the next change and on leaving, and the browser asks before the page goes.
 - A tab follows the others' saves, and stays with its own plant. Work on the bench is dropped, with a notice, only if another tab changes that plant.

@@ -1,6 +1,11 @@
 // The leaves give warning of rot, since the verdict can't be seen until the plant is tipped out.
+import json
 import test_tabs { BrowserTab, css, wait }
 import ./helpers { open_page, saved_sill, text_of }
+import ./rules/foliage { Leaf, plain_yellow }
+import ./rules/helpers as rule_helpers
+import ./rules/sill { Resident, Routine, Sill }
+import ./rules/species { Species }
 
 with test_tabs
 
@@ -22,6 +27,16 @@ fn rot_found(tab: BrowserTab) -> (Text, Bool) {
   found
 }
 
+// How many points of a grid over the chosen plant's leaves are plainly yellow.
+fn yellow_points(tab: BrowserTab) -> Int {
+  wait(400ms)
+  List
+    .filled_by(36 * 30, at => {
+      tab.color_at(css("canvas"), 170.0 + 16.0 * F64(at % 36), 60.0 + 16.0 * F64(at / 36))
+    })
+    .count(color => color.r > 200 and color.g > 170 and color.b < 90)
+}
+
 // The chosen plant's routine has to be on already.
 fn set_routine(tab: BrowserTab, ml: Int, how_often: Str, empties_saucer: Bool) {
   tab.click("Above")
@@ -36,8 +51,9 @@ test "Monty's leaves are yellow for as long as he has Rot, and are green again o
   tab = open_page()
   tab.click("Monty")
   set_routine(tab, 600, "every day", false)
+  expect yellow_points(tab) == 0
   for _ in 0..9 { wait_a_day(tab) }
-  expect rot_found(tab) == ("3%", true) and clues(tab) == [yellowing]
+  expect rot_found(tab) == ("3%", true) and clues(tab) == [yellowing] and yellow_points(tab) >= 10
   for _ in 10..31 {
     wait_a_day(tab)
     expect clues(tab) == [yellowing]
@@ -77,4 +93,43 @@ test "Old Penny's leaves tell of her rot as well as her tight pot" {
   set_routine(tab, 600, "every day", false)
   for _ in 0..5 { wait_a_day(tab) }
   expect rot_found(tab).1 and clues(tab) == [yellowing, "New leaves are small and pale."]
+}
+
+test "the oldest leaf is plainly yellow in the picture, even if it's scorched and grows at the back" {
+  set_time_limit(5m)
+  pot = rule_helpers.plain_pot(finish: :clay)
+  var resident = Resident("Test", each(Species.all), 1, pot)
+  resident.routine = Routine { is_on: true, days: 5, ml: 40 }
+  for _ in 0..50 { resident.pass_day() }
+
+  text = json.encode(Sill { residents: [resident] })
+  tab = open_page()
+  found = [0, plain_yellow].map(warning => {
+    // A leaf's number says where it grows, and number 7 is at the back.
+    var foliage = copy resident.plant.foliage
+    foliage.leaves[0] = Leaf { ..foliage.leaves[0], number: 7, scorch: 100, warning }
+    sill = text.replace(json.encode(resident.plant.foliage), json.encode(foliage))
+    tab.store(:local, "time-to-repot", "\{\"sill\":{sill}}")
+    yellow_points(tab)
+  })
+
+  expect found[1] >= found[0] + 2
+}
+
+test "the leaves of an older save catch up with its rot on the next day, and not before" {
+  set_time_limit(120s)
+  tab = open_page()
+  tab.click("Repeat this")
+  set_routine(tab, 600, "every day", false)
+  for _ in 0..5 { wait_a_day(tab) }
+  wait(1s)
+  text = tab.stored(:local, "time-to-repot") else panic("the sill has been saved")
+  older = text.replace(`"warning":0,`, "").replace(`"warning":60,`, "")
+  expect not older.contains("warning")
+  tab.store(:local, "time-to-repot", older)
+  tab.reload()
+  expect text_of(tab, ".date strong") == "Day 6" and rot_found(tab).1
+  expect not clues(tab).has(yellowing)
+  wait_a_day(tab)
+  expect clues(tab).has(yellowing)
 }

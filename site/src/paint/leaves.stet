@@ -1,7 +1,7 @@
 // The leaves, drawn from the foot of the stem. They're given only the foliage, and not the roots.
 import browser
 import math { pi }
-import ../rules/foliage { Foliage, Leaf }
+import ../rules/foliage { Foliage, Leaf, plain_yellow }
 import ../rules/species { Species }
 import ./camera { Flat }
 import ./pen { Color, Pen, fill_oval, gradient, rgb, scatter }
@@ -43,6 +43,11 @@ pub data Pose { droop: F64, seconds: F64 }
 // `maturity` runs from 0 for the newest leaf to 1, and `nearness` from -1 at the back to 1.
 data Placing { leaf: Leaf, maturity: F64, side: F64, nearness: F64 }
 
+fn warning_share(leaf: Leaf) -> F64 { F64(leaf.warning) / F64(plain_yellow) }
+
+// A leaf that warns of rot is drawn over the others and out of their shade, wherever it grows.
+fn Placing.prominence(self) -> F64 { @nearness + 2.0 * warning_share(@leaf) }
+
 // About how far the leaves reach from the foot of the stem.
 pub fn reach(kind: Species, foliage: Foliage) -> F64 {
   build = build_of(kind)
@@ -59,7 +64,7 @@ pub fn draw(pen: Pen, kind: Species, foliage: Foliage, pose: Pose) {
     newer += leaf.unfurled
   }
 
-  placings.sort_with((a, b) => a.nearness < b.nearness)
+  placings.sort_with((a, b) => a.prominence() < b.prominence())
   for placing in placings { draw_leaf(pen, kind, placing, pose) }
 }
 
@@ -69,7 +74,7 @@ fn draw_leaf(pen: Pen, kind: Species, placing: Placing, pose: Pose) {
   size = F64(leaf.size) / 100.0 * (0.12 + 0.88 * F64(leaf.unfurled) / 100.0)
   outward = if side < 0.0 { -1.0 } else { 1.0 }
   sway = 0.014 * (pose.seconds * 0.9 + F64(leaf.number) * 1.7).sin()
-  limpness = max(pose.droop, F64(leaf.yellow) / 220.0) * (0.6 + 0.4 * maturity)
+  limpness = max(pose.droop, F64(leaf.shown_yellow()) / 220.0) * (0.6 + 0.4 * maturity)
   lean = side * build.lean * (0.25 + 0.75 * maturity) + outward * limpness * build.flop + sway
   stalk = build.stalk * size * (0.8 + 0.35 * scatter(leaf.number))
     * (1.0 - 0.5 * max(nearness, 0.0) * maturity)
@@ -79,7 +84,7 @@ fn draw_leaf(pen: Pen, kind: Species, placing: Placing, pose: Pose) {
   }
 
   joint = base + Flat { x: lean.sin(), y: -lean.cos() } * stalk
-  color = color_of(leaf, build).toward(rgb(0x10301f), 0.16 - 0.2 * nearness)
+  color = color_of(leaf, build).toward(rgb(0x10301f), 0.16 - 0.2 * placing.prominence())
 
   pen.stroke_style = color.toward(rgb(0xc5d88a), 0.4).css()
   pen.line_width = 1.0 + size * build.blade / 55.0
@@ -109,7 +114,8 @@ fn color_of(leaf: Leaf, build: Build) -> Color {
     0.6 * (1.0 - F64(leaf.unfurled) / 100.0) + 0.2 * scatter(leaf.number, salt: 1)
   }
 
-  rgb(build.green).toward(rgb(0xb4d77a), youth).toward(rgb(0xe9c84a), F64(leaf.yellow) / 60.0)
+  yellow = F64(leaf.shown_yellow()) / F64(plain_yellow)
+  rgb(build.green).toward(rgb(0xb4d77a), youth).toward(rgb(0xe9c84a), yellow)
 }
 
 // The two halves are lit differently, as if the blade were folded along its rib.
@@ -138,10 +144,10 @@ fn draw_margin(pen: Pen) {
   pen.stroke(Path2D("M.035 .02C.09-.3 .115-.6 .055-.84Q.02-.94 0-1"))
 }
 
-// Scorch creeps in from the tip.
+// Scorch creeps in from the tip, but not so far as to cover a warning.
 fn blade_paint(pen: Pen, kind: Species, leaf: Leaf, color: Color) -> CanvasGradient {
   (from, to) = if kind == :pilea { (0.32, -0.72) } else { (0.1, -1.0) }
-  edge = 1.0 - 0.75 * (F64(leaf.scorch) / 100.0).sqrt()
+  edge = 1.0 - (0.75 - 0.45 * warning_share(leaf)) * (F64(leaf.scorch) / 100.0).sqrt()
   var stops: List<(F64, Text)> = [(0.0, (color * 0.9).css()), (edge - 0.08, (color * 1.1).css())]
   if leaf.scorch > 0 {
     stops.extend([(edge - 0.02, "#c4a849"), (min(edge + 0.03, 1.0), "#8a5a30")])

@@ -5,25 +5,38 @@ import ./species { Species }
 pub type Percent = Int where 0 <= it <= 100
 
 // `number` counts the plant's leaves from its first, and `size` is a percentage of a usual leaf.
+// `yellow` is harm, which costs the leaf in the end. `warning` looks the same, and costs nothing.
 pub data Leaf {
   number: Int,
   size: Int,
   unfurled: Percent = 0,
   yellow: Percent = 0,
+  warning: Percent = 0,
   scorch: Percent = 0,
   is_stunted: Bool = false,
 }
+
+pub fn Leaf.shown_yellow(self) -> Percent { max(@yellow, @warning) }
 
 // The leaves run from oldest to newest. `bud` is how near the next one is to opening.
 pub data Foliage { leaves: List<Leaf>, turgor: Percent = 100, bud: Int = 0 }
 pub Foliage is Json
 
 // What the roots have told the leaves today.
-pub data Supply { quenched: Percent, is_suffocating: Bool, is_pot_bound: Bool, living_roots: Int }
+pub data Supply {
+  quenched: Percent,
+  is_suffocating: Bool,
+  has_rot: Bool,
+  is_pot_bound: Bool,
+  living_roots: Int,
+}
 
 const fewest_leaves = 2
 const drooping_below = 75
 const scorching_below = 40
+
+// A leaf that shows this much has no green left.
+pub const plain_yellow = 60
 
 pub fn Foliage.new() -> Foliage {
   Foliage {
@@ -39,6 +52,7 @@ pub fn Foliage.thirst(self, kind: Species) -> Int {
 pub fn Foliage.pass_day(edit self, kind: Species, supply: Supply) {
   // No plant dies, however it's treated.
   claim @leaves.size >= min(old @leaves.size, fewest_leaves)
+  claim if supply.has_rot and @leaves.size > 0 { @leaves[0].shown_yellow() >= plain_yellow }
 
   pace = if supply.quenched > @turgor { max(kind.wilts, 60) } else { kind.wilts }
   @turgor = (@turgor * (100 - pace) + supply.quenched * pace).ceil_div(100).clamp(0, 100)
@@ -52,6 +66,9 @@ pub fn Foliage.pass_day(edit self, kind: Species, supply: Supply) {
   // A plant that has been given room is quick to show it.
   if @has_stunted_growth() and not supply.is_pot_bound { @bud = max(@bud, 90) }
   if @bud >= 100 { @open_bud(kind, supply) }
+
+  // This comes last, since the leaf that was oldest this morning may have dropped.
+  if supply.has_rot and not @leaves.is_empty() { @leaves[0].warning = plain_yellow }
 }
 
 // The oldest leaves suffer first. Yellow fades if the roots recover, but a scorched tip stays.
@@ -60,6 +77,7 @@ fn Leaf.age(edit self, index: Int, turgor: Percent, supply: Supply) {
   if turgor < scorching_below { @scorch = min(@scorch + max(5 - index / 2, 1), 100) }
   yellowing = if supply.is_suffocating { max(9 - 2 * index, 0) } else { -4 }
   @yellow = (@yellow + yellowing).clamp(0, 100)
+  if yellowing < 0 { @warning = max(@warning + yellowing, 0) }
 }
 
 fn Leaf.is_spent(self) -> Bool { @yellow == 100 or @scorch == 100 }
@@ -92,7 +110,7 @@ pub fn Foliage.is_drooping(self) -> Bool { @turgor < drooping_below }
 pub fn Foliage.clues(self) -> List<Clue> {
   var found = List<Clue>()
   if @is_drooping() { found.push(:drooping) }
-  if @leaves.any(leaf => leaf.yellow >= 25) { found.push(:yellowing) }
+  if @leaves.any(leaf => leaf.shown_yellow() >= 25) { found.push(:yellowing) }
   if @has_stunted_growth() { found.push(:stunted) }
   if @leaves.any(leaf => leaf.scorch >= 15) { found.push(:scorched) }
   if found.is_empty() { [:content] } else { found }

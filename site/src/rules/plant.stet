@@ -146,7 +146,8 @@ pub fn Plant.pass_day(edit self) {
   claim growth.rots_only_without_air(old @ball, @ball, @bed.pot, @airless_days, old @age)
   claim @foliage.leaves.size >= min(old @foliage.leaves.size, 2)
 
-  // The leaves never hide rot.
+  // The leaves are told of rot just when the verdict has it, and never hide it.
+  claim every Foliage.pass_day(supply: told) returned _ { told.has_rot == is_judged_rot(self) }
   claim if is_judged_rot(self) and old @foliage.leaves.size > 0 {
     @foliage.clues().has(:yellowing) and not @foliage.clues().has(:content)
   }
@@ -177,6 +178,7 @@ pub fn Plant.pass_day(edit self) {
   supply = Supply {
     quenched,
     is_suffocating: @is_suffocating(crowds),
+    has_rot: survey.has_rot(@ball),
     is_pot_bound: @bed.pot.is_filled_by(@ball.lengths.size),
     living_roots: crowds.sum(),
   }
@@ -185,7 +187,7 @@ pub fn Plant.pass_day(edit self) {
   @age += 1
 }
 
-// The leaves notice when a tenth of the roots are without air or dead.
+// The leaves are harmed when a tenth of the roots are without air or dead.
 fn Plant.is_suffocating(self, crowds: [Size]) -> Bool {
   var suffering =
     @ball.lengths.count((_, length) => length.rotted_on is some(day) and @age - day < 7)

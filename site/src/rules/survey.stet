@@ -75,6 +75,15 @@ pub fn Survey.circling_percent(self) -> Int { percent(@circling, @living) }
 pub fn Survey.rotten_percent(self) -> Int { percent(@rotten, @living + @rotten) }
 pub fn Survey.room_percent(self, pot: Pot) -> Int { (@living + @rotten) * 100 / pot.girth.room }
 
+fn Survey.has_rot(self) -> Bool { @rotten_percent() >= 3 }
+
+// Whether the verdict would have Rot. It's asked every day, so it takes no more of a survey than
+// that needs.
+pub fn has_rot(ball: Roots) -> Bool {
+  living = ball.living_count()
+  Survey { living, rotten: ball.lengths.size - living }.has_rot()
+}
+
 pub table Finding | title: Str          | cause: Str {
   bare            | "Hardly any roots." | "Keep it just damp, and it will make more."
   bound           | "Pot-bound."        | "There's no room left for new roots."
@@ -133,7 +142,7 @@ pub fn Survey.findings(self, pot: Pot) -> List<Finding> {
 
   var found = List<Finding>()
   if pot.is_filled_by(@living + @rotten) { found.push(:bound) }
-  if @rotten_percent() >= 3 { found.push(:rotting) }
+  if @has_rot() { found.push(:rotting) }
   if @living < 60 { return found + [:bare] }
   if @is_under_a_tenth(@grown_here) { return found + [:not_rooted_in] }
   if @living * 4 < pot.girth.room { return found + [:sparse] }
