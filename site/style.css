@@ -94,6 +94,15 @@ canvas:focus-visible ~ :is(.key-pointer, .key-hint) { display: block }
 .clue-stunted { --tone: #d2632f }
 .clue-scorched { --tone: #8a5a30 }
 
+.old-save { display: flex; align-items: center; gap: 0.6rem; padding: 0.5rem 1.4rem; border-bottom: 2px solid var(--primary); background: var(--inset); font-size: 0.82rem }
+.old-save p { flex: 1; margin: 0 }
+.old-save button { width: 7rem; height: auto; padding: 0.3rem; white-space: normal }
+
+/* On a low screen, the offer would squeeze the rest of the panel out of reach. */
+.panel:has(.old-save) { overflow-y: auto }
+.old-save, .old-save ~ :is(.fit, footer) { flex: none }
+.old-save ~ .sheet { min-height: 6rem }
+
 .panel > footer { display: flex; gap: 0.5rem; padding: 0.8rem 1.4rem; border-top: 1px solid var(--border) }
 .panel > footer button { flex: 1; min-height: 2.6rem }
 
@@ -172,7 +181,7 @@ canvas:focus-visible ~ :is(.key-pointer, .key-hint) { display: block }
   .panel { border-left: 0 }
   .panel [role="tablist"] { margin: 0.2rem 1rem 0 }
   .sheet { padding: 0.8rem 1rem }
-  .panel > footer, .fit { min-height: 0; padding: 0.4rem 1rem }
+  .panel > footer, .fit, .old-save { min-height: 0; padding: 0.4rem 1rem }
   .toasts { --toasts-inset: 0.5rem 0.5rem auto auto }
   .stage > header { top: 0.4rem; left: 0.4rem; padding-block: 0 }
   .stage h1 { font-size: 1rem }

@@ -10,9 +10,11 @@ import ./rules/water { Water }
 import ./state/bench
 import ./state/hand
 import ./state/home
+import ./state/old_save
 import ./views/bench_panel { BenchControls, BenchPanel }
 import ./views/calendar { Calendar }
 import ./views/help { Help }
+import ./views/old_save_offer { OldSaveOffer }
 import ./views/sill_panel { SillPanel }
 import ./views/stage { Stage }
 
@@ -32,7 +34,10 @@ claim never uses Plant.repot except [bench.repot, hand_me_downs.first_sill]
 claim before home.give_away(_) { dialog.confirm returned true }
 
 // Every save goes by the one function that first catches up with other tabs.
-claim never uses Storage.set except [home.save]
+claim never uses Storage.set except [home.save, old_save.in_the_way_of, old_save.remove]
+
+// Nor does a save that's thrown away come back.
+claim before old_save.remove(_) { dialog.confirm returned true }
 
 type Shortcut = undo | redo | cancel
 
@@ -89,6 +94,7 @@ view Page() {
       </div>
     </div>
     <aside class="panel">
+      if home.save_in_the_way is not none { <OldSaveOffer/> }
       if bench.is_out { <BenchPanel/> } else { <SillPanel/> }
     </aside>
     if @shows_help { <Help on.close={@shows_help = false}/> }

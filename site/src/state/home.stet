@@ -11,16 +11,23 @@ import ../rules/sill { Resident, Routine, Sill, most_plants }
 import ../rules/water { Amount }
 import ./bench
 import ./can
+import ./old_save { Unreadable }
 
-data Saved { sill: Sill? = none, chosen: Int = 1 }
-Saved is Json
+pub data Saved { sill: Sill? = none, chosen: Int = 1 }
+pub Saved is Json
 
-live saved = storage.slot("time-to-repot", Saved {}, on.outside_change: follow_other_tab())
+pub const save_key = "time-to-repot"
+
+live saved = storage.slot(save_key, Saved {}, on.outside_change: follow_other_tab())
 
 // A sill is too large to save at every change, so this is a working copy.
 pub var sill = @saved.value.sill else hand_me_downs.first_sill()
 pub var chosen = @saved.value.chosen.clamp(0, @sill.residents.size - 1)
 var unsaved_changes = 0
+
+// An old save that can't be read, and is too large to keep beside the sill.
+pub var save_in_the_way: Unreadable? = none
+var warns_of_unreadable_save = @saved.is_unreadable
 
 // A change counts as saved only once it's been stored.
 tested claim if @saved.has_failed { @unsaved_changes > 0 }
@@ -91,12 +98,30 @@ task pass_days {
 // A tab that's frozen hears nothing from the others, so this catches up with them first.
 fn save() {
   @saved.read_again()
-  if @unsaved_changes == 0 { return }
+
+  // Once the slot has failed, it no longer hears other tabs, and would put back an old save that
+  // had been thrown away. So it isn't asked to save while one is in the way.
+  check_room()
+  if @unsaved_changes == 0 or @save_in_the_way is not none { return }
 
   // Unlike `set`, this won't erase what another tab saved after a save of ours had failed.
   latest = Saved { sill: @sill, chosen: @chosen }
   @saved.change(it => it = copy latest)
   if not @saved.has_failed { @unsaved_changes = 0 }
+}
+
+fn check_room() {
+  @save_in_the_way = if @unsaved_changes > 0 or @saved.is_unreadable {
+    old_save.in_the_way_of(Saved { sill: @sill, chosen: @chosen }, @saved.is_unreadable)
+  } else {
+    none
+  }
+}
+
+pub fn throw_away(text: Unreadable) {
+  if old_save.remove(text) { @unsaved_changes += 1 }
+  @warns_of_unreadable_save = false
+  save()
 }
 
 // A change that waits to be saved is lost if another tab saves first.
@@ -120,29 +145,34 @@ task save_on_coming_and_going {
 }
 
 task tell_of_unreadable_save {
-  if @saved.is_unreadable {
-    toasts.show(
-      "Your saved plants couldn't be read, so these are new ones.",
-      kind: :error,
-      duration: 0s,
-    )
-  }
+  run while @warns_of_unreadable_save
+
+  check_room()
+
+  // Only a toast that has a button goes when its task is stopped.
+  _ = await toasts.show_with_button(
+    "Your saved plants couldn't be read, so these are new ones.",
+    "OK",
+    kind: :error,
+    duration: 0s,
+  )
 }
 
 task guard_unsaved_sill {
-  run while @saved.has_failed
+  run while @saved.has_failed or (@save_in_the_way is not none and @unsaved_changes > 0)
 
   await router.ask_before_leaving("Your plants couldn't be saved. Leave anyway?")
 }
 
 // The latest save wins. This tab stays with its plant, which stays on the bench if it's unchanged.
 fn follow_other_tab() {
-  theirs = @saved.value.sill else return
+  theirs = @saved.value.sill else return check_room()
   stop_waiting()
   can.put_down()
   index = theirs.residents.find_where(resident => resident.plant.seed == @plant.seed) else @chosen
   if theirs.residents.get(index)?.plant != some(@plant) { bench.drop_stale_work() }
   @sill = theirs
   @unsaved_changes = 0
+  @save_in_the_way = none
   choose(index)
 }

@@ -86,3 +86,85 @@ test "whatever can't be read, and wherever it is, play can be saved and nothing 
   expect text_of(tab, ".date strong") == "Day 5" and not has_warning(tab)
   expect is_kept(tab, smaller) and is_kept(tab, larger) == not is_too_large
 }
+
+test "the offer is there from the start, on the sill and the bench, on a phone and by keyboard" {
+  set_time_limit(120s)
+  tab = open_page()
+  (width, height) = each((320, 568), (740, 360))
+  tab.resize(width, height)
+  tab.store(:local, key, "x".repeat(3_500_000))
+  tab.reload()
+  for label in ["Monty", "Tip it out", "New pot"] {
+    tab.click(label)
+    tab.tap(offer)
+    tab.press("escape")
+    wait(1s)
+    (whole, button) = (tab.bounding_box(css(".old-save")), tab.bounding_box(offer))
+    expect whole.y <= button.y and button.y + button.height <= whole.y + whole.height
+    expect not tab.overflows_horizontally(css(".panel"))
+  }
+
+  expect tab.attribute(offer, "tabindex") is none
+  tab.press_in(offer, "enter")
+  tab.press_in("Throw it away", "enter")
+  expect not has_warning(tab) and tab.is_visible("Repot")
+  expect (tab.stored(:local, key) else "").starts_with(`{"sill":{"day":1,`)
+}
+
+test "the browser asks before play is lost to an old save that's in the way" {
+  set_time_limit(120s)
+  tab = opened_on("x".repeat(3_500_000))
+  tab.reload()
+  expect tab.browser_messages() == ["Leave site?"] and tab.is_visible(offer)
+  tab.reload()
+  expect tab.browser_messages() == ["Leave site?"]
+}
+
+test "a tab follows the one that threw the old save away, even if it's asking about that too" {
+  set_time_limit(120s)
+  first = opened_on("x".repeat(3_500_000))
+  second = open_page()
+  for _ in 0..2 { wait_a_day(second) }
+  is_asking = each(true, false)
+  if is_asking { first.click(offer) }
+  for label in [offer, "Throw it away"] { second.click(label) }
+  theirs = second.stored(:local, key)
+  wait(1s)
+  if is_asking { first.click("Throw it away") }
+  expect text_of(first, ".date strong") == "Day 3" and not first.is_visible(offer)
+  expect first.stored(:local, key) == theirs and first.stored_keys(:local) == [key]
+  wait_a_day(first)
+  expect text_of(second, ".date strong") == "Day 4"
+}
+
+test "a yes removes no save but the one that was asked about, even one that hasn't been heard of" {
+  set_time_limit(5m)
+  tab = open_page()
+  wait_a_day(tab)
+  text = tab.stored(:local, key) else panic("the sill has been saved")
+  tab.store(:local, key, "x".repeat(3_500_000))
+  wait_a_day(tab)
+  tab.click(offer)
+  is_readable = each(true, false)
+  theirs = if is_readable { text.replace(`"day":2,`, `"day":200,`) } else { "y".repeat(3_500_000) }
+  tab.store(:local, key, theirs, is_heard: each(true, false))
+  tab.click("Throw it away")
+  wait(1s)
+  expect tab.stored(:local, key) == some(theirs) and tab.is_visible(offer) == not is_readable
+  expect text_of(tab, ".date strong") == (if is_readable { "Day 200" } else { "Day 3" })
+}
+
+test "there's no offer if throwing an old save away wouldn't help, or if it can be read after all" {
+  set_time_limit(120s)
+  tab = open_page()
+  tab.store(:local, key, "x".repeat(1000))
+  if each(true, false) {
+    tab.set_storage_full(true)
+  } else {
+    tab.store(:local, "{key}.unread", "\{\"chosen\":1}".pad_end(5_000_000))
+  }
+
+  wait_a_day(tab)
+  expect tab.is_visible("Your changes couldn't be saved on this device.")
+  expect not tab.is_visible(offer)
+}

@@ -1,0 +1,56 @@
+// A save that can't be read is copied aside before it's replaced, and may leave no room for the
+// sill.
+import json
+import ./home { Saved, save_key }
+
+pub type Unreadable = Text where json.try_decode<Saved>(it) is none
+
+// The slot keeps its copies under this key, and then under numbered ones that begin with it.
+const aside_key = "{save_key}.unread"
+const trial_key = "{save_key}.trial-of-room"
+
+fn keys_aside() -> List<Text> {
+  Storage.keys(:local).filter(key => key.starts_with(aside_key))
+}
+
+// The largest save that can't be read, if `latest` would fit without those and doesn't beside them.
+pub fn in_the_way_of(latest: Saved, replaces_unreadable: Bool) -> Unreadable? {
+  claim before Storage.set(_, key, _) { key == trial_key }
+
+  keys = keys_aside()
+  if keys.is_empty() and not replaces_unreadable { return none }
+  replaced = Storage.get(:local, save_key) else ""
+  (old_size, new_size) = (replaced.utf16_size(), json.encode(latest).utf16_size())
+  growth = new_size - old_size
+  if has_room(if replaces_unreadable { max(old_size, new_size) } else { growth }) { return none }
+
+  var found = keys.filter_map(key => Unreadable.of(try Storage.get(:local, key)))
+  if not has_room(growth - found.sum(text => text.utf16_size())) { return none }
+  if Unreadable.of(replaced) is some(text) { found.push(text) }
+  found.max_by(text => text.size)
+}
+
+// Browsers differ in how much they keep, and tell only by refusing.
+fn has_room(characters: Int) -> Bool {
+  if characters <= 0 { return true }
+  fits = Storage.set(:local, trial_key, "x".repeat(characters))
+  _ = Storage.set(:local, trial_key, none)
+  fits
+}
+
+// The save is known by its text, since another tab may have replaced it while the player was asked.
+// Returns whether it was still there.
+pub fn remove(text: Unreadable) -> Bool {
+  claim before Storage.set(area, key, _) {
+    last Storage.get(area, key) returned some(found) and found == text
+  }
+
+  var was_there = false
+  for key in keys_aside() + [save_key] {
+    if Storage.get(:local, key) is some(found) and found == text {
+      was_there = Storage.set(:local, key, none)
+    }
+  }
+
+  was_there
+}
