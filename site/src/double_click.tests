@@ -25,3 +25,109 @@ test "a double click out of the help chooses no plant, and a single press then d
   tab.pointer_up()
   expect text_of(tab, "h2") == "Monty"
 }
+
+type Device = mouse | finger
+
+fn middle_of(tab: BrowserTab, target: Str) -> (F64, F64) {
+  box = tab.bounding_box(target)
+  (box.x + box.width / 2.0, box.y + box.height / 2.0)
+}
+
+// Presses whatever is at a place in the window. The browser counts each of these as a first click.
+fn press_at(tab: BrowserTab, device: Device, place: (F64, F64)) {
+  if device == :mouse {
+    tab.point_at(css("main"), place.0, place.1)
+    tab.pointer_down()
+    tab.pointer_up()
+  } else {
+    tab.finger_down(css("main"), place.0, place.1)
+    tab.finger_up()
+  }
+}
+
+// Opens a dialog by `route`, presses its button, and gives all that the page then shows.
+fn after_closing(route: [Text], button: Str, device: Device, is_double: Bool) -> Text {
+  tab = open_page()
+  if device == :finger { tab.resize(390, 800) }
+  if route.has("Throw away the old save") {
+    tab.store(:local, "time-to-repot", "x".repeat(3_500_000))
+  }
+
+  for label in route { tab.click(label) }
+  wait(1s)
+  if device == :mouse {
+    if is_double { tab.double_click(button) } else { tab.click(button) }
+  } else {
+    // A finger takes a while to come down again, and doesn't land in quite the same place.
+    (x, y) = middle_of(tab, button)
+    tab.tap(button)
+    wait(200ms)
+    if is_double { press_at(tab, device, (x + 6.0, y - 6.0)) }
+  }
+
+  wait(1s)
+  shown = tab.screen()
+  tab.store(:local, "time-to-repot", none)
+  tab.close()
+  shown
+}
+
+const to_trim: List<Text> = [
+  "Tip it out", "Tease and trim", "Loosen all round", "Snip", "Slide it back in",
+]
+
+test "on every button that closes a dialog, a double click or tap does just what one does" {
+  set_time_limit(10m)
+  (route, button): (List<Text>, Text) = each(
+    (["How to play"], "Back to the plants"),
+    (["Tip it out", "Tease and trim", "Snip", "How to play"], "Back to the plants"),
+    (["Pot up a cutting"], "Put it on the sill"),
+    (["Pot up a cutting"], "Cancel"),
+    (["Give it away"], "Give away"),
+    (["Give it away"], "Cancel"),
+    (to_trim, "Trim and slide in"),
+    (to_trim, "Cancel"),
+    (["Throw away the old save"], "Throw it away"),
+    (["Throw away the old save"], "Cancel"),
+  )
+
+  device = each(Device.all)
+  expect after_closing(route, button, device, true) == after_closing(route, button, device, false)
+}
+
+// Closes the help, and gives the place where its button was, which has Monty behind it.
+fn close_help(tab: BrowserTab, device: Device) -> (F64, F64) {
+  tab.click("How to play")
+  place = middle_of(tab, "Back to the plants")
+  if device == :mouse { tab.click("Back to the plants") } else { tab.tap("Back to the plants") }
+  place
+}
+
+test "a separate press works at once" {
+  set_time_limit(120s)
+  tab = open_page()
+  (device, pause, distance) =
+    each((Device.mouse, 0ms, 0.0), (Device.finger, 0ms, 50.0), (Device.finger, 550ms, 0.0))
+
+  (x, y) = close_help(tab, device)
+  wait(pause)
+  press_at(tab, device, (x, y - distance))
+  expect text_of(tab, "h2") == "Monty"
+}
+
+test "two quick presses that both begin on the picture both count, and each counts once" {
+  set_time_limit(120s)
+  tab = open_page()
+  device = each(Device.all)
+  tab.click("How to play")
+  tab.click("Back to the plants")
+  if device == :mouse {
+    tab.point_at(css("canvas"), 450.0, 630.0)
+    tab.double_click(css("canvas"))
+  } else {
+    for _ in 0..2 { press_at(tab, device, (450.0, 630.0)) }
+  }
+
+  wait(1s)
+  expect tab.is_visible("Empty saucer (20 ml)")
+}
