@@ -144,10 +144,14 @@ task save_on_coming_and_going {
   }
 }
 
-task tell_of_unreadable_save {
-  run while @warns_of_unreadable_save
+task watch_room {
+  restart on @saved.is_unreadable
 
   check_room()
+}
+
+task tell_of_unreadable_save {
+  run while @warns_of_unreadable_save
 
   // Only a toast that has a button goes when its task is stopped.
   _ = await toasts.show_with_button(
@@ -166,7 +170,7 @@ task guard_unsaved_sill {
 
 // The latest save wins. This tab stays with its plant, which stays on the bench if it's unchanged.
 fn follow_other_tab() {
-  theirs = @saved.value.sill else return check_room()
+  theirs = @saved.value.sill else return
   stop_waiting()
   can.put_down()
   index = theirs.residents.find_where(resident => resident.plant.seed == @plant.seed) else @chosen

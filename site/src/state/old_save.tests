@@ -168,3 +168,12 @@ test "there's no offer if throwing an old save away wouldn't help, or if it can 
   expect tab.is_visible("Your changes couldn't be saved on this device.")
   expect not tab.is_visible(offer)
 }
+
+test "the offer comes and goes as another tab writes and removes a save that's too large" {
+  set_time_limit(120s)
+  tab = open_page()
+  tab.store(:local, key, "x".repeat(3_500_000))
+  expect tab.is_visible(offer)
+  tab.store(:local, key, none)
+  expect not tab.is_visible(offer)
+}
