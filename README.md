@@ -14,7 +14,6 @@ SPEC.md settles none of these, so each is left as it's described here.
 
 2. **Should work on the bench be saved?** It counts only once the plant is back in a pot. The browser asks before a reload drops it. Saving it would mean storing a second ball, of up to 0.7 MB.
 3. **Should two tabs be able to play at once?** The latest save wins. Days that are still passing in one tab, or a watering in its last 600 ms, are dropped if another saves first. The alternatives are to save each plant apart, or to let only one tab play.
-5. **Should the canvas ignore a press just after a dialog closes?** The second half of a double click on a dialog's button lands on whatever was behind it, and can choose or water a plant. Ignoring it would also ignore a quick press that was meant.
 
 ## How to play
 
@@ -67,6 +66,7 @@ If none applies, nothing is said about its shape. Roots that have been teased do
 | No plant dies, or is lost by accident. | A passing day never takes a plant below two leaves. "Give it away" acts only after a question has been answered yes. | That one with no roots makes more, and that the plant which goes is the one that was named. |
 | No cutting, trim or repotting is lost without a word. | A cutting is put on the sill only if there's room for it. Every save goes through one function. | That a tab catches up with the others before it saves, that a failed save is tried again, and that the player is asked or told before work on the bench is dropped. |
 | No save is thrown away without a yes. | An old save is removed only after a question has been answered yes, and only from a key that has just been found to hold that very text, which can't be read. | That the text is the one that was asked about, that Stet's storage keeps an unreadable save aside before replacing it, when the offer is made, and that the sill is then saved at once. |
+| A double click on a dialog's button does just what one click does. | | Every button that closes a dialog, with a mouse and a finger, and that a separate press works at once. |
 
 The proofs are about calls that finish, and don't rule out a panic. They stop at the rules, apart from the claims at the top of site/src/app.stet, which cover every handler: water is poured only by a watering, a root is grown, bent, cut or rotted only by a passing day, a tease or a trim, and a potted plant takes a whole ball only from the bench. That it's the right ball is only tested. A save is checked at run time, as it's loaded, and is refused if its water doesn't add up, a root floats free, or a root is outside its pot.
 
@@ -87,6 +87,7 @@ The rules are in site/src/rules, which has no vars or views. site/src/paint draw
 - If a save can't be read, you're told and given new plants. It's kept under "time-to-repot.unread", and later ones under ".unread.2" and so on.
 - If such a save leaves no room for the sill, at once or when the sill has grown, nothing is saved. The top of the panel says why, and offers "Throw away the old save". A yes removes just the largest one. There's no offer if the sill wouldn't fit without them either.
 - A tab follows the others' saves, and stays with its own plant. Work on the bench is dropped, with a notice, only if another tab changes that plant.
+- The second half of a double click or tap that closed a dialog does nothing. For a mouse, that's whatever the browser counts as a double click. For a finger or a pen, it's the next touch, if that begins within half a second and 40 pixels of the tap that closed the dialog. Any other press works at once.
 
 ## Stet's parts
 

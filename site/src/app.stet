@@ -11,6 +11,7 @@ import ./state/bench
 import ./state/hand
 import ./state/home
 import ./state/old_save
+import ./state/second_click
 import ./views/bench_panel { BenchControls, BenchPanel }
 import ./views/calendar { Calendar }
 import ./views/help { Help }
@@ -66,6 +67,7 @@ view Page() {
   <main
     class="app"
     class.on-bench={bench.is_out}
+    on.mount={second_click.drop_after_dialogs()}
     on.keydown={if @listener.press(event, @commands) is some(shortcut) { run(shortcut) }}
   >
     <div class="stage">

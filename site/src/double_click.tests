@@ -131,3 +131,34 @@ test "two quick presses that both begin on the picture both count, and each coun
   wait(1s)
   expect tab.is_visible("Empty saucer (20 ml)")
 }
+
+test "a double click or tap outside a dialog closes it, and works no control that's behind" {
+  set_time_limit(5m)
+  tab = open_page()
+  device = each(Device.all)
+  before = tab.screen()
+  for control in ["How much to pour", "Pour 280 ml", "Repeat this", "Monty", "Wait a day"] {
+    (x, y) = middle_of(tab, control)
+    tab.click("How to play")
+    wait(1s)
+    box = tab.bounding_box(css("dialog"))
+    if device == :mouse {
+      tab.point_at(css("dialog"), x - box.x, y - box.y)
+      tab.double_click(css("dialog"))
+    } else {
+      tab.finger_down(css("dialog"), x - box.x, y - box.y)
+      tab.finger_up()
+      press_at(tab, device, (x, y))
+    }
+
+    wait(1s)
+    expect tab.screen() == before and not tab.is_focused(control)
+  }
+}
+
+test "quick taps inside a dialog that stays open all count" {
+  tab = open_page()
+  tab.click("Pot up a cutting")
+  for label in ["Top layer: Grit", "Upper layer: Grit"] { tab.tap(label) }
+  expect tab.attribute("Upper layer: Grit", "aria-pressed") == some("true")
+}

@@ -16,6 +16,10 @@ var view: Camera? = none
 type Presser = pointer(id: Int) | keyboard
 var pressed_by: Presser? = none
 
+// A mouse's press waits for the mousedown that follows at once, since only that can be dropped as
+// the second half of a double click.
+var mouse_press: (Presser, Flat)? = none
+
 // The keyboard has a pointer of its own, which is this many percent across the canvas and down it.
 var key_across = 50
 var key_down = 50
@@ -82,6 +86,13 @@ fn move(presser: Presser, pixel: Flat) {
   if @pressed_by is some(owner) and owner != presser { return }
   place = @view?.to_scene(pixel) else return
   if bench.is_out { hand.move_to(place - sill_scene.crown) } else { sill_scene.point_at(place) }
+}
+
+fn press_pointer(event: PointerEvent) {
+  @mouse_press = none
+  if event.button != 0 { return }
+  (presser, pixel) = (Presser.pointer(event.id), pixel_of(event))
+  if event.touch or event.pen { press(presser, pixel) } else { @mouse_press = (presser, pixel) }
 }
 
 fn pixel_of(event: PointerEvent) -> Flat { Flat { x: event.x, y: event.y } }
@@ -153,7 +164,8 @@ pub view Stage() {
     aria-label={if bench.is_out { bench_scene.description } else { sill_scene.description }}
     on.mount={await animate(element)}
     tabindex="0"
-    on.pointerdown={if event.button == 0 { press(:pointer(event.id), pixel_of(event)) }}
+    on.pointerdown={press_pointer(event)}
+    on.mousedown={if @mouse_press.take() is some((presser, pixel)) { press(presser, pixel) }}
     on.pointermove={move(:pointer(event.id), pixel_of(event))}
     on.pointerup={if @pressed_by == some(:pointer(event.id)) { release() }}
     on.pointercancel={if @pressed_by == some(:pointer(event.id)) { cancel() }}
