@@ -8,13 +8,6 @@ Keep houseplants whose hidden roots take the shape of every pot they have lived 
 
 It's written in Stet, whose pages are experimental. It has only been tried in Chromium.
 
-## Questions for the owner
-
-SPEC.md settles none of these, so each is left as it's described here.
-
-2. **Should work on the bench be saved?** It counts only once the plant is back in a pot. The browser asks before a reload drops it. Saving it would mean storing a second ball, of up to 0.7 MB.
-3. **Should two tabs be able to play at once?** The latest save wins. Days that are still passing in one tab, or a watering in its last 600 ms, are dropped if another saves first. The alternatives are to save each plant apart, or to let only one tab play.
-
 ## How to play
 
 You start with three hand-me-down plants, and the sill has room for five.
@@ -64,11 +57,11 @@ If none applies, nothing is said about its shape. Roots that have been teased do
 | Leaves are the only clues until the plant is tipped out. | | That two sills which differ only in their roots and damp have the same words and colors, and which treatment gives which clue. |
 | The leaves never hide rot. | At the end of any day on which the verdict would have Rot, a plant that has leaves gives the yellowing clue and isn't called content. The leaves are told of rot on just those days, and the oldest is then fully yellow. | That the picture shows that leaf plainly, how the yellow fades, and that the warning costs no leaf and no growth. |
 | No plant dies, or is lost by accident. | A passing day never takes a plant below two leaves. "Give it away" acts only after a question has been answered yes. | That one with no roots makes more, and that the plant which goes is the one that was named. |
-| No cutting, trim or repotting is lost without a word. | A cutting is put on the sill only if there's room for it. Every save goes through one function. | That a tab catches up with the others before it saves, that a failed save is tried again, and that the player is asked or told before work on the bench is dropped. |
+| No cutting, trim or repotting is lost without a word. | A cutting is put on the sill only if there's room for it. Every save of the sill goes through one function. | That a tab catches up with the others before it saves, that a failed save is tried again, and that the player is asked or told before work on the bench is dropped. |
 | No save is thrown away without a yes. | An old save is removed only after a question has been answered yes, and only from a key that has just been found to hold that very text, which can't be read. | That the text is the one that was asked about, that Stet's storage keeps an unreadable save aside before replacing it, when the offer is made, and that the sill is then saved at once. |
 | A double click on a dialog's button does just what one click does. | | Every button that closes a dialog, with a mouse and a finger, and that a separate press works at once. |
 
-The proofs are about calls that finish, and don't rule out a panic. They stop at the rules, apart from the claims at the top of site/src/app.stet, which cover every handler: water is poured only by a watering, a root is grown, bent, cut or rotted only by a passing day, a tease or a trim, and a potted plant takes a whole ball only from the bench. That it's the right ball is only tested. A save is checked at run time, as it's loaded, and is refused if its water doesn't add up, a root floats free, or a root is outside its pot.
+The proofs are about calls that finish, and don't rule out a panic. They stop at the rules, apart from the claims at the top of site/src/app.stet, which cover every handler: water is poured only by a watering, a root is grown, bent, cut or rotted only by a passing day, a tease or a trim, a potted plant takes a whole ball only from the bench, and an old save is removed only after a yes. That it's the right ball, or the right save, is only tested. A save is checked at run time, as it's loaded, and is refused if its water doesn't add up, a root floats free, or a root is outside its pot.
 
 The rules are in site/src/rules, which has no vars or views. site/src/paint draws, site/src/state has the vars, and site/src/views has the markup.
 
@@ -80,15 +73,18 @@ The rules are in site/src/rules, which has no vars or views. site/src/paint draw
 - Fresh mix is dry, but the water that the old mix held goes along with the roots. What the new mix can't catch drains away, and so does the old saucer.
 - Roots are never squeezed into a pot. A ball that doesn't fit has to be trimmed first, and you're told the cost beforehand. Pressing "Slide it back in" ends any stroke that's under way.
 - A pot takes only so many roots. Rotten ones fall away after about six weeks.
+- The verdict on a root ball goes by the limits that are given above.
 - On any day that ends with Rot, the oldest leaf is yellow, and is drawn in front of the others. That's only a warning. Leaves are lost and growth stops only while more than a tenth of the roots are without air or rotted in the last week. Once there's no Rot and the roots have air, the yellow fades, and the clue goes after nine days, or longer if the leaves were harmed.
 - Leaves change only as days pass. After work on the bench, or on opening an older save, they catch up with the next day.
 - No plant dies. One that has lost every root makes more, as a cutting does.
 - The sill is saved in the browser. A cutting, a gift, a trim or a repotting is saved at once, and anything else after 600 ms of quiet. If a save fails, it's tried again at the next change and on leaving, and the browser asks before the page goes.
 - If a save can't be read, you're told and given new plants. It's kept under "time-to-repot.unread", and later ones under ".unread.2" and so on.
 - If such a save leaves no room for the sill, at once or when the sill has grown, nothing is saved. The top of the panel says why, and offers "Throw away the old save". A yes removes just the largest one. There's no offer if the sill wouldn't fit without them either.
+- Work on the bench isn't saved. It counts once the plant is back in a pot, and the browser asks before a reload drops it.
+- Between tabs, the latest save wins. Days that are still passing in one tab, or a watering in its last 600 ms, are dropped if another saves first.
 - A tab follows the others' saves, and stays with its own plant. Work on the bench is dropped, with a notice, only if another tab changes that plant.
 - The second half of a double click or tap that closed a dialog does nothing. For a mouse, that's whatever the browser counts as a double click. For a finger or a pen, it's the next touch, if that begins within half a second and 40 pixels of the tap that closed the dialog. Any other press works at once.
 
 ## Stet's parts
 
-The page uses the look, icons, tabs, dialog, toasts, shortcuts and extra/undo. It leaves extra/sortable, since each layer is chosen in its place and none is dragged. It leaves extra/zoomable, since a drag on the canvas already turns, teases or cuts, and extra/data_table, since its two short lists are color keys with nothing to sort.
+The page uses the look, icons, tabs, dialog, toasts, shortcuts and extra/undo. It leaves extra/sortable, since each layer is chosen in its place and none is dragged. It leaves extra/zoomable, since a drag on the canvas already turns, teases or cuts, and extra/data_table, since its two short lists are color keys with nothing to sort. The offer to throw away an old save isn't a toast, since a toast can be dismissed and the offer has to stay.
