@@ -74,12 +74,12 @@ The rules are in site/src/rules, which has no vars or views. site/src/paint draw
 - Roots are never squeezed into a pot. A ball that doesn't fit has to be trimmed first, and you're told the cost beforehand. Pressing "Slide it back in" ends any stroke that's under way.
 - A pot takes only so many roots. Rotten ones fall away after about six weeks.
 - The verdict on a root ball goes by the limits that are given above.
-- On any day that ends with Rot, the oldest leaf is yellow, and is drawn in front of the others. That's only a warning. Leaves are lost and growth stops only while more than a tenth of the roots are without air or rotted in the last week. Once there's no Rot and the roots have air, the yellow fades, and the clue goes after nine days, or longer if the leaves were harmed.
+- On any day that ends with Rot, the oldest leaf is yellow, and is drawn in front of the others. That's only a warning. Lack of air costs leaves, and stops new ones, only while more than a tenth of the roots are without air or rotted in the last week. Once there's no Rot and the roots have air, the yellow fades, and the clue goes after nine days, or longer if the leaves were harmed.
 - Leaves change only as days pass. After work on the bench, or on opening an older save, they catch up with the next day.
 - No plant dies. One that has lost every root makes more, as a cutting does.
 - The sill is saved in the browser. A cutting, a gift, a trim or a repotting is saved at once, and anything else after 600 ms of quiet. If a save fails, it's tried again at the next change and on leaving, and the browser asks before the page goes.
 - If a save can't be read, you're told and given new plants. It's kept under "time-to-repot.unread", and later ones under ".unread.2" and so on.
-- If such a save leaves no room for the sill, at once or when the sill has grown, nothing is saved. The top of the panel says why, and offers "Throw away the old save". A yes removes just the largest one. There's no offer if the sill wouldn't fit without them either.
+- If such a save leaves no room for the sill, at once or when the sill has grown, nothing is saved. The top of the panel says why, and offers "Throw away the old save". A yes removes just that save, or the largest if there are several. There's no offer if the browser would have no room for the sill anyway.
 - Work on the bench isn't saved. It counts once the plant is back in a pot, and the browser asks before a reload drops it.
 - Between tabs, the latest save wins. Days that are still passing in one tab, or a watering in its last 600 ms, are dropped if another saves first.
 - A tab follows the others' saves, and stays with its own plant. Work on the bench is dropped, with a notice, only if another tab changes that plant.

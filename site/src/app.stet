@@ -34,10 +34,11 @@ claim never uses Plant.repot except [bench.repot, hand_me_downs.first_sill]
 // A plant that's given away doesn't come back.
 claim before home.give_away(_) { dialog.confirm returned true }
 
-// Every save goes by the one function that first catches up with other tabs.
+// Every save goes by the one function that first catches up with other tabs. The other two have
+// claims of their own about which keys they touch.
 claim never uses Storage.set except [home.save, old_save.in_the_way_of, old_save.remove]
 
-// Nor does a save that's thrown away come back.
+// An old save that's thrown away doesn't come back.
 claim before old_save.remove(_) { dialog.confirm returned true }
 
 type Shortcut = undo | redo | cancel

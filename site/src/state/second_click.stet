@@ -3,8 +3,8 @@
 import browser
 import ../paint/camera { Flat }
 
-// A browser counts a mouse's clicks as the button goes down, but a finger's only once it has lifted.
-// So a second tap is known by how soon and how near it comes.
+// A browser counts a mouse's clicks as the button goes down, but a finger's only once it has
+// lifted. So a second tap is known by how soon and how near it comes.
 const double_tap_time = 500ms
 const double_tap_pixels = 40.0
 
