@@ -18,6 +18,7 @@ You start with three hand-me-down plants, and the sill has room for five.
 - **Tip it out.** Turn the root ball, replay its growth, and see a slice through the damp mix and an account of the water. The roots from each pot have a color of their own.
 - **Tease and trim** with the pointer or the buttons. Ctrl+Z undoes any of the last 30 steps, and Escape calls off a cut.
 - **Repot** in one of five shapes and three sizes, clay or glazed, with four layers of soil, bark or grit.
+- **Divide** a root ball into two plants that share a past.
 
 Without a mouse, Tab to the picture. The arrow keys then move a ring, and Space presses where it is.
 
@@ -37,6 +38,20 @@ A ball is **Pot-bound** when its lengths, living or rotten, use 97% of the pot's
    - **Well spread:** it's none of those three, has no Rot, and has at least a tenth in each third of the depth.
 
 If none applies, nothing is said about its shape. Roots that have been teased down past the pot's floor count with the bottom third for Shallow and Deep, but they're outside the pot, so they don't make up a third's tenth for Well spread.
+
+## Dividing
+
+A main root grows straight from the stem, and goes whole to one half. It goes to the new plant if more than half of its lengths, living or rotten, end right of the stem as the ball is turned. A plant's share is its part of the living lengths at that moment, so earlier teasing and trimming count, and a later "Trim to fit" doesn't.
+
+It's refused if the sill is full, the plant has fewer than four leaves, or either half would have fewer than 60 living lengths. The page gives the first of those that applies.
+
+Each half is offered a pot like the old one, and "Pot both" pots and saves the two at once. Until then, "Call it off" gives back the whole ball as it was, and so does another tab's filling the sill.
+
+- **Leaves:** the new plant gets its share, rounded down, but each has at least two. They're dealt evenly from oldest to newest, and none changes.
+- **Water:** each part of the account is split by the shares. Then each plant is repotted as usual.
+- **The past and the care:** both have the old age, pots, routine and day of the last watering. The bench gives each division's day, and the other plant's name.
+
+In a large pot, small and pale leaves say that it's time to divide or trim, and not to repot.
 
 ## The rules, and how they're checked
 
@@ -76,6 +91,9 @@ The rules are in site/src/rules, which has no vars or views. site/src/paint draw
 - The verdict on a root ball goes by the limits that are given above.
 - On any day that ends with Rot, the oldest leaf is yellow, and is drawn in front of the others. That's only a warning. Lack of air costs leaves, and stops new ones, only while more than a tenth of the roots are without air or rotted in the last week. Once there's no Rot and the roots have air, the yellow fades, and the clue goes after nine days, or longer if the leaves were harmed.
 - Leaves change only as days pass. After work on the bench, or on opening an older save, they catch up with the next day.
+- The limit of 60 living lengths is on dividing. A half may be trimmed below it to fit a pot, as any ball may.
+- While the halves wait for pots, turning them moves no root from one to the other, and Undo takes back only their trims. Calling it off brings back the earlier turn and the earlier steps to undo.
+- Both plants are as near to their next leaf as the old one was. A new plant also lists the divisions that the old one had been through, since they're part of its past.
 - No plant dies. One that has lost every root makes more, as a cutting does.
 - The sill is saved in the browser. A cutting, a gift, a trim or a repotting is saved at once, and anything else after 600 ms of quiet. If a save fails, it's tried again at the next change and on leaving, and the browser asks before the page goes.
 - If a save can't be read, you're told and given new plants. It's kept under "time-to-repot.unread", and later ones under ".unread.2" and so on.
