@@ -1,6 +1,7 @@
 // A plant's roots, as a tree of short lengths. A length starts where its parent ends, so the tree
 // can have no gaps in it as long as every parent is there.
 import json { Json }
+import ./pair { Pair }
 import ./point { Point }
 import ./pot { Pot }
 
@@ -219,6 +220,52 @@ pub fn Roots.cut(edit self, cuts: Set<Id>) {
 
   severed = @beyond(cuts)
   @lengths.retain((id, _) => not severed.has(id))
+}
+
+// Each length is in just one of the halves, as it was, and neither has any other.
+pub spec fn is_shared_out(whole: Roots, halves: Pair<Roots>) -> Bool {
+  every id: Id {
+    (kept, given) = (halves.old_plant.lengths.get(id), halves.new_plant.lengths.get(id))
+    (identical(kept, whole.lengths.get(id)) and given is none)
+      or (identical(given, whole.lengths.get(id)) and kept is none)
+  }
+}
+
+// The new plant gets the main roots that are in `given`, with all that's beyond them.
+pub fn Roots.split(self, given: Set<Id>) -> Pair<Roots> {
+  proved require every id, length in @lengths { if given.has(id) { length.parent == stem } }
+  claim is_shared_out(self, result)
+  claim every id: Id { result.new_plant.lengths.has(id) == is_beyond(@lengths, id, given) }
+
+  leaving = @beyond(given)
+  Pair {
+    old_plant: Roots { ..self, lengths: @lengths.filter((id, _) => not leaving.has(id)) },
+    new_plant: Roots { ..self, lengths: @lengths.filter((id, _) => leaving.has(id)) },
+  }
+}
+
+// The main root that a length is part of, which is known by the length that leaves the stem.
+pub spec fn main_of(lengths: Map<Id, Length>, id: Id) -> Id {
+  decreases id
+
+  length = lengths.get(id) else return id
+  if stem < length.parent < id { main_of(lengths, length.parent) } else { id }
+}
+
+pub fn Roots.mains(self) -> Map<Id, Id> {
+  claim every id, _ in @lengths { result.get(id) == some(main_of(@lengths, id)) }
+
+  var found = Map<Id, Id>()
+  for id in 1..@next_id {
+    invariant every other, _ in @lengths {
+      if other < id { found.get(other) == some(main_of(@lengths, other)) }
+    }
+
+    length = @lengths.get(id) else continue
+    found[id] = if length.parent == stem { id } else { found[length.parent] }
+  }
+
+  found
 }
 
 // Rot kills everything beyond it too, but leaves it in place.
