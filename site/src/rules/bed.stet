@@ -2,6 +2,7 @@
 import json { Json }
 import math { tau }
 import ./grid { Cell, Column, Row, cell_count, column_count, row_count }
+import ./pair { Pair, Share }
 import ./pot { Medium, Pot }
 import ./water { Amount, Store, Water, has_only_lost, has_only_moved, per_ml, saucer }
 
@@ -278,6 +279,14 @@ pub fn Bed.empty_saucer(edit self) {
   claim every cell: Cell { @water.at(cell) == old @water.at(cell) }
 
   @water.lose(saucer, @water.at(saucer), :drained)
+}
+
+pub fn Bed.split(self, share: Share) -> Pair<Bed> {
+  parts = @water.split(share)
+  Pair {
+    old_plant: Bed { ..self, water: parts.old_plant },
+    new_plant: Bed { ..self, water: parts.new_plant },
+  }
 }
 
 // The fresh mix is dry. The water that the old mix held goes along with the roots, and whatever the

@@ -1,5 +1,6 @@
 // The leaves, which are the only clues to what's going on in the pot.
 import json { Json }
+import ./pair { Pair, Share }
 import ./species { Species }
 
 pub type Percent = Int where 0 <= it <= 100
@@ -94,6 +95,38 @@ fn Foliage.open_bud(edit self, kind: Species, supply: Supply) {
   @bud = if supply.is_pot_bound { -150 } else { 0 }
   can_bear = kind.most_leaves * (45 + min(supply.living_roots / 85, 55)) / 100
   if @leaves.size > max(can_bear, fewest_leaves) { _ = @leaves.remove(0) }
+}
+
+pub const fewest_to_split = 2 * fewest_leaves
+
+// Each leaf goes to just one plant, as it was. Both droop as before, and have two leaves or more.
+pub spec fn is_shared_out(whole: Foliage, share: Share, parts: Pair<Foliage>) -> Bool {
+  (kept, given, count) = (parts.old_plant, parts.new_plant, whole.leaves.size)
+  is_permutation(kept.leaves + given.leaves, whole.leaves)
+    and given.leaves.size == max(min(share.of(count), count - 2), 2)
+    and kept.leaves.size >= 2
+    and (kept.turgor, given.turgor) == (whole.turgor, whole.turgor)
+}
+
+// The leaves are dealt evenly from oldest to newest, so that each plant has some of both.
+pub fn Foliage.split(self, share: Share) -> Pair<Foliage> {
+  require @leaves.size >= fewest_to_split
+  claim is_shared_out(self, share, result)
+
+  count = @leaves.size
+  wanted = share.of(count).clamp(fewest_leaves, count - fewest_leaves)
+  var kept = List<Leaf>(), given = List<Leaf>(), owed = count / 2
+  for leaf in @leaves {
+    owed += wanted
+    if owed >= count {
+      owed -= count
+      given.push(leaf)
+    } else {
+      kept.push(leaf)
+    }
+  }
+
+  Pair { old_plant: Foliage { ..self, leaves: kept }, new_plant: Foliage { ..self, leaves: given } }
 }
 
 pub table Clue | sign: Str                        | meaning: Str {

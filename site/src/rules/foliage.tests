@@ -49,3 +49,32 @@ test "a warning stays while the roots lack air, and then fades as fast as any ot
   foliage.pass_day(:pilea, healthy)
   expect foliage.clues() == [:content]
 }
+
+fn leafy(count: Int) -> Foliage {
+  Foliage { leaves: List.filled_by(count, number => Leaf { number, size: 100 }) }
+}
+
+fn leaves_after_a_split(count: Int, part: Size, whole: Size) -> (Int, Int) {
+  parts = leafy(count).split(Share { part, whole })
+  (parts.old_plant.leaves.size, parts.new_plant.leaves.size)
+}
+
+test "the new plant's share of the leaves is rounded down, but each has two" {
+  expect leaves_after_a_split(18, 3130, 4600) == (6, 12)
+  expect leaves_after_a_split(10, 499, 1000) == (6, 4)
+  expect leaves_after_a_split(7, 1, 10) == (5, 2) and leaves_after_a_split(7, 99, 100) == (2, 5)
+  expect leaves_after_a_split(4, 0, 1) == (2, 2) and leaves_after_a_split(4, 1, 1) == (2, 2)
+}
+
+test "whatever the share, each plant has older leaves and newer ones, in their order" {
+  for count in 4..=(Species.all.map(kind => kind.most_leaves).max() else 0) {
+    for part in 0..=count {
+      parts = leafy(count).split(Share { part, whole: count })
+      for side in pair.Side.all {
+        numbers = parts.of(side).leaves.map(leaf => leaf.number)
+        expect numbers == numbers.sorted()
+        expect numbers.any(it => it < count / 2) and numbers.any(it => it >= count - count / 2)
+      }
+    }
+  }
+}

@@ -1,7 +1,8 @@
 // The account of a plant's water. Amounts are whole microliters, so nothing is lost to rounding.
-// Other files can only change them through `pour`, `move` and `lose`.
+// Other files can only change them through `pour`, `move`, `lose` and `split`.
 import json { Json }
 import ./grid { cell_count }
+import ./pair { Pair, Share }
 
 pub const per_ml = 1000
 
@@ -83,6 +84,46 @@ pub fn Water.lose(edit self, from: Store, wanted: Int, fate: Fate) {
     :drained => @drained += amount
     :drunk => @drunk += amount
     :evaporated => @evaporated += amount
+  }
+}
+
+// The new plant has its share of every store and every fate, and the old one has the rest.
+pub spec fn is_shared_out(whole: Water, share: Share, parts: Pair<Water>) -> Bool {
+  (kept, given) = (parts.old_plant, parts.new_plant)
+  kept.poured + given.poured == whole.poured
+    and (given.drained == share.of(whole.drained) and kept.drained + given.drained == whole.drained)
+    and (given.drunk == share.of(whole.drunk) and kept.drunk + given.drunk == whole.drunk)
+    and given.evaporated == share.of(whole.evaporated)
+    and kept.evaporated + given.evaporated == whole.evaporated
+    and (every store: Store {
+      given.at(store) == share.of(whole.at(store))
+        and kept.at(store) + given.at(store) == whole.at(store)
+    })
+}
+
+pub fn Water.split(self, share: Share) -> Pair<Water> {
+  claim is_shared_out(self, share, result)
+
+  // Each part is rounded down by itself, and all of that comes to less than a milliliter.
+  claim share.of(@poured) - per_ml < result.new_plant.poured <= share.of(@poured)
+
+  var given = List<Amount>(), kept = List<Amount>()
+  for amount in @stores {
+    given.push(share.of(amount))
+    kept.push(amount - share.of(amount))
+  }
+
+  (drained, drunk, evaporated) = (share.of(@drained), share.of(@drunk), share.of(@evaporated))
+  poured = given.sum() + drained + drunk + evaporated
+  Pair {
+    old_plant: Water {
+      stores: kept,
+      poured: @poured - poured,
+      drained: @drained - drained,
+      drunk: @drunk - drunk,
+      evaporated: @evaporated - evaporated,
+    },
+    new_plant: Water { stores: given, poured, drained, drunk, evaporated },
   }
 }
 
