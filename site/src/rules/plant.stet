@@ -5,6 +5,8 @@ import ./bed { Bed, Climate, Spout, ticks_per_day }
 import ./foliage { Foliage, Percent, Supply }
 import ./grid { cell_count }
 import ./growth { days_to_suffocate }
+import ./halves { Halves }
+import ./pair { Pair }
 import ./pot { Pot }
 import ./roots { Roots }
 import ./species { Species }
@@ -23,6 +25,9 @@ pub type Name = Text where 1 <= it.size <= 80, "must be 1 to 80 bytes"
 // A pot that the plant has lived in, and its age in days when it left.
 pub data Stay { pot: Pot, until: Int }
 
+// The sill's day when a plant was divided, and the name of the other one that this made.
+pub data Division { day: Int, other: Name }
+
 pub type Plant {
   pub readonly name: Name,
   pub readonly kind: Species,
@@ -32,6 +37,7 @@ pub type Plant {
   pub readonly ball: Roots,
   pub readonly foliage: Foliage,
   pub readonly stays: List<Stay> = [],
+  pub readonly divisions: List<Division> = [],
   watered_on: Int? = none,
   airless_days: List<Int>,
 }
@@ -127,6 +133,71 @@ pub fn Plant.put_back(edit self, ball: Roots) -> Bool {
   if not ball.fits(@bed.pot) { return false }
   @ball = ball
   true
+}
+
+// The halves of a ball, and what's been chosen for them. The name and the seed are the new plant's.
+pub data Potting { halves: Halves, pots: Pair<Pot>, name: Name, seed: u32 }
+
+pub fn Potting.fits(self) -> Bool {
+  @halves.balls.old_plant.fits(@pots.old_plant) and @halves.balls.new_plant.fits(@pots.new_plant)
+}
+
+// The plant has the past and the care of `whole`, and this ball in this pot.
+spec fn carries_on(plant: Plant, whole: Plant, ball: Roots, pot: Pot, division: Division) -> Bool {
+  identical(plant.ball, ball)
+    and plant.bed.pot == pot
+    and (plant.kind, plant.age, plant.watered_on) == (whole.kind, whole.age, whole.watered_on)
+    and plant.stays == whole.stays + [Stay { pot: whole.bed.pot, until: whole.age }]
+    and plant.divisions == whole.divisions + [division]
+}
+
+pub spec fn are_made_from(plants: Pair<Plant>, whole: Plant, potting: Potting, day: Int) -> Bool {
+  (kept, given, balls, pots) = (plants.old_plant, plants.new_plant, potting.halves.balls, potting.pots)
+  share = potting.halves.share() else return false
+  leaves = Pair { old_plant: kept.foliage, new_plant: given.foliage }
+  (was, rest, part) = (whole.bed.water, kept.bed.water, given.bed.water)
+  (kept.name, kept.seed, given.name, given.seed) == (whole.name, whole.seed, potting.name, potting.seed)
+    and carries_on(kept, whole, balls.old_plant, pots.old_plant, Division { day, other: given.name })
+    and carries_on(given, whole, balls.new_plant, pots.new_plant, Division { day, other: kept.name })
+    and foliage.is_shared_out(whole.foliage, share, leaves)
+    and rest.poured + part.poured == was.poured
+    and share.of(was.poured) - per_ml < part.poured <= share.of(was.poured)
+    and (part.drunk == share.of(was.drunk) and rest.drunk + part.drunk == was.drunk)
+    and part.evaporated == share.of(was.evaporated)
+    and rest.evaporated + part.evaporated == was.evaporated
+    and (rest.at(saucer) == 0 and part.at(saucer) == 0)
+}
+
+// The two plants that this one becomes, unless a half doesn't fit its pot.
+pub fn Plant.divided(self, potting: Potting, day: Int) -> Pair<Plant>? {
+  require @foliage.leaves.size >= foliage.fewest_to_split and potting.halves.share() is not none
+  claim (result is not none) == potting.fits()
+  claim if result is some(plants) { are_made_from(plants, self, potting, day) }
+
+  // Water leaves the two only as it does in any repotting.
+  claim never uses Water.lose except [Plant.repot]
+
+  share = potting.halves.share() else panic("the ball has living roots")
+  (beds, leaves) = (@bed.split(share), @foliage.split(share))
+  var old_plant = Plant {
+    ..self,
+    bed: beds.old_plant,
+    foliage: leaves.old_plant,
+    divisions: @divisions + [Division { day, other: potting.name }],
+  }
+
+  var new_plant = Plant {
+    ..self,
+    name: potting.name,
+    seed: potting.seed,
+    bed: beds.new_plant,
+    foliage: leaves.new_plant,
+    divisions: @divisions + [Division { day, other: @name }],
+  }
+
+  if not old_plant.repot(potting.halves.balls.old_plant, potting.pots.old_plant) { return none }
+  if not new_plant.repot(potting.halves.balls.new_plant, potting.pots.new_plant) { return none }
+  Pair { old_plant, new_plant }
 }
 
 // What the verdict would be, if the plant were tipped out now.

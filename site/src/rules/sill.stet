@@ -1,7 +1,10 @@
 // The windowsill: its plants, and the routines by which they're watered while time passes.
 import json { Json }
 import ./bed { Spout }
-import ./plant { Name, Plant }
+import ./foliage
+import ./halves { Halves }
+import ./pair { Pair }
+import ./plant { Name, Plant, Potting }
 import ./pot { Pot }
 import ./species { Species }
 import ./water { per_ml }
@@ -105,4 +108,57 @@ pub fn Sill.pass_day(edit self) -> List<Text> {
 
   @day += 1
   wilting
+}
+
+pub const fewest_lengths = 60
+
+pub type Refusal = sill_is_full | too_few_leaves | too_few_roots
+
+// Why the plant at `index` can't be divided into these halves, if it can't.
+pub fn Sill.refusal(self, index: Int, halves: Halves) -> Refusal? {
+  require 0 <= index < @residents.size
+  spec is_full = @residents.size == 5
+  spec lacks_leaves = @residents[index].plant.foliage.leaves.size < 4
+  spec lacks_roots = halves.living.old_plant < 60 or halves.living.new_plant < 60
+  claim match result {
+    none => not (is_full or lacks_leaves or lacks_roots)
+    some(:sill_is_full) => is_full
+    some(:too_few_leaves) => lacks_leaves
+    some(:too_few_roots) => lacks_roots
+  }
+
+  if @residents.size >= most_plants { return :sill_is_full }
+  if @residents[index].plant.foliage.leaves.size < foliage.fewest_to_split { return :too_few_leaves }
+  if min(halves.living.old_plant, halves.living.new_plant) < fewest_lengths { return :too_few_roots }
+  none
+}
+
+// The new plant stands just right of the old one.
+pub fn Sill.divide(edit self, index: Int, potting: Potting) -> Bool {
+  require 0 <= index < @residents.size
+  spec whole = (old @residents)[index]
+  claim result == ((old self).refusal(index, potting.halves) is none and potting.fits())
+
+  // It happens whole or not at all, and no other plant is touched.
+  claim if not result { identical(self, old self) }
+  claim if result {
+    (kept, given) = (@residents[index], @residents[index + 1])
+    plants = Pair { old_plant: kept.plant, new_plant: given.plant }
+    plant.are_made_from(plants, whole.plant, potting, @day)
+      and (kept.routine, given.routine) == (whole.routine, whole.routine)
+  }
+
+  claim if result {
+    @day == old @day
+      and @residents.size == old @residents.size + 1
+      and (every at, other in old @residents {
+        at == index or identical(@residents[if at < index { at } else { at + 1 }], other)
+      })
+  }
+
+  if @refusal(index, potting.halves) is not none { return false }
+  plants = @residents[index].plant.divided(potting, @day) else return false
+  @residents[index].plant = plants.old_plant
+  @residents.insert(index + 1, Resident { plant: plants.new_plant, routine: @residents[index].routine })
+  true
 }
