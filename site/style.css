@@ -152,6 +152,14 @@ canvas:focus-visible ~ :is(.key-pointer, .key-hint) { display: block }
 .fit p { flex: 1; margin: 0 }
 .toasts { --toasts-inset: 1rem 26rem auto auto }
 
+/* Dividing */
+
+.halves { display: grid; grid-template-columns: repeat(2, minmax(0, 1fr)); gap: 0.4rem }
+.halves div { padding: 0.5rem 0.4rem; border-radius: 8px; background: var(--inset); text-align: center }
+.halves dt { font-weight: 600; overflow-wrap: anywhere }
+.halves dd { margin: 0; color: var(--muted-foreground); font-size: 0.78rem }
+.halves b { color: var(--foreground); font: 600 1.1rem var(--font-heading) }
+
 /* Plants coming and going */
 
 .panel [role="tab"] { white-space: nowrap }

@@ -16,6 +16,10 @@ pub fn open_page() -> BrowserTab {
 
 pub fn text_of(tab: BrowserTab, selector: Str) -> Text { tab.texts(css(selector)).join(" | ") }
 
+pub fn click_each(tab: BrowserTab, labels: [Str]) {
+  for label in labels { tab.click(label) }
+}
+
 // How many of 40 pixels along a line of the next frame have a color that's being looked for.
 pub fn count_pixels(
   tab: BrowserTab,

@@ -71,6 +71,8 @@ pub fn Halves.new(ball: Roots, turn: F64) -> Halves {
   Halves { balls, living }
 }
 
+pub fn Halves.fewest_living(self) -> Int { min(@living.old_plant, @living.new_plant) }
+
 // A ball with no living root has no shares.
 pub fn Halves.share(self) -> Share? {
   whole = @living.old_plant + @living.new_plant

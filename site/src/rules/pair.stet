@@ -11,6 +11,10 @@ pub fn Pair.of(self, side: Side) -> edit T {
   if side == :old_plant { @old_plant } else { @new_plant }
 }
 
+pub fn Pair.map<T, U>(self, change: fn(T) -> U) -> Pair<U> {
+  Pair { old_plant: change(@old_plant), new_plant: change(@new_plant) }
+}
+
 // The new plant had `part` of the ball's `whole` living lengths, and the old one had the rest.
 pub data Share { part: Size, whole: Size } where part <= whole and whole > 0
 

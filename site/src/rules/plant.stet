@@ -152,13 +152,21 @@ spec fn carries_on(plant: Plant, whole: Plant, ball: Roots, pot: Pot, division: 
 }
 
 pub spec fn are_made_from(plants: Pair<Plant>, whole: Plant, potting: Potting, day: Int) -> Bool {
-  (kept, given, balls, pots) = (plants.old_plant, plants.new_plant, potting.halves.balls, potting.pots)
+  (kept, given, balls, pots) =
+    (plants.old_plant, plants.new_plant, potting.halves.balls, potting.pots)
   share = potting.halves.share() else return false
   leaves = Pair { old_plant: kept.foliage, new_plant: given.foliage }
   (was, rest, part) = (whole.bed.water, kept.bed.water, given.bed.water)
-  (kept.name, kept.seed, given.name, given.seed) == (whole.name, whole.seed, potting.name, potting.seed)
-    and carries_on(kept, whole, balls.old_plant, pots.old_plant, Division { day, other: given.name })
-    and carries_on(given, whole, balls.new_plant, pots.new_plant, Division { day, other: kept.name })
+  (kept.name, kept.seed, given.name, given.seed)
+      == (whole.name, whole.seed, potting.name, potting.seed)
+    and carries_on(kept, whole, balls.old_plant, pots.old_plant, Division {
+      day,
+      other: given.name,
+    })
+    and carries_on(given, whole, balls.new_plant, pots.new_plant, Division {
+      day,
+      other: kept.name,
+    })
     and foliage.is_shared_out(whole.foliage, share, leaves)
     and rest.poured + part.poured == was.poured
     and share.of(was.poured) - per_ml < part.poured <= share.of(was.poured)

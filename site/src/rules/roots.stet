@@ -233,9 +233,14 @@ pub spec fn is_shared_out(whole: Roots, halves: Pair<Roots>) -> Bool {
 
 // The new plant gets the main roots that are in `given`, with all that's beyond them.
 pub fn Roots.split(self, given: Set<Id>) -> Pair<Roots> {
-  proved require every id, length in @lengths { if given.has(id) { length.parent == stem } }
+  proved require every id, length in @lengths {
+    if given.has(id) { length.parent == stem }
+  }
+
   claim is_shared_out(self, result)
-  claim every id: Id { result.new_plant.lengths.has(id) == is_beyond(@lengths, id, given) }
+  claim every id: Id {
+    result.new_plant.lengths.has(id) == is_beyond(@lengths, id, given)
+  }
 
   leaving = @beyond(given)
   Pair {

@@ -128,8 +128,11 @@ pub fn Sill.refusal(self, index: Int, halves: Halves) -> Refusal? {
   }
 
   if @residents.size >= most_plants { return :sill_is_full }
-  if @residents[index].plant.foliage.leaves.size < foliage.fewest_to_split { return :too_few_leaves }
-  if min(halves.living.old_plant, halves.living.new_plant) < fewest_lengths { return :too_few_roots }
+  if @residents[index].plant.foliage.leaves.size < foliage.fewest_to_split {
+    return :too_few_leaves
+  }
+
+  if halves.fewest_living() < fewest_lengths { return :too_few_roots }
   none
 }
 
@@ -159,6 +162,10 @@ pub fn Sill.divide(edit self, index: Int, potting: Potting) -> Bool {
   if @refusal(index, potting.halves) is not none { return false }
   plants = @residents[index].plant.divided(potting, @day) else return false
   @residents[index].plant = plants.old_plant
-  @residents.insert(index + 1, Resident { plant: plants.new_plant, routine: @residents[index].routine })
+  @residents.insert(index + 1, Resident {
+    plant: plants.new_plant,
+    routine: @residents[index].routine,
+  })
+
   true
 }

@@ -13,6 +13,7 @@ pub table Step | label: Str {
   look         | "Look"
   groom        | "Tease and trim"
   repot        | "New pot"
+  divide       | "Divide"
 }
 
 pub table Lens | label: Str {

@@ -7,6 +7,7 @@ import ../rules/roots { Id }
 import ../rules/survey
 import ../state/bench { Step }
 import ../state/home
+import ./dividing_panel { Dividing, WhyNot }
 import ./grooming_panel { Grooming, Tools, UndoButtons }
 import ./pot_picker { PotPicker }
 import ./reading { Lenses, Reading, Turner }
@@ -26,9 +27,11 @@ pub view BenchPanel() {
       :look => <Reading/>
       :groom => <Grooming/>
       :repot => <PotPicker pot={bench.new_pot} on.pick={bench.pick(value)}/>
+      :divide => <Dividing/>
     }
   </tabs.Panel>
   if bench.step == :repot { <Fit/> }
+  if bench.step == :divide { <WhyNot/> }
   <footer>
     <button on.click={if is_first_click(event) { await slide_back() }}>
       "Slide it back in"
@@ -36,13 +39,14 @@ pub view BenchPanel() {
     <button
       class="primary"
       autofocus
-      disabled={bench.step == :repot and not bench.overhang.is_empty()}
+      disabled={is_held_up()}
       on.click={if is_first_click(event) { go_on() }}
     >
       match bench.step {
         :look => "Next: tease and trim"
         :groom => "Next: choose a pot"
         :repot => "Repot"
+        :divide => "Divide the ball"
       }
     </button>
   </footer>
@@ -50,6 +54,14 @@ pub view BenchPanel() {
 
 // The footer's buttons take each other's places, so the second click of a double one is ignored.
 pub fn is_first_click(event: PointerEvent) -> Bool { event.click_count <= 1 }
+
+fn is_held_up() -> Bool {
+  match bench.step {
+    :look | :groom => false
+    :repot => not bench.overhang.is_empty()
+    :divide => true
+  }
+}
 
 fn go_on() {
   match bench.step {
@@ -62,6 +74,7 @@ fn go_on() {
         kind: :success,
       )
     }
+    :divide => {}
   }
 }
 
@@ -109,6 +122,10 @@ pub view BenchControls() {
     :groom => <Tools/>
     :repot => {
       <p class="hint">"Drag to turn the root ball. Trimming to fit would take everything red."</p>
+      <div class="bar"><Turner/><UndoButtons/></div>
+    }
+    :divide => {
+      <p class="hint">"Drag to turn the root ball. The half on the right is the new plant."</p>
       <div class="bar"><Turner/><UndoButtons/></div>
     }
   }

@@ -12,6 +12,7 @@ import ../rules/pot { Pot }
 import ../state/bench { Step }
 import ../state/hand { Tool }
 import ../state/home
+import ./halves_scene
 import ./sill_scene
 
 const seconds_to_reveal = 2.6
@@ -35,10 +36,13 @@ live extent = grooming.extent(bench.ball)
 live pot_shown = if @is_trying_pot { bench.new_pot } else { @pot }
 live radius = max(@pot_shown.widest(), @extent.0 * 0.9)
 
-pub live frame =
+pub live frame = if bench.step == :divide {
+  halves_scene.frame
+} else {
   camera.frame_ball(@radius, max(@pot_shown.depth(), @extent.1 * 0.9), sill_scene.crown)
+}
 
-pub live description = "The root ball of {home.plant.name}, out of its pot"
+pub live description = "The root ball of {home.plant.name}, {if bench.step == :divide { "in two halves" } else { "out of its pot" }}"
 
 // `reveal` runs from 0 when the plant is in its pot to 1 when it's on the bench, and `water` from 0
 // to 1 as the cutaway fades in. `fall` does the same for offcuts, and starts over at each cut.
@@ -101,11 +105,17 @@ pub fn Motion.still(self, seen: Camera) -> Still? {
 // How much of the room the bench hides.
 pub fn Motion.cover(self) -> F64 { ease(@reveal, 0.0, 0.22) }
 
-// The room goes dark, the pot slides off, the mix falls away and the ball turns once.
 pub fn paint(pen: Pen, seen: Camera, motion: Motion, pose: Pose) {
   paint_backdrop(pen, seen, motion.cover())
   pen.save()
   pen.translate(sill_scene.crown.x, sill_scene.crown.y)
+  if bench.step == :divide { halves_scene.paint(pen, pose) } else { paint_ball(pen, motion, pose) }
+  pen.restore()
+  shade_top(pen, seen, motion.cover())
+}
+
+// The room goes dark, the pot slides off, the mix falls away and the ball turns once.
+fn paint_ball(pen: Pen, motion: Motion, pose: Pose) {
   flourish = if bench.is_out { tau * ease(motion.reveal, 0.3, 1.0) } else { 0.0 }
   turn = bench.degrees.to_radians() + flourish
   pot_gone = ease(motion.reveal, 0.08, 0.45)
@@ -126,8 +136,6 @@ pub fn paint(pen: Pen, seen: Camera, motion: Motion, pose: Pose) {
   pen.global_alpha = 1
   leaves.draw(pen, home.plant.kind, home.plant.foliage, pose)
   paint_hand(pen)
-  pen.restore()
-  shade_top(pen, seen, motion.cover())
 }
 
 // The leaves fade into the dark, so that the eye goes to the roots.

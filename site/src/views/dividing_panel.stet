@@ -1,0 +1,48 @@
+// The controls for dividing a root ball.
+import ../rules/foliage { fewest_to_split }
+import ../rules/pair { Side }
+import ../rules/sill { Refusal, fewest_lengths }
+import ../rules/survey
+import ../state/dividing
+import ../state/home
+
+pub view Dividing() {
+  <HalfFigures/>
+  <p class="muted">
+    "Each main root goes whole to the side of the stem that most of it is on, and nothing is cut. The leaves and the water are shared out as the living roots are."
+  </p>
+}
+
+view HalfFigures() {
+  <dl class="halves">
+    for side in Side.all { <Half side={side}/> }
+  </dl>
+}
+
+view Half(side: Side) {
+  live found = survey.of(dividing.halves.balls.of(side), home.plant.bed.pot, home.plant.home())
+
+  <div>
+    <dt>
+      if side == :old_plant { {home.plant.name} } else { {side.label} }
+    </dt>
+    <dd><b>"{(@found.millimeters / 1000.0).to_fixed(1)} m"</b>" of living root"</dd>
+    if dividing.leaves is some(leaves) { <dd><b>{leaves.of(side).leaves.size}</b>" leaves"</dd> }
+  </div>
+}
+
+pub view WhyNot() {
+  <div role="status">
+    if dividing.refusal is some(refusal) {
+      <div class="fit"><p class="danger">{reason_for(refusal)}</p></div>
+    }
+  </div>
+}
+
+fn reason_for(refusal: Refusal) -> Text {
+  match refusal {
+    :sill_is_full => "The sill is full. Give a plant away to make room for the new one."
+    :too_few_leaves => "Too few leaves. Dividing takes {fewest_to_split}, and it has {home.plant.foliage.leaves.size}."
+    :too_few_roots => "Too few roots. Each half needs {fewest_lengths} living lengths, and one would have {dividing.halves.fewest_living()}."
+  }
+}
