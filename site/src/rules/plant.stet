@@ -169,9 +169,9 @@ pub spec fn are_made_from(plants: Pair<Plant>, whole: Plant, potting: Potting, d
     })
     and foliage.is_shared_out(whole.foliage, share, leaves)
     and rest.poured + part.poured == was.poured
-    and share.of(was.poured) - per_ml < part.poured <= share.of(was.poured)
+    and water.is_near(part.poured, share.of(was.poured))
     and (part.drunk == share.of(was.drunk) and rest.drunk + part.drunk == was.drunk)
-    and part.evaporated == share.of(was.evaporated)
+    and water.is_near(part.evaporated, share.of(was.evaporated))
     and rest.evaporated + part.evaporated == was.evaporated
     and (rest.at(saucer) == 0 and part.at(saucer) == 0)
 }

@@ -87,13 +87,16 @@ pub fn Water.lose(edit self, from: Store, wanted: Int, fate: Fate) {
   }
 }
 
+pub spec fn is_near(amount: Int, exact: Int) -> Bool { exact - per_ml < amount < exact + per_ml }
+
 // The new plant has its share of every store and every fate, and the old one has the rest.
 pub spec fn is_shared_out(whole: Water, share: Share, parts: Pair<Water>) -> Bool {
   (kept, given) = (parts.old_plant, parts.new_plant)
   kept.poured + given.poured == whole.poured
+    and is_near(given.poured, share.of(whole.poured))
     and (given.drained == share.of(whole.drained) and kept.drained + given.drained == whole.drained)
     and (given.drunk == share.of(whole.drunk) and kept.drunk + given.drunk == whole.drunk)
-    and given.evaporated == share.of(whole.evaporated)
+    and is_near(given.evaporated, share.of(whole.evaporated))
     and kept.evaporated + given.evaporated == whole.evaporated
     and (every store: Store {
       given.at(store) == share.of(whole.at(store))
@@ -103,9 +106,9 @@ pub spec fn is_shared_out(whole: Water, share: Share, parts: Pair<Water>) -> Boo
 
 pub fn Water.split(self, share: Share) -> Pair<Water> {
   claim is_shared_out(self, share, result)
-
-  // Each part is rounded down by itself, and all of that comes to less than a milliliter.
-  claim share.of(@poured) - per_ml < result.new_plant.poured <= share.of(@poured)
+  claim if per_ml <= share.of(@evaporated) <= @evaporated - per_ml {
+    result.new_plant.poured % per_ml == 0
+  }
 
   var given = List<Amount>(), kept = List<Amount>()
   for amount in @stores {
@@ -113,8 +116,14 @@ pub fn Water.split(self, share: Share) -> Pair<Water> {
     kept.push(amount - share.of(amount))
   }
 
-  (drained, drunk, evaporated) = (share.of(@drained), share.of(@drunk), share.of(@evaporated))
-  poured = given.sum() + drained + drunk + evaporated
+  (drained, drunk) = (share.of(@drained), share.of(@drunk))
+  others = given.sum() + drained + drunk
+
+  // The total is made a whole number of milliliters, so that the two totals add up as they're shown
+  // too. What has evaporated takes up the difference, as far as there's enough of it.
+  rounded = (others + share.of(@evaporated) + per_ml / 2) / per_ml * per_ml
+  evaporated = (rounded - others).clamp(0, @evaporated)
+  poured = others + evaporated
   Pair {
     old_plant: Water {
       stores: kept,
