@@ -8,12 +8,14 @@ import ./rules/plant { Plant }
 import ./rules/roots { Roots }
 import ./rules/water { Water }
 import ./state/bench
+import ./state/dividing
 import ./state/hand
 import ./state/home
 import ./state/old_save
 import ./state/second_click
 import ./views/bench_panel { BenchControls, BenchPanel }
 import ./views/calendar { Calendar }
+import ./views/dividing_panel { PottingPanel }
 import ./views/help { Help }
 import ./views/old_save_offer { OldSaveOffer }
 import ./views/sill_panel { SillPanel }
@@ -29,7 +31,7 @@ claim never uses Roots.set_tip except [grooming.tease, grooming.trim, Plant.pass
 
 // A potted plant takes a whole ball of roots only from the bench.
 claim never uses Plant.put_back except [bench.put_back]
-claim never uses Plant.repot except [bench.repot, hand_me_downs.first_sill]
+claim never uses Plant.repot except [bench.repot, dividing.pot_both, hand_me_downs.first_sill]
 
 // A plant that's given away doesn't come back.
 claim before home.give_away(_) { dialog.confirm returned true }
@@ -98,7 +100,13 @@ view Page() {
     </div>
     <aside class="panel">
       if home.save_in_the_way is not none { <OldSaveOffer/> }
-      if bench.is_out { <BenchPanel/> } else { <SillPanel/> }
+      if dividing.is_potting {
+        <PottingPanel/>
+      } else if bench.is_out {
+        <BenchPanel/>
+      } else {
+        <SillPanel/>
+      }
     </aside>
     if @shows_help { <Help on.close={@shows_help = false}/> }
     <dialog.ConfirmDialog/>

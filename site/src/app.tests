@@ -25,7 +25,9 @@ test "a picture is saved under the plant's name" {
 test "every screen fits a phone" {
   tab = open_page()
   tab.resize(360, 740)
-  for button in ["Old Penny", "Tip it out", "Tease and trim", "New pot"] {
+  for button in [
+    "Old Penny", "Tip it out", "Tease and trim", "New pot", "Divide", "Divide the ball",
+  ] {
     tab.click(button)
     bar = tab.bounding_box(css(".bar"))
     expect bar.x >= 0.0 and bar.x + bar.width <= 360.0
@@ -66,13 +68,29 @@ test "no control is cut off on any screen, at any width" {
     tab.click("Put it on the sill")
   }
 
-  for screen in ["Old Penny", "Tip it out", "Tease and trim", "New pot"] {
+  for screen in ["Old Penny", "Tip it out", "Tease and trim", "New pot", "Divide"] {
     tab.click(screen)
     for width in [320, 360, 480, 600, 760, 761, 820, 880, 1024] {
       tab.resize(width, 800)
       expect are_within(tab, ".stage button, .stage input, .hint", ".stage")
       expect are_within(tab, ".panel button, .panel input, .panel select", ".panel")
     }
+  }
+}
+
+test "no control is cut off while two halves are being potted, at any width" {
+  set_time_limit(120s)
+  tab = open_page()
+  for label in ["Tip it out", "Divide", "Divide the ball", "Small", "New plant", "Small"] {
+    tab.click(label)
+  }
+
+  for width in [320, 480, 760, 761, 1024] {
+    tab.resize(width, 640)
+    expect are_within(tab, ".stage button, .stage input, .hint", ".stage")
+    expect are_within(tab, ".panel button, .panel input, .halves dd", ".panel")
+    footer = tab.bounding_box(css(".panel > footer"))
+    expect footer.y + footer.height <= 640.5 and tab.bounding_box(css(".sheet")).height > 100.0
   }
 }
 

@@ -1,6 +1,7 @@
 // One houseplant: its leaves, its roots, the bed that they're in, and the pots that it has left.
 import json { Json }
 import random
+import unicode
 import ./bed { Bed, Climate, Spout, ticks_per_day }
 import ./foliage { Foliage, Percent, Supply }
 import ./grid { cell_count }
@@ -21,6 +22,11 @@ const sip = 17
 const too_dry = 100
 
 pub type Name = Text where 1 <= it.size <= 80, "must be 1 to 80 bytes"
+
+// A plant that isn't given a name goes by its kind.
+pub fn name_for(typed: Str, kind: Species) -> Name {
+  Name.of(unicode.trim(typed)) else Name.of(kind.label) else panic("every kind has a short label")
+}
 
 // A pot that the plant has lived in, and its age in days when it left.
 pub data Stay { pot: Pot, until: Int }

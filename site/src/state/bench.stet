@@ -7,6 +7,7 @@ import ../rules/point { Point }
 import ../rules/pot { Pot }
 import ../rules/roots { Id, Roots }
 import ./can
+import ./dividing
 import ./home
 
 pub table Step | label: Str {
@@ -28,8 +29,21 @@ pub var lens = Lens.roots
 
 // The work is done on a copy of the roots, which the plant takes when it's back in a pot.
 pub var ball = Roots()
-pub var history = undo.History<Roots>.new(max_steps: 30)
-live has_work = @is_out and @ball != home.plant.ball
+var history = undo.History<Roots>.new(max_steps: 30)
+live has_work = @is_out and (dividing.is_potting or @ball != home.plant.ball)
+
+// While two halves wait for their pots, only their trims can be undone.
+pub live can_undo = if dividing.is_potting {
+  dividing.history.can_undo()
+} else {
+  @history.can_undo()
+}
+
+pub live can_redo = if dividing.is_potting {
+  dividing.history.can_redo()
+} else {
+  @history.can_redo()
+}
 
 // The pot that's being tried for size, and the roots that go through its wall.
 var picked: Pot? = none
@@ -106,7 +120,8 @@ pub fn drop_stale_work() {
   leave()
 }
 
-fn leave() {
+pub fn leave() {
+  dividing.call_off()
   go_to(:look)
   @is_out = false
 }
@@ -171,10 +186,10 @@ pub fn checkpoint() { @history.record(copy @ball) }
 
 pub fn undo_step() {
   interrupt()
-  @history.undo(edit @ball)
+  if dividing.is_potting { dividing.undo_trim() } else { @history.undo(edit @ball) }
 }
 
 pub fn redo_step() {
   interrupt()
-  @history.redo(edit @ball)
+  if dividing.is_potting { dividing.redo_trim() } else { @history.redo(edit @ball) }
 }

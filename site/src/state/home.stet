@@ -5,6 +5,7 @@ import storage
 import widgets/toasts
 import ../rules/bed { Spout }
 import ../rules/hand_me_downs
+import ../rules/plant { Potting }
 import ../rules/pot { Pot }
 import ../rules/roots { Roots }
 import ../rules/sill { Resident, Routine, Sill, most_plants }
@@ -39,6 +40,14 @@ pub fn choose(index: Int) { @chosen = index.clamp(0, @sill.residents.size - 1) }
 
 pub fn is_full() -> Bool { @sill.residents.size >= most_plants }
 
+// A plant is known by its seed, so no two on the sill may have the same.
+pub fn unused_seed() -> u32 {
+  loop {
+    seed = u32(Random.below(1_000_000_000))
+    if @sill.residents.all(resident => resident.plant.seed != seed) { return seed }
+  }
+}
+
 pub fn adopt(resident: Resident) {
   proved require not is_full()
 
@@ -67,6 +76,12 @@ pub fn put_back(ball: Roots) {
 
 pub fn repot(ball: Roots, pot: Pot) {
   if not @sill.residents[@chosen].plant.repot(ball, pot) { panic("the ball fits its new pot") }
+  save_at_once()
+}
+
+pub fn divide(potting: Potting) {
+  if not @sill.divide(@chosen, potting) { panic("the plant can be divided, and both halves fit") }
+  choose(@chosen + 1)
   save_at_once()
 }
 

@@ -3,11 +3,11 @@ import widgets/dialog
 import widgets/tabs
 import widgets/toasts
 import ../rules/grooming
-import ../rules/roots { Id }
-import ../rules/survey
 import ../state/bench { Step }
+import ../state/dividing
 import ../state/home
 import ./dividing_panel { Dividing, WhyNot }
+import ./fit { Fit, cost_of }
 import ./grooming_panel { Grooming, Tools, UndoButtons }
 import ./pot_picker { PotPicker }
 import ./reading { Lenses, Reading, Turner }
@@ -30,7 +30,14 @@ pub view BenchPanel() {
       :divide => <Dividing/>
     }
   </tabs.Panel>
-  if bench.step == :repot { <Fit/> }
+  if bench.step == :repot {
+    <Fit
+      ball={bench.ball}
+      pot={bench.new_pot}
+      overhang={bench.overhang}
+      on.trim={bench.trim(copy bench.overhang)}
+    />
+  }
   if bench.step == :divide { <WhyNot/> }
   <footer>
     <button on.click={if is_first_click(event) { await slide_back() }}>
@@ -59,7 +66,7 @@ fn is_held_up() -> Bool {
   match bench.step {
     :look | :groom => false
     :repot => not bench.overhang.is_empty()
-    :divide => true
+    :divide => dividing.refusal is not none
   }
 }
 
@@ -74,28 +81,8 @@ fn go_on() {
         kind: :success,
       )
     }
-    :divide => {}
+    :divide => dividing.pull_apart()
   }
-}
-
-view Fit() {
-  live room =
-    survey.of(bench.ball, bench.new_pot, home.plant.home() + 1).room_percent(bench.new_pot)
-
-  <div class="fit" role="status">
-    if not bench.overhang.is_empty() {
-      <p class="danger">"Too tight. {cost_of(bench.overhang)}"</p>
-      <button on.click={bench.trim(copy bench.overhang)}>"Trim to fit"</button>
-    } else if bench.new_pot.is_filled_by(bench.ball.lengths.size) {
-      <p class="warning">"It fits, but leaves the roots no room to grow."</p>
-    } else {
-      <p class="success">"It fits, and the roots would use {@room}% of the room."</p>
-    }
-  </div>
-}
-
-fn cost_of(cuts: Set<Id>) -> Text {
-  "Trimming would take {grooming.percent_lost(bench.ball, cuts)}% of the roots."
 }
 
 fn slide_back() {
@@ -103,7 +90,7 @@ fn slide_back() {
   bench.interrupt()
   cuts = grooming.outside(bench.ball, home.plant.bed.pot)
   if not cuts.is_empty() {
-    detail = "The teased roots now reach beyond the old pot. {cost_of(cuts)}"
+    detail = "The teased roots now reach beyond the old pot. {cost_of(bench.ball, cuts)}"
     if not await dialog.confirm(
       "Trim the roots to fit?",
       detail: detail,
@@ -125,7 +112,13 @@ pub view BenchControls() {
       <div class="bar"><Turner/><UndoButtons/></div>
     }
     :divide => {
-      <p class="hint">"Drag to turn the root ball. The half on the right is the new plant."</p>
+      <p class="hint">
+        if dividing.is_potting {
+          "The new plant is on the right. A trim would take everything red."
+        } else {
+          "Drag to turn the root ball. The half on the right is the new plant."
+        }
+      </p>
       <div class="bar"><Turner/><UndoButtons/></div>
     }
   }

@@ -8,8 +8,10 @@ import ../paint/pen { Pen, ease, gradient, rgb }
 import ../paint/pottery
 import ../paint/root_ball { Showing, Strand }
 import ../rules/grooming
+import ../rules/pair { Pair }
 import ../rules/pot { Pot }
 import ../state/bench { Step }
+import ../state/dividing
 import ../state/hand { Tool }
 import ../state/home
 import ./halves_scene
@@ -73,6 +75,7 @@ pub type Still {
   numbers: List<F64>,
   interruptions: Int,
   pot: Pot,
+  pots_of_halves: Pair<Pot>,
   step: Step,
   tool: Tool,
   hand: Flat?,
@@ -96,6 +99,7 @@ pub fn Motion.still(self, seen: Camera) -> Still? {
     numbers: numbers.map(number => number.round_to(3)),
     interruptions: bench.interruptions,
     pot: bench.new_pot,
+    pots_of_halves: dividing.pots,
     step: bench.step,
     tool: hand.tool,
     hand: hand.place,

@@ -1,7 +1,6 @@
 // The dialog in which a new plant is started from a cutting.
-import unicode
 import widgets/dialog
-import ../rules/plant { Name }
+import ../rules/plant
 import ../rules/pot { Pot }
 import ../rules/sill { Resident }
 import ../rules/species { Species }
@@ -18,11 +17,9 @@ pub view NewCutting(on.close) {
     layers: [:bark, :soil, :bark, :grit],
   }
 
-  // A plant that isn't given a name goes by its kind.
   fn plant_it() {
     if home.is_full() { return }
-    given = Name.of(unicode.trim(@name)) else Name.of(@kind.label) else return
-    home.adopt(Resident(given, @kind, u32(Random.below(1_000_000_000)), @pot))
+    home.adopt(Resident(plant.name_for(@name, @kind), @kind, home.unused_seed(), @pot))
     on.close()
   }
 

@@ -1,10 +1,14 @@
 // The controls for dividing a root ball.
+import widgets/tabs
 import ../rules/foliage { fewest_to_split }
 import ../rules/pair { Side }
 import ../rules/sill { Refusal, fewest_lengths }
 import ../rules/survey
 import ../state/dividing
 import ../state/home
+import ./bench_panel { is_first_click }
+import ./fit { Fit }
+import ./pot_picker { PotPicker }
 
 pub view Dividing() {
   <HalfFigures/>
@@ -12,6 +16,56 @@ pub view Dividing() {
     "Each main root goes whole to the side of the stem that most of it is on, and nothing is cut. The leaves and the water are shared out as the living roots are."
   </p>
 }
+
+// This takes the place of the bench's panel while the halves wait for their pots.
+pub view PottingPanel() {
+  <tabs.Tabs
+    id="halves"
+    aria-label="Halves"
+    items={Side.all}
+    selected={dividing.side}
+    on.select={dividing.choose(value)}
+  >
+    view label(side) {
+      {side.label}
+      if is_too_tight(side) { <span class="danger">" (too tight)"</span> }
+    }
+  </tabs.Tabs>
+  <tabs.Panel id="halves" class="sheet" autofocus>
+    <section>
+      <HalfFigures/>
+      <input
+        aria-label="Name of the new plant"
+        placeholder="Name the new plant, if you like"
+        maxlength="20"
+        value={dividing.typed_name}
+        on.input={dividing.type_name(value)}
+      />
+    </section>
+    <PotPicker pot={dividing.pots.of(dividing.side)} on.pick={dividing.pick(value)}/>
+  </tabs.Panel>
+  <Fit
+    ball={dividing.halves.balls.of(dividing.side)}
+    pot={dividing.pots.of(dividing.side)}
+    overhang={dividing.overhangs.of(dividing.side)}
+    whole="this half's roots"
+    on.trim={dividing.trim_to_fit()}
+  />
+  <footer>
+    <button on.click={if is_first_click(event) { dividing.call_off() }}>
+      "Call it off"
+    </button>
+    <button
+      class="primary"
+      disabled={Side.all.any(side => is_too_tight(side))}
+      on.click={if is_first_click(event) { dividing.pot_both() }}
+    >
+      "Pot both"
+    </button>
+  </footer>
+}
+
+fn is_too_tight(side: Side) -> Bool { not dividing.overhangs.of(side).is_empty() }
 
 view HalfFigures() {
   <dl class="halves">

@@ -55,7 +55,7 @@ pub view UndoButtons() {
     class="ghost icon"
     aria-label="Undo"
     title="Undo"
-    disabled={not bench.history.can_undo()}
+    disabled={not bench.can_undo}
     on.click={bench.undo_step()}
   >
     <Icon name={icons.undo_2}/>
@@ -64,7 +64,7 @@ pub view UndoButtons() {
     class="ghost icon"
     aria-label="Redo"
     title="Redo"
-    disabled={not bench.history.can_redo()}
+    disabled={not bench.can_redo}
     on.click={bench.redo_step()}
   >
     <Icon name={icons.redo_2}/>
