@@ -71,6 +71,16 @@ pub fn call_off() {
   @history.clear()
 }
 
+pub fn give_up_for_lack_of_room() {
+  if not @is_potting { return }
+  call_off()
+  toasts.show(
+    "Another tab has filled the sill, so {home.plant.name} can't be divided. The ball is whole again.",
+    kind: :warning,
+    duration: 0s,
+  )
+}
+
 pub fn choose(chosen: Side) { @side = chosen }
 pub fn pick(pot: Pot) { @picked.of(@side) = pot }
 pub fn type_name(typed: Str) { @typed_name = typed }
@@ -86,6 +96,8 @@ pub fn undo_trim() { @history.undo(edit @parted) }
 pub fn redo_trim() { @history.redo(edit @parted) }
 
 pub fn pot_both() {
+  // This calls it off if another tab has filled the sill, or changed the plant.
+  home.catch_up()
   if not @is_potting { return }
   words = "{home.plant.name} and {@name} have new pots. Fresh mix is dry, so water them in."
   home.divide(Potting { halves: @halves, pots: @pots, name: @name, seed: home.unused_seed() })

@@ -12,6 +12,7 @@ import ../rules/sill { Resident, Routine, Sill, most_plants }
 import ../rules/water { Amount }
 import ./bench
 import ./can
+import ./dividing
 import ./old_save { Unreadable }
 
 pub data Saved { sill: Sill? = none, chosen: Int = 1 }
@@ -110,9 +111,11 @@ task pass_days {
   }
 }
 
-// A tab that's frozen hears nothing from the others, so this catches up with them first.
+// A tab that's frozen hears nothing from the others.
+pub fn catch_up() { @saved.read_again() }
+
 fn save() {
-  @saved.read_again()
+  catch_up()
 
   // Once the slot has failed, it no longer hears other tabs, and would put back an old save that
   // had been thrown away. So it isn't asked to save while one is in the way.
@@ -194,4 +197,5 @@ fn follow_other_tab() {
   @unsaved_changes = 0
   @save_in_the_way = none
   choose(index)
+  if is_full() { dividing.give_up_for_lack_of_room() }
 }
