@@ -116,9 +116,12 @@ test "the two share the water and the past, and giving one away leaves the other
       == "Small clay pot | Medium glazed belly jar | Medium glazed belly jar"
   }
 
+  expect read(tab, "Old Penny", ".division") == "Divided from Tuppence on Day 1."
+  expect read(tab, "Monty", ".division") == ""
   tuppence = saved_sill(tab).residents[2]
   click_each(tab, ["Old Penny", "Give it away", "Give away"])
   expect names(tab) == "Lily | Tuppence | Monty" and saved_sill(tab).residents[1] == tuppence
+  expect read(tab, "Tuppence", ".division") == "Divided from Old Penny on Day 1."
 }
 
 test "a new plant with no name goes by its kind, and both keep the routine and its days" {

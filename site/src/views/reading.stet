@@ -49,6 +49,9 @@ view History() {
         </li>
       }
     </ol>
+    for index, division in @plant.divisions key index {
+      <p class="muted division">"Divided from {division.other} on Day {division.day}."</p>
+    }
     <div class="replay">
       <button on.click={bench.replay()}><Icon name={icons.play}/>"Replay"</button>
       <input
