@@ -8,7 +8,7 @@ test "the welcome goes once a plant has been tipped out, and help can be had at 
   expect tab.count(css(".welcome")) == 1
   tab.click("Tip it out")
   tab.click("How to play")
-  expect tab.is_visible("Things to try")
+  expect tab.is_visible("Things to try") and tab.is_visible("Divide it")
   tab.click("Back to the plants")
   tab.click("Slide it back in")
   expect tab.count(css(".welcome")) == 0 and not tab.is_visible("Things to try")

@@ -1,6 +1,7 @@
 // The leaves, which are the only clues to what's going on in the pot.
 import json { Json }
 import ./pair { Pair, Share }
+import ./pot { Girth }
 import ./species { Species }
 
 pub type Percent = Int where 0 <= it <= 100
@@ -135,6 +136,15 @@ pub table Clue | sign: Str                        | meaning: Str {
   scorched     | "Some tips are brown and crisp." | "It has been left dry for too long."
   stunted      | "New leaves are small and pale." | "The roots have run out of room. Time to repot."
   content      | "The leaves are firm and green." | "Whatever is going on down there, it suits them."
+}
+
+// A plant that has filled a large pot has no larger one to go to.
+pub fn Clue.meaning_in(self, girth: Girth) -> Str {
+  if self == :stunted and girth == :large {
+    "The roots have run out of room. Time to divide it, or trim them."
+  } else {
+    @meaning
+  }
 }
 
 fn Foliage.has_stunted_growth(self) -> Bool { @leaves.last()?.is_stunted else false }

@@ -269,3 +269,32 @@ test "a plant can be divided with the keyboard alone" {
   expect names(tab) == "Lily | Old Penny | t | Monty" and tab.is_focused("Tip it out")
   expect tab.has_text(css(".about"), "Pilea in a small glazed belly jar.")
 }
+
+fn lengths_on_the_sill(tab: BrowserTab) -> List<Int> {
+  saved_sill(tab).residents.map(resident => resident.plant.ball.living_count())
+}
+
+test "a plant that has filled a large pot asks to be divided, and then both halves grow" {
+  set_time_limit(5m)
+  tab = open_page()
+  expect text_of(tab, ".clues li").ends_with("The roots have run out of room. Time to repot.")
+  click_each(tab, ["Lily", "Repeat this", "Old Penny", "Repeat this"])
+  click_each(tab, ["Tip it out", "New pot", "Repot"])
+  tab.type("How much to pour", "500")
+  click_each(tab, ["Pour 500 ml", "A month", "A month"])
+  wait(10s)
+  expect text_of(tab, ".date strong") == "Day 61"
+  expect text_of(tab, ".clues li")
+    .ends_with("The roots have run out of room. Time to divide it, or trim them.")
+  click_each(tab, ["Tip it out", "Divide"])
+  expect figures(tab) == "24.9 m | 10 | 32.8 m | 12"
+  click_each(tab, ["Divide the ball", "Pot both"])
+  parts = ".figures div:nth-child(2) dd, .division"
+  expect read(tab, "Old Penny", parts) == "43% | Divided from Pilea on Day 61."
+  expect read(tab, "Pilea", parts) == "56% | Divided from Old Penny on Day 61."
+  before = lengths_on_the_sill(tab)
+  tab.click("A month")
+  wait(5s)
+  after = lengths_on_the_sill(tab)
+  expect text_of(tab, ".date strong") == "Day 91" and after[1] > before[1] and after[2] > before[2]
+}

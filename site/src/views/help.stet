@@ -16,6 +16,10 @@ pub view Help(on.close) {
       <dd>
         "See what your watering has built. Tease the roots loose, trim them, and move them to a new pot. They'll keep the shape of the old one."
       </dd>
+      <dt>"Divide it"</dt>
+      <dd>
+        "Tip a plant out, choose Divide, and turn the ball until you like the halves. Give each a pot, and you have two plants that share a past."
+      </dd>
       <dt>"Things to try"</dt>
       <dd>
         "Give a cutting sips from above, and its twin the same from below. Water only at one rim. Leave a saucer full for a month. Grow a bowl inside an hourglass."
