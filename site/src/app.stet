@@ -3,9 +3,11 @@ import widgets/dialog
 import widgets/shortcuts { Command }
 import widgets/toasts
 import ./rules/grooming
+import ./rules/halves { Halves }
 import ./rules/hand_me_downs
 import ./rules/plant { Plant }
 import ./rules/roots { Roots }
+import ./rules/sill { Sill }
 import ./rules/water { Water }
 import ./state/bench
 import ./state/dividing
@@ -31,7 +33,13 @@ claim never uses Roots.set_tip except [grooming.tease, grooming.trim, Plant.pass
 
 // A potted plant takes a whole ball of roots only from the bench.
 claim never uses Plant.put_back except [bench.put_back]
-claim never uses Plant.repot except [bench.repot, dividing.pot_both, hand_me_downs.first_sill]
+claim never uses Plant.repot except [bench.repot, Plant.divided, hand_me_downs.first_sill]
+
+// Roots and water are shared out only by a division, and that's made only from the bench.
+claim never uses Roots.split except [Halves.new]
+claim never uses Water.split except [Plant.divided]
+claim never uses Plant.divided except [Sill.divide]
+claim never uses Sill.divide except [dividing.pot_both]
 
 // A plant that's given away doesn't come back.
 claim before home.give_away(_) { dialog.confirm returned true }

@@ -104,7 +104,7 @@ pub const fewest_to_split = 2 * fewest_leaves
 pub spec fn is_shared_out(whole: Foliage, share: Share, parts: Pair<Foliage>) -> Bool {
   (kept, given, count) = (parts.old_plant, parts.new_plant, whole.leaves.size)
   is_permutation(kept.leaves + given.leaves, whole.leaves)
-    and given.leaves.size == max(min(share.of(count), count - 2), 2)
+    and given.leaves.size == max(min(share.due(count), count - 2), 2)
     and kept.leaves.size >= 2
     and (kept.turgor, given.turgor) == (whole.turgor, whole.turgor)
 }
@@ -117,7 +117,10 @@ pub fn Foliage.split(self, share: Share) -> Pair<Foliage> {
   count = @leaves.size
   wanted = share.of(count).clamp(fewest_leaves, count - fewest_leaves)
   var kept = List<Leaf>(), given = List<Leaf>(), owed = count / 2
-  for leaf in @leaves {
+  for dealt, leaf in @leaves {
+    invariant 0 <= owed < count and given.size * count + owed == count / 2 + dealt * wanted
+    invariant is_permutation(kept + given, @leaves[..dealt])
+
     owed += wanted
     if owed >= count {
       owed -= count

@@ -27,19 +27,40 @@ spec fn leans_right(ball: Roots, main: Id, turn: F64) -> Bool {
   on_the_right * 2 > all
 }
 
+// How many more of this main root's lengths among `seen` end right of the stem than don't.
+spec fn lead_of(ball: Roots, main: Id, seen: [MapEntry<Id, roots.Length>], turn: F64) -> Int {
+  2 * seen.count(
+    it => main_of(ball.lengths, it.key) == main and is_on_the_right(it.value.end, turn)
+  ) - seen.count(it => main_of(ball.lengths, it.key) == main)
+}
+
 fn mains_on_the_right(ball: Roots, turn: F64) -> Set<Id> {
   claim every id, length in ball.lengths {
     result.has(id) == (length.parent == stem and leans_right(ball, id, turn))
   }
 
   mains = ball.mains()
+  entries = ball.lengths.entry_list()
   var leads = Map<Id, Int>()
-  for id, length in ball.lengths {
-    leads.get_or_insert(mains[id], 0) += if is_on_the_right(length.end, turn) { 1 } else { -1 }
+  for done, entry in entries {
+    invariant every main: Id {
+      (leads.get(main) else 0) == lead_of(ball, main, entries[..done], turn)
+    }
+
+    leads.get_or_insert(mains[entry.key], 0) += if is_on_the_right(entry.value.end, turn) {
+      1
+    } else {
+      -1
+    }
   }
 
   var found = Set<Id>()
   for id, length in ball.lengths {
+    invariant every other, seen in ball.lengths {
+      found.has(other)
+        == (not _rest.has(other) and seen.parent == stem and (leads.get(other) else 0) > 0)
+    }
+
     if length.parent == stem and leads[id] > 0 { found.add(id) }
   }
 
@@ -75,6 +96,11 @@ pub fn Halves.fewest_living(self) -> Int { min(@living.old_plant, @living.new_pl
 
 // A ball with no living root has no shares.
 pub fn Halves.share(self) -> Share? {
+  claim match result {
+    none => @living.old_plant == 0 and @living.new_plant == 0
+    some(share) => share.part == @living.new_plant and share.whole - share.part == @living.old_plant
+  }
+
   whole = @living.old_plant + @living.new_plant
   if whole == 0 { none } else { Share { part: @living.new_plant, whole } }
 }

@@ -19,10 +19,15 @@ pub fn Pair.map<T, U>(self, change: fn(T) -> U) -> Pair<U> {
 pub data Share { part: Size, whole: Size } where part <= whole and whole > 0
 
 // The new plant's part of an amount, rounded down.
+pub spec fn Share.due(self, amount: Int) -> Int {
+  claim if amount >= 0 { result * @whole <= amount * @part < (result + 1) * @whole }
+
+  amount * @part / @whole
+}
+
 pub fn Share.of(self, amount: Int) -> Int {
   require amount >= 0
-  claim result * @whole <= amount * @part < (result + 1) * @whole
-  claim 0 <= result <= amount
+  claim result == @due(amount) and 0 <= result <= amount
 
   amount * @part / @whole
 }

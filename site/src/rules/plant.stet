@@ -175,9 +175,9 @@ pub spec fn are_made_from(plants: Pair<Plant>, whole: Plant, potting: Potting, d
     })
     and foliage.is_shared_out(whole.foliage, share, leaves)
     and rest.poured + part.poured == was.poured
-    and water.is_near(part.poured, share.of(was.poured))
-    and (part.drunk == share.of(was.drunk) and rest.drunk + part.drunk == was.drunk)
-    and water.is_near(part.evaporated, share.of(was.evaporated))
+    and water.is_near(part.poured, share.due(was.poured))
+    and (part.drunk == share.due(was.drunk) and rest.drunk + part.drunk == was.drunk)
+    and water.is_near(part.evaporated, share.due(was.evaporated))
     and rest.evaporated + part.evaporated == was.evaporated
     and (rest.at(saucer) == 0 and part.at(saucer) == 0)
 }

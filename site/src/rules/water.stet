@@ -93,31 +93,42 @@ pub spec fn is_near(amount: Int, exact: Int) -> Bool { exact - per_ml < amount <
 pub spec fn is_shared_out(whole: Water, share: Share, parts: Pair<Water>) -> Bool {
   (kept, given) = (parts.old_plant, parts.new_plant)
   kept.poured + given.poured == whole.poured
-    and is_near(given.poured, share.of(whole.poured))
-    and (given.drained == share.of(whole.drained) and kept.drained + given.drained == whole.drained)
-    and (given.drunk == share.of(whole.drunk) and kept.drunk + given.drunk == whole.drunk)
-    and is_near(given.evaporated, share.of(whole.evaporated))
+    and is_near(given.poured, share.due(whole.poured))
+    and (given.drained == share.due(whole.drained)
+      and kept.drained + given.drained == whole.drained)
+    and (given.drunk == share.due(whole.drunk) and kept.drunk + given.drunk == whole.drunk)
+    and is_near(given.evaporated, share.due(whole.evaporated))
     and kept.evaporated + given.evaporated == whole.evaporated
     and (every store: Store {
-      given.at(store) == share.of(whole.at(store))
+      given.at(store) == share.due(whole.at(store))
         and kept.at(store) + given.at(store) == whole.at(store)
     })
 }
 
 pub fn Water.split(self, share: Share) -> Pair<Water> {
   claim is_shared_out(self, share, result)
-  claim if per_ml <= share.of(@evaporated) <= @evaporated - per_ml {
+  claim if per_ml <= share.due(@evaporated) <= @evaporated - per_ml {
     result.new_plant.poured % per_ml == 0
   }
 
   var given = List<Amount>(), kept = List<Amount>()
-  for amount in @stores {
+  for done, amount in @stores {
+    invariant 0
+      <= @stores[..done].sum() * share.part - given.sum() * share.whole
+      <= done * share.whole
+
     given.push(share.of(amount))
     kept.push(amount - share.of(amount))
   }
 
   (drained, drunk) = (share.of(@drained), share.of(@drunk))
   others = given.sum() + drained + drunk
+
+  // Rounding down has lost less than a microliter from each store and each fate.
+  spec floors = others + share.due(@evaporated)
+  prove 0 <= @stores.sum() * share.part - given.sum() * share.whole <= (saucer + 1) * share.whole
+  prove 0 <= @poured * share.part - floors * share.whole <= (saucer + 4) * share.whole
+  prove 0 <= share.due(@poured) - floors <= saucer + 4
 
   // The total is made a whole number of milliliters, so that the two totals add up as they're shown
   // too. What has evaporated takes up the difference, as far as there's enough of it.

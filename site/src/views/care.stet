@@ -16,7 +16,9 @@ pub view Care() {
     <h3>"What the leaves say"</h3>
     <ul class="clues">
       for clue in home.plant.foliage.clues() {
-        <li class="clue-{clue.name}"><strong>{clue.sign}</strong>" {clue.meaning_in(home.plant.bed.pot.girth)}"</li>
+        <li class="clue-{clue.name}">
+          <strong>{clue.sign}</strong>" {clue.meaning_in(home.plant.bed.pot.girth)}"
+        </li>
       }
     </ul>
   </section>
