@@ -1,7 +1,7 @@
 // The most that a player can have: five plants, each of which has filled a large pot.
 import json
 import test_tabs { css, wait }
-import ./helpers { open_page, press_canvas, text_of }
+import ./helpers { click_each, open_page, press_canvas, saved_sill, text_of }
 import ./rules/pot { Pot, Shape }
 import ./rules/sill { Resident, Routine, Sill }
 
@@ -44,4 +44,20 @@ test "a full sill can be tended, and fits in a browser's storage" with test_tabs
   tab.click("Trim and slide in")
   tab.click("Tip it out")
   expect tab.texts(css(".figures dd"))[1] == "{100 - lost}%"
+}
+
+test "the largest ball can be divided into the last place on the sill" with test_tabs {
+  set_time_limit(5m)
+  tab = open_page()
+  four = Sill { residents: full_sill().residents[..4] }
+  tab.store(:local, "time-to-repot", "\{\"sill\":{json.encode(four)}}")
+  click_each(tab, ["Tip it out", "Divide"])
+  for degrees in 1..=10 {
+    tab.type("Turn the root ball", "{degrees * 15}")
+    wait(200ms)
+  }
+
+  click_each(tab, ["Divide the ball", "Pot both"])
+  sizes = saved_sill(tab).residents.map(resident => resident.plant.ball.lengths.size)
+  expect sizes.size == 5 and sizes[1] + sizes[2] == 8000
 }
