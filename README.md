@@ -66,8 +66,10 @@ In a large pot, small and pale leaves say that it's time to divide or trim, and 
 | A trim takes the share of the roots that you're told it will. | The cost that's worked out for a trim is the share of all the lengths, living or rotten, that it removes, rounded up to a whole percent. | That "New pot" and the question before sliding back show that figure, and that the ball can't change while you're being asked. |
 | The verdict says only what's so. | Each verdict is given just when the limits above say so, from true counts of the ball's lengths. In particular, a ball is never called well spread while a third of its pot's depth has less than a tenth of its living roots, and its shape isn't judged while less than a tenth grew in the present pot. | The verdicts' words and order, the four figures above them, and that the page judges the ball on the bench against the pot it came out of. |
 | Each tip chooses its direction from the moisture, air and obstacles beside it. | Each new length ends where the most appealing open way does, of those felt from its start, and a living tip that's given a way takes it. Each way is judged by that day's damp, air and roots ahead of it. It's open just if it ends inside the pot and outside every stone or chip, and no new length ever ends in one. More damp, more air or fewer roots never make a way less appealing, and neither damp nor air is ignored. | Which ways are felt, which tips get a turn, where the stones are, and how damp and air are worked out from the water. That damp and air outweigh a tip's habits, and that it circles at a wall. |
-| The root ball remembers every pot. | A passing day moves no root, and marks each new one with that day and the present pot. No growth, rot, trim or tease changes a length's parent, day or pot. A potted plant's roots all end inside its pot. Repotting succeeds just when the ball fits, moves no root, and records the pot that was left, and nothing else changes that list. | Where each shape's wall is, and that a save keeps all of this. That the ball which goes back in a pot is that plant's own, and that no time passes while it's out: those two are checked after every event of every page test. |
+| The root ball remembers every pot. | A passing day moves no root, and marks each new one with that day and the present pot. No growth, rot, trim or tease changes a length's parent, day or pot. A potted plant's roots all end inside its pot. Repotting succeeds just when the ball fits, moves no root, and records the pot that was left, and nothing else changes that list. Dividing is a repotting of each half. | Where each shape's wall is, and that a save keeps all of this. That the ball which goes back in a pot is that plant's own, and that no time passes while it's out: those two are checked after every event of every page test. |
 | Only roots without air rot, and only rotten ones fall away. | A length rots only if its place has gone without air for days, or its parent is dead. It falls away just when it, or one that it hangs from, has been rotten for too long, so a day never takes a root that was alive that morning. Roots never grow past the pot's room. | Counting the days without air, that roots then do rot, and the limits of 4 days and 45. |
+| Dividing loses nothing and doubles nothing. | Each length goes, unchanged, to exactly one half, with its main root, and a main root goes by the count of its lengths. Each leaf goes, unchanged, to exactly one plant, and the new one gets the number given above. The two plants' poured, drunk and evaporated water add up to the old plant's, and each is within a milliliter of its share. What's held and drained is split in the same way before the two are repotted. | That right of the stem is as the picture shows it, that each plant gets older and newer leaves, the panel's figures, and that the halves which are potted came from that plant's ball. |
+| A division happens whole or not at all. | It's refused just when the sill is full, there are too few leaves or roots, or a half doesn't fit, and then the sill is unchanged. Otherwise each half is in its own pot, side by side, with the old plant's age, pots, routine, last watering and droop, and a record of the day and the other's name. No other plant changes. Trimming a half touches neither the other half nor the shares. | Calling it off, what other tabs do to it, that it's saved at once, and that both plants then grow. |
 | Water seeps and lingers according to the mix. | | How each medium, finish and way of watering behaves. |
 | Leaves are the only clues until the plant is tipped out. | | That two sills which differ only in their roots and damp have the same words and colors, and which treatment gives which clue. |
 | The leaves never hide rot. | At the end of any day on which the verdict would have Rot, a plant that has leaves gives the yellowing clue and isn't called content. The leaves are told of rot on just those days, and the oldest is then fully yellow. | That the picture shows that leaf plainly, how the yellow fades, and that the warning costs no leaf and no growth. |
@@ -76,7 +78,7 @@ In a large pot, small and pale leaves say that it's time to divide or trim, and 
 | No save is thrown away without a yes. | An old save is removed only after a question has been answered yes, and only from a key that has just been found to hold that very text, which can't be read. | That the text is the one that was asked about, that Stet's storage keeps an unreadable save aside before replacing it, when the offer is made, and that the sill is then saved at once. |
 | A double click on a dialog's button does just what one click does. | | Every button that closes a dialog, with a mouse and a finger, and that a separate press works at once. |
 
-The proofs are about calls that finish, and don't rule out a panic. They stop at the rules, apart from the claims at the top of site/src/app.stet, which cover every handler: water is poured only by a watering, a root is grown, bent, cut or rotted only by a passing day, a tease or a trim, a potted plant takes a whole ball only from the bench, and an old save is removed only after a yes. That it's the right ball, or the right save, is only tested. A save is checked at run time, as it's loaded, and is refused if its water doesn't add up, a root floats free, or a root is outside its pot.
+The proofs are about calls that finish, and don't rule out a panic. They stop at the rules, apart from the claims at the top of site/src/app.stet, which cover every handler: water is poured only by a watering, a root is grown, bent, cut or rotted only by a passing day, a tease or a trim, a potted plant takes a ball, or is divided, only from the bench, and an old save is removed only after a yes. That it's the right ball, or the right save, is only tested. A save is checked at run time, as it's loaded, and is refused if its water doesn't add up, a root floats free, or a root is outside its pot.
 
 The rules are in site/src/rules, which has no vars or views. site/src/paint draws, site/src/state has the vars, and site/src/views has the markup.
 
@@ -90,17 +92,18 @@ The rules are in site/src/rules, which has no vars or views. site/src/paint draw
 - A pot takes only so many roots. Rotten ones fall away after about six weeks.
 - The verdict on a root ball goes by the limits that are given above.
 - On any day that ends with Rot, the oldest leaf is yellow, and is drawn in front of the others. That's only a warning. Lack of air costs leaves, and stops new ones, only while more than a tenth of the roots are without air or rotted in the last week. Once there's no Rot and the roots have air, the yellow fades, and the clue goes after nine days, or longer if the leaves were harmed.
-- Leaves change only as days pass. After work on the bench, or on opening an older save, they catch up with the next day.
+- Leaves change only as days pass. After work on the bench, a division included, or on opening an older save, they catch up with the next day.
 - The limit of 60 living lengths is on dividing. A half may be trimmed below it to fit a pot, as any ball may.
 - While the halves wait for pots, turning them moves no root from one to the other, and Undo takes back only their trims. Calling it off brings back the earlier turn and the earlier steps to undo.
+- The new plant's poured water is rounded to a whole milliliter, so that the two totals add up as they're shown. What has evaporated takes up the difference.
 - Both plants are as near to their next leaf as the old one was. A new plant also lists the divisions that the old one had been through, since they're part of its past.
 - No plant dies. One that has lost every root makes more, as a cutting does.
-- The sill is saved in the browser. A cutting, a gift, a trim or a repotting is saved at once, and anything else after 600 ms of quiet. If a save fails, it's tried again at the next change and on leaving, and the browser asks before the page goes.
+- The sill is saved in the browser. A cutting, a gift, a trim, a repotting or a division is saved at once, and anything else after 600 ms of quiet. If a save fails, it's tried again at the next change and on leaving, and the browser asks before the page goes.
 - If a save can't be read, you're told and given new plants. It's kept under "time-to-repot.unread", and later ones under ".unread.2" and so on.
 - If such a save leaves no room for the sill, at once or when the sill has grown, nothing is saved. The top of the panel says why, and offers "Throw away the old save". A yes removes just that save, or the largest if there are several. There's no offer if the browser would have no room for the sill anyway.
 - Work on the bench isn't saved. It counts once the plant is back in a pot, and the browser asks before a reload drops it.
 - Between tabs, the latest save wins. Days that are still passing in one tab, or a watering in its last 600 ms, are dropped if another saves first.
-- A tab follows the others' saves, and stays with its own plant. Work on the bench is dropped, with a notice, only if another tab changes that plant.
+- A tab follows the others' saves, and stays with its own plant. Work on the bench is dropped, with a notice, only if another tab changes that plant. Halves that wait for pots count as work.
 - The second half of a double click or tap that closed a dialog does nothing. For a mouse, that's whatever the browser counts as a double click. For a finger or a pen, it's the next touch, if that begins within half a second and 40 pixels of the tap that closed the dialog. Any other press works at once.
 
 ## Stet's parts
