@@ -70,6 +70,7 @@ canvas:focus-visible ~ :is(.key-pointer, .key-hint) { display: block }
 .panel { display: flex; flex-direction: column; min-height: 0; border-left: 1px solid var(--border) }
 .panel [role="tablist"] { flex: none; flex-wrap: wrap; row-gap: 0; margin: 0.7rem 1.4rem 0 }
 .sheet { flex: 1; display: flex; flex-direction: column; gap: 1.25rem; overflow-y: auto; padding: 1.1rem 1.4rem }
+.sheet:focus-visible { outline-offset: -3px }
 .sheet section { display: grid; gap: 0.6rem }
 .sheet p, .sheet ul, .sheet ol, .sheet dl, .sheet h2, .sheet h3 { margin: 0 }
 .sheet h2, .sheet h3 { font-family: var(--font-heading) }
