@@ -15,6 +15,7 @@ You start with three hand-me-down plants, and the sill has room for five.
 - **Water** from above, at either rim or from below. Press and hold on the plant or its saucer, or pour a measured dose, which can be repeated every few days.
 - **Wait** a day, a week or a month. Time passes only then, and stops early if a plant that has no routine begins to droop.
 - **Read the leaves.** They droop, yellow, scorch or come in small.
+- **Pinch off** the spoiled ones.
 - **Tip it out.** Turn the root ball, replay its growth, and see a slice through the damp mix and an account of the water. The roots from each pot have a color of their own.
 - **Tease and trim** with the pointer or the buttons. Ctrl+Z undoes any of the last 30 steps, and Escape calls off a cut.
 - **Repot** in one of five shapes and three sizes, clay or glazed, with four layers of soil, bark or grit.
@@ -38,6 +39,15 @@ A ball is **Pot-bound** when its lengths, living or rotten, use 97% of the pot's
    - **Well spread:** it's none of those three, has no Rot, and has at least a tenth in each third of the depth.
 
 If none applies, nothing is said about its shape. Roots that have been teased down past the pot's floor count with the bottom third for Shallow and Deep, but they're outside the pot, so they don't make up a third's tenth for Well spread.
+
+## Pinching
+
+A leaf is spoiled if it would give, by itself, the clue that old leaves are yellowing or that tips are brown. One press takes the chosen plant's spoiled leaves, oldest first, and the button says how many that will be. No time passes, and nothing else about the sill changes.
+
+Two rules outrank that, so some spoiled leaves stay, and the button doesn't count them:
+
+- **No plant dies,** so a plant keeps two leaves, however spoiled they are. One with none would never drink or bud again.
+- **The leaves never hide rot,** so the leaf that warns of it stays until its yellow has begun to fade. That's after the first day that ends with no Rot, and with air at the roots. It goes by the leaf and not by the roots, so that the button gives away nothing that's in the pot.
 
 ## Dividing
 
@@ -92,13 +102,14 @@ The rules are in site/src/rules, which has no vars or views. site/src/paint draw
 - A pot takes only so many roots. Rotten ones fall away after about six weeks.
 - The verdict on a root ball goes by the limits that are given above.
 - On any day that ends with Rot, the oldest leaf is yellow, and is drawn in front of the others. That's only a warning. Lack of air costs leaves, and stops new ones, only while more than a tenth of the roots are without air or rotted in the last week. Once there's no Rot and the roots have air, the yellow fades, and the clue goes after nine days, or longer if the leaves were harmed.
-- Leaves change only as days pass. After work on the bench, a division included, or on opening an older save, they catch up with the next day.
+- Apart from pinching, leaves change only as days pass. After work on the bench, a division included, or on opening an older save, they give warning of any rot with the next day.
+- A plant that has been given room goes on saying "Time to repot" until its next leaf opens. That takes a day or two, or longer while it droops or its roots lack air. After a division on Day 1, it takes Old Penny two days.
 - The limit of 60 living lengths is on dividing. A half may be trimmed below it to fit a pot, as any ball may.
 - While the halves wait for pots, turning them moves no root from one to the other, and Undo takes back only their trims. Calling it off brings back the earlier turn and the earlier steps to undo.
 - The new plant's poured water is rounded to a whole milliliter, so that the two totals add up as they're shown. What has evaporated takes up the difference.
 - Both plants are as near to their next leaf as the old one was. A new plant also lists the divisions that the old one had been through, since they're part of its past.
 - No plant dies. One that has lost every root makes more, as a cutting does.
-- The sill is saved in the browser. A cutting, a gift, a trim, a repotting or a division is saved at once, and anything else after 600 ms of quiet. If a save fails, it's tried again at the next change and on leaving, and the browser asks before the page goes.
+- The sill is saved in the browser. A cutting, a gift, a trim, a repotting, a division or a pinch is saved at once, and anything else after 600 ms of quiet. If a save fails, it's tried again at the next change and on leaving, and the browser asks before the page goes.
 - If a save can't be read, you're told and given new plants. It's kept under "time-to-repot.unread", and later ones under ".unread.2" and so on.
 - If such a save leaves no room for the sill, at once or when the sill has grown, nothing is saved. The top of the panel says why, and offers "Throw away the old save". A yes removes just that save, or the largest if there are several. There's no offer if the browser would have no room for the sill anyway.
 - Work on the bench isn't saved. It counts once the plant is back in a pot, and the browser asks before a reload drops it.
