@@ -150,14 +150,38 @@ pub fn Clue.meaning_in(self, girth: Girth) -> Str {
   }
 }
 
+fn Leaf.is_yellowing(self) -> Bool { @shown_yellow() >= 25 }
+fn Leaf.is_scorched(self) -> Bool { @scorch >= 15 }
 fn Foliage.has_stunted_growth(self) -> Bool { @leaves.last()?.is_stunted else false }
 pub fn Foliage.is_drooping(self) -> Bool { @turgor < drooping_below }
 
 pub fn Foliage.clues(self) -> List<Clue> {
   var found = List<Clue>()
   if @is_drooping() { found.push(:drooping) }
-  if @leaves.any(leaf => leaf.shown_yellow() >= 25) { found.push(:yellowing) }
+  if @leaves.any(leaf => leaf.is_yellowing()) { found.push(:yellowing) }
   if @has_stunted_growth() { found.push(:stunted) }
-  if @leaves.any(leaf => leaf.scorch >= 15) { found.push(:scorched) }
+  if @leaves.any(leaf => leaf.is_scorched()) { found.push(:scorched) }
   if found.is_empty() { [:content] } else { found }
+}
+
+fn Leaf.is_spoiled(self) -> Bool { @is_yellowing() or @is_scorched() }
+
+// A warning that hasn't begun to fade may be the only sign of rot.
+fn Leaf.warns_of_rot(self) -> Bool { @warning >= plain_yellow }
+
+fn Leaf.can_be_pinched(self) -> Bool { @is_spoiled() and not @warns_of_rot() }
+
+// How many leaves a pinch would take. A plant with none left would never drink or bud again.
+pub fn Foliage.pinch_count(self) -> Int {
+  min(@leaves.count(leaf => leaf.can_be_pinched()), max(@leaves.size - fewest_leaves, 0))
+}
+
+// The oldest go first.
+pub fn Foliage.pinch(edit self) {
+  var kept = List<Leaf>(), to_take = @pinch_count()
+  for leaf in @leaves {
+    if to_take > 0 and leaf.can_be_pinched() { to_take -= 1 } else { kept.push(leaf) }
+  }
+
+  @leaves = kept
 }

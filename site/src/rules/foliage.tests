@@ -78,3 +78,61 @@ test "whatever the share, each plant has older leaves and newer ones, in their o
     }
   }
 }
+
+// The numbers of the leaves that a pinch leaves, of some that are numbered from 0.
+fn left_by_a_pinch(leaves: [Leaf]) -> List<Int> {
+  var foliage = Foliage {
+    leaves: List.filled_by(leaves.size, at => Leaf { ..leaves[at], number: at }),
+  }
+
+  promised = foliage.pinch_count()
+  foliage.pinch()
+  expect foliage.leaves.size == leaves.size - promised and foliage.pinch_count() == 0
+  foliage.leaves.map(leaf => leaf.number)
+}
+
+const green = Leaf { number: 0, size: 100, unfurled: 100 }
+const brown = Leaf { ..green, scorch: 50 }
+
+test "a leaf is pinched off once it's yellow or brown enough to give a clue" {
+  for leaf in [
+    Leaf { ..green, yellow: 25 },
+    Leaf { ..green, warning: 25 },
+    Leaf { ..green, scorch: 15 },
+  ] {
+    expect left_by_a_pinch([green, leaf, green]) == [0, 2]
+  }
+
+  nearly = Leaf { ..green, yellow: 24, warning: 24, scorch: 14 }
+  expect left_by_a_pinch([nearly, Leaf { ..green, is_stunted: true }, green, green]) == [0, 1, 2, 3]
+}
+
+test "a pinch takes the oldest first, and leaves two" {
+  expect left_by_a_pinch([brown, brown, brown, brown]) == [2, 3]
+  expect left_by_a_pinch([green, brown, brown, brown]) == [0, 3]
+  expect left_by_a_pinch([brown, brown]) == [0, 1] and left_by_a_pinch([brown]) == [0]
+  expect left_by_a_pinch([]).is_empty()
+}
+
+test "the leaf that warns of rot stays, even if it's brown too, until it begins to fade" {
+  expect left_by_a_pinch([Leaf { ..brown, warning: 60 }, brown, green, green]) == [0, 2, 3]
+  expect left_by_a_pinch([Leaf { ..brown, warning: 60 }, brown, brown, brown]) == [0, 3]
+  expect left_by_a_pinch([Leaf { ..green, warning: 56 }, green, green]) == [1, 2]
+}
+
+// A new leaf takes its number, and so its place, from the newest.
+test "whatever a plant has been through, a pinch hides no rot, and spares its newest leaf" (
+  kind: Species,
+  spells: List<Spell>,
+) {
+  var foliage = Foliage()
+  for spell in spells {
+    Spell { quenched, is_suffocating, has_rot, is_pot_bound, days } = spell
+    supply = Supply { ..healthy, quenched, is_suffocating, has_rot, is_pot_bound }
+    for _ in 0..days { foliage.pass_day(kind, supply) }
+    before = copy foliage
+    foliage.pinch()
+    expect foliage.leaves.size >= 2 and foliage.leaves.last() == before.leaves.last()
+    if has_rot { expect foliage.clues().has(:yellowing) }
+  }
+}

@@ -111,6 +111,8 @@ pub fn Plant.empty_saucer(edit self) {
   @bed.empty_saucer()
 }
 
+pub fn Plant.pinch(edit self) { @foliage.pinch() }
+
 // Puts the roots in a pot of fresh mix, unless they don't fit. No root is moved, which is how the
 // ball keeps the shape of every pot that it has been in.
 pub fn Plant.repot(edit self, ball: Roots, pot: Pot) -> Bool {

@@ -124,7 +124,7 @@ test "each root is marked with the pot that the plant was in on the day that it 
   }
 }
 
-type Care = pour(Spout, u8) | wait | drown | empty | loosen | slice | cut_rot | repot(Pot)
+type Care = pour(Spout, u8) | wait | drown | empty | pinch | loosen | slice | cut_rot | repot(Pot)
 type Life = List<Care> where it.size <= 8
 
 fn give(edit plant: Plant, care: Care) {
@@ -132,6 +132,7 @@ fn give(edit plant: Plant, care: Care) {
   match care {
     :pour(spout, glasses) => return plant.water(spout, Int(glasses) * 10)
     :empty => return plant.empty_saucer()
+    :pinch => return plant.pinch()
     :wait | :drown => {
       for _ in 0..7 {
         if care == :drown { plant.water(:above(0), 800) }
@@ -200,4 +201,36 @@ test "a plant of any kind comes back from losing every root, and from months of 
   }
 
   expect plant.ball.living_count() > 200 and not plant.foliage.is_drooping()
+}
+
+test "a plant of any kind comes back from being pinched down to two brown leaves" {
+  set_time_limit(120s)
+  var plant = kept(each(Species.all), plain_pot(medium: :bark), :above(0), 150, 999, 20)
+  while plant.foliage.leaves.any(leaf => leaf.scorch < 15) { plant.pass_day() }
+  expect plant.foliage.leaves.size > 2
+  plant.pinch()
+  expect plant.foliage.leaves.size == 2
+  for day in 0..30 {
+    if day % 3 == 0 { plant.water(:above(0), 100) }
+    plant.empty_saucer()
+    plant.pass_day()
+  }
+
+  // A snake plant is so slow to brown that it has filled its pot by now.
+  plant.pinch()
+  expect plant.foliage.leaves.size > 2
+  expect plant.foliage.clues()
+    == [if plant.bed.pot.is_filled_by(plant.ball.lengths.size) { :stunted } else { :content }]
+}
+
+test "pinched leaves drink nothing" {
+  var plant = kept(:pilea, plain_pot(), :above(0), 200, 999, 26)
+  plant.water(:above(0), 200)
+  var pinched = copy plant
+  pinched.pinch()
+  (before, wanted) = (plant.bed.water.drunk, pinched.foliage.thirst(:pilea))
+  plant.pass_day()
+  pinched.pass_day()
+  expect (pinched.bed.water.drunk - before - wanted).abs() < cell_count * ticks_per_day
+  expect plant.bed.water.drunk - pinched.bed.water.drunk > Species.pilea.thirst
 }
