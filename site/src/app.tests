@@ -9,6 +9,7 @@ test "the welcome goes once a plant has been tipped out, and help can be had at 
   tab.click("Tip it out")
   tab.click("How to play")
   expect tab.is_visible("Things to try") and tab.is_visible("Divide it")
+  expect tab.is_visible("Pinch off spoiled leaves")
   tab.click("Back to the plants")
   tab.click("Slide it back in")
   expect tab.count(css(".welcome")) == 0 and not tab.is_visible("Things to try")

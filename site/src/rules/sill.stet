@@ -110,6 +110,12 @@ pub fn Sill.pass_day(edit self) -> List<Text> {
   wilting
 }
 
+pub fn Sill.pinch(edit self, index: Int) {
+  require 0 <= index < @residents.size
+
+  @residents[index].plant.pinch()
+}
+
 pub const fewest_lengths = 60
 
 pub type Refusal = sill_is_full | too_few_leaves | too_few_roots

@@ -70,6 +70,11 @@ pub fn water_plant(spout: Spout, ml: Amount) { tend(resident => resident.plant.w
 pub fn empty_saucer() { tend(resident => resident.plant.empty_saucer()) }
 pub fn set_routine(changed: Routine) { tend(resident => resident.routine = changed) }
 
+pub fn pinch() {
+  @sill.pinch(@chosen)
+  save_at_once()
+}
+
 pub fn put_back(ball: Roots) {
   if not @sill.residents[@chosen].plant.put_back(ball) { panic("the ball was trimmed to fit") }
   save_at_once()

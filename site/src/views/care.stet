@@ -21,8 +21,16 @@ pub view Care() {
         </li>
       }
     </ul>
+    <Pinch count={home.plant.foliage.pinch_count()}/>
   </section>
   <Watering/>
+}
+
+view Pinch(count: Int) {
+  <button id="pinch" disabled={count == 0} on.click={home.pinch()}>
+    <Icon name={icons.leaf}/>
+    if count == 0 { "Nothing to pinch off" } else { "Pinch off {count.with_noun("leaf", "leaves")}" }
+  </button>
 }
 
 fn last_watered() -> Text {

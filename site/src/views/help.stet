@@ -12,6 +12,10 @@ pub view Help(on.close) {
       <dd>
         "They're your only clues. Roots go where there's both damp and air. They stall in dust, rot in mud, and circle when they meet the wall."
       </dd>
+      <dt>"Pinch off spoiled leaves"</dt>
+      <dd>
+        "One press takes the worst of the yellow and brown, for good. A plant always keeps two leaves, and one that's still warning of rot."
+      </dd>
       <dt>"Tip it out"</dt>
       <dd>
         "See what your watering has built. Tease the roots loose, trim them, and move them to a new pot. They'll keep the shape of the old one."

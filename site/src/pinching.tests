@@ -1,0 +1,166 @@
+// Pinching off spoiled leaves, from the panel.
+import test_tabs { BrowserTab, css, wait }
+import ./helpers { click_each, count_pixels, open_page, saved_sill, text_of }
+import ./rules/foliage { Leaf }
+
+with test_tabs
+
+const nothing = "Nothing to pinch off"
+const drooping = "The leaves are drooping."
+const yellowing = "Old leaves are yellowing."
+const scorched = "Some tips are brown and crisp."
+const stunted = "New leaves are small and pale."
+const content = "The leaves are firm and green."
+
+fn clues(tab: BrowserTab) -> List<Text> { tab.texts(css(".clues strong")) }
+
+fn wait_days(tab: BrowserTab, days: Int) {
+  for _ in 0..days {
+    tab.click("Wait a day")
+    wait(250ms)
+  }
+}
+
+fn open_on_day(day: Int, name: Str) -> BrowserTab {
+  tab = open_page()
+  tab.click(name)
+  wait_days(tab, day - 1)
+  expect text_of(tab, ".date strong") == "Day {day}"
+  tab
+}
+
+fn leaves_of(tab: BrowserTab, name: Str) -> List<Leaf> {
+  found = saved_sill(tab).residents.first_where(resident => resident.plant.name == name)
+  found?.plant.foliage.leaves else panic("that plant is on the sill")
+}
+
+test "drooping, or being small and pale, doesn't spoil a leaf" {
+  tab = open_page()
+  for (name, clue) in [("Monty", content), ("Old Penny", stunted), ("Lily", drooping)] {
+    tab.click(name)
+    expect clues(tab) == [clue] and tab.is_disabled(nothing)
+  }
+
+  wait_days(tab, 2)
+  expect text_of(tab, ".date strong") == "Day 3" and tab.is_disabled(nothing)
+}
+
+test "a press takes the two oldest leaves and nothing else, and is saved at once" {
+  set_time_limit(120s)
+  tab = open_on_day(4, "Lily")
+  (before, leaves) = (saved_sill(tab), leaves_of(tab, "Lily"))
+  expect leaves.size == 9 and clues(tab) == [drooping, scorched]
+  stored = tab.stored(:local, "time-to-repot")
+  tab.click("Pinch off 2 leaves")
+  expect tab.stored(:local, "time-to-repot") != stored
+  expect clues(tab) == [drooping] and tab.is_disabled(nothing)
+  tab.reload()
+  expect leaves_of(tab, "Lily") == leaves[2..]
+    and saved_sill(tab).residents[1..] == before.residents[1..]
+  wait_days(tab, 1)
+  expect text_of(tab, ".date strong") == "Day 5" and tab.is_enabled("Pinch off 2 leaves")
+}
+
+// The meters of living root, and the account of the water.
+fn roots_and_water(tab: BrowserTab) -> List<Text> {
+  tab.click("Tip it out")
+  found = tab.texts(css(".figures div:first-child dd, .poured, .ledger b"))
+  tab.click("Slide it back in")
+  found
+}
+
+fn revived_lily() -> BrowserTab {
+  tab = open_on_day(5, "Lily")
+  click_each(tab, ["Repeat this", "A week"])
+  wait(3s)
+  tab
+}
+
+test "a plant that has recovered is content once its old leaves are off" {
+  set_time_limit(120s)
+  tab = revived_lily()
+  before = roots_and_water(tab)
+  expect leaves_of(tab, "Lily").size == 10 and clues(tab) == [scorched]
+  expect tab.count(css("[aria-selected=true] .dot.clue-scorched")) == 1
+  tab.click("Pinch off 4 leaves")
+  expect clues(tab) == [content] and tab.count(css("[aria-selected=true] .dot.clue-content")) == 1
+  expect leaves_of(tab, "Lily").size == 6 and text_of(tab, ".date strong") == "Day 12"
+  expect roots_and_water(tab) == before and before[0] == "7.8 m" and before.size == 6
+}
+
+test "pinched leaves don't count when the plant is divided" {
+  set_time_limit(120s)
+  tab = open_on_day(7, "Lily")
+  click_each(tab, ["Pinch off 6 leaves", "Tip it out", "Divide"])
+  expect text_of(tab, ".fit") == "Too few leaves. Dividing takes 4, and it has 3."
+}
+
+test "only the chosen plant is pinched, and its other clues stay" {
+  set_time_limit(120s)
+  tab = open_on_day(17, "Old Penny")
+  expect leaves_of(tab, "Old Penny").size == 19
+  tab.click("Pinch off 2 leaves")
+  expect leaves_of(tab, "Old Penny").size == 17 and clues(tab) == [drooping, stunted]
+  tab.click("Monty")
+  expect leaves_of(tab, "Lily").size == 9 and tab.is_disabled(nothing)
+}
+
+fn drowned_monty() -> BrowserTab {
+  tab = open_on_day(1, "Monty")
+  tab.click("Above")
+  tab.type("How much to pour", "600")
+  tab.type("How often", "every day")
+  tab.click("Empty the saucer between waterings")
+  wait_days(tab, 12)
+  tab
+}
+
+test "the leaf that warned of rot can be pinched off once the rot has been cut out" {
+  set_time_limit(120s)
+  tab = drowned_monty()
+  click_each(tab, [
+    "Repeat this", "Tip it out", "Tease and trim", "Cut out the rot", "New pot", "Repot",
+  ])
+  wait_days(tab, 2)
+  expect text_of(tab, ".date strong") == "Day 15" and leaves_of(tab, "Monty").size == 8
+  tab.click("Pinch off 1 leaf")
+  expect leaves_of(tab, "Monty").size == 7 and clues(tab) == [content]
+}
+
+test "the leaf that warns of rot stays while there's Rot" {
+  set_time_limit(120s)
+  tab = drowned_monty()
+  expect clues(tab) == [yellowing] and tab.is_disabled(nothing)
+  tab.click("Tip it out")
+  expect tab.texts(css(".findings strong")).has("Rot.")
+}
+
+test "a plant whose leaves are all spoiled keeps the newest two" {
+  set_time_limit(120s)
+  tab = open_on_day(17, "Lily")
+  leaves = leaves_of(tab, "Lily")
+  expect leaves.size == 9 and leaves.all(leaf => leaf.scorch >= 15)
+  tab.click("Pinch off 7 leaves")
+  expect leaves_of(tab, "Lily") == leaves[7..]
+  expect clues(tab) == [drooping, scorched] and tab.is_disabled(nothing)
+}
+
+fn brown_between(tab: BrowserTab, from: (F64, F64), to: (F64, F64)) -> Int {
+  count_pixels(tab, from, to, color => (color.r, color.g, color.b) == (0x8a, 0x5a, 0x30))
+}
+
+// Whether there's a brown tip low on the right, where an old leaf is, and one at the very top.
+fn brown_tips(tab: BrowserTab) -> (Bool, Bool) {
+  (
+    brown_between(tab, (570.0, 388.0), (630.0, 382.0)) > 5,
+    brown_between(tab, (432.0, 130.0), (432.0, 190.0)) > 5,
+  )
+}
+
+test "the picture follows at once" {
+  set_time_limit(120s)
+  tab = revived_lily()
+  expect brown_tips(tab) == (true, true)
+  tab.click("Pinch off 4 leaves")
+  expect brown_tips(tab) == (false, true)
+}
