@@ -164,3 +164,43 @@ test "the picture follows at once" {
   tab.click("Pinch off 4 leaves")
   expect brown_tips(tab) == (false, true)
 }
+
+// A clue goes, so the controls for watering move up to where the button was. Stet's pages drop a
+// second press that lands on one.
+test "a double click or tap changes no routine and pours no water" {
+  set_time_limit(5m)
+  tab = open_on_day(4, "Lily")
+  (width, is_finger) = each((1300, false), (390, true))
+  tab.resize(width, 1000)
+  var once = copy saved_sill(tab).residents[0]
+  once.plant.pinch()
+  button = "Pinch off 2 leaves"
+  box = tab.bounding_box(button)
+  if is_finger {
+    for _ in 0..2 {
+      tab.finger_down(css("main"), box.x + 30.0, box.y + box.height - 4.0)
+      tab.finger_up()
+      wait(200ms)
+    }
+  } else {
+    tab.point_at(button, 30.0, box.height - 4.0)
+    tab.double_click(button)
+  }
+
+  after = saved_sill(tab).residents[0]
+  expect after.routine == once.routine and after.plant == once.plant
+  tab.click("Left rim")
+  expect saved_sill(tab).residents[0].routine.place == :left
+}
+
+test "leaves can be pinched off with the keyboard alone, which keeps its place" {
+  set_time_limit(120s)
+  tab = open_on_day(4, "Lily")
+  tab.focus("Above")
+  tab.press("shift+tab")
+  expect tab.is_focused("Pinch off 2 leaves")
+  tab.press(each("enter", "space"))
+  expect tab.is_disabled(nothing) and tab.is_focused(css(".clues"))
+  tab.press("tab")
+  expect tab.is_focused("Above") and leaves_of(tab, "Lily").size == 7
+}

@@ -14,7 +14,7 @@ pub view Care() {
   </header>
   <section>
     <h3>"What the leaves say"</h3>
-    <ul class="clues">
+    <ul id="clues" class="clues" tabindex="-1">
       for clue in home.plant.foliage.clues() {
         <li class="clue-{clue.name}">
           <strong>{clue.sign}</strong>" {clue.meaning_in(home.plant.bed.pot.girth)}"
@@ -27,7 +27,13 @@ pub view Care() {
 }
 
 view Pinch(count: Int) {
-  <button id="pinch" disabled={count == 0} on.click={home.pinch()}>
+  // A press disables the button, so the focus goes to what the leaves now say.
+  fn press() {
+    home.pinch()
+    Window.focus("clues")
+  }
+
+  <button disabled={count == 0} on.click={press()}>
     <Icon name={icons.leaf}/>
     if count == 0 { "Nothing to pinch off" } else { "Pinch off {count.with_noun("leaf", "leaves")}" }
   </button>
