@@ -1,7 +1,9 @@
 // Pinching off spoiled leaves, from the panel.
+import json
 import test_tabs { BrowserTab, css, wait }
 import ./helpers { click_each, count_pixels, open_page, saved_sill, text_of }
 import ./rules/foliage { Leaf }
+import ./rules/sill { Sill }
 
 with test_tabs
 
@@ -203,4 +205,51 @@ test "leaves can be pinched off with the keyboard alone, which keeps its place" 
   expect tab.is_disabled(nothing) and tab.is_focused(css(".clues"))
   tab.press("tab")
   expect tab.is_focused("Above") and leaves_of(tab, "Lily").size == 7
+}
+
+// Presses Lily's button on Day 4, in a frozen tab that hasn't heard of another's change.
+fn pinch_after(change: fn(edit Sill)) -> BrowserTab {
+  tab = open_on_day(4, "Lily")
+  var theirs = saved_sill(tab)
+  change(edit theirs)
+  tab.store(:local, "time-to-repot", "\{\"sill\":{json.encode(theirs)}}", is_heard: false)
+  tab.click("Pinch off 2 leaves")
+  tab
+}
+
+const changed = "Lily has just changed, so nothing was pinched off."
+
+test "a pinch outlasts another tab's changes, and keeps them" {
+  set_time_limit(120s)
+  tab = pinch_after(theirs => theirs.residents.reverse())
+  expect tab.count(css(".toast")) == 0 and leaves_of(tab, "Lily").size == 7
+  expect saved_sill(tab).residents[2].plant.name == "Lily"
+}
+
+test "a press takes none, and says so, if another tab has changed how many it would take" {
+  set_time_limit(120s)
+  tab = pinch_after(theirs => _ = theirs.pass_day())
+  expect text_of(tab, ".toast").contains(changed) and leaves_of(tab, "Lily").size == 9
+  tab.click("Pinch off 4 leaves")
+  expect leaves_of(tab, "Lily").size == 5
+}
+
+test "a press doesn't pinch the plant that has taken the place of one that was given away" {
+  set_time_limit(120s)
+  tab = pinch_after(theirs => {
+    _ = theirs.residents.remove(0)
+    while theirs.residents[0].plant.foliage.pinch_count() != 2 { _ = theirs.pass_day() }
+  })
+
+  expect text_of(tab, ".toast").contains(changed) and leaves_of(tab, "Old Penny").size == 19
+}
+
+test "another tab follows a pinch" {
+  set_time_limit(120s)
+  tab = open_on_day(4, "Lily")
+  wait(1s)
+  other = open_page()
+  other.click("Pinch off 2 leaves")
+  wait(1s)
+  expect clues(tab) == [drooping] and tab.is_disabled(nothing)
 }

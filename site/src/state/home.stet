@@ -70,7 +70,15 @@ pub fn water_plant(spout: Spout, ml: Amount) { tend(resident => resident.plant.w
 pub fn empty_saucer() { tend(resident => resident.plant.empty_saucer()) }
 pub fn set_routine(changed: Routine) { tend(resident => resident.routine = changed) }
 
-pub fn pinch() {
+// A tab that was frozen may have promised leaves that another has since changed.
+pub fn pinch(promised: Int) {
+  (name, seed) = (copy @plant.name, @plant.seed)
+  catch_up()
+  if @plant.seed != seed or @plant.foliage.pinch_count() != promised {
+    toasts.show("{name} has just changed, so nothing was pinched off.", kind: :warning)
+    return
+  }
+
   @sill.pinch(@chosen)
   save_at_once()
 }

@@ -29,7 +29,7 @@ pub view Care() {
 view Pinch(count: Int) {
   // A press disables the button, so the focus goes to what the leaves now say.
   fn press() {
-    home.pinch()
+    home.pinch(count)
     Window.focus("clues")
   }
 
