@@ -40,7 +40,7 @@ test "drooping, or being small and pale, doesn't spoil a leaf" {
   tab = open_page()
   for (name, clue) in [("Monty", content), ("Old Penny", stunted), ("Lily", drooping)] {
     tab.click(name)
-    expect clues(tab) == [clue] and tab.is_disabled(nothing)
+    expect clues(tab) == [clue] and tab.is_disabled(nothing) and text_of(tab, ".spared") == ""
   }
 
   wait_days(tab, 2)
@@ -133,6 +133,8 @@ test "the leaf that warns of rot stays while there's Rot" {
   set_time_limit(120s)
   tab = drowned_monty()
   expect clues(tab) == [yellowing] and tab.is_disabled(nothing)
+  expect text_of(tab, ".spared")
+    == "The oldest leaf is a warning. It stays until its yellow begins to fade."
   tab.click("Tip it out")
   expect tab.texts(css(".findings strong")).has("Rot.")
 }
@@ -145,6 +147,7 @@ test "a plant whose leaves are all spoiled keeps the newest two" {
   tab.click("Pinch off 7 leaves")
   expect leaves_of(tab, "Lily") == leaves[7..]
   expect clues(tab) == [drooping, scorched] and tab.is_disabled(nothing)
+  expect text_of(tab, ".spared") == "It needs its last two leaves, spoiled or not."
 }
 
 fn brown_between(tab: BrowserTab, from: (F64, F64), to: (F64, F64)) -> Int {

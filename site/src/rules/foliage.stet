@@ -33,7 +33,7 @@ pub data Supply {
   living_roots: Int,
 }
 
-const fewest_leaves = 2
+pub const fewest_leaves = 2
 const drooping_below = 75
 const scorching_below = 40
 
@@ -164,7 +164,7 @@ pub fn Foliage.clues(self) -> List<Clue> {
   if found.is_empty() { [:content] } else { found }
 }
 
-fn Leaf.is_spoiled(self) -> Bool { @is_yellowing() or @is_scorched() }
+pub fn Leaf.is_spoiled(self) -> Bool { @is_yellowing() or @is_scorched() }
 
 // A warning that hasn't begun to fade may be the only sign of rot.
 fn Leaf.warns_of_rot(self) -> Bool { @warning >= plain_yellow }

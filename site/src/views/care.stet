@@ -1,5 +1,6 @@
 // The panel for a plant that's in its pot. It tells only what could be seen from outside.
 import icons { Icon }
+import ../rules/foliage { fewest_leaves }
 import ../rules/sill { Dose, Interval, Place, Routine }
 import ../rules/water
 import ../state/can
@@ -37,6 +38,16 @@ view Pinch(count: Int) {
     <Icon name={icons.leaf}/>
     if count == 0 { "Nothing to pinch off" } else { "Pinch off {count.with_noun("leaf", "leaves")}" }
   </button>
+  leaves = home.plant.foliage.leaves
+  if count == 0 and leaves.any(leaf => leaf.is_spoiled()) {
+    <p class="muted spared">
+      if leaves.size <= fewest_leaves {
+        "It needs its last two leaves, spoiled or not."
+      } else {
+        "The oldest leaf is a warning. It stays until its yellow begins to fade."
+      }
+    </p>
+  }
 }
 
 fn last_watered() -> Text {
