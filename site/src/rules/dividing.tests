@@ -87,6 +87,16 @@ test "a plant can be divided again, and each has the past that it came from" {
   expect plants[3].divisions == [from_penny, Division { day: 3, other: "Tuppence" }]
 }
 
+test "a plant that has been given room says that it has none until its next leaf opens" {
+  var shelf = hand_me_downs.first_sill()
+  expect shelf.divide(1, as_offered(shelf.residents[1].plant))
+  for (leaves, is_stunted) in [(6, true), (7, false)] {
+    _ = shelf.pass_day()
+    seen = shelf.residents[1].plant.foliage
+    expect seen.leaves.size == leaves and seen.clues().has(:stunted) == is_stunted
+  }
+}
+
 test "a save from before plants could be divided opens" {
   shelf = hand_me_downs.first_sill()
   text = json.encode(shelf).replace(`"divisions":[],`, "")
