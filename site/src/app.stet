@@ -2,6 +2,7 @@ import icons { Icon }
 import widgets/dialog
 import widgets/shortcuts { Command }
 import widgets/toasts
+import ./rules/foliage { Foliage }
 import ./rules/grooming
 import ./rules/halves { Halves }
 import ./rules/hand_me_downs
@@ -40,6 +41,9 @@ claim never uses Roots.split except [Halves.new]
 claim never uses Water.split except [Plant.divided]
 claim never uses Plant.divided except [Sill.divide]
 claim never uses Sill.divide except [dividing.pot_both]
+
+// Leaves are pinched off only by the one function that checks the count and saves.
+claim never uses Foliage.pinch except [home.pinch]
 
 // A plant that's given away doesn't come back.
 claim before home.give_away(_) { dialog.confirm returned true }

@@ -55,6 +55,7 @@ pub fn Foliage.pass_day(edit self, kind: Species, supply: Supply) {
   // No plant dies, however it's treated.
   claim @leaves.size >= min(old @leaves.size, fewest_leaves)
   claim if supply.has_rot and @leaves.size > 0 { @leaves[0].shown_yellow() >= plain_yellow }
+  claim if supply.has_rot and @leaves.size > 0 { @leaves[0].warns_of_rot() }
 
   pace = if supply.quenched > @turgor { max(kind.wilts, 60) } else { kind.wilts }
   @turgor = (@turgor * (100 - pace) + supply.quenched * pace).ceil_div(100).clamp(0, 100)
@@ -164,10 +165,15 @@ pub fn Foliage.clues(self) -> List<Clue> {
   if found.is_empty() { [:content] } else { found }
 }
 
-pub fn Leaf.is_spoiled(self) -> Bool { @is_yellowing() or @is_scorched() }
+pub fn Leaf.is_spoiled(self) -> Bool {
+  spec alone = Foliage { leaves: [self] }.clues()
+  claim result == (alone.has(:yellowing) or alone.has(:scorched))
+
+  @is_yellowing() or @is_scorched()
+}
 
 // A warning that hasn't begun to fade may be the only sign of rot.
-fn Leaf.warns_of_rot(self) -> Bool { @warning >= plain_yellow }
+pub fn Leaf.warns_of_rot(self) -> Bool { @warning >= plain_yellow }
 
 fn Leaf.can_be_pinched(self) -> Bool { @is_spoiled() and not @warns_of_rot() }
 
@@ -176,10 +182,39 @@ pub fn Foliage.pinch_count(self) -> Int {
   min(@leaves.count(leaf => leaf.can_be_pinched()), max(@leaves.size - fewest_leaves, 0))
 }
 
-// The oldest go first.
+spec fn may_go(leaf: Leaf) -> Bool { leaf.is_spoiled() and not leaf.warns_of_rot() }
+
+// Just the promised number have gone, and they're the oldest of those that may. None that may go is
+// left, unless it's one of the last two. The rest are as they were, and so are the droop and the
+// bud.
+pub spec fn is_pinched(before: Foliage, after: Foliage) -> Bool {
+  taken = before.pinch_count()
+  after.leaves.size == before.leaves.size - taken
+    and after.leaves.filter(may_go) == before.leaves.filter(may_go)[taken..]
+    and after.leaves.filter(leaf => not may_go(leaf))
+      == before.leaves.filter(leaf => not may_go(leaf))
+    and (after.leaves.size <= 2 or after.leaves.count(may_go) == 0)
+    and (after.turgor, after.bud) == (before.turgor, before.bud)
+}
+
 pub fn Foliage.pinch(edit self) {
+  claim is_pinched(old self, self)
+
+  // No plant dies of it, and no rot is hidden.
+  claim @leaves.size >= min(old @leaves.size, 2)
+  claim if (old @leaves).first() is some(oldest) and oldest.warns_of_rot() {
+    @leaves.first() == some(oldest) and @clues().has(:yellowing) and not @clues().has(:content)
+  }
+
   var kept = List<Leaf>(), to_take = @pinch_count()
-  for leaf in @leaves {
+  spec promised = to_take
+  for at, leaf in @leaves {
+    invariant to_take == max(promised - @leaves[..at].count(may_go), 0)
+    invariant kept.size == at - (promised - to_take)
+    invariant kept.filter(may_go) == @leaves[..at].filter(may_go)[promised - to_take..]
+    invariant kept.filter(it => not may_go(it)) == @leaves[..at].filter(it => not may_go(it))
+    invariant if at > 0 and @leaves[0].warns_of_rot() { kept.first() == @leaves.first() }
+
     if to_take > 0 and leaf.can_be_pinched() { to_take -= 1 } else { kept.push(leaf) }
   }
 

@@ -111,7 +111,16 @@ pub fn Plant.empty_saucer(edit self) {
   @bed.empty_saucer()
 }
 
-pub fn Plant.pinch(edit self) { @foliage.pinch() }
+pub spec fn differs_only_in_leaves(before: Plant, after: Plant) -> Bool {
+  identical(after, Plant { ..before, foliage: after.foliage })
+}
+
+pub fn Plant.pinch(edit self) {
+  claim foliage.is_pinched(old @foliage, @foliage)
+  claim differs_only_in_leaves(old self, self)
+
+  @foliage.pinch()
+}
 
 // Puts the roots in a pot of fresh mix, unless they don't fit. No root is moved, which is how the
 // ball keeps the shape of every pot that it has been in.
@@ -237,6 +246,11 @@ pub fn Plant.pass_day(edit self) {
   claim every Foliage.pass_day(supply: told) returned _ { told.has_rot == is_judged_rot(self) }
   claim if is_judged_rot(self) and old @foliage.leaves.size > 0 {
     @foliage.clues().has(:yellowing) and not @foliage.clues().has(:content)
+  }
+
+  // That's the leaf which a pinch spares.
+  claim if is_judged_rot(self) and old @foliage.leaves.size > 0 {
+    @foliage.leaves[0].warns_of_rot()
   }
 
   claim @ball.lengths.size <= max(old @ball.lengths.size, @bed.pot.girth.room)

@@ -112,6 +112,14 @@ pub fn Sill.pass_day(edit self) -> List<Text> {
 
 pub fn Sill.pinch(edit self, index: Int) {
   require 0 <= index < @residents.size
+  spec before = (old @residents)[index]
+  claim foliage.is_pinched(before.plant.foliage, @residents[index].plant.foliage)
+
+  // No time passes, and no root, water, routine or other plant changes.
+  claim @day == old @day and @residents.size == old @residents.size
+  claim @residents[index].routine == before.routine
+  claim plant.differs_only_in_leaves(before.plant, @residents[index].plant)
+  claim every at, other in old @residents { at == index or identical(@residents[at], other) }
 
   @residents[index].plant.pinch()
 }

@@ -36,9 +36,15 @@ view Pinch(count: Int) {
 
   <button disabled={count == 0} on.click={press()}>
     <Icon name={icons.leaf}/>
-    if count == 0 { "Nothing to pinch off" } else { "Pinch off {count.with_noun("leaf", "leaves")}" }
+    if count == 0 {
+      "Nothing to pinch off"
+    } else {
+      "Pinch off {count.with_noun("leaf", "leaves")}"
+    }
   </button>
+
   leaves = home.plant.foliage.leaves
+
   if count == 0 and leaves.any(leaf => leaf.is_spoiled()) {
     <p class="muted spared">
       if leaves.size <= fewest_leaves {
