@@ -44,7 +44,7 @@ If none applies, nothing is said about its shape. Roots that have been teased do
 
 A leaf is spoiled if it would give, by itself, the clue that old leaves are yellowing or that tips are brown. One press takes the chosen plant's spoiled leaves, oldest first, and the button says how many that will be. No time passes, and nothing else about the sill changes.
 
-Two rules outrank that, so some spoiled leaves stay, and the button doesn't count them:
+Two rules outrank that, so some spoiled leaves stay, and the button doesn't count them. When only those are left, the panel says why.
 
 - **No plant dies,** so a plant keeps two leaves, however spoiled they are. One with none would never drink or bud again.
 - **The leaves never hide rot,** so the leaf that warns of it stays until its yellow has begun to fade. That's after the first day that ends with no Rot, and with air at the roots. It goes by the leaf and not by the roots, so that the button gives away nothing that's in the pot.
@@ -80,15 +80,17 @@ In a large pot, small and pale leaves say that it's time to divide or trim, and 
 | Only roots without air rot, and only rotten ones fall away. | A length rots only if its place has gone without air for days, or its parent is dead. It falls away just when it, or one that it hangs from, has been rotten for too long, so a day never takes a root that was alive that morning. Roots never grow past the pot's room. | Counting the days without air, that roots then do rot, and the limits of 4 days and 45. |
 | Dividing loses nothing and doubles nothing. | Each length goes, unchanged, to exactly one half, with its main root, and a main root goes by the count of its lengths. Each leaf goes, unchanged, to exactly one plant, and the new one gets the number given above. The two plants' poured, drunk and evaporated water add up to the old plant's, and each is within a milliliter of its share. What's held and drained is split in the same way before the two are repotted. | That right of the stem is as the picture shows it, that each plant gets older and newer leaves, the panel's figures, and that the halves which are potted came from that plant's ball. |
 | A division happens whole or not at all. | It's refused just when the sill is full, there are too few leaves or roots, or a half doesn't fit, and then the sill is unchanged. Otherwise each half is in its own pot, side by side, with the old plant's age, pots, routine, last watering and droop, and a record of the day and the other's name. No other plant changes. Trimming a half touches neither the other half nor the shares. | Calling it off, what other tabs do to it, that it's saved at once, and that both plants then grow. |
+| A pinch takes as many leaves as the button said, and only spoiled ones. | It takes just the number that's worked out for the button. Each would give the yellowing or the brown clue by itself, and they're the oldest of those that may go. No spoiled leaf is left, apart from a warning of rot or the last two. The other leaves, the droop and the next bud are unchanged. | That the button shows that number, how yellow or brown a clue takes, and that the picture, the clues and the dot follow. That pinched leaves drink nothing, and aren't counted in a division. |
+| Pinching changes no root, no water, no routine and no other plant. | Nothing on the sill changes but that plant's leaves, and no time passes. | That it's the chosen plant, that it's saved at once, what other tabs do to it, and that a double click works no other control. |
 | Water seeps and lingers according to the mix. | | How each medium, finish and way of watering behaves. |
 | Leaves are the only clues until the plant is tipped out. | | That two sills which differ only in their roots and damp have the same words and colors, and which treatment gives which clue. |
-| The leaves never hide rot. | At the end of any day on which the verdict would have Rot, a plant that has leaves gives the yellowing clue and isn't called content. The leaves are told of rot on just those days, and the oldest is then fully yellow. | That the picture shows that leaf plainly, how the yellow fades, and that the warning costs no leaf and no growth. |
-| No plant dies, or is lost by accident. | A passing day never takes a plant below two leaves. "Give it away" acts only after a question has been answered yes. | That one with no roots makes more, and that the plant which goes is the one that was named. |
+| The leaves never hide rot. | At the end of any day on which the verdict would have Rot, a plant that has leaves gives the yellowing clue and isn't called content. The leaves are told of rot on just those days, and the oldest is then fully yellow. A pinch never takes that leaf, or the clue that it gives. | That the picture shows that leaf plainly, how the yellow fades, and that the warning costs no leaf and no growth. |
+| No plant dies, or is lost by accident. | Neither a passing day nor a pinch takes a plant below two leaves. "Give it away" acts only after a question has been answered yes. | That one with no roots makes more, that one pinched down to two leaves recovers, and that the plant which goes is the one that was named. |
 | No cutting, trim or repotting is lost without a word. | A cutting is put on the sill only if there's room for it. Every save of the sill goes through one function. | That a tab catches up with the others before it saves, that a failed save is tried again, and that the player is asked or told before work on the bench is dropped. |
 | No save is thrown away without a yes. | An old save is removed only after a question has been answered yes, and only from a key that has just been found to hold that very text, which can't be read. | That the text is the one that was asked about, that Stet's storage keeps an unreadable save aside before replacing it, when the offer is made, and that the sill is then saved at once. |
 | A double click on a dialog's button does just what one click does. | | Every button that closes a dialog, with a mouse and a finger, and that a separate press works at once. |
 
-The proofs are about calls that finish, and don't rule out a panic. They stop at the rules, apart from the claims at the top of site/src/app.stet, which cover every handler: water is poured only by a watering, a root is grown, bent, cut or rotted only by a passing day, a tease or a trim, a potted plant takes a ball, or is divided, only from the bench, and an old save is removed only after a yes. That it's the right ball, or the right save, is only tested. A save is checked at run time, as it's loaded, and is refused if its water doesn't add up, a root floats free, or a root is outside its pot.
+The proofs are about calls that finish, and don't rule out a panic. They stop at the rules, apart from the claims at the top of site/src/app.stet, which cover every handler: water is poured only by a watering, a root is grown, bent, cut or rotted only by a passing day, a tease or a trim, a potted plant takes a ball, or is divided, only from the bench, leaves are pinched off only by the button's function, and an old save is removed only after a yes. That it's the right ball, or the right save, is only tested. A save is checked at run time, as it's loaded, and is refused if its water doesn't add up, a root floats free, or a root is outside its pot.
 
 The rules are in site/src/rules, which has no vars or views. site/src/paint draws, site/src/state has the vars, and site/src/views has the markup.
 
@@ -104,6 +106,8 @@ The rules are in site/src/rules, which has no vars or views. site/src/paint draw
 - On any day that ends with Rot, the oldest leaf is yellow, and is drawn in front of the others. That's only a warning. Lack of air costs leaves, and stops new ones, only while more than a tenth of the roots are without air or rotted in the last week. Once there's no Rot and the roots have air, the yellow fades, and the clue goes after nine days, or longer if the leaves were harmed.
 - Apart from pinching, leaves change only as days pass. After work on the bench, a division included, or on opening an older save, they give warning of any rot with the next day.
 - A plant that has been given room goes on saying "Time to repot" until its next leaf opens. That takes a day or two, or longer while it droops or its roots lack air. After a division on Day 1, it takes Old Penny two days.
+- The leaf that warns of rot can't be pinched off on the day that the rot is cut out, since the leaves don't know yet. And a plant whose leaves haven't yet caught up with its rot has no such leaf to keep.
+- If another tab has changed how many leaves a press would take, and this one hadn't heard, the press takes none and you're told.
 - The limit of 60 living lengths is on dividing. A half may be trimmed below it to fit a pot, as any ball may.
 - While the halves wait for pots, turning them moves no root from one to the other, and Undo takes back only their trims. Calling it off brings back the earlier turn and the earlier steps to undo.
 - The new plant's poured water is rounded to a whole milliliter, so that the two totals add up as they're shown. What has evaporated takes up the difference.
