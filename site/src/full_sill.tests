@@ -61,3 +61,17 @@ test "the largest ball can be divided into the last place on the sill" with test
   sizes = saved_sill(tab).residents.map(resident => resident.plant.ball.lengths.size)
   expect sizes.size == 5 and sizes[1] + sizes[2] == 8000
 }
+
+test "a plant on a full sill, with every leaf spoiled, can be pinched" with test_tabs {
+  set_time_limit(5m)
+  var full = full_sill()
+  edit dry = full.residents[1]
+  dry.routine.is_on = false
+  while dry.plant.foliage.leaves.any(leaf => leaf.scorch < 15) { dry.pass_day() }
+  expect dry.plant.foliage.leaves.size == 21
+
+  tab = open_page()
+  tab.store(:local, "time-to-repot", "\{\"sill\":{json.encode(full)}}")
+  tab.click("Pinch off 19 leaves")
+  expect saved_sill(tab).residents[1].plant.foliage.leaves.size == 2
+}
