@@ -65,32 +65,38 @@ In a large pot, small and pale leaves say that it's time to divide or trim, and 
 
 ## The rules, and how they're checked
 
+A root is a chain of short pieces, called lengths. Each hangs from the stem or from another length, which is its parent.
+
+The proofs are about the game's rules, and not about the page. So for every row below, it's only tested that the words, figures and picture show what the rules worked out, that a control acts on the plant or roots that you meant, and that the result is saved and reaches other tabs. Nor do the proofs rule out a crash or a hang.
+
 | Rule | Proved | Only tested |
 |-|-|-|
-| All water poured is held, drained, drunk or evaporated. | The four add up to what was poured, to the microliter, whatever is done. A watering adds exactly its dose to that total, and neither a passing day nor a new pot adds anything. The rounded figures add up too, and each is within a milliliter. | That the page shows each figure under its own name. |
+| All water poured is held, drained, drunk or evaporated. | The four add up to what was poured, to the microliter, whatever is done. A watering adds exactly its dose, and neither time nor a new pot adds any. The rounded figures add up too, and each is within a milliliter. | |
 | Water is booked under the right name. | What the roots take counts as drunk, what dries off as evaporated, and what overflows or is emptied from the saucer as drained. Seeping loses none, and a watering drains only from a full saucer. Repotting drains just the old saucer and what the new mix can't catch. | How much the plant drinks and how much dries off, and from where. |
-| A routine pours just its dose, on just its days. | Each day, each plant gets one dose if its routine is on and a whole interval has passed since its last watering, and otherwise none. The dose goes to the routine's spout. The saucer is emptied just when that's asked for and the last watering was a day or more ago, and never after that day's dose. | Where each spout wets the mix, and that the controls set the routine. |
-| Every living root stays connected to the stem. | Every length has its parent, and a living one reaches the stem through living root alone. | That the roots are drawn where they are, and that a replay shows each from the day that it grew, and sound until it rotted. |
-| Cutting a root removes everything beyond it. | A trim removes exactly the cut lengths and those beyond them, and moves no other. Cutting only rotten lengths takes no living one. | Which roots the pointer has crossed, and which "Slice off the bottom" picks. |
-| Teasing only rearranges. | Neither a tease nor "Loosen all round" loses, adds or kills a root, or joins one to another parent. A tease moves only what's held and what's beyond it, and loosening leaves no root circling. | Which roots the pointer holds, that woody ones give less, and that no amount of teasing changes a length by as much as a hundredth of a millimeter. |
-| A trim takes the share of the roots that you're told it will. | The cost that's worked out for a trim is the share of all the lengths, living or rotten, that it removes, rounded up to a whole percent. | That "New pot" and the question before sliding back show that figure, and that the ball can't change while you're being asked. |
-| The verdict says only what's so. | Each verdict is given just when the limits above say so, from true counts of the ball's lengths. In particular, a ball is never called well spread while a third of its pot's depth has less than a tenth of its living roots, and its shape isn't judged while less than a tenth grew in the present pot. | The verdicts' words and order, the four figures above them, and that the page judges the ball on the bench against the pot it came out of. |
-| Each tip chooses its direction from the moisture, air and obstacles beside it. | Each new length ends where the most appealing open way does, of those felt from its start, and a living tip that's given a way takes it. Each way is judged by that day's damp, air and roots ahead of it. It's open just if it ends inside the pot and outside every stone or chip, and no new length ever ends in one. More damp, more air or fewer roots never make a way less appealing, and neither damp nor air is ignored. | Which ways are felt, which tips get a turn, where the stones are, and how damp and air are worked out from the water. That damp and air outweigh a tip's habits, and that it circles at a wall. |
-| The root ball remembers every pot. | A passing day moves no root, and marks each new one with that day and the present pot. No growth, rot, trim or tease changes a length's parent, day or pot. A potted plant's roots all end inside its pot. Repotting succeeds just when the ball fits, moves no root, and records the pot that was left, and nothing else changes that list. Dividing is a repotting of each half. | Where each shape's wall is, and that a save keeps all of this. That the ball which goes back in a pot is that plant's own, and that no time passes while it's out: those two are checked after every event of every page test. |
-| Only roots without air rot, and only rotten ones fall away. | A length rots only if its place has gone without air for days, or its parent is dead. It falls away just when it, or one that it hangs from, has been rotten for too long, so a day never takes a root that was alive that morning. Roots never grow past the pot's room. | Counting the days without air, that roots then do rot, and the limits of 4 days and 45. |
-| Dividing loses nothing and doubles nothing. | Each length goes, unchanged, to exactly one half, with its main root, and a main root goes by the count of its lengths. Each leaf goes, unchanged, to exactly one plant, and the new one gets the number given above. The two plants' poured, drunk and evaporated water add up to the old plant's, and each is within a milliliter of its share. What's held and drained is split in the same way before the two are repotted. | That right of the stem is as the picture shows it, that each plant gets older and newer leaves, the panel's figures, and that the halves which are potted came from that plant's ball. |
-| A division happens whole or not at all. | It's refused just when the sill is full, there are too few leaves or roots, or a half doesn't fit, and then the sill is unchanged. Otherwise each half is in its own pot, side by side, with the old plant's age, pots, routine, last watering and droop, and a record of the day and the other's name. No other plant changes. Trimming a half touches neither the other half nor the shares. | Calling it off, what other tabs do to it, that it's saved at once, and that both plants then grow. |
-| A pinch takes as many leaves as the button said, and only spoiled ones. | It takes just the number that's worked out for the button. Each would give the yellowing or the brown clue by itself, and they're the oldest of those that may go. No spoiled leaf is left, apart from a warning of rot or the last two. The other leaves, the droop and the next bud are unchanged. | That the button shows that number, how yellow or brown a clue takes, and that the picture, the clues and the dot follow. That pinched leaves drink nothing, and aren't counted in a division. |
-| Pinching changes no root, no water, no routine and no other plant. | Nothing on the sill changes but that plant's leaves, and no time passes. | That it's the chosen plant, that it's saved at once, what other tabs do to it, and that a double click works no other control. |
+| A routine pours just its dose, on just its days. | Each day, a plant gets one dose, in the chosen place, if its routine is on and a whole interval has passed since its last watering. Otherwise it gets none. If the routine is to empty the saucer, it does so from the day after a watering, and before that day's dose. Otherwise it leaves the saucer alone. | Which part of the mix each way of pouring wets. |
+| Every living root stays connected to the stem. | Every length has its parent, and a living one reaches the stem through living root alone. | |
+| Cutting a root removes everything beyond it. | A trim removes exactly the cut lengths and those beyond them, and moves no other. Cutting only rotten lengths takes no living one. | Which roots "Slice off the bottom" picks. |
+| Teasing only rearranges. | Neither a tease nor "Loosen all round" loses, adds or kills a root, or joins one to another parent. A tease moves only what's held and what's beyond it. After loosening, no root counts as circling. | Where the roots move to, that woody ones give less, and that no amount of teasing stretches or shrinks a length by as much as a hundredth of a millimeter. |
+| A trim takes the share of the roots that you're told it will. | The cost that's worked out for a trim is the share of all the lengths, living or rotten, that it removes, rounded up to a whole percent. | That the ball can't change while you're being asked. |
+| The verdict says only what's so. | Each verdict is given just when the limits above say so, from true counts of the ball's lengths. In particular, a ball is never called well spread while a third of its pot's depth has less than a tenth of its living roots, and its shape isn't judged while less than a tenth grew in the present pot. | The order of the verdicts, and the four figures above them. |
+| Each tip chooses its direction from the moisture, air and obstacles beside it. | A growing tip feels a few ways ahead, and takes the most appealing one that's open. A way is open just if it ends inside the pot and outside every stone or chip. Its appeal goes by that day's damp, air and roots ahead. More damp, more air or fewer roots never make a way less appealing, and neither damp nor air is ignored. | Which ways are felt, which tips get a turn, where the stones are, and how damp and air are worked out from the water. That damp and air outweigh a tip's habits, and that it circles at a wall. |
+| The root ball remembers every pot. | A passing day moves no root, and marks each new one with that day and the present pot. No growth, rot, trim or tease changes those marks, or a length's parent. A potted plant's roots all end inside its pot. Repotting succeeds just when the ball fits, and moves no root. It adds the old pot to the plant's list of pots, which nothing else changes. Dividing is a repotting of each half. | Where each shape's wall is, and that no time passes while a plant is out of its pot. |
+| Only roots without air rot, and only rotten ones fall away. | A length rots only if its place has gone without air for days, or its parent is dead. It falls away just when it, or one that it hangs from, has been rotten for too long, so a day never takes a root that was alive that morning. Roots never grow past the pot's room. | Counting the days without air, and that roots then do rot. That rot takes 4 days to start, and 45 to fall away. |
+| Dividing loses nothing and doubles nothing. | Each length goes, unchanged, to exactly one half, with its main root, and each main root goes to the side that's given above. Each leaf goes, unchanged, to exactly one plant, and the new one gets the number given above. The two plants' poured, drunk and evaporated water add up to the old plant's, and each is within a milliliter of its share. What's held and drained is split in the same way before the two are repotted. | That each plant gets both older and newer leaves. |
+| A division happens whole or not at all. | It's refused just when the sill is full, there are too few leaves or roots, or a half doesn't fit, and then the sill is unchanged. Otherwise each half is in its own pot, side by side, with the old plant's age, pots, routine, last watering and droop, and a record of the day and the other's name. No other plant changes. Trimming a half touches neither the other half nor the shares. | Calling it off, and that both plants then grow. |
+| A pinch takes as many leaves as the button said, and only spoiled ones. | It takes just the number that's worked out for the button, oldest first, and each is spoiled. No spoiled leaf is left, unless it warns of rot or is one of the last two. The other leaves, the droop and the next bud are unchanged. | How yellow or brown a leaf has to be, and when one stops counting as a warning of rot. That pinched leaves drink nothing, and aren't counted in a division. |
+| Pinching changes no root, no water, no routine and no other plant. | The pinch itself changes nothing on the sill but that plant's leaves, and no time passes. | That a double click on the button works no other control, when the pinch clears one clue. When it clears two, a double click can change the routine's dose (REVIEWS.md, bug 1). |
 | Water seeps and lingers according to the mix. | | How each medium, finish and way of watering behaves. |
 | Leaves are the only clues until the plant is tipped out. | | That two sills which differ only in their roots and damp have the same words and colors, and which treatment gives which clue. |
-| The leaves never hide rot. | At the end of any day on which the verdict would have Rot, a plant that has leaves gives the yellowing clue and isn't called content. The leaves are told of rot on just those days, and the oldest is then fully yellow. A pinch never takes that leaf, or the clue that it gives. | That the picture shows that leaf plainly, how the yellow fades, and that the warning costs no leaf and no growth. |
-| No plant dies, or is lost by accident. | Neither a passing day nor a pinch takes a plant below two leaves. "Give it away" acts only after a question has been answered yes. | That one with no roots makes more, that one pinched down to two leaves recovers, and that the plant which goes is the one that was named. |
-| No cutting, trim or repotting is lost without a word. | A cutting is put on the sill only if there's room for it. Every save of the sill goes through one function. | That a tab catches up with the others before it saves, that a failed save is tried again, and that the player is asked or told before work on the bench is dropped. |
-| No save is thrown away without a yes. | An old save is removed only after a question has been answered yes, and only from a key that has just been found to hold that very text, which can't be read. | That the text is the one that was asked about, that Stet's storage keeps an unreadable save aside before replacing it, when the offer is made, and that the sill is then saved at once. |
+| The leaves never hide rot. | If a day ends with Rot, the oldest leaf is fully yellow, the plant gives the yellowing clue, and it isn't called firm and green. A pinch never takes that leaf, or its clue. This doesn't cover the time between work on the bench and the end of the next day: a plant that has just been divided can have Rot and be pinched until it's "firm and green". | That a sound plant gets no such warning, how the yellow fades, and that the warning costs no leaf and no growth. |
+| No plant dies, or is lost by accident. | Neither a passing day nor a pinch takes a plant below two leaves. "Give it away" acts only after a question has been answered yes. | That one with no roots makes more, and that one pinched down to two leaves recovers. |
+| No cutting, trim or repotting is lost without a word. | Only that a cutting is never put on a full sill, and that every save of the sill goes through one function. | The rule itself: that a tab catches up with the others before it saves, that a failed save is tried again, and that you're asked or told before work on the bench is dropped. A repotting can still be lost if another tab saves at nearly the same moment (REVIEWS.md, bug 2). |
+| No save is thrown away without a yes. | The page removes an old save only after a question has been answered yes, and only if it has just looked at that save and can't read it. | That it's the save that you were asked about, that an unreadable save is kept aside before it's replaced, and when the offer is made. |
 | A double click on a dialog's button does just what one click does. | | Every button that closes a dialog, with a mouse and a finger, and that a separate press works at once. |
 
-The proofs are about calls that finish, and don't rule out a panic. They stop at the rules, apart from the claims at the top of site/src/app.stet, which cover every handler: water is poured only by a watering, a root is grown, bent, cut or rotted only by a passing day, a tease or a trim, a potted plant takes a ball, or is divided, only from the bench, leaves are pinched off only by the button's function, and an old save is removed only after a yes. That it's the right ball, or the right save, is only tested. A save is checked at run time, as it's loaded, and is refused if its water doesn't add up, a root floats free, or a root is outside its pot.
+A few things are proved for every control on the page, at the top of site/src/app.stet. Water is poured only by a watering. A root is grown, bent, cut or rotted only by a passing day, a tease or a trim. A plant is repotted or divided only from the bench, and leaves are pinched off only by the button's function.
+
+A save is checked each time that it's loaded, and is refused if its water doesn't add up, a root floats free, or a root is outside its pot.
 
 The rules are in site/src/rules, which has no vars or views. site/src/paint draws, site/src/state has the vars, and site/src/views has the markup.
 
