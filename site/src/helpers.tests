@@ -4,9 +4,16 @@ import ./rules/roots { Roots }
 import ./rules/sill { Sill }
 
 // The canvas is then 900 pixels wide and 800 high. Few frames are painted, to keep tests quick.
-pub fn open_page() -> BrowserTab {
+pub fn open_page() -> BrowserTab { open_at_size(open_blank_tab(), 1300, 800) }
+
+pub fn open_touch_screen(width: Int, height: Int) -> BrowserTab {
   tab = open_blank_tab()
-  tab.resize(1300, 800)
+  tab.add_touch_screen()
+  open_at_size(tab, width, height)
+}
+
+fn open_at_size(tab: BrowserTab, width: Int, height: Int) -> BrowserTab {
+  tab.resize(width, height)
   tab.set_reduced_motion(true)
   tab.set_frame_rate(5)
   tab.visit("/")
@@ -18,6 +25,13 @@ pub fn text_of(tab: BrowserTab, selector: Str) -> Text { tab.texts(css(selector)
 
 pub fn click_each(tab: BrowserTab, labels: [Str]) {
   for label in labels { tab.click(label) }
+}
+
+pub fn wait_days(tab: BrowserTab, days: Int) {
+  for _ in 0..days {
+    tab.click("Wait a day")
+    wait(250ms)
+  }
 }
 
 // How many of 40 pixels along a line of the next frame have a color that's being looked for.

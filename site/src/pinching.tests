@@ -1,7 +1,7 @@
 // Pinching off spoiled leaves, from the panel.
 import json
 import test_tabs { BrowserTab, css, wait }
-import ./helpers { click_each, count_pixels, open_page, saved_sill, text_of }
+import ./helpers { click_each, count_pixels, open_page, saved_sill, text_of, wait_days }
 import ./rules/foliage { Leaf }
 import ./rules/sill { Sill }
 
@@ -15,13 +15,6 @@ const stunted = "New leaves are small and pale."
 const content = "The leaves are firm and green."
 
 fn clues(tab: BrowserTab) -> List<Text> { tab.texts(css(".clues strong")) }
-
-fn wait_days(tab: BrowserTab, days: Int) {
-  for _ in 0..days {
-    tab.click("Wait a day")
-    wait(250ms)
-  }
-}
 
 fn open_on_day(day: Int, name: Str) -> BrowserTab {
   tab = open_page()
