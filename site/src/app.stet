@@ -82,7 +82,7 @@ view Page() {
   <main
     class="app"
     class.on-bench={bench.is_out}
-    on.mount={second_click.drop_after_dialogs()}
+    on.mount={second_click.drop_strays()}
     on.keydown={if @listener.press(event, @commands) is some(shortcut) { run(shortcut) }}
   >
     <div class="stage">

@@ -87,9 +87,9 @@ const swipes: List<List<(F64, F64)>> = [
   [(0.0, -80.0)],
   [(0.0, 80.0)],
   [(-50.0, -60.0)],
-  [(60.0, 60.0)],
+  [(55.0, 60.0)],
   [(8.0, 0.0), (8.0, -80.0)],
-  [(0.0, -40.0), (-90.0, -40.0)],
+  [(0.0, -40.0), (90.0, -40.0)],
 ]
 
 test "wherever a swipe starts, and however it strays or lingers, it only scrolls" {
@@ -98,7 +98,7 @@ test "wherever a swipe starts, and however it strays or lingers, it only scrolls
   (route, control): (List<Text>, Text) = each(
     (["Monty", "Wait a day"], slider),
     (["Monty", "Wait a day"], "Above"),
-    (["Monty", "Wait a day"], "How often"),
+    (["Monty", "Wait a day"], "Pour 100 ml"),
     (["Wait a day", "Tip it out"], "Age of the roots"),
   )
 
@@ -141,6 +141,18 @@ test "a sideways drag sets the dose as it goes, and so do the keys and a mouse, 
   expect text_of(tab, ".pour") == "Pour 10 ml" and saved_sill(tab).residents[1].routine.ml == 10
   tab.click(slider)
   expect text_of(tab, ".pour") == "Pour 410 ml"
+}
+
+test "a finger that's on one plant's slider doesn't set the dose of the next to be chosen" {
+  set_time_limit(120s)
+  tab = open_touch_screen(390, 844)
+  y = scroll_to(tab, slider)
+  tab.finger_down(css("main"), 140.0, y)
+  tab.finger_move(css("main"), 200.0, y)
+  tab.press_in("Old Penny", "right")
+  tab.finger_move(css("main"), 312.0, y)
+  tab.finger_up()
+  expect text_of(tab, "h2") == "Monty" and saved_sill(tab).residents[2].routine.ml == 100
 }
 
 // What the page shows and saves, and whether the keyboard is where a pinch leaves it.

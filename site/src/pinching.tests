@@ -163,8 +163,7 @@ test "the picture follows at once" {
   expect brown_tips(tab) == (false, true)
 }
 
-// A clue goes, so the controls for watering move up to where the button was. Stet's pages drop a
-// second press that lands on one.
+// A clue goes, so the controls for watering move up to where the button was.
 test "a double click or tap changes no routine and pours no water" {
   set_time_limit(5m)
   tab = open_on_day(4, "Lily")

@@ -1,5 +1,6 @@
-// The second half of a double click or tap that closed a dialog would land on whatever was behind
-// it. These listeners hear it before anything on the page does, and drop it.
+// A click that closes a dialog, or that's on a button of the class "moves-controls", can leave any
+// control under the pointer. These listeners hear the second half of a double click or tap before
+// anything on the page does, and drop it.
 import browser
 import ../paint/camera { Flat }
 
@@ -8,13 +9,13 @@ import ../paint/camera { Flat }
 const double_tap_time = 500ms
 const double_tap_pixels = 40.0
 
-// Where the last click was, if it was in a dialog and no separate press has begun since.
-var dialog_click: Flat? = none
+// Where the last click was, if it was one of those and no separate press has begun since.
+var first_click: Flat? = none
 
 var is_mouse = true
 var is_dropping = false
 
-pub fn drop_after_dialogs() {
+pub fn drop_strays() {
   window.on_pointerdown(event => hear_pointer(event), capture: true)
   window.on_mousedown(event => hear_button(event), capture: true)
   window.on_click(event => hear_click(event), capture: true)
@@ -33,7 +34,7 @@ fn hear_pointer(event: browser.PointerEvent) {
   @is_mouse = event.pointer_type == "mouse"
   @is_dropping = false
   if @is_mouse { return }
-  first = @dialog_click.take() else return
+  first = @first_click.take() else return
   @is_dropping = not is_in_dialog(event)
     and allow_for_second_tap.running
     and (place_of(event) - first).length() <= double_tap_pixels
@@ -42,8 +43,8 @@ fn hear_pointer(event: browser.PointerEvent) {
 
 fn hear_button(event: MouseEvent) {
   if @is_mouse {
-    if event.detail <= 1 { @dialog_click = none }
-    @is_dropping = @dialog_click is not none and not is_in_dialog(event)
+    if event.detail <= 1 { @first_click = none }
+    @is_dropping = @first_click is not none and not is_in_dialog(event)
   }
 
   if @is_dropping { drop(event) }
@@ -54,8 +55,8 @@ fn hear_click(event: MouseEvent) {
   if event.detail == 0 { return }
   if @is_dropping { drop(event) }
   @is_dropping = false
-  if is_in_dialog(event) {
-    @dialog_click = place_of(event)
+  if event.target_element?.closest("dialog, .moves-controls") is not none {
+    @first_click = place_of(event)
     if not @is_mouse { allow_for_second_tap() }
   }
 }

@@ -5,6 +5,7 @@ import ../rules/sill { Dose, Interval, Place, Routine }
 import ../rules/water
 import ../state/can
 import ../state/home
+import ./slider { Slider }
 
 pub view Care() {
   <header>
@@ -34,7 +35,7 @@ view Pinch(count: Int) {
     Window.focus("clues")
   }
 
-  <button disabled={count == 0} on.click={press()}>
+  <button class="moves-controls" disabled={count == 0} on.click={press()}>
     <Icon name={icons.leaf}/>
     if count == 0 {
       "Nothing to pinch off"
@@ -80,14 +81,14 @@ view Watering() {
         </button>
       }
     </div>
-    <input
-      type="range"
+    <Slider
+      key={home.plant.seed}
       aria-label="How much to pour"
       min="10"
       max="800"
       step="10"
-      value={Int(@routine.ml)}
-      on.input={if Dose.of(value) is some(ml) { home.set_routine(Routine { ..@routine, ml }) }}
+      level={@routine.ml}
+      on.set={if Dose.of(value) is some(ml) { home.set_routine(Routine { ..@routine, ml }) }}
     />
     <div class="pair">
       <button class="pour" on.click={can.pour_dose()}>

@@ -5,6 +5,7 @@ import ../rules/survey
 import ../rules/water { Account }
 import ../state/bench { Lens }
 import ../state/home
+import ./slider { Slider }
 
 pub view Reading() {
   <Figures/>
@@ -54,13 +55,12 @@ view History() {
     }
     <div class="replay">
       <button on.click={bench.replay()}><Icon name={icons.play}/>"Replay"</button>
-      <input
-        type="range"
+      <Slider
         aria-label="Age of the roots"
         min="0"
         max={@plant.age}
-        value={bench.age_shown}
-        on.input={bench.rewind_to(value)}
+        level={bench.age_shown}
+        on.set={bench.rewind_to(value)}
       />
     </div>
   </section>
