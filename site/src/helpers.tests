@@ -67,6 +67,17 @@ fn saved_in(tab: BrowserTab) -> Saved {
 
 pub fn saved_sill(tab: BrowserTab) -> Sill { saved_in(tab).sill }
 
+// What a new player's window saves after these presses, if it has heard from no other.
+pub fn saved_elsewhere(labels: [Str]) -> Text {
+  other = open_at_size(open_blank_tab(browser: "elsewhere"), 1300, 800)
+  click_each(other, labels)
+  wait(1s)
+  text = other.stored(:local, "time-to-repot") else panic("the sill has been saved")
+  other.store(:local, "time-to-repot", none)
+  other.close()
+  text
+}
+
 // The roots that the chosen plant has in its pot.
 pub fn saved_ball(tab: BrowserTab) -> Roots {
   saved = saved_in(tab)

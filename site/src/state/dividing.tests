@@ -1,5 +1,5 @@
 import test_tabs { BrowserTab, css, wait }
-import ../helpers { click_each, open_page, saved_sill, text_of }
+import ../helpers { click_each, open_page, saved_elsewhere, saved_sill, text_of }
 
 with test_tabs
 
@@ -15,10 +15,7 @@ fn stored(tab: BrowserTab) -> Text {
 
 // Leaves the first tab as a frozen one would be, which hasn't heard what `labels` did in another.
 fn do_unheard(tab: BrowserTab, labels: [Str]) {
-  other = test_tabs.open_tab("/", browser: "elsewhere")
-  click_each(other, labels)
-  tab.store(:local, "time-to-repot", stored(other), is_heard: false)
-  other.close()
+  tab.store(:local, "time-to-repot", saved_elsewhere(labels), is_heard: false)
 }
 
 // Another tab does something while Old Penny's halves wait, and then they're potted if they can be.
