@@ -52,6 +52,9 @@ claim before home.give_away(_) { dialog.confirm returned true }
 // claims of their own about which keys they touch.
 claim never uses Storage.set except [home.save, old_save.in_the_way_of, old_save.remove]
 
+// What's saved at once is done to the latest sill, or else catching up to save it would undo it.
+claim before home.save_at_once() { home.catch_up called }
+
 // An old save that's thrown away doesn't come back.
 claim before old_save.remove(_) { dialog.confirm returned true }
 

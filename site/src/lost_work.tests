@@ -1,6 +1,7 @@
 // No cutting, trim, repotting or division is lost without a word.
 import test_tabs { BrowserTab, css, wait }
-import ./helpers { click_each, open_page, saved_elsewhere, text_of }
+import ./helpers { click_each, open_page, saved_elsewhere, saved_sill, text_of }
+import ./rules/sill { Sill }
 
 with test_tabs
 
@@ -47,4 +48,124 @@ test "a repotting that a day's save lands on top of is said to be lost" {
   tab.store(:local, key, theirs)
   expect notices(tab).contains("Old Penny's repotting was lost")
   expect text_of(tab, ".date strong") == "Day 2" and text_of(tab, ".about").contains("in a medium")
+}
+
+// Each is done to Old Penny, but for the cutting.
+table Deed  | name: Str {
+  cutting   | "the cutting called Snake plant"
+  trim      | "the work on Old Penny's roots"
+  repotting | "Old Penny's repotting"
+  division  | "Old Penny's division"
+}
+
+fn presses_for(deed: Deed) -> List<Text> {
+  match deed {
+    :cutting => ["Pot up a cutting", "Put it on the sill"]
+    :trim => ["Tip it out", "Tease and trim", "Slice off the bottom", "Slide it back in"]
+    :repotting => ["Tip it out", "New pot", "Repot"]
+    :division => ["Tip it out", "Divide", "Divide the ball", "Pot both"]
+  }
+}
+
+fn carry_out(tab: BrowserTab, deed: Deed, before_last_press: fn()) {
+  presses = presses_for(deed)
+  for label in presses[..presses.size - 1] { tab.click(label) }
+  before_last_press()
+  tab.click(presses[presses.size - 1])
+}
+
+fn shows(sill: Sill, deed: Deed) -> Bool {
+  penny = sill.residents[1].plant
+  match deed {
+    :cutting => sill.residents.any(resident => resident.plant.name == "Snake plant")
+    :trim => penny.ball.lengths.size < 4600
+    :repotting => penny.pots().size == 3
+    :division => penny.divisions.size == 1 and sill.residents[2].plant.name == "Pilea"
+  }
+}
+
+fn warnings(tab: BrowserTab) -> List<Text> {
+  tab.texts(css(".toast[data-kind=warning]")).map(text => text.replace(" ×", ""))
+}
+
+fn lost(deed: Deed) -> Text {
+  "Another tab has saved over this one, so {deed.name} was lost."
+}
+
+test "after a save that it hasn't heard of, a tab keeps both changes, or says that it couldn't" {
+  set_time_limit(10m)
+  (deed, changes_her) = (each(Deed.all), each(false, true))
+  theirs = saved_elsewhere(if changes_her { ["Pour 280 ml"] } else { ["Lily", "Pour 90 ml"] })
+  tab = open_page()
+  carry_out(tab, deed, () => tab.store(:local, key, theirs, is_heard: false))
+  sill = saved_sill(tab)
+  expect sill.residents[if changes_her { 1 } else { 0 }].plant.days_since_watering() == some(0)
+  if changes_her and deed != :cutting {
+    expect not shows(sill, deed) and warnings(tab) == [dropped] and tab.count(css(".toast")) == 1
+  } else {
+    expect shows(sill, deed) and warnings(tab).is_empty()
+  }
+}
+
+type Crossing = heard | heard_on_waking | after_a_failed_save
+
+test "whatever another tab's save lands on top of, the player is told once that it was lost" {
+  set_time_limit(10m)
+  (deed, crossing) = (each(Deed.all), each(Crossing.all))
+  theirs = saved_elsewhere(["Lily", "Pour 90 ml"])
+  tab = open_page()
+  carry_out(tab, deed, () => tab.set_storage_full(crossing == :after_a_failed_save))
+  wait(1s)
+  tab.set_storage_full(false)
+  tab.store(:local, key, theirs, is_heard: crossing != :heard_on_waking)
+  tab.hide()
+  tab.show()
+  tab.store(:local, key, theirs.replace(`"day":1,`, `"day":2,`))
+  wait(6s)
+  expect not shows(saved_sill(tab), deed) and warnings(tab) == [lost(deed)]
+}
+
+test "when two tabs each do something at once, the one that loses says so" {
+  set_time_limit(5m)
+  deed = each(Deed.cutting, Deed.repotting)
+  theirs = saved_elsewhere(presses_for(deed).map(label => label[..]))
+  tab = open_page()
+  carry_out(tab, deed, () => {})
+  tab.store(:local, key, theirs)
+  expect warnings(tab) == [lost(deed)]
+}
+
+test "nothing is called lost that another tab has seen, even if it then gives the plant away" {
+  set_time_limit(10m)
+  deed = each(Deed.all)
+  (first, second) = (open_page(), open_page())
+  carry_out(first, deed, () => {})
+  if each(true, false) { second.reload() }
+  second.click(text_of(first, "h2"))
+  click_each(second, ["Give it away", "Give away"])
+  wait(1s)
+  expect text_of(first, "[role=tab]") == text_of(second, "[role=tab]")
+  expect warnings(first).is_empty() and warnings(second).is_empty()
+}
+
+test "a cutting waits in its dialog if the sill has been filled unheard" {
+  set_time_limit(120s)
+  theirs = saved_elsewhere([
+    "Pot up a cutting", "Put it on the sill", "Pot up a cutting", "Put it on the sill",
+  ])
+
+  tab = open_page()
+  carry_out(tab, :cutting, () => tab.store(:local, key, theirs, is_heard: false))
+  expect tab.is_disabled(css("dialog button", text: "The sill is full"))
+  expect tab.stored(:local, key) == some(theirs)
+}
+
+test "a gift outlasts a save that hasn't been heard of, and keeps it" {
+  set_time_limit(120s)
+  tab = open_page()
+  tab.click("Give it away")
+  tab.store(:local, key, saved_elsewhere(["Wait a day"]), is_heard: false)
+  tab.click("Give away")
+  sill = saved_sill(tab)
+  expect sill.day == 2 and sill.residents.map(resident => resident.plant.name) == ["Lily", "Monty"]
 }
