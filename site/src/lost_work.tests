@@ -107,22 +107,35 @@ test "after a save that it hasn't heard of, a tab keeps both changes, or says th
   }
 }
 
-type Crossing = heard | heard_on_waking | after_a_failed_save
-
 test "whatever another tab's save lands on top of, the player is told once that it was lost" {
   set_time_limit(10m)
-  (deed, crossing) = (each(Deed.all), each(Crossing.all))
+  (deed, is_heard) = (each(Deed.all), each(true, false))
   theirs = saved_elsewhere(["Lily", "Pour 90 ml"])
   tab = open_page()
-  carry_out(tab, deed, () => tab.set_storage_full(crossing == :after_a_failed_save))
+  carry_out(tab, deed, () => {})
   wait(1s)
-  tab.set_storage_full(false)
-  tab.store(:local, key, theirs, is_heard: crossing != :heard_on_waking)
+  tab.store(:local, key, theirs, is_heard: is_heard)
   tab.hide()
   tab.show()
   tab.store(:local, key, theirs.replace(`"day":1,`, `"day":2,`))
   wait(6s)
   expect not shows(saved_sill(tab), deed) and warnings(tab) == [lost(deed)]
+}
+
+test "work that couldn't be saved before another tab saved stays in sight, and is asked about" {
+  set_time_limit(5m)
+  theirs = saved_elsewhere(["Lily", "Pour 90 ml"])
+  tab = open_page()
+  carry_out(tab, each(Deed.all), () => tab.set_storage_full(true))
+  shown = text_of(tab, ".panel")
+  tab.set_storage_full(false)
+  tab.store(:local, key, theirs)
+  tab.hide()
+  tab.show()
+  expect text_of(tab, ".panel") == shown
+  expect tab.is_visible("Your changes couldn't be saved on this device.")
+  tab.reload()
+  expect tab.browser_messages() == ["Leave site?"] and tab.stored(:local, key) == some(theirs)
 }
 
 test "when two tabs each do something at once, the one that loses says so" {

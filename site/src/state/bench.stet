@@ -89,6 +89,7 @@ pub fn tip_out() {
 
 // Roots that have been teased beyond the pot's wall are trimmed off.
 pub fn put_back() {
+  if not is_still_out() { return }
   grooming.trim_to_fit(edit @ball, home.plant.bed.pot)
   home.put_back(@ball)
   leave()
@@ -97,8 +98,17 @@ pub fn put_back() {
 pub fn pick(pot: Pot) { @picked = pot }
 
 pub fn repot() {
+  if not is_still_out() { return }
+  words = "{home.plant.name} has a new pot. Fresh mix is dry, so water it in."
   home.repot(@ball, @new_pot)
   leave()
+  toasts.show(words, kind: :success)
+}
+
+// Catching up takes the plant off the bench if another tab has changed it.
+fn is_still_out() -> Bool {
+  home.catch_up()
+  @is_out
 }
 
 task guard_work {
@@ -107,9 +117,10 @@ task guard_work {
   await router.ask_before_leaving("The plant isn't back in a pot yet. Leave anyway?")
 }
 
-// Another tab has changed the plant, so these roots can't go back in it.
+// Another tab has changed the plant, so these roots can't go back in it. Choosing a pot counts as
+// work, since "Repot" may just have been pressed.
 pub fn drop_stale_work() {
-  if @has_work {
+  if @has_work or @step == :repot {
     toasts.show(
       "{home.plant.name} was changed in another tab, so your work on its roots was dropped.",
       kind: :warning,

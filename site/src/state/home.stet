@@ -15,7 +15,9 @@ import ./can
 import ./dividing
 import ./old_save { Unreadable }
 
-pub data Saved { sill: Sill? = none, chosen: Int = 1 }
+// Each cutting, trim, repotting and division leaves a mark, which every save that builds on it
+// keeps. The sill alone can't tell one that was saved over from one that was later given away.
+pub data Saved { sill: Sill? = none, chosen: Int = 1, marks: List<Int> = [] }
 pub Saved is Json
 
 pub const save_key = "time-to-repot"
@@ -25,7 +27,12 @@ live saved = storage.slot(save_key, Saved {}, on.outside_change: follow_other_ta
 // A sill is too large to save at every change, so this is a working copy.
 pub var sill = @saved.value.sill else hand_me_downs.first_sill()
 pub var chosen = @saved.value.chosen.clamp(0, @sill.residents.size - 1)
+var marks = @saved.value.marks
 var unsaved_changes = 0
+
+// What has been done in this tab, and what to call it if it's lost.
+data Work { mark: Int, name: Text }
+var own_work = List<Work>()
 
 // An old save that can't be read, and is too large to keep beside the sill.
 pub var save_in_the_way: Unreadable? = none
@@ -54,11 +61,13 @@ pub fn adopt(resident: Resident) {
 
   @sill.residents.push(resident)
   choose(@sill.residents.size - 1)
+  mark_work("the cutting called {@plant.name}")
   save_at_once()
 }
 
 // The plant is known by its seed, since the sill may have changed while the player was asked.
 pub fn give_away(seed: u32) {
+  catch_up()
   index = @sill.residents.find_where(resident => resident.plant.seed == seed) else return
   if @sill.residents.size == 1 { return }
   _ = @sill.residents.remove(index)
@@ -84,19 +93,28 @@ pub fn pinch(promised: Int) {
 }
 
 pub fn put_back(ball: Roots) {
+  if ball != @plant.ball { mark_work("the work on {@plant.name}'s roots") }
   if not @sill.residents[@chosen].plant.put_back(ball) { panic("the ball was trimmed to fit") }
   save_at_once()
 }
 
 pub fn repot(ball: Roots, pot: Pot) {
   if not @sill.residents[@chosen].plant.repot(ball, pot) { panic("the ball fits its new pot") }
+  mark_work("{@plant.name}'s repotting")
   save_at_once()
 }
 
 pub fn divide(potting: Potting) {
   if not @sill.divide(@chosen, potting) { panic("the plant can be divided, and both halves fit") }
+  mark_work("{@plant.name}'s division")
   choose(@chosen + 1)
   save_at_once()
+}
+
+fn mark_work(name: Str) {
+  mark = Random.below(1_000_000_000_000)
+  @marks.push(mark)
+  @own_work.push(Work { mark, name })
 }
 
 // These changes can come many times a second, so they're saved once they've stopped.
@@ -127,6 +145,8 @@ task pass_days {
 // A tab that's frozen hears nothing from the others.
 pub fn catch_up() { @saved.read_again() }
 
+fn working_copy() -> Saved { Saved { sill: @sill, chosen: @chosen, marks: @marks } }
+
 fn save() {
   catch_up()
 
@@ -136,14 +156,14 @@ fn save() {
   if @unsaved_changes == 0 or @save_in_the_way is not none { return }
 
   // Unlike `set`, this won't erase what another tab saved after a save of ours had failed.
-  latest = Saved { sill: @sill, chosen: @chosen }
+  latest = working_copy()
   @saved.change(it => it = copy latest)
   if not @saved.has_failed { @unsaved_changes = 0 }
 }
 
 fn check_room() {
   @save_in_the_way = if @unsaved_changes > 0 or @saved.is_unreadable {
-    old_save.in_the_way_of(Saved { sill: @sill, chosen: @chosen }, @saved.is_unreadable)
+    old_save.in_the_way_of(working_copy(), @saved.is_unreadable)
   } else {
     none
   }
@@ -207,8 +227,19 @@ fn follow_other_tab() {
   index = theirs.residents.find_where(resident => resident.plant.seed == @plant.seed) else @chosen
   if theirs.residents.get(index)?.plant != some(@plant) { bench.drop_stale_work() }
   @sill = theirs
+  @marks = @saved.value.marks
+  tell_of_lost_work()
   @unsaved_changes = 0
   @save_in_the_way = none
   choose(index)
   if is_full() { dividing.give_up_for_lack_of_room() }
+}
+
+fn tell_of_lost_work() {
+  for work in @own_work.filter(work => not @marks.has(work.mark)) {
+    words = "Another tab has saved over this one, so {work.name} was lost."
+    toasts.show(words, kind: :warning, duration: 0s)
+  }
+
+  @own_work.retain(work => @marks.has(work.mark))
 }

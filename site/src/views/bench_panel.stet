@@ -1,7 +1,6 @@
 // The panel and the controls for a plant that's out of its pot.
 import widgets/dialog
 import widgets/tabs
-import widgets/toasts
 import ../rules/grooming
 import ../state/bench { Step }
 import ../state/dividing
@@ -74,13 +73,7 @@ fn go_on() {
   match bench.step {
     :look => bench.go_to(:groom)
     :groom => bench.go_to(:repot)
-    :repot => {
-      bench.repot()
-      toasts.show(
-        "{home.plant.name} has a new pot. Fresh mix is dry, so water it in.",
-        kind: :success,
-      )
-    }
+    :repot => bench.repot()
     :divide => dividing.pull_apart()
   }
 }
@@ -100,7 +93,7 @@ fn slide_back() {
     }
   }
 
-  if bench.is_out { bench.put_back() }
+  bench.put_back()
 }
 
 pub view BenchControls() {

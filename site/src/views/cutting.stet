@@ -18,6 +18,7 @@ pub view NewCutting(on.close) {
   }
 
   fn plant_it() {
+    home.catch_up()
     if home.is_full() { return }
     home.adopt(Resident(plant.name_for(@name, @kind), @kind, home.unused_seed(), @pot))
     on.close()
