@@ -1,7 +1,7 @@
 // The leaves give warning of rot, since the verdict can't be seen until the plant is tipped out.
 import json
 import test_tabs { BrowserTab, css, wait }
-import ./helpers { open_page, saved_sill, text_of }
+import ./helpers { click_each, open_page, saved_sill, text_of, wait_days }
 import ./rules/foliage { Leaf, plain_yellow }
 import ./rules/helpers as rule_helpers
 import ./rules/sill { Resident, Routine, Sill }
@@ -132,4 +132,40 @@ test "the leaves of an older save catch up with its rot on the next day, and not
   expect not clues(tab).has(yellowing)
   wait_a_day(tab)
   expect clues(tab).has(yellowing)
+}
+
+const to_divide: List<Text> = ["Divide", "Divide the ball", "Pot both"]
+
+test "both halves of a rotten ball give warning at once, unless the rot has been cut out" {
+  set_time_limit(5m)
+  tab = open_page()
+  tab.click("Monty")
+  tab.type("How much to pour", "600")
+  tab.type("How often", "every day")
+  tab.click("Empty the saucer between waterings")
+  wait_days(tab, 12)
+  tab.click("Tip it out")
+  is_cut_out = each(false, true)
+  if is_cut_out { click_each(tab, ["Tease and trim", "Cut out the rot"]) }
+  for label in to_divide { tab.click(label) }
+  expect text_of(tab, ".date strong") == "Day 13" and text_of(tab, "h2") == "Monstera"
+  expect clues(tab) == [if is_cut_out { content } else { yellowing }]
+  tab.click("Monty")
+  expect clues(tab) == [yellowing]
+  expect saved_sill(tab).residents[2..].map(it => it.plant.foliage.leaves.size) == [5, 2]
+}
+
+test "a plant that has just been divided can't be pinched until its rot is hidden" {
+  set_time_limit(120s)
+  tab = open_page()
+  tab.click("Lily")
+  wait_days(tab, 4)
+  tab.click("Repeat this")
+  set_routine(tab, 400, "every day", false)
+  wait_days(tab, 7)
+  tab.click("Tip it out")
+  for label in to_divide { tab.click(label) }
+  click_each(tab, ["Lily", css(".clues + button")])
+  expect text_of(tab, ".date strong") == "Day 12" and tab.is_disabled("Nothing to pinch off")
+  expect clues(tab).has(yellowing) and rot_found(tab) == ("33%", true)
 }
