@@ -52,6 +52,10 @@ pub type Plant {
   claim @airless_days.size == cell_count
   // Only repotting changes the pot or the list of earlier ones.
   claim every method except [repot] { @bed.pot == old @bed.pot and @stays == old @stays }
+  // Nothing that's done to a plant hides rot. Only one from an older save can be hiding any.
+  claim every method {
+    if hides_rot(self) { hides_rot(old self) and identical(@ball, old @ball) }
+  }
 
 pub Plant is Json
 
@@ -198,6 +202,9 @@ pub fn Plant.divided(self, potting: Potting, day: Int) -> Pair<Plant>? {
   require @foliage.leaves.size >= foliage.fewest_to_split and potting.halves.share() is not none
   claim (result is not none) == potting.fits()
   claim if result is some(plants) { are_made_from(plants, self, potting, day) }
+  claim if result is some(plants) {
+    not (hides_rot(plants.old_plant) or hides_rot(plants.new_plant))
+  }
 
   // Water leaves the two only as it does in any repotting.
   claim never uses Water.lose except [Plant.repot]
@@ -228,6 +235,14 @@ pub fn Plant.divided(self, potting: Potting, day: Int) -> Pair<Plant>? {
 // What the verdict would be, if the plant were tipped out now.
 spec fn is_judged_rot(plant: Plant) -> Bool {
   survey.of(plant.ball, plant.bed.pot, plant.home()).findings(plant.bed.pot).has(:rotting)
+}
+
+// It has Rot, and its oldest leaf isn't one that gives the clue and that a pinch spares.
+spec fn hides_rot(plant: Plant) -> Bool {
+  oldest = plant.foliage.leaves.first() else return false
+  clues = plant.foliage.clues()
+  is_judged_rot(plant)
+    and not (oldest.warns_of_rot() and clues.has(:yellowing) and not clues.has(:content))
 }
 
 pub fn Plant.pass_day(edit self) {

@@ -234,3 +234,24 @@ test "pinched leaves drink nothing" {
   expect (pinched.bed.water.drunk - before - wanted).abs() < cell_count * ticks_per_day
   expect plant.bed.water.drunk - pinched.bed.water.drunk > Species.pilea.thirst
 }
+
+// A cutting whose hundred lengths of root have two rotten ones, which is one too few for Rot.
+fn nearly_rotten() -> Plant {
+  var plant = Plant("Test", :pilea, 1, plain_pot()), ball = Roots()
+  for count in 0..100 {
+    end = point.Point { y: if count < 50 { 5.0 } else { 60.0 } }
+    ball.sprout(roots.Length { parent: roots.stem, end })
+  }
+
+  ball.rot(Set.of(ball.ids()[..2]), 0)
+  expect plant.put_back(ball) and plant.foliage == Foliage()
+  plant
+}
+
+test "a trim of sound roots that leaves a plant with Rot turns its oldest leaf, and no other" {
+  var plant = nearly_rotten(), ball = copy plant.ball, warned = Foliage()
+  grooming.trim(edit ball, grooming.lowest_fifth(ball))
+  expect if each(true, false) { plant.put_back(ball) } else { plant.repot(ball, plain_pot()) }
+  warned.leaves[0].warning = 60
+  expect plant.foliage == warned
+}
