@@ -116,7 +116,7 @@ test "the oldest leaf is plainly yellow in the picture, even if it's scorched an
   expect found[1] >= found[0] + 2
 }
 
-test "the leaves of an older save catch up with its rot on the next day, and not before" {
+test "the leaves of an older save catch up with its rot on the next day, or after the bench" {
   set_time_limit(120s)
   tab = open_page()
   tab.click("Repeat this")
@@ -128,9 +128,8 @@ test "the leaves of an older save catch up with its rot on the next day, and not
   expect not older.contains("warning")
   tab.store(:local, "time-to-repot", older)
   tab.reload()
-  expect text_of(tab, ".date strong") == "Day 6" and rot_found(tab).1
-  expect not clues(tab).has(yellowing)
-  wait_a_day(tab)
+  expect text_of(tab, ".date strong") == "Day 6" and not clues(tab).has(yellowing)
+  if each(true, false) { wait_a_day(tab) } else { expect rot_found(tab).1 }
   expect clues(tab).has(yellowing)
 }
 

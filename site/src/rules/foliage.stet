@@ -71,7 +71,21 @@ pub fn Foliage.pass_day(edit self, kind: Species, supply: Supply) {
   if @bud >= 100 { @open_bud(kind, supply) }
 
   // This comes last, since the leaf that was oldest this morning may have dropped.
-  if supply.has_rot and not @leaves.is_empty() { @leaves[0].warning = plain_yellow }
+  if supply.has_rot { @warn_of_rot() }
+}
+
+// The oldest leaf has been given the warning, and nothing else has changed.
+pub spec fn is_warned(before: Foliage, after: Foliage) -> Bool {
+  (after.turgor, after.bud, after.leaves.size) == (before.turgor, before.bud, before.leaves.size)
+    and every at, leaf in before.leaves {
+      after.leaves[at] == if at == 0 { Leaf { ..leaf, warning: plain_yellow } } else { leaf }
+    }
+}
+
+pub fn Foliage.warn_of_rot(edit self) {
+  claim is_warned(old self, self)
+
+  if not @leaves.is_empty() { @leaves[0].warning = plain_yellow }
 }
 
 // The oldest leaves suffer first. Yellow fades if the roots recover, but a scorched tip stays.

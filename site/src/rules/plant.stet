@@ -126,6 +126,15 @@ pub fn Plant.pinch(edit self) {
   @foliage.pinch()
 }
 
+// All that the bench does to a plant's leaves is to give the warning, if it comes back with Rot.
+spec fn has_leaves_from(plant: Plant, before: Foliage) -> Bool {
+  if is_judged_rot(plant) {
+    foliage.is_warned(before, plant.foliage)
+  } else {
+    plant.foliage == before
+  }
+}
+
 // Puts the roots in a pot of fresh mix, unless they don't fit. No root is moved, which is how the
 // ball keeps the shape of every pot that it has been in.
 pub fn Plant.repot(edit self, ball: Roots, pot: Pot) -> Bool {
@@ -133,6 +142,7 @@ pub fn Plant.repot(edit self, ball: Roots, pot: Pot) -> Bool {
   claim if result { identical(@ball, ball) and @bed.pot == pot } else { identical(self, old self) }
   claim if result {
     @stays == old @stays + [Stay { pot: old @bed.pot, until: @age }]
+      and has_leaves_from(self, old @foliage)
   }
 
   claim has_only_lost(old @bed.water, @bed.water, :drained)
@@ -143,16 +153,22 @@ pub fn Plant.repot(edit self, ball: Roots, pot: Pot) -> Bool {
   @ball = ball
   @bed.move_to(pot)
   @airless_days.fill(0)
+  if survey.has_rot(@ball) { @foliage.warn_of_rot() }
   true
 }
 
 // Slides the roots back into the pot and the mix that they came out of, unless they no longer fit.
 pub fn Plant.put_back(edit self, ball: Roots) -> Bool {
   claim result == ball.fits(@bed.pot)
-  claim identical(self, if result { Plant { ..old self, ball } } else { old self })
+  claim identical(
+    self,
+    if result { Plant { ..old self, ball, foliage: @foliage } } else { old self },
+  )
+  claim if result { has_leaves_from(self, old @foliage) }
 
   if not ball.fits(@bed.pot) { return false }
   @ball = ball
+  if survey.has_rot(@ball) { @foliage.warn_of_rot() }
   true
 }
 
@@ -176,7 +192,8 @@ pub spec fn are_made_from(plants: Pair<Plant>, whole: Plant, potting: Potting, d
   (kept, given, balls, pots) =
     (plants.old_plant, plants.new_plant, potting.halves.balls, potting.pots)
   share = potting.halves.share() else return false
-  leaves = Pair { old_plant: kept.foliage, new_plant: given.foliage }
+  if whole.foliage.leaves.size < foliage.fewest_to_split { return false }
+  leaves = whole.foliage.split(share)
   (was, rest, part) = (whole.bed.water, kept.bed.water, given.bed.water)
   (kept.name, kept.seed, given.name, given.seed)
       == (whole.name, whole.seed, potting.name, potting.seed)
@@ -189,6 +206,7 @@ pub spec fn are_made_from(plants: Pair<Plant>, whole: Plant, potting: Potting, d
       other: kept.name,
     })
     and foliage.is_shared_out(whole.foliage, share, leaves)
+    and (has_leaves_from(kept, leaves.old_plant) and has_leaves_from(given, leaves.new_plant))
     and rest.poured + part.poured == was.poured
     and water.is_near(part.poured, share.due(was.poured))
     and (part.drunk == share.due(was.drunk) and rest.drunk + part.drunk == was.drunk)
