@@ -1,7 +1,7 @@
 // Pinching off spoiled leaves, from the panel.
 import json
 import test_tabs { BrowserTab, css, wait }
-import ./helpers { click_each, count_pixels, open_page, saved_sill, text_of, wait_days }
+import ./helpers { click_each, open_page, saved_sill, text_of, wait_days }
 import ./rules/foliage { Leaf }
 import ./rules/sill { Sill }
 
@@ -143,24 +143,34 @@ test "a plant whose leaves are all spoiled keeps the newest two" {
   expect text_of(tab, ".spared") == "It needs its last two leaves, spoiled or not."
 }
 
-fn brown_between(tab: BrowserTab, from: (F64, F64), to: (F64, F64)) -> Int {
-  count_pixels(tab, from, to, color => (color.r, color.g, color.b) == (0x8a, 0x5a, 0x30))
+fn is_brown(tab: BrowserTab, x: F64, y: F64) -> Bool {
+  color = tab.color_at(css("canvas"), x, y)
+  (color.r, color.g, color.b) == (0x8a, 0x5a, 0x30)
 }
 
-// Whether there's a brown tip low on the right, where an old leaf is, and one at the very top.
-fn brown_tips(tab: BrowserTab) -> (Bool, Bool) {
-  (
-    brown_between(tab, (570.0, 388.0), (630.0, 382.0)) > 5,
-    brown_between(tab, (432.0, 130.0), (432.0, 190.0)) > 5,
-  )
+// How many points of a grid over the chosen plant's leaves have the brown of a tip.
+fn brown_points(tab: BrowserTab) -> Int {
+  wait(400ms)
+  List
+    .filled_by(
+      46 * 34,
+      at => is_brown(tab, 180.0 + 12.0 * F64(at % 46), 60.0 + 12.0 * F64(at / 46)),
+    )
+    .count(it => it)
 }
 
-test "the picture follows at once" {
+// The tips of Lily's nine open leaves on Day 12, from left to right.
+const tips: List<(F64, F64)> = [
+  (268.0, 341.0), (285.0, 250.0), (338.0, 197.0), (428.0, 165.0), (493.0, 252.0), (536.0, 197.0),
+  (553.0, 250.0), (603.0, 393.0), (632.0, 246.0),
+]
+
+test "the picture has brown tips on just the leaves that a press takes, and follows at once" {
   set_time_limit(120s)
   tab = revived_lily()
-  expect brown_tips(tab) == (true, true)
+  expect tips.count(((x, y)) => is_brown(tab, x, y)) == 4 and brown_points(tab) > 10
   tab.click("Pinch off 4 leaves")
-  expect brown_tips(tab) == (false, true)
+  expect clues(tab) == [content] and brown_points(tab) == 0
 }
 
 // A clue goes, so the controls for watering move up to where the button was.
