@@ -2,8 +2,10 @@
 import json
 import test_tabs { BrowserTab, css, wait }
 import ./helpers { click_each, open_page, saved_sill, text_of, wait_days }
-import ./rules/foliage { Leaf }
-import ./rules/sill { Sill }
+import ./rules/foliage { Foliage, Leaf }
+import ./rules/helpers as rule_helpers
+import ./rules/sill { Resident, Sill }
+import ./rules/species { Species }
 
 with test_tabs
 
@@ -171,6 +173,30 @@ test "the picture has brown tips on just the leaves that a press takes, and foll
   expect tips.count(((x, y)) => is_brown(tab, x, y)) == 4 and brown_points(tab) > 10
   tab.click("Pinch off 4 leaves")
   expect clues(tab) == [content] and brown_points(tab) == 0
+}
+
+// A plant in full leaf, whose oldest grows at the back, and whose others are just short of the
+// clue.
+fn with_oldest_leaf(kind: Species, scorch: foliage.Percent, warning: foliage.Percent) -> Text {
+  cutting = Resident("Test", kind, 1, rule_helpers.plain_pot())
+  var leaves = List.filled_by(kind.most_leaves, at => {
+    Leaf { number: 7 + at, size: 120, unfurled: 100, scorch: 14 }
+  })
+
+  leaves[0] = Leaf { ..leaves[0], scorch, warning }
+  text = json.encode(Sill { residents: [cutting] })
+  "\{\"sill\":{text.replace(json.encode(cutting.plant.foliage), json.encode(Foliage { leaves }))}}"
+}
+
+test "on any kind of plant, a brown tip can be seen just when it gives the clue" {
+  set_time_limit(5m)
+  tab = open_page()
+  kind = each(Species.all)
+  for (scorch, warning) in [(14, 0), (15, 0), (15, 60)] {
+    tab.store(:local, "time-to-repot", with_oldest_leaf(kind, scorch, warning))
+    found = brown_points(tab)
+    expect if clues(tab).has(scorched) { found >= 2 } else { found == 0 }
+  }
 }
 
 // A clue goes, so the controls for watering move up to where the button was.

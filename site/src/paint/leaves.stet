@@ -144,12 +144,20 @@ fn draw_margin(pen: Pen) {
   pen.stroke(Path2D("M.035 .02C.09-.3 .115-.6 .055-.84Q.02-.94 0-1"))
 }
 
-// Scorch creeps in from the tip, but not so far as to cover a warning.
+// How much of the blade's length is brown. Scorch creeps in from the tip, but not so far as to cover
+// a warning.
+fn brown_share(leaf: Leaf) -> F64 {
+  spec gives_clue = Foliage { leaves: [leaf] }.clues().has(:scorched)
+  claim if gives_clue { result >= 0.25 } else { result == 0.0 }
+
+  (0.75 - 0.45 * warning_share(leaf)) * (F64(leaf.scorch) / 100.0).sqrt()
+}
+
 fn blade_paint(pen: Pen, kind: Species, leaf: Leaf, color: Color) -> CanvasGradient {
   (from, to) = if kind == :pilea { (0.32, -0.72) } else { (0.1, -1.0) }
-  edge = 1.0 - (0.75 - 0.45 * warning_share(leaf)) * (F64(leaf.scorch) / 100.0).sqrt()
+  edge = 1.0 - brown_share(leaf)
   var stops: List<(F64, Text)> = [(0.0, (color * 0.9).css()), (edge - 0.08, (color * 1.1).css())]
-  if leaf.scorch > 0 {
+  if edge < 1.0 {
     stops.extend([(edge - 0.02, "#c4a849"), (min(edge + 0.03, 1.0), "#8a5a30")])
   }
 
