@@ -170,7 +170,10 @@ const tips: List<(F64, F64)> = [
 test "the picture has brown tips on just the leaves that a press takes, and follows at once" {
   set_time_limit(120s)
   tab = revived_lily()
-  expect tips.count(((x, y)) => is_brown(tab, x, y)) == 4 and brown_points(tab) > 10
+
+  // One of two points may be on a vein.
+  expect tips.count(((x, y)) => is_brown(tab, x, y) or is_brown(tab, x + 3.0, y)) == 4
+  expect brown_points(tab) > 10
   tab.click("Pinch off 4 leaves")
   expect clues(tab) == [content] and brown_points(tab) == 0
 }

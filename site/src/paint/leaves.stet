@@ -48,6 +48,11 @@ fn warning_share(leaf: Leaf) -> F64 { F64(leaf.warning) / F64(plain_yellow) }
 // A leaf that warns of rot is drawn over the others and out of their shade, wherever it grows.
 fn Placing.prominence(self) -> F64 { @nearness + 2.0 * warning_share(@leaf) }
 
+// Leaves with brown tips are drawn over the green ones, but never over a warning.
+fn Placing.layer(self) -> Int {
+  if @leaf.warns_of_rot() { 2 } else if @leaf.is_scorched() { 1 } else { 0 }
+}
+
 // About how far the leaves reach from the foot of the stem.
 pub fn reach(kind: Species, foliage: Foliage) -> F64 {
   build = build_of(kind)
@@ -65,6 +70,7 @@ pub fn draw(pen: Pen, kind: Species, foliage: Foliage, pose: Pose) {
   }
 
   placings.sort_with((a, b) => a.prominence() < b.prominence())
+  placings.sort_by(placing => placing.layer())
   for placing in placings { draw_leaf(pen, kind, placing, pose) }
 }
 
@@ -150,7 +156,8 @@ fn brown_share(leaf: Leaf) -> F64 {
   spec gives_clue = Foliage { leaves: [leaf] }.clues().has(:scorched)
   claim if gives_clue { result >= 0.25 } else { result == 0.0 }
 
-  (0.75 - 0.45 * warning_share(leaf)) * (F64(leaf.scorch) / 100.0).sqrt()
+  if not leaf.is_scorched() { return 0.0 }
+  max((0.75 - 0.45 * warning_share(leaf)) * (F64(leaf.scorch) / 100.0).sqrt(), 0.29)
 }
 
 fn blade_paint(pen: Pen, kind: Species, leaf: Leaf, color: Color) -> CanvasGradient {

@@ -166,7 +166,7 @@ pub fn Clue.meaning_in(self, girth: Girth) -> Str {
 }
 
 fn Leaf.is_yellowing(self) -> Bool { @shown_yellow() >= 25 }
-fn Leaf.is_scorched(self) -> Bool { @scorch >= 15 }
+pub fn Leaf.is_scorched(self) -> Bool { @scorch >= 15 }
 fn Foliage.has_stunted_growth(self) -> Bool { @leaves.last()?.is_stunted else false }
 pub fn Foliage.is_drooping(self) -> Bool { @turgor < drooping_below }
 
