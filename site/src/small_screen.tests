@@ -2,7 +2,9 @@
 import json
 import test_tabs { BrowserTab, TestColor, css, wait }
 import ./helpers { open_touch_screen, saved_sill, text_of }
-import ./rules/sill { Sill }
+import ./rules/helpers as rule_helpers
+import ./rules/pot
+import ./rules/sill { Resident, Sill }
 
 with test_tabs
 
@@ -54,4 +56,18 @@ test "on a small phone, each saucer can be seen and held, and a month can be beg
   tab.tap("Stop")
   wait(5s)
   expect text_of(tab, ".date strong") == "Day 4"
+}
+
+test "on any upright touch screen, the tallest, widest and smallest pots and their saucers show" {
+  set_time_limit(10m)
+  (width, height) =
+    each((320, 568), (390, 600), (390, 844), (560, 568), (760, 800), (761, 1000), (1024, 1366))
+
+  tab = open_touch_screen(width, height)
+  for (shape, girth) in [(pot.Shape.long_tom, pot.Girth.large), (:bowl, :large), (:bowl, :small)] {
+    potted = Resident("Test", :monstera, 1, rule_helpers.plain_pot(shape: shape, girth: girth))
+
+    // A long date makes the bar wider.
+    expect_a_clear_saucer(tab, Sill { day: 10_000, residents: [potted] })
+  }
 }
