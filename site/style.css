@@ -195,3 +195,10 @@ canvas:focus-visible ~ :is(.key-pointer, .key-hint) { display: block }
   .stage > header { top: 0.4rem; left: 0.4rem; padding-block: 0 }
   .stage h1 { font-size: 1rem }
 }
+
+/* On a small phone, a second row of the bar for waiting would leave little room for the plant. */
+@media (max-width: 389px) {
+  .app:not(.on-bench) .bar { gap: 0.2rem }
+  .app:not(.on-bench) .bar button { padding-inline: 0.3rem; font-size: 0.8rem }
+  .date { margin-left: 0.3rem }
+}

@@ -33,6 +33,16 @@ pub fn Camera.to_canvas(self, place: Flat) -> Flat {
   (place - @frame.center) * @zoom() + @canvas / 2.0
 }
 
+// A frame that has everything down to `lowest` in the canvas's top `room` pixels. It's this one if
+// that's so already, and it's moved up before it's made smaller.
+pub fn Camera.frame_within(self, room: F64, lowest: F64) -> Frame {
+  if @to_canvas(Flat { y: lowest }).y <= room { return @frame }
+  top = @frame.center.y - @frame.size.y / 2.0
+  zoom = min(@zoom(), room / (lowest - top))
+  center = Flat { ..@frame.center, y: lowest - (room - @canvas.y / 2.0) / zoom }
+  Frame { center, size: @canvas / zoom }
+}
+
 // Where a point in a pot is drawn, measured from the foot of the stem.
 pub fn project(point: Point) -> Flat { Flat { x: point.x, y: point.y + point.z * tilt } }
 

@@ -1,9 +1,10 @@
 // The sill as the canvas shows it, and what a press on it means.
 import browser
-import ../paint/camera { Camera, Flat }
+import ../paint/camera { Camera, Flat, Frame }
 import ../paint/leaves { Pose }
 import ../paint/pen { Pen }
 import ../paint/potted
+import ../paint/pottery
 import ../paint/room
 import ../paint/watering_can { Can }
 import ../state/can
@@ -13,8 +14,15 @@ live positions = camera.positions(home.sill.residents.map(resident => resident.p
 live pot = home.plant.bed.pot
 pub live crown = camera.crown(@pot, @positions[home.chosen])
 
-pub live frame =
-  camera.frame_plant(@pot, leaves.reach(home.plant.kind, home.plant.foliage), @crown.x)
+live frame = camera.frame_plant(@pot, leaves.reach(home.plant.kind, home.plant.foliage), @crown.x)
+
+// The saucer and its shadow are kept above the controls, which cover this many pixels at the foot
+// of the canvas. In a window so low that they cover most of it, there's no room for that.
+pub fn frame_above(covered: F64, canvas: Flat) -> Frame {
+  if covered > canvas.y * 0.6 { return @frame }
+  lowest = pottery.saucer_radius(@pot) * camera.tilt + 4.0
+  Camera { frame: @frame, canvas }.frame_within(canvas.y - covered, lowest)
+}
 
 pub live description = "{home.plant.name} on the windowsill, in a {@pot.description()}"
 

@@ -1,6 +1,6 @@
 // The canvas: the loop that paints it, and what the pointer does on it.
 import browser
-import ../paint/camera { Camera, Flat }
+import ../paint/camera { Camera, Flat, Frame }
 import ../paint/pen { Pen }
 import ../state/bench
 import ../state/can
@@ -24,11 +24,19 @@ var mouse_press: (Presser, Flat)? = none
 var key_across = 50
 var key_down = 50
 
-live wanted_frame = if bench.is_out { bench_scene.frame } else { sill_scene.frame }
+fn wanted_frame(canvas: HTMLCanvasElement) -> Frame {
+  if bench.is_out { return bench_scene.frame }
+  controls = document.element("div.overlay").get_bounding_client_rect()
+  sill_scene.frame_above(canvas.get_bounding_client_rect().bottom - controls.top, size_of(canvas))
+}
+
+fn size_of(canvas: HTMLCanvasElement) -> Flat {
+  Flat { x: max(F64(canvas.client_width), 1.0), y: max(F64(canvas.client_height), 1.0) }
+}
 
 fn animate(canvas: HTMLCanvasElement) {
   pen = canvas.get_context("2d") else return
-  var frame = @wanted_frame, on_sill = sill_scene.Motion {}, on_bench = bench_scene.Motion {}
+  var frame = wanted_frame(canvas), on_sill = sill_scene.Motion {}, on_bench = bench_scene.Motion {}
   var painted: bench_scene.Still? = none
   var last_frame = await Window.next_frame()
   loop {
@@ -42,14 +50,13 @@ fn animate(canvas: HTMLCanvasElement) {
 
     // The view holds still under a hand that's at work on the roots.
     if not (bench.is_out and @pressed_by is not none) {
-      frame += (@wanted_frame - frame) * catch_up
+      frame += (wanted_frame(canvas) - frame) * catch_up
     }
 
     on_sill.follow(catch_up, if is_calm { 0.0 } else { now / 1000.0 })
     on_bench.follow(catch_up, elapsed)
 
-    size = Flat { x: max(F64(canvas.client_width), 1.0), y: max(F64(canvas.client_height), 1.0) }
-    seen = Camera { frame, canvas: size }
+    seen = Camera { frame, canvas: size_of(canvas) }
     @view = seen
     still = on_bench.still(seen)
     if still is not none and still == painted { continue }
