@@ -3,6 +3,9 @@
 import browser
 import ../paint/camera { Flat }
 
+// A finger that moves less than this hasn't yet shown which way it's going.
+const tremble_pixels = 6.0
+
 // While a finger rests, `wanted` is the level that's under it.
 type Gesture = resting(at: Flat, wanted: Int?) | sliding | scrolling
 
@@ -14,14 +17,16 @@ pub view Slider(level: Int, on.set: Int, ...input) {
     @gesture = if event.cancelable { :resting(place_of(event), none) } else { :scrolling }
   }
 
-  // The browser reports no move that's too small to scroll by, and goes by the first that it does.
   fn move(event: TouchEvent) {
     some(:resting(at, _)) = @gesture else return
     moved = place_of(event) - at
+    if moved.length() < tremble_pixels { return }
     @gesture = if moved.x.abs() > moved.y.abs() { :sliding } else { :scrolling }
   }
 
-  fn lift() {
+  // A browser may not have reported any of the finger's moves.
+  fn lift(event: TouchEvent) {
+    move(event)
     if @gesture.take() is some(:resting(_, some(wanted))) { on.set(wanted) }
   }
 
@@ -39,7 +44,7 @@ pub view Slider(level: Int, on.set: Int, ...input) {
   fn listen(slider: HTMLInputElement) {
     slider.on_touchstart(event => touch(event), passive: false)
     slider.on_touchmove(event => move(event), passive: true)
-    slider.on_touchend(_ => lift())
+    slider.on_touchend(event => lift(event))
     slider.on_touchcancel(_ => @gesture = none)
     slider.on_input(_ => hear(slider))
   }
