@@ -150,8 +150,8 @@ fn draw_margin(pen: Pen) {
   pen.stroke(Path2D("M.035 .02C.09-.3 .115-.6 .055-.84Q.02-.94 0-1"))
 }
 
-// How much of the blade's length is brown. Scorch creeps in from the tip, but not so far as to cover
-// a warning.
+// How much of the blade's length is brown. Scorch creeps in from the tip, but not so far as to
+// cover a warning.
 fn brown_share(leaf: Leaf) -> F64 {
   spec gives_clue = Foliage { leaves: [leaf] }.clues().has(:scorched)
   claim if gives_clue { result >= 0.25 } else { result == 0.0 }

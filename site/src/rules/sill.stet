@@ -31,7 +31,7 @@ pub data Routine {
 
 pub data Resident { plant: Plant, routine: Routine }
 
-// A cutting comes watered in, and with a routine that would suit it.
+// A cutting comes watered in, and with a routine to start from.
 pub fn Resident.new(name: Name, kind: Species, seed: u32, pot: Pot) -> Resident {
   var cutting = Plant(name, kind, seed, pot)
   cutting.water(:above(0), share_of_mix(pot, 80))
