@@ -125,12 +125,14 @@ test "wherever a swipe starts, and however it strays or lingers, it only scrolls
 test "a sideways drag sets the dose as it goes, and so do the keys and a mouse, even after a swipe" {
   set_time_limit(120s)
   tab = open_touch_screen(390, 844)
-  y = scroll_to(tab, slider)
-  tab.finger_down(css("main"), 312.0, y)
-  tab.finger_move(css("main"), 312.0, y + 40.0)
-  tab.finger_up()
-  tab.press_in(slider, "right")
-  expect text_of(tab, ".pour") == "Pour 290 ml"
+  for ml in [290, 300] {
+    y = scroll_to(tab, slider)
+    tab.finger_down(css("main"), 312.0, y)
+    tab.finger_move(css("main"), 312.0, y + 40.0)
+    tab.finger_up()
+    tab.press_in(slider, "right")
+    expect text_of(tab, ".pour") == "Pour {ml} ml"
+  }
 
   again = scroll_to(tab, slider)
   tab.finger_down(css("main"), 140.0, again)
