@@ -142,7 +142,9 @@ The rules are in site/src/rules, which has no vars or views. site/src/paint draw
 - Undo has 30 steps, and each stroke of teasing is one.
 - A ball is potted and judged unturned.
 - A cutting's routine is only a starting point, and may leave it drooping or rot it.
-- The panel is cramped on a sideways phone.
+- The panel is cramped on a sideways phone, and five long names squeeze it on a small one.
+- On a phone, "How to play" opens scrolled to its end.
+- A double click on a neighboring plant chooses it, and then gives it a sip.
 
 ## Stet's parts
 
