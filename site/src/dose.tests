@@ -1,7 +1,9 @@
 // A routine's dose changes only when the player sets it.
 import json
 import test_tabs { BrowserTab, css, wait }
-import ./helpers { click_each, open_page, open_touch_screen, saved_sill, text_of, wait_days }
+import ./helpers {
+  click_each, open_page, open_touch_screen, saved_sill, saved_text, store_save, text_of, wait_days,
+}
 
 with test_tabs
 
@@ -187,11 +189,10 @@ test "whatever a pinch brings under the pointer, a double click or tap does just
     wait_days(tab, 3)
   }
 
-  wait(1s)
-  spoiled = tab.stored(:local, "time-to-repot")
+  spoiled = saved_text(tab)
   once = after_pinching(tab, is_finger, false, (0.5, 0.5))
   for at in [(0.1, 0.1), (0.9, 0.3), (0.3, 0.5), (0.7, 0.7), (0.5, 0.9)] {
-    tab.store(:local, "time-to-repot", spoiled)
+    store_save(tab, spoiled)
     expect after_pinching(tab, is_finger, true, at) == once
   }
 }

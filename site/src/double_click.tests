@@ -1,6 +1,6 @@
 // One double click on a dialog's button does just what one click does.
 import test_tabs { BrowserTab, css, wait }
-import ./helpers { open_page, press_canvas, saved_sill, text_of }
+import ./helpers { close_and_forget, open_page, press_canvas, saved_sill, store_save, text_of }
 import ./rules/hand_me_downs
 
 with test_tabs
@@ -49,9 +49,7 @@ fn press_at(tab: BrowserTab, device: Device, place: (F64, F64)) {
 fn after_closing(route: [Text], button: Str, device: Device, is_double: Bool) -> Text {
   tab = open_page()
   if device == :finger { tab.resize(390, 800) }
-  if route.has("Throw away the old save") {
-    tab.store(:local, "time-to-repot", "x".repeat(3_500_000))
-  }
+  if route.has("Throw away the old save") { store_save(tab, "x".repeat(3_500_000)) }
 
   for label in route { tab.click(label) }
   wait(1s)
@@ -67,8 +65,7 @@ fn after_closing(route: [Text], button: Str, device: Device, is_double: Bool) ->
 
   wait(1s)
   shown = tab.screen()
-  tab.store(:local, "time-to-repot", none)
-  tab.close()
+  close_and_forget(tab)
   shown
 }
 

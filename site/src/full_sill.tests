@@ -1,7 +1,8 @@
 // The most that a player can have: five plants, each of which has filled a large pot.
-import json
 import test_tabs { css, wait }
-import ./helpers { click_each, open_page, press_canvas, saved_sill, text_of }
+import ./helpers {
+  click_each, open_page, press_canvas, save_of, saved_sill, store_save, stored_now, text_of,
+}
 import ./rules/pot { Pot, Shape }
 import ./rules/sill { Resident, Routine, Sill }
 
@@ -23,11 +24,11 @@ fn full_sill() -> Sill {
 test "a full sill can be tended, and fits in a browser's storage" with test_tabs {
   set_time_limit(5m)
   tab = open_page()
-  tab.store(:local, "time-to-repot", "\{\"sill\":{json.encode(full_sill())}}")
+  store_save(tab, save_of(full_sill()))
   tab.click("A week")
   wait(3s)
   expect text_of(tab, ".date") == "Day 158 summer"
-  expect 3_000_000 < (tab.stored(:local, "time-to-repot") else "").size < 4_000_000
+  expect 3_000_000 < (stored_now(tab) else "").size < 4_000_000
 
   tab.click("Tip it out")
   wait(2s)
@@ -50,7 +51,7 @@ test "the largest ball can be divided into the last place on the sill" with test
   set_time_limit(5m)
   tab = open_page()
   four = Sill { residents: full_sill().residents[..4] }
-  tab.store(:local, "time-to-repot", "\{\"sill\":{json.encode(four)}}")
+  store_save(tab, save_of(four))
   click_each(tab, ["Tip it out", "Divide"])
   for degrees in 1..=10 {
     tab.type("Turn the root ball", "{degrees * 15}")
@@ -71,7 +72,7 @@ test "a plant on a full sill, with every leaf spoiled, can be pinched" with test
   expect dry.plant.foliage.leaves.size == 21
 
   tab = open_page()
-  tab.store(:local, "time-to-repot", "\{\"sill\":{json.encode(full)}}")
+  store_save(tab, save_of(full))
   tab.click("Pinch off 19 leaves")
   expect saved_sill(tab).residents[1].plant.foliage.leaves.size == 2
 }

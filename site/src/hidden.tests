@@ -1,7 +1,6 @@
 // The leaves are the only clues. So two sills that differ only inside their pots look the same.
-import json
 import test_tabs { BrowserTab, TestColor, css, wait }
-import ./helpers { open_page }
+import ./helpers { open_page, save_of, store_save }
 import ./rules/hand_me_downs
 import ./rules/roots { Roots }
 import ./rules/sill { Sill }
@@ -33,7 +32,7 @@ fn appearance(tab: BrowserTab) -> (Text, List<TestColor>) {
 // How each plant looks on the sill, and then how the last looks once it's tipped out.
 fn appearances(sill: Sill) -> List<(Text, List<TestColor>)> {
   tab = open_page()
-  tab.store(:local, "time-to-repot", "\{\"sill\":{json.encode(sill)}}")
+  store_save(tab, save_of(sill))
   seen = ["Lily", "Old Penny", "Monty", "Tip it out"].map(label => {
     tab.click(label)
     appearance(tab)

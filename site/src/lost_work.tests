@@ -1,11 +1,12 @@
 // No cutting, trim, repotting or division is lost without a word.
 import test_tabs { BrowserTab, css, wait }
-import ./helpers { click_each, open_page, saved_elsewhere, saved_sill, text_of }
+import ./helpers {
+  click_each, open_page, redated, saved_elsewhere, saved_sill, store_save, stored_now, text_of,
+}
 import ./rules/sill { Sill }
 
 with test_tabs
 
-const key = "time-to-repot"
 const dropped = "Old Penny was changed in another tab, so your work on its roots was dropped."
 
 fn notices(tab: BrowserTab) -> Text { text_of(tab, ".toast") }
@@ -19,7 +20,7 @@ fn ready_to_repot() -> BrowserTab {
 test "a repotting outlasts an unheard watering of another plant, and keeps it" {
   set_time_limit(120s)
   tab = ready_to_repot()
-  tab.store(:local, key, saved_elsewhere(["Lily", "Pour 90 ml"]), is_heard: false)
+  store_save(tab, saved_elsewhere(["Lily", "Pour 90 ml"]), is_heard: false)
   tab.click("Repot")
   expect notices(tab).contains("Old Penny has a new pot.") and tab.count(css(".toast")) == 1
   tab.reload()
@@ -34,7 +35,7 @@ test "a repotting outlasts an unheard watering of another plant, and keeps it" {
 test "a repotting after an unheard day is dropped, and the player is told that and nothing else" {
   set_time_limit(120s)
   tab = ready_to_repot()
-  tab.store(:local, key, saved_elsewhere(["Wait a day"]), is_heard: false)
+  store_save(tab, saved_elsewhere(["Wait a day"]), is_heard: false)
   tab.click("Repot")
   expect notices(tab).contains(dropped) and tab.count(css(".toast")) == 1
   expect text_of(tab, ".date strong") == "Day 2" and text_of(tab, ".about").contains("in a medium")
@@ -45,7 +46,7 @@ test "a repotting that a day's save lands on top of is said to be lost" {
   tab = ready_to_repot()
   theirs = saved_elsewhere(["Wait a day"])
   tab.click("Repot")
-  tab.store(:local, key, theirs)
+  store_save(tab, theirs)
   expect notices(tab).contains("Old Penny's repotting was lost")
   expect text_of(tab, ".date strong") == "Day 2" and text_of(tab, ".about").contains("in a medium")
 }
@@ -97,7 +98,7 @@ test "after a save that it hasn't heard of, a tab keeps both changes, or says th
   (deed, changes_her) = (each(Deed.all), each(false, true))
   theirs = saved_elsewhere(if changes_her { ["Pour 280 ml"] } else { ["Lily", "Pour 90 ml"] })
   tab = open_page()
-  carry_out(tab, deed, () => tab.store(:local, key, theirs, is_heard: false))
+  carry_out(tab, deed, () => store_save(tab, theirs, is_heard: false))
   sill = saved_sill(tab)
   expect sill.residents[if changes_her { 1 } else { 0 }].plant.days_since_watering() == some(0)
   if changes_her and deed != :cutting {
@@ -114,10 +115,10 @@ test "whatever another tab's save lands on top of, the player is told once that 
   tab = open_page()
   carry_out(tab, deed, () => {})
   wait(1s)
-  tab.store(:local, key, theirs, is_heard: is_heard)
+  store_save(tab, theirs, is_heard: is_heard)
   tab.hide()
   tab.show()
-  tab.store(:local, key, theirs.replace(`"day":1,`, `"day":2,`))
+  store_save(tab, redated(theirs, 1, 2))
   wait(6s)
   expect not shows(saved_sill(tab), deed) and warnings(tab) == [lost(deed)]
 }
@@ -129,13 +130,13 @@ test "work that couldn't be saved before another tab saved stays in sight, and i
   carry_out(tab, each(Deed.all), () => tab.set_storage_full(true))
   shown = text_of(tab, ".panel")
   tab.set_storage_full(false)
-  tab.store(:local, key, theirs)
+  store_save(tab, theirs)
   tab.hide()
   tab.show()
   expect text_of(tab, ".panel") == shown
   expect tab.is_visible("Your changes couldn't be saved on this device.")
   tab.reload()
-  expect tab.browser_messages() == ["Leave site?"] and tab.stored(:local, key) == some(theirs)
+  expect tab.browser_messages() == ["Leave site?"] and stored_now(tab) == some(theirs)
 }
 
 test "when two tabs each do something at once, the one that loses says so" {
@@ -144,7 +145,7 @@ test "when two tabs each do something at once, the one that loses says so" {
   theirs = saved_elsewhere(presses_for(deed).map(label => label[..]))
   tab = open_page()
   carry_out(tab, deed, () => {})
-  tab.store(:local, key, theirs)
+  store_save(tab, theirs)
   expect warnings(tab) == [lost(deed)]
 }
 
@@ -168,16 +169,16 @@ test "a cutting waits in its dialog if the sill has been filled unheard" {
   ])
 
   tab = open_page()
-  carry_out(tab, :cutting, () => tab.store(:local, key, theirs, is_heard: false))
+  carry_out(tab, :cutting, () => store_save(tab, theirs, is_heard: false))
   expect tab.is_disabled(css("dialog button", text: "The sill is full"))
-  expect tab.stored(:local, key) == some(theirs)
+  expect stored_now(tab) == some(theirs)
 }
 
 test "a gift outlasts a save that hasn't been heard of, and keeps it" {
   set_time_limit(120s)
   tab = open_page()
   tab.click("Give it away")
-  tab.store(:local, key, saved_elsewhere(["Wait a day"]), is_heard: false)
+  store_save(tab, saved_elsewhere(["Wait a day"]), is_heard: false)
   tab.click("Give away")
   sill = saved_sill(tab)
   expect sill.day == 2 and sill.residents.map(resident => resident.plant.name) == ["Lily", "Monty"]

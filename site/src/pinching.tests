@@ -1,7 +1,9 @@
 // Pinching off spoiled leaves, from the panel.
-import json
 import test_tabs { BrowserTab, css, wait }
-import ./helpers { click_each, open_page, saved_sill, text_of, wait_days }
+import ./helpers {
+  click_each, open_page, save_of, save_with_leaves, saved_sill, store_save, stored_now, text_of,
+  wait_days,
+}
 import ./rules/foliage { Foliage, Leaf }
 import ./rules/helpers as rule_helpers
 import ./rules/sill { Resident, Sill }
@@ -47,9 +49,9 @@ test "a press takes the two oldest leaves and nothing else, and is saved at once
   tab = open_on_day(4, "Lily")
   (before, leaves) = (saved_sill(tab), leaves_of(tab, "Lily"))
   expect leaves.size == 9 and clues(tab) == [drooping, scorched]
-  stored = tab.stored(:local, "time-to-repot")
+  stored = stored_now(tab)
   tab.click("Pinch off 2 leaves")
-  expect tab.stored(:local, "time-to-repot") != stored
+  expect stored_now(tab) != stored
   expect clues(tab) == [drooping] and tab.is_disabled(nothing)
   tab.reload()
   expect leaves_of(tab, "Lily") == leaves[2..]
@@ -187,8 +189,7 @@ fn with_oldest_leaf(kind: Species, scorch: foliage.Percent, warning: foliage.Per
   })
 
   leaves[0] = Leaf { ..leaves[0], scorch, warning }
-  text = json.encode(Sill { residents: [cutting] })
-  "\{\"sill\":{text.replace(json.encode(cutting.plant.foliage), json.encode(Foliage { leaves }))}}"
+  save_with_leaves(cutting, Foliage { leaves })
 }
 
 test "on any kind of plant, a brown tip can be seen just when it gives the clue" {
@@ -196,7 +197,7 @@ test "on any kind of plant, a brown tip can be seen just when it gives the clue"
   tab = open_page()
   kind = each(Species.all)
   for (scorch, warning) in [(14, 0), (15, 0), (15, 60)] {
-    tab.store(:local, "time-to-repot", with_oldest_leaf(kind, scorch, warning))
+    store_save(tab, with_oldest_leaf(kind, scorch, warning))
     found = brown_points(tab)
     expect if clues(tab).has(scorched) { found >= 2 } else { found == 0 }
   }
@@ -246,7 +247,7 @@ fn pinch_after(change: fn(edit Sill)) -> BrowserTab {
   tab = open_on_day(4, "Lily")
   var theirs = saved_sill(tab)
   change(edit theirs)
-  tab.store(:local, "time-to-repot", "\{\"sill\":{json.encode(theirs)}}", is_heard: false)
+  store_save(tab, save_of(theirs), is_heard: false)
   tab.click("Pinch off 2 leaves")
   tab
 }

@@ -1,10 +1,11 @@
 // The leaves give warning of rot, since the verdict can't be seen until the plant is tipped out.
-import json
 import test_tabs { BrowserTab, css, wait }
-import ./helpers { click_each, open_page, saved_sill, text_of, wait_days }
+import ./helpers {
+  click_each, open_page, save_with_leaves, saved_sill, saved_text, store_save, text_of, wait_days,
+}
 import ./rules/foliage { Leaf, plain_yellow }
 import ./rules/helpers as rule_helpers
-import ./rules/sill { Resident, Routine, Sill }
+import ./rules/sill { Resident, Routine }
 import ./rules/species { Species }
 
 with test_tabs
@@ -102,14 +103,12 @@ test "the oldest leaf is plainly yellow in the picture, even if it's scorched an
   resident.routine = Routine { is_on: true, days: 5, ml: 40 }
   for _ in 0..50 { resident.pass_day() }
 
-  text = json.encode(Sill { residents: [resident] })
   tab = open_page()
   found = [0, plain_yellow].map(warning => {
     // A leaf's number says where it grows, and number 7 is at the back.
     var foliage = copy resident.plant.foliage
     foliage.leaves[0] = Leaf { ..foliage.leaves[0], number: 7, scorch: 100, warning }
-    sill = text.replace(json.encode(resident.plant.foliage), json.encode(foliage))
-    tab.store(:local, "time-to-repot", "\{\"sill\":{sill}}")
+    store_save(tab, save_with_leaves(resident, foliage))
     yellow_points(tab)
   })
 
@@ -122,11 +121,10 @@ test "the leaves of an older save catch up with its rot on the next day, or afte
   tab.click("Repeat this")
   set_routine(tab, 600, "every day", false)
   for _ in 0..5 { wait_a_day(tab) }
-  wait(1s)
-  text = tab.stored(:local, "time-to-repot") else panic("the sill has been saved")
+  text = saved_text(tab)
   older = text.replace(`"warning":0,`, "").replace(`"warning":60,`, "")
   expect not older.contains("warning")
-  tab.store(:local, "time-to-repot", older)
+  store_save(tab, older)
   tab.reload()
   expect text_of(tab, ".date strong") == "Day 6" and not clues(tab).has(yellowing)
   if each(true, false) { wait_a_day(tab) } else { expect rot_found(tab).1 }

@@ -1,7 +1,6 @@
 // Nothing that lies over the picture covers the chosen plant's pot or its saucer.
-import json
 import test_tabs { BrowserTab, TestColor, css, wait }
-import ./helpers { open_touch_screen, saved_sill, text_of }
+import ./helpers { open_touch_screen, save_of, saved_sill, store_save, text_of }
 import ./rules/helpers as rule_helpers
 import ./rules/pot
 import ./rules/sill { Resident, Sill }
@@ -10,9 +9,9 @@ with test_tabs
 
 const stride = 3.0
 
-// The colors down the middle of the canvas, once these are the plants on it.
-fn colors_down(tab: BrowserTab, sill: Str) -> List<TestColor> {
-  tab.store(:local, "time-to-repot", "\{\"sill\":{sill}}")
+// The colors down the middle of the canvas, once this is the save.
+fn colors_down(tab: BrowserTab, save: Str) -> List<TestColor> {
+  store_save(tab, save)
   wait(400ms)
   box = tab.bounding_box(css("canvas"))
   List.filled_by((box.height / stride).to_int_clamped(0, 1000), row => {
@@ -22,7 +21,7 @@ fn colors_down(tab: BrowserTab, sill: Str) -> List<TestColor> {
 
 // The top of the chosen pot and the foot of its saucer, which are all that its finish changes.
 fn extent_of_pot(tab: BrowserTab, sill: Sill) -> (F64, F64) {
-  text = json.encode(sill)
+  text = save_of(sill)
   clay = colors_down(tab, text.replace(`"glazed"`, `"clay"`))
   glazed = colors_down(tab, text.replace(`"clay"`, `"glazed"`))
   rows = List.filled_by(clay.size, row => Int(row)).filter(row => clay[row] != glazed[row])

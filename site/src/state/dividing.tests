@@ -1,5 +1,7 @@
 import test_tabs { BrowserTab, css, wait }
-import ../helpers { click_each, open_page, saved_elsewhere, saved_sill, text_of }
+import ../helpers {
+  click_each, open_page, saved_elsewhere, saved_sill, saved_text, store_save, text_of,
+}
 
 with test_tabs
 
@@ -8,14 +10,9 @@ const filled =
 
 const changed = "Old Penny was changed in another tab, so your work on its roots was dropped."
 
-fn stored(tab: BrowserTab) -> Text {
-  wait(1s)
-  tab.stored(:local, "time-to-repot") else panic("the sill has been saved")
-}
-
 // Leaves the first tab as a frozen one would be, which hasn't heard what `labels` did in another.
 fn do_unheard(tab: BrowserTab, labels: [Str]) {
-  tab.store(:local, "time-to-repot", saved_elsewhere(labels), is_heard: false)
+  store_save(tab, saved_elsewhere(labels), is_heard: false)
 }
 
 // Another tab does something while Old Penny's halves wait, and then they're potted if they can be.
@@ -73,20 +70,20 @@ test "a reload before the last press asks first, and leaves the plant whole" {
   set_time_limit(120s)
   tab = open_page()
   tab.click("Left rim")
-  before = stored(tab)
+  before = saved_text(tab)
   click_each(tab, ["Tip it out", "Divide", "Divide the ball"])
   tab.reload()
-  expect tab.browser_messages() == ["Leave site?"] and stored(tab) == before
+  expect tab.browser_messages() == ["Leave site?"] and saved_text(tab) == before
 }
 
 test "a division that can't be saved leaves the old save whole, and is saved whole later" {
   set_time_limit(120s)
   tab = open_page()
   tab.click("Left rim")
-  before = stored(tab)
+  before = saved_text(tab)
   tab.set_storage_full(true)
   click_each(tab, ["Tip it out", "Divide", "Divide the ball", "Pot both"])
-  expect stored(tab) == before
+  expect saved_text(tab) == before
   tab.set_storage_full(false)
   tab.reload()
   expect saved_sill(tab).residents[1..3].map(it => it.plant.ball.lengths.size) == [1470, 3130]

@@ -1,5 +1,7 @@
 import test_tabs { BrowserTab, css, wait }
-import ../helpers { open_page, saved_sill, text_of }
+import ../helpers {
+  open_page, redated, saved_sill, saved_text, storage_key, store_save, stored_now, text_of,
+}
 
 with test_tabs
 
@@ -43,8 +45,7 @@ test "a save whose water doesn't add up, or whose roots float free, isn't believ
   set_time_limit(120s)
   tab = open_page()
   tab.click("Wait a day")
-  wait(1s)
-  text = tab.stored(:local, "time-to-repot") else panic("the sill has been saved")
+  text = saved_text(tab)
   damaged = if each(true, false) {
     text.replace(`"poured":`, `"poured":1`)
   } else {
@@ -52,12 +53,12 @@ test "a save whose water doesn't add up, or whose roots float free, isn't believ
   }
 
   expect damaged != text and not tab.is_visible(unreadable)
-  tab.store(:local, "time-to-repot", damaged)
+  store_save(tab, damaged)
   tab.reload()
   expect text_of(tab, ".date") == "Day 1 spring" and tab.is_visible(unreadable)
   tab.click("Wait a day")
   wait(1s)
-  expect tab.stored(:local, "time-to-repot.unread") == some(damaged)
+  expect tab.stored(:local, "{storage_key}.unread") == some(damaged)
 }
 
 test "a tab follows another's changes, and doesn't put a stale root ball over them" {
@@ -122,9 +123,8 @@ test "a tab that slept through another's saves doesn't put its old sill over the
   set_time_limit(120s)
   tab = open_page()
   tab.click("Below")
-  wait(1s)
-  text = tab.stored(:local, "time-to-repot") else panic("the sill has been saved")
-  tab.store(:local, "time-to-repot", text.replace(`"day":1,`, `"day":200,`), is_heard: false)
+  text = saved_text(tab)
+  store_save(tab, redated(text, 1, 200), is_heard: false)
 
   // It catches up as soon as it's shown, and in any case before it saves.
   if each(true, false) {
@@ -157,9 +157,8 @@ test "nothing that's done in a tab replaces a save that it hasn't seen" {
   set_time_limit(5m)
   tab = open_page()
   tab.click("Below")
-  wait(1s)
-  text = tab.stored(:local, "time-to-repot") else panic("the sill has been saved")
-  tab.store(:local, "time-to-repot", text.replace(`"day":1,`, `"day":200,`), is_heard: false)
+  text = saved_text(tab)
+  store_save(tab, redated(text, 1, 200), is_heard: false)
   if each(true, false) { carry_out(tab, each(Deed.all)) } else { tab.click("A week") }
   wait(3s)
   expect saved_sill(tab).day >= 200
@@ -187,13 +186,12 @@ test "trying a failed save again doesn't erase one that another tab has made sin
   set_time_limit(120s)
   tab = open_page()
   tab.click("Below")
-  wait(1s)
-  text = tab.stored(:local, "time-to-repot") else panic("the sill has been saved")
+  text = saved_text(tab)
   tab.set_storage_full(true)
   tab.click("Left rim")
   wait(1s)
   tab.set_storage_full(false)
-  tab.store(:local, "time-to-repot", text.replace(`"day":1,`, `"day":200,`))
+  store_save(tab, redated(text, 1, 200))
   tab.reload()
   expect text_of(tab, ".date strong") == "Day 200" and tab.browser_messages() == ["Leave site?"]
 }
@@ -213,9 +211,9 @@ test "a cutting, a gift, a trim or a repotting is stored before anything else ca
   tab = open_page()
   deed = each(Deed.all)
   carry_out(tab, deed)
-  at_once = tab.stored(:local, "time-to-repot")
+  at_once = stored_now(tab)
   residents = saved_sill(tab).residents
-  expect at_once is not none and at_once == tab.stored(:local, "time-to-repot")
+  expect at_once is not none and at_once == stored_now(tab)
   expect match deed {
     :cutting => residents.size == 4
     :gift => residents.size == 2

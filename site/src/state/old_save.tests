@@ -1,9 +1,10 @@
 import test_tabs { BrowserTab, css, wait }
-import ../helpers { open_page, text_of }
+import ../helpers {
+  open_page, redated, remove_save, saved_text, storage_key, store_save, stored_now, text_of,
+}
 
 with test_tabs
 
-const key = "time-to-repot"
 const offer = "Throw away the old save"
 const unreadable = "Your saved plants couldn't be read, so these are new ones."
 
@@ -14,7 +15,7 @@ fn wait_a_day(tab: BrowserTab) {
 
 fn opened_on(damaged: Str) -> BrowserTab {
   tab = open_page()
-  tab.store(:local, key, damaged)
+  store_save(tab, damaged)
   tab.reload()
   wait_a_day(tab)
   tab
@@ -30,13 +31,13 @@ test "a large save that can't be read is thrown away on yes, and not on no" {
   expect tab.has_text(css("dialog"), "won't come back")
   tab.click("Cancel")
   wait(1s)
-  expect tab.stored(:local, key) == some(damaged) and tab.stored_keys(:local) == [key]
+  expect stored_now(tab) == some(damaged) and tab.stored_keys(:local) == [storage_key]
   expect tab.has_text(css(".old-save"), "too large") and tab.is_visible(unreadable)
 
   tab.click(offer)
   tab.click("Throw it away")
-  expect (tab.stored(:local, key) else "").starts_with(`{"sill":{"day":2,`)
-  expect tab.stored_keys(:local) == [key] and not has_warning(tab)
+  expect (stored_now(tab) else "").starts_with(`{"sill":{"day":2,`)
+  expect tab.stored_keys(:local) == [storage_key] and not has_warning(tab)
   tab.reload()
   wait(1s)
   expect text_of(tab, ".date strong") == "Day 2" and not has_warning(tab)
@@ -51,7 +52,7 @@ test "a small save that can't be read is kept aside, and nothing offers to throw
   tab.reload()
   wait(1s)
   expect text_of(tab, ".date strong") == "Day 2" and not has_warning(tab)
-  expect tab.stored(:local, "{key}.unread") == some(damaged)
+  expect tab.stored(:local, "{storage_key}.unread") == some(damaged)
 }
 
 fn is_kept(tab: BrowserTab, text: Str) -> Bool {
@@ -72,8 +73,8 @@ test "whatever can't be read, and wherever it is, play can be saved and nothing 
 
   tab = open_page()
   (larger, smaller) = ("x".repeat(max(in_place, aside)), "y".repeat(min(in_place, aside)))
-  tab.store(:local, "{key}.unread", if aside > in_place { larger[..] } else { smaller[..] })
-  tab.store(:local, key, if aside > in_place { smaller[..] } else { larger[..] })
+  tab.store(:local, "{storage_key}.unread", if aside > in_place { larger[..] } else { smaller[..] })
+  store_save(tab, if aside > in_place { smaller[..] } else { larger[..] })
   tab.reload()
   for _ in 0..4 { wait_a_day(tab) }
   expect is_kept(tab, larger) and tab.is_visible(offer) == is_too_large
@@ -92,7 +93,7 @@ test "the offer is there from the start, on the sill and the bench, on a phone a
   tab = open_page()
   (width, height) = each((320, 568), (740, 360))
   tab.resize(width, height)
-  tab.store(:local, key, "x".repeat(3_500_000))
+  store_save(tab, "x".repeat(3_500_000))
   tab.reload()
   for label in ["Monty", "Tip it out", "New pot"] {
     tab.click(label)
@@ -108,7 +109,7 @@ test "the offer is there from the start, on the sill and the bench, on a phone a
   tab.press_in(offer, "enter")
   tab.press_in("Throw it away", "enter")
   expect not has_warning(tab) and tab.is_visible("Repot")
-  expect (tab.stored(:local, key) else "").starts_with(`{"sill":{"day":1,`)
+  expect (stored_now(tab) else "").starts_with(`{"sill":{"day":1,`)
 }
 
 test "the browser asks before play is lost to an old save that's in the way" {
@@ -128,11 +129,11 @@ test "a tab follows the one that threw the old save away, even if it's asking ab
   is_asking = each(true, false)
   if is_asking { first.click(offer) }
   for label in [offer, "Throw it away"] { second.click(label) }
-  theirs = second.stored(:local, key)
+  theirs = stored_now(second)
   wait(1s)
   if is_asking { first.click("Throw it away") }
   expect text_of(first, ".date strong") == "Day 3" and not first.is_visible(offer)
-  expect first.stored(:local, key) == theirs and first.stored_keys(:local) == [key]
+  expect stored_now(first) == theirs and first.stored_keys(:local) == [storage_key]
   wait_a_day(first)
   expect text_of(second, ".date strong") == "Day 4"
 }
@@ -141,27 +142,27 @@ test "a yes removes no save but the one that was asked about, even one that hasn
   set_time_limit(5m)
   tab = open_page()
   wait_a_day(tab)
-  text = tab.stored(:local, key) else panic("the sill has been saved")
-  tab.store(:local, key, "x".repeat(3_500_000))
+  text = saved_text(tab)
+  store_save(tab, "x".repeat(3_500_000))
   wait_a_day(tab)
   tab.click(offer)
   is_readable = each(true, false)
-  theirs = if is_readable { text.replace(`"day":2,`, `"day":200,`) } else { "y".repeat(3_500_000) }
-  tab.store(:local, key, theirs, is_heard: each(true, false))
+  theirs = if is_readable { redated(text, 2, 200) } else { "y".repeat(3_500_000) }
+  store_save(tab, theirs, is_heard: each(true, false))
   tab.click("Throw it away")
   wait(1s)
-  expect tab.stored(:local, key) == some(theirs) and tab.is_visible(offer) == not is_readable
+  expect stored_now(tab) == some(theirs) and tab.is_visible(offer) == not is_readable
   expect text_of(tab, ".date strong") == (if is_readable { "Day 200" } else { "Day 3" })
 }
 
 test "there's no offer if throwing an old save away wouldn't help, or if it can be read after all" {
   set_time_limit(120s)
   tab = open_page()
-  tab.store(:local, key, "x".repeat(1000))
+  store_save(tab, "x".repeat(1000))
   if each(true, false) {
     tab.set_storage_full(true)
   } else {
-    tab.store(:local, "{key}.unread", "\{\"chosen\":1}".pad_end(5_000_000))
+    tab.store(:local, "{storage_key}.unread", "\{\"chosen\":1}".pad_end(5_000_000))
   }
 
   wait_a_day(tab)
@@ -172,8 +173,8 @@ test "there's no offer if throwing an old save away wouldn't help, or if it can 
 test "the offer comes and goes as another tab writes and removes a save that's too large" {
   set_time_limit(120s)
   tab = open_page()
-  tab.store(:local, key, "x".repeat(3_500_000))
+  store_save(tab, "x".repeat(3_500_000))
   expect tab.is_visible(offer)
-  tab.store(:local, key, none)
+  remove_save(tab)
   expect not tab.is_visible(offer)
 }

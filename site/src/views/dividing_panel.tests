@@ -1,5 +1,7 @@
 import test_tabs { BrowserTab, css, wait }
-import ../helpers { click_each, count_pixels, open_page, press_canvas, saved_sill, text_of }
+import ../helpers {
+  click_each, count_pixels, open_page, press_canvas, saved_sill, stored_now, text_of,
+}
 
 with test_tabs
 
@@ -93,7 +95,7 @@ fn with_tuppence() -> BrowserTab {
 test "the new plant stands just right of the old one, is chosen, and is saved at once" {
   set_time_limit(120s)
   tab = with_tuppence()
-  expect (tab.stored(:local, "time-to-repot") else "").contains("Tuppence")
+  expect (stored_now(tab) else "").contains("Tuppence")
   for _ in 0..2 {
     expect names(tab) == "Lily | Old Penny | Tuppence | Monty" and text_of(tab, "h2") == "Tuppence"
     tab.reload()

@@ -1,5 +1,5 @@
 import test_tabs { BrowserTab, css, wait }
-import ../helpers { count_pixels, open_page, press_canvas, saved_ball, text_of }
+import ../helpers { close_and_forget, count_pixels, open_page, press_canvas, saved_ball, text_of }
 import ../rules/grooming
 
 with test_tabs
@@ -124,8 +124,7 @@ fn drawn_down(is_repotted: Bool, is_by_hand: Bool) -> F64 {
 
   for label in ["New pot", "Classic", "Large", "Repot"] { tab.click(label) }
   (_, depth) = grooming.extent(saved_ball(tab))
-  tab.store(:local, "time-to-repot", none)
-  tab.close()
+  close_and_forget(tab)
   depth - 54.0
 }
 

@@ -1,5 +1,5 @@
 import test_tabs { BrowserTab, css, wait }
-import ../helpers { open_page, press_canvas, saved_sill, text_of }
+import ../helpers { close_and_forget, open_page, press_canvas, saved_sill, text_of }
 import ../rules/sill { Sill }
 
 with test_tabs
@@ -49,8 +49,7 @@ fn after_a_drag(route: [Text], is_by_keys: Bool = false) -> (Text, Sill) {
   }
 
   sill = saved_sill(tab)
-  tab.store(:local, "time-to-repot", none)
-  tab.close()
+  close_and_forget(tab)
   (words, sill)
 }
 
