@@ -1,5 +1,5 @@
 import test_tabs { BrowserTab, css, wait }
-import ./helpers { open_page }
+import ./helpers { click_each, open_page }
 
 with test_tabs
 
@@ -53,10 +53,7 @@ test "time can be passed and stopped on an upright tablet" {
 
 test "all five plants have a tab that can be seen" {
   tab = open_page()
-  for _ in 0..2 {
-    for label in ["Pot up a cutting", "Put it on the sill"] { tab.click(label) }
-  }
-
+  for _ in 0..2 { click_each(tab, ["Pot up a cutting", "Put it on the sill"]) }
   expect are_within(tab, "[role=tab]", ".panel")
 }
 
@@ -82,10 +79,7 @@ test "no control is cut off on any screen, at any width" {
 test "no control is cut off while two halves are being potted, at any width" {
   set_time_limit(120s)
   tab = open_page()
-  for label in ["Tip it out", "Divide", "Divide the ball", "Small", "New plant", "Small"] {
-    tab.click(label)
-  }
-
+  click_each(tab, ["Tip it out", "Divide", "Divide the ball", "Small", "New plant", "Small"])
   for width in [320, 480, 760, 761, 1024] {
     tab.resize(width, 640)
     expect are_within(tab, ".stage button, .stage input, .hint", ".stage")

@@ -2,13 +2,13 @@
 import json
 import test_tabs { BrowserTab, css, wait }
 import ./helpers {
-  click_each, open_page, open_touch_screen, saved_sill, saved_text, store_save, text_of, wait_days,
+  click_each, clues, open_page, open_touch_screen, saved_sill, saved_text, set_routine,
+  start_drowning, store_save, stunted, text_of, wait_days,
 }
 
 with test_tabs
 
 const slider = "How much to pour"
-const emptying = "Empty the saucer between waterings"
 
 // Scrolls a control to the middle of the panel, and gives how far down the window it then is.
 fn scroll_to(tab: BrowserTab, control: Str) -> F64 {
@@ -49,13 +49,10 @@ test "a swipe that starts on the slider scrolls the panel, and a tap there sets 
 // A pinch will clear two of her three clues, and so bring the slider up to where the button was.
 fn spoil_old_penny(tab: BrowserTab) {
   wait_days(tab, 16)
-  tab.type(slider, "800")
-  tab.type("How often", "every day")
-  click_each(tab, ["Repeat this", emptying])
+  start_drowning(tab, ml: 800)
   wait_days(tab, 8)
-  tab.type(slider, "280")
-  tab.type("How often", "every 6 days")
-  click_each(tab, [emptying, "Tip it out", "Tease and trim", "Cut out the rot", "Slide it back in"])
+  set_routine(tab, 280, "every 6 days")
+  click_each(tab, ["Tip it out", "Tease and trim", "Cut out the rot", "Slide it back in"])
   wait_days(tab, 1)
   expect text_of(tab, ".date strong") == "Day 26" and tab.count(css(".clues li")) == 3
 }
@@ -78,7 +75,7 @@ test "a double click or tap on a pinch that clears two clues leaves the dose alo
 
   for _ in 0..2 {
     wait(1s)
-    expect text_of(tab, ".clues strong") == "New leaves are small and pale."
+    expect clues(tab) == [stunted]
     expect text_of(tab, ".pour") == "Pour 280 ml"
     tab.reload()
   }

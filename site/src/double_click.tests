@@ -1,6 +1,8 @@
 // One double click on a dialog's button does just what one click does.
 import test_tabs { BrowserTab, css, wait }
-import ./helpers { close_and_forget, open_page, press_canvas, saved_sill, store_save, text_of }
+import ./helpers {
+  click_each, close_and_forget, names, open_page, press_canvas, saved_sill, store_save, text_of,
+}
 import ./rules/hand_me_downs
 
 with test_tabs
@@ -10,7 +12,7 @@ test "a double click puts one cutting on the sill, chooses it, and waters no oth
   tab = open_page()
   tab.click("Pot up a cutting")
   tab.double_click("Put it on the sill")
-  expect text_of(tab, "[role=tab]") == "Lily | Old Penny | Monty | Snake plant"
+  expect names(tab) == "Lily | Old Penny | Monty | Snake plant"
   expect text_of(tab, "h2") == "Snake plant"
   expect saved_sill(tab).residents[..3].map(resident => resident.plant.bed.water.poured)
     == hand_me_downs.first_sill().residents.map(resident => resident.plant.bed.water.poured)
@@ -51,7 +53,7 @@ fn after_closing(route: [Text], button: Str, device: Device, is_double: Bool) ->
   if device == :finger { tab.resize(390, 800) }
   if route.has("Throw away the old save") { store_save(tab, "x".repeat(3_500_000)) }
 
-  for label in route { tab.click(label) }
+  click_each(tab, route)
   wait(1s)
   if device == :mouse {
     if is_double { tab.double_click(button) } else { tab.click(button) }

@@ -1,7 +1,8 @@
 // The most that a player can have: five plants, each of which has filled a large pot.
 import test_tabs { css, wait }
 import ./helpers {
-  click_each, open_page, press_canvas, save_of, saved_sill, store_save, stored_now, text_of,
+  click_each, figures, open_page, press_canvas, save_of, saved_sill, store_save, stored_now,
+  text_of,
 }
 import ./rules/pot { Pot, Shape }
 import ./rules/sill { Resident, Routine, Sill }
@@ -32,19 +33,19 @@ test "a full sill can be tended, and fits in a browser's storage" with test_tabs
 
   tab.click("Tip it out")
   wait(2s)
-  expect tab.texts(css(".figures dd"))[1] == "100%"
+  expect figures(tab)[1] == "100%"
   tab.click("Tease and trim")
   press_canvas(tab, 400.0, 450.0)
   for step in 1..=10 { tab.point_at(css("canvas"), 400.0 - 10.0 * F64(step), 450.0) }
   tab.pointer_up()
   tab.click("Loosen all round")
-  expect tab.texts(css(".figures dd"))[1..3] == ["100%", "0%"]
+  expect figures(tab)[1..3] == ["100%", "0%"]
   tab.click("Slide it back in")
   words = text_of(tab, "dialog p").words().list()
   lost = words[12].replace("%", "").to_int() else panic("the question gives a percentage")
   tab.click("Trim and slide in")
   tab.click("Tip it out")
-  expect tab.texts(css(".figures dd"))[1] == "{100 - lost}%"
+  expect figures(tab)[1] == "{100 - lost}%"
 }
 
 test "the largest ball can be divided into the last place on the sill" with test_tabs {

@@ -22,17 +22,63 @@ fn open_at_size(tab: BrowserTab, width: Int, height: Int) -> BrowserTab {
   tab
 }
 
-pub fn text_of(tab: BrowserTab, selector: Str) -> Text { tab.texts(css(selector)).join(" | ") }
-
-pub fn click_each(tab: BrowserTab, labels: [Str]) {
+pub fn click_each(tab: BrowserTab, labels: [Text]) {
   for label in labels { tab.click(label) }
 }
 
-pub fn wait_days(tab: BrowserTab, days: Int) {
+pub fn open_and_click(labels: [Text]) -> BrowserTab {
+  tab = open_page()
+  click_each(tab, labels)
+  tab
+}
+
+// A day takes 220 ms to pass, and is saved after 600 ms of quiet.
+pub fn wait_days(tab: BrowserTab, days: Int, pause: Duration = 250ms) {
   for _ in 0..days {
     tab.click("Wait a day")
-    wait(250ms)
+    wait(pause)
   }
+}
+
+// Turns on the chosen plant's routine, which pours where it did before.
+pub fn set_routine(tab: BrowserTab, ml: Int, how_often: Str, empties_saucer: Bool = true) {
+  tab.type("How much to pour", "{ml}")
+  tab.type("How often", how_often)
+  if not tab.is_checked("Repeat this") { tab.click("Repeat this") }
+  emptying = "Empty the saucer between waterings"
+  if tab.is_checked(emptying) != empties_saucer { tab.click(emptying) }
+}
+
+// The chosen plant will stand in a full saucer as the days pass.
+pub fn start_drowning(tab: BrowserTab, ml: Int = 600) {
+  set_routine(tab, ml, "every day", empties_saucer: false)
+}
+
+pub fn text_of(tab: BrowserTab, selector: Str) -> Text { tab.texts(css(selector)).join(" | ") }
+
+// The panel's tabs, which on the sill are the plants.
+pub fn names(tab: BrowserTab) -> Text { text_of(tab, "[role=tab]") }
+
+pub const drooping = "The leaves are drooping."
+pub const yellowing = "Old leaves are yellowing."
+pub const scorched = "Some tips are brown and crisp."
+pub const stunted = "New leaves are small and pale."
+pub const content = "The leaves are firm and green."
+
+pub fn clues(tab: BrowserTab) -> List<Text> { tab.texts(css(".clues strong")) }
+
+// The meters of living root, and the percentages of room used, circling and rotten.
+pub fn figures(tab: BrowserTab) -> List<Text> { tab.texts(css(".figures dd")) }
+
+// The meters and the leaves of the old plant, and then of the new.
+pub fn figures_of_halves(tab: BrowserTab) -> Text { text_of(tab, ".halves b") }
+
+// Tips the chosen plant out, gives what these parts of the panel say, and slides it back in.
+pub fn read_on_bench(tab: BrowserTab, parts: Str = ".figures dd, .pots li, .ledger b") -> Text {
+  tab.click("Tip it out")
+  found = text_of(tab, parts)
+  tab.click("Slide it back in")
+  found
 }
 
 // How many of 40 pixels along a line of the next frame have a color that's being looked for.
@@ -74,6 +120,10 @@ Saved is Json
 
 pub fn saved_sill(tab: BrowserTab) -> Sill { json.decode<Saved>(saved_text(tab)).sill }
 
+pub fn saved_names(tab: BrowserTab) -> Text {
+  saved_sill(tab).residents.map(resident => resident.plant.name).join(" | ")
+}
+
 // The roots that the chosen plant has in its pot.
 pub fn saved_ball(tab: BrowserTab) -> Roots {
   saved = json.decode<Saved>(saved_text(tab))
@@ -108,7 +158,7 @@ pub fn redated(text: Str, from: Int, to: Int) -> Text {
 }
 
 // What a new player's tab saves after these presses, if it has heard from no other.
-pub fn saved_elsewhere(labels: [Str]) -> Text {
+pub fn saved_elsewhere(labels: [Text]) -> Text {
   other = open_at_size(open_blank_tab(browser: "elsewhere"), 1300, 800)
   click_each(other, labels)
   text = saved_text(other)

@@ -1,7 +1,8 @@
 // No cutting, trim, repotting or division is lost without a word.
 import test_tabs { BrowserTab, css, wait }
 import ./helpers {
-  click_each, open_page, redated, saved_elsewhere, saved_sill, store_save, stored_now, text_of,
+  click_each, figures, names, open_and_click, open_page, redated, saved_elsewhere, saved_names,
+  saved_sill, store_save, stored_now, text_of,
 }
 import ./rules/sill { Sill }
 
@@ -12,9 +13,7 @@ const dropped = "Old Penny was changed in another tab, so your work on its roots
 fn notices(tab: BrowserTab) -> Text { text_of(tab, ".toast") }
 
 fn ready_to_repot() -> BrowserTab {
-  tab = open_page()
-  click_each(tab, ["Tip it out", "Tease and trim", "Slice off the bottom", "New pot"])
-  tab
+  open_and_click(["Tip it out", "Tease and trim", "Slice off the bottom", "New pot"])
 }
 
 test "a repotting outlasts an unheard watering of another plant, and keeps it" {
@@ -29,7 +28,7 @@ test "a repotting outlasts an unheard watering of another plant, and keeps it" {
   tab.click("Old Penny")
   expect text_of(tab, ".about").contains("in a large")
   tab.click("Tip it out")
-  expect tab.texts(css(".figures dd"))[0] == "26.1 m"
+  expect figures(tab)[0] == "26.1 m"
 }
 
 test "a repotting after an unheard day is dropped, and the player is told that and nothing else" {
@@ -70,7 +69,7 @@ fn presses_for(deed: Deed) -> List<Text> {
 
 fn carry_out(tab: BrowserTab, deed: Deed, before_last_press: fn()) {
   presses = presses_for(deed)
-  for label in presses[..presses.size - 1] { tab.click(label) }
+  click_each(tab, presses[..presses.size - 1])
   before_last_press()
   tab.click(presses[presses.size - 1])
 }
@@ -142,7 +141,7 @@ test "work that couldn't be saved before another tab saved stays in sight, and i
 test "when two tabs each do something at once, the one that loses says so" {
   set_time_limit(5m)
   deed = each(Deed.cutting, Deed.repotting)
-  theirs = saved_elsewhere(presses_for(deed).map(label => label[..]))
+  theirs = saved_elsewhere(presses_for(deed))
   tab = open_page()
   carry_out(tab, deed, () => {})
   store_save(tab, theirs)
@@ -158,7 +157,7 @@ test "nothing is called lost that another tab has seen, even if it then gives th
   second.click(text_of(first, "h2"))
   click_each(second, ["Give it away", "Give away"])
   wait(1s)
-  expect text_of(first, "[role=tab]") == text_of(second, "[role=tab]")
+  expect names(first) == names(second)
   expect warnings(first).is_empty() and warnings(second).is_empty()
 }
 
@@ -180,6 +179,5 @@ test "a gift outlasts a save that hasn't been heard of, and keeps it" {
   tab.click("Give it away")
   store_save(tab, saved_elsewhere(["Wait a day"]), is_heard: false)
   tab.click("Give away")
-  sill = saved_sill(tab)
-  expect sill.day == 2 and sill.residents.map(resident => resident.plant.name) == ["Lily", "Monty"]
+  expect saved_sill(tab).day == 2 and saved_names(tab) == "Lily | Monty"
 }

@@ -1,8 +1,8 @@
 // Pinching off spoiled leaves, from the panel.
 import test_tabs { BrowserTab, css, wait }
 import ./helpers {
-  click_each, open_page, save_of, save_with_leaves, saved_sill, store_save, stored_now, text_of,
-  wait_days,
+  click_each, clues, content, drooping, open_page, save_of, save_with_leaves, saved_sill, scorched,
+  start_drowning, store_save, stored_now, stunted, text_of, wait_days, yellowing,
 }
 import ./rules/foliage { Foliage, Leaf }
 import ./rules/helpers as rule_helpers
@@ -12,13 +12,6 @@ import ./rules/species { Species }
 with test_tabs
 
 const nothing = "Nothing to pinch off"
-const drooping = "The leaves are drooping."
-const yellowing = "Old leaves are yellowing."
-const scorched = "Some tips are brown and crisp."
-const stunted = "New leaves are small and pale."
-const content = "The leaves are firm and green."
-
-fn clues(tab: BrowserTab) -> List<Text> { tab.texts(css(".clues strong")) }
 
 fn open_on_day(day: Int, name: Str) -> BrowserTab {
   tab = open_page()
@@ -107,9 +100,7 @@ test "only the chosen plant is pinched, and its other clues stay" {
 fn drowned_monty() -> BrowserTab {
   tab = open_on_day(1, "Monty")
   tab.click("Above")
-  tab.type("How much to pour", "600")
-  tab.type("How often", "every day")
-  tab.click("Empty the saucer between waterings")
+  start_drowning(tab)
   wait_days(tab, 12)
   tab
 }

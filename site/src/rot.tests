@@ -1,7 +1,8 @@
 // The leaves give warning of rot, since the verdict can't be seen until the plant is tipped out.
 import test_tabs { BrowserTab, css, wait }
 import ./helpers {
-  click_each, open_page, save_with_leaves, saved_sill, saved_text, store_save, text_of, wait_days,
+  click_each, clues, content, figures, open_page, save_with_leaves, saved_sill, saved_text,
+  set_routine, start_drowning, store_save, stunted, text_of, wait_days, yellowing,
 }
 import ./rules/foliage { Leaf, plain_yellow }
 import ./rules/helpers as rule_helpers
@@ -10,20 +11,10 @@ import ./rules/species { Species }
 
 with test_tabs
 
-const yellowing = "Old leaves are yellowing."
-const content = "The leaves are firm and green."
-
-fn clues(tab: BrowserTab) -> List<Text> { tab.texts(css(".clues strong")) }
-
-fn wait_a_day(tab: BrowserTab) {
-  tab.click("Wait a day")
-  wait(250ms)
-}
-
 // The figure for "Rotten", and whether the verdict has Rot.
 fn rot_found(tab: BrowserTab) -> (Text, Bool) {
   tab.click("Tip it out")
-  found = (copy tab.texts(css(".figures dd"))[3], tab.texts(css(".findings strong")).has("Rot."))
+  found = (copy figures(tab)[3], tab.texts(css(".findings strong")).has("Rot."))
   tab.click("Slide it back in")
   found
 }
@@ -38,40 +29,30 @@ fn yellow_points(tab: BrowserTab) -> Int {
     .count(color => color.r > 200 and color.g > 170 and color.b < 90)
 }
 
-// The chosen plant's routine has to be on already.
-fn set_routine(tab: BrowserTab, ml: Int, how_often: Str, empties_saucer: Bool) {
-  tab.click("Above")
-  tab.type("How much to pour", "{ml}")
-  tab.type("How often", how_often)
-  switch = "Empty the saucer between waterings"
-  if tab.is_checked(switch) != empties_saucer { tab.click(switch) }
-}
-
 test "Monty's leaves are yellow for as long as he has Rot, and are green again once it's cut out" {
   set_time_limit(5m)
   tab = open_page()
-  tab.click("Monty")
-  set_routine(tab, 600, "every day", false)
+  click_each(tab, ["Monty", "Above"])
+  start_drowning(tab)
   expect yellow_points(tab) == 0
-  for _ in 0..9 { wait_a_day(tab) }
+  wait_days(tab, 9)
   expect rot_found(tab) == ("3%", true) and clues(tab) == [yellowing] and yellow_points(tab) >= 10
   for _ in 10..31 {
-    wait_a_day(tab)
+    wait_days(tab, 1)
     expect clues(tab) == [yellowing]
   }
 
   expect text_of(tab, ".date strong") == "Day 31"
   expect saved_sill(tab).residents[2].plant.foliage.leaves.size == 9
 
-  for label in ["Tip it out", "Tease and trim", "Cut out the rot", "New pot", "Long tom", "Large"] {
-    tab.click(label)
-  }
-
+  click_each(tab, [
+    "Tip it out", "Tease and trim", "Cut out the rot", "New pot", "Long tom", "Large",
+  ])
   for layer in ["Top", "Upper", "Lower", "Bottom"] { tab.click("{layer} layer: Bark") }
   tab.click("Repot")
-  set_routine(tab, 200, "every 3 days", true)
+  set_routine(tab, 200, "every 3 days")
   expect clues(tab) == [yellowing]
-  for _ in 0..28 { wait_a_day(tab) }
+  wait_days(tab, 28)
   expect clues(tab) == [content] and not rot_found(tab).1
 }
 
@@ -80,7 +61,7 @@ test "on his own routine, Monty has no rot and no yellow" {
   tab = open_page()
   tab.click("Monty")
   for _ in 0..30 {
-    wait_a_day(tab)
+    wait_days(tab, 1)
     expect clues(tab) == [content]
   }
 
@@ -90,10 +71,9 @@ test "on his own routine, Monty has no rot and no yellow" {
 test "Old Penny's leaves tell of her rot as well as her tight pot" {
   set_time_limit(120s)
   tab = open_page()
-  tab.click("Repeat this")
-  set_routine(tab, 600, "every day", false)
-  for _ in 0..5 { wait_a_day(tab) }
-  expect rot_found(tab).1 and clues(tab) == [yellowing, "New leaves are small and pale."]
+  start_drowning(tab)
+  wait_days(tab, 5)
+  expect rot_found(tab).1 and clues(tab) == [yellowing, stunted]
 }
 
 test "the oldest leaf is plainly yellow in the picture, even if it's scorched and grows at the back" {
@@ -118,16 +98,15 @@ test "the oldest leaf is plainly yellow in the picture, even if it's scorched an
 test "the leaves of an older save catch up with its rot on the next day, or after the bench" {
   set_time_limit(120s)
   tab = open_page()
-  tab.click("Repeat this")
-  set_routine(tab, 600, "every day", false)
-  for _ in 0..5 { wait_a_day(tab) }
+  start_drowning(tab)
+  wait_days(tab, 5)
   text = saved_text(tab)
   older = text.replace(`"warning":0,`, "").replace(`"warning":60,`, "")
   expect not older.contains("warning")
   store_save(tab, older)
   tab.reload()
   expect text_of(tab, ".date strong") == "Day 6" and not clues(tab).has(yellowing)
-  if each(true, false) { wait_a_day(tab) } else { expect rot_found(tab).1 }
+  if each(true, false) { wait_days(tab, 1) } else { expect rot_found(tab).1 }
   expect clues(tab).has(yellowing)
 }
 
@@ -137,14 +116,12 @@ test "both halves of a rotten ball give warning at once, unless the rot has been
   set_time_limit(5m)
   tab = open_page()
   tab.click("Monty")
-  tab.type("How much to pour", "600")
-  tab.type("How often", "every day")
-  tab.click("Empty the saucer between waterings")
+  start_drowning(tab)
   wait_days(tab, 12)
   tab.click("Tip it out")
   is_cut_out = each(false, true)
   if is_cut_out { click_each(tab, ["Tease and trim", "Cut out the rot"]) }
-  for label in to_divide { tab.click(label) }
+  click_each(tab, to_divide)
   expect text_of(tab, ".date strong") == "Day 13" and text_of(tab, "h2") == "Monstera"
   expect clues(tab) == [if is_cut_out { content } else { yellowing }]
   tab.click("Monty")
@@ -157,11 +134,11 @@ test "a plant that has just been divided can't be pinched until its rot is hidde
   tab = open_page()
   tab.click("Lily")
   wait_days(tab, 4)
-  tab.click("Repeat this")
-  set_routine(tab, 400, "every day", false)
+  tab.click("Above")
+  start_drowning(tab, ml: 400)
   wait_days(tab, 7)
   tab.click("Tip it out")
-  for label in to_divide { tab.click(label) }
+  click_each(tab, to_divide)
   click_each(tab, ["Lily", css(".clues + button")])
   expect text_of(tab, ".date strong") == "Day 12" and tab.is_disabled("Nothing to pinch off")
   expect clues(tab).has(yellowing) and rot_found(tab) == ("33%", true)

@@ -1,6 +1,7 @@
 import test_tabs { BrowserTab, css, wait }
 import ../helpers {
-  click_each, open_page, saved_elsewhere, saved_sill, saved_text, store_save, text_of,
+  click_each, open_and_click, open_page, saved_elsewhere, saved_names, saved_sill, saved_text,
+  store_save, text_of,
 }
 
 with test_tabs
@@ -11,20 +12,16 @@ const filled =
 const changed = "Old Penny was changed in another tab, so your work on its roots was dropped."
 
 // Leaves the first tab as a frozen one would be, which hasn't heard what `labels` did in another.
-fn do_unheard(tab: BrowserTab, labels: [Str]) {
+fn do_unheard(tab: BrowserTab, labels: [Text]) {
   store_save(tab, saved_elsewhere(labels), is_heard: false)
 }
 
 // Another tab does something while Old Penny's halves wait, and then they're potted if they can be.
-fn pot_both_after(tab: BrowserTab, labels: [Str], is_heard: Bool) {
-  if is_heard { click_each(open_page(), labels) } else { do_unheard(tab, labels) }
+fn pot_both_after(tab: BrowserTab, labels: [Text], is_heard: Bool) {
+  if is_heard { _ = open_and_click(labels) } else { do_unheard(tab, labels) }
   wait(1s)
   if not is_heard { expect tab.is_visible("Pot both") }
   if tab.is_visible("Pot both") { tab.click("Pot both") }
-}
-
-fn names(tab: BrowserTab) -> Text {
-  saved_sill(tab).residents.map(resident => resident.plant.name).join(" | ")
 }
 
 test "if another tab fills the sill, the player is told, and keeps the whole ball and its work" {
@@ -33,37 +30,40 @@ test "if another tab fills the sill, the player is told, and keeps the whole bal
   click_each(tab, ["Tip it out", "Tease and trim", "Slice off the bottom"])
   sliced = text_of(tab, ".figures dd")
   click_each(tab, ["Divide", "Divide the ball", "Small", "Trim to fit"])
-  cuttings = ["Pot up a cutting", "Put it on the sill", "Pot up a cutting", "Put it on the sill"]
+  cuttings: List<Text> = [
+    "Pot up a cutting", "Put it on the sill", "Pot up a cutting", "Put it on the sill",
+  ]
   pot_both_after(tab, cuttings, each(true, false))
   expect text_of(tab, ".toast").contains(filled) and tab.count(css(".toast")) == 1
   expect tab.is_disabled("Divide the ball")
   tab.click("Look")
   expect text_of(tab, ".figures dd") == sliced
   tab.click("Slide it back in")
-  expect names(tab) == "Lily | Old Penny | Monty | Snake plant | Snake plant"
+  expect saved_names(tab) == "Lily | Old Penny | Monty | Snake plant | Snake plant"
 }
 
 test "a division outlasts another tab's changes to the other plants, and keeps them" {
   set_time_limit(5m)
   tab = open_page()
   click_each(tab, ["Tip it out", "Divide", "Divide the ball"])
-  labels = [
+  labels: List<Text> = [
     "Left rim", "Lily", "Give it away", "Give away", "Pot up a cutting", "Put it on the sill",
   ]
   pot_both_after(tab, labels, each(true, false))
-  expect names(tab) == "Old Penny | Pilea | Monty | Snake plant" and text_of(tab, "h2") == "Pilea"
+  expect saved_names(tab) == "Old Penny | Pilea | Monty | Snake plant"
+    and text_of(tab, "h2") == "Pilea"
   expect saved_sill(tab).residents[..2].all(resident => resident.routine.place == :left)
 }
 
 test "a plant that another tab has divided isn't divided again from stale halves" {
   set_time_limit(5m)
   tab = open_page()
-  labels = ["Tip it out", "Divide", "Divide the ball"]
+  labels: List<Text> = ["Tip it out", "Divide", "Divide the ball"]
   click_each(tab, labels)
   tab.type("Name of the new plant", "Stale")
-  pot_both_after(tab, labels[..] + ["Pot both"], each(true, false))
+  pot_both_after(tab, labels + ["Pot both"], each(true, false))
   expect text_of(tab, ".toast").contains(changed) and tab.count(css(".toast")) == 1
-  expect names(tab) == "Lily | Old Penny | Pilea | Monty" and tab.is_visible("Tip it out")
+  expect saved_names(tab) == "Lily | Old Penny | Pilea | Monty" and tab.is_visible("Tip it out")
 }
 
 test "a reload before the last press asks first, and leaves the plant whole" {

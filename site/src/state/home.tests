@@ -1,16 +1,10 @@
 import test_tabs { BrowserTab, css, wait }
 import ../helpers {
-  open_page, redated, saved_sill, saved_text, storage_key, store_save, stored_now, text_of,
+  click_each, names, open_page, read_on_bench, redated, saved_sill, saved_text, storage_key,
+  store_save, stored_now, text_of,
 }
 
 with test_tabs
-
-fn reading(tab: BrowserTab) -> Text {
-  tab.click("Tip it out")
-  found = text_of(tab, ".figures dd, .pots li, .ledger b")
-  tab.click("Slide it back in")
-  found
-}
 
 test "the sill is the same after a reload, even straight after a change" {
   set_time_limit(120s)
@@ -20,23 +14,23 @@ test "the sill is the same after a reload, even straight after a change" {
   tab.click("Tip it out")
   tab.click("New pot")
   tab.click("Repot")
-  before = reading(tab)
+  before = read_on_bench(tab)
   tab.click("Below")
   tab.reload()
-  expect text_of(tab, ".date") == "Day 2 spring" and reading(tab) == before
+  expect text_of(tab, ".date") == "Day 2 spring" and read_on_bench(tab) == before
   expect tab.attribute("Below", "aria-pressed") == some("true")
 }
 
 test "work on the bench is dropped by a reload, once the browser has asked" {
   set_time_limit(120s)
   tab = open_page()
-  before = reading(tab)
+  before = read_on_bench(tab)
   tab.click("Tip it out")
   tab.click("Tease and trim")
   tab.click("Slice off the bottom")
   wait(1s)
   tab.reload()
-  expect reading(tab) == before and tab.browser_messages() == ["Leave site?"]
+  expect read_on_bench(tab) == before and tab.browser_messages() == ["Leave site?"]
 }
 
 const unreadable = "Your saved plants couldn't be read, so these are new ones."
@@ -70,22 +64,19 @@ test "a tab follows another's changes, and doesn't put a stale root ball over th
   second.click("Give away")
   wait(1s)
   expect text_of(first, "h2") == "Monty" and not first.is_visible("Slide it back in")
-  expect reading(first) == reading(second)
+  expect read_on_bench(first) == read_on_bench(second)
 }
 
 test "a trim that's agreed to after another tab's change is dropped" {
   set_time_limit(120s)
   first = open_page()
   second = open_page()
-  for label in ["Tip it out", "Tease and trim", "Loosen all round", "Slide it back in"] {
-    first.click(label)
-  }
-
-  for label in ["Give it away", "Give away"] { second.click(label) }
-  monty = reading(second)
+  click_each(first, ["Tip it out", "Tease and trim", "Loosen all round", "Slide it back in"])
+  click_each(second, ["Give it away", "Give away"])
+  monty = read_on_bench(second)
   wait(1s)
   first.click("Trim and slide in")
-  expect text_of(first, "h2") == "Monty" and reading(first) == monty
+  expect text_of(first, "h2") == "Monty" and read_on_bench(first) == monty
 }
 
 test "the plant that's given away is the one that was named, though another tab has moved it" {
@@ -94,18 +85,18 @@ test "the plant that's given away is the one that was named, though another tab 
   second = open_page()
   first.click("Give it away")
   (given, left) = each(("Lily", "Monty"), ("Old Penny", "Lily | Monty"))
-  for label in [given, "Give it away", "Give away"] { second.click(label) }
+  click_each(second, [given, "Give it away", "Give away"])
   wait(1s)
   first.click("Give away")
   wait(1s)
-  expect text_of(first, "[role=tab]") == left and text_of(second, "[role=tab]") == left
+  expect names(first) == left and names(second) == left
 }
 
 test "another tab's change ends a wait" {
   set_time_limit(120s)
   first = open_page()
   second = open_page()
-  for label in ["Repeat this", "A month"] { first.click(label) }
+  click_each(first, ["Repeat this", "A month"])
   second.click("Pour 280 ml")
   wait(5s)
   expect text_of(first, ".date") == "Day 1 spring"
@@ -114,9 +105,9 @@ test "another tab's change ends a wait" {
 
 test "a new cutting is still there after a reload" {
   tab = open_page()
-  for label in ["Pot up a cutting", "Put it on the sill"] { tab.click(label) }
+  click_each(tab, ["Pot up a cutting", "Put it on the sill"])
   tab.reload()
-  expect tab.texts(css("[role=tab]")) == ["Lily", "Old Penny", "Monty", "Snake plant"]
+  expect names(tab) == "Lily | Old Penny | Monty | Snake plant"
 }
 
 test "a tab that slept through another's saves doesn't put its old sill over them" {
@@ -150,7 +141,7 @@ fn carry_out(tab: BrowserTab, deed: Deed) {
     :repotting => ["Tip it out", "New pot", "Repot"]
   }
 
-  for label in labels { tab.click(label) }
+  click_each(tab, labels)
 }
 
 test "nothing that's done in a tab replaces a save that it hasn't seen" {
@@ -203,7 +194,7 @@ test "a cutting isn't lost to a day that another tab began just before it" {
   wait(300ms)
   carry_out(second, :cutting)
   wait(2s)
-  expect text_of(second, "[role=tab]") == "Lily | Old Penny | Monty | Snake plant"
+  expect names(second) == "Lily | Old Penny | Monty | Snake plant"
 }
 
 test "a cutting, a gift, a trim or a repotting is stored before anything else can happen" {
@@ -225,8 +216,8 @@ test "a cutting, a gift, a trim or a repotting is stored before anything else ca
 test "work on the bench outlasts another tab's watering of a different plant" {
   set_time_limit(120s)
   (first, second) = (open_page(), open_page())
-  for label in ["Tip it out", "Tease and trim", "Slice off the bottom"] { first.click(label) }
-  for label in ["Lily", "Pour 90 ml"] { second.click(label) }
+  click_each(first, ["Tip it out", "Tease and trim", "Slice off the bottom"])
+  click_each(second, ["Lily", "Pour 90 ml"])
   wait(1s)
   expect first.is_visible("Slide it back in") and first.is_enabled("Undo")
 }
@@ -234,9 +225,9 @@ test "work on the bench outlasts another tab's watering of a different plant" {
 test "a tab stays with its plant when another gives away the one before it" {
   set_time_limit(120s)
   (first, second) = (open_page(), open_page())
-  for label in ["Lily", "Give it away", "Give away"] { second.click(label) }
+  click_each(second, ["Lily", "Give it away", "Give away"])
   wait(1s)
-  expect text_of(first, "[role=tab]") == "Old Penny | Monty" and text_of(first, "h2") == "Old Penny"
+  expect names(first) == "Old Penny | Monty" and text_of(first, "h2") == "Old Penny"
 }
 
 const work_dropped = "Old Penny was changed in another tab, so your work on its roots was dropped."
@@ -244,7 +235,7 @@ const work_dropped = "Old Penny was changed in another tab, so your work on its 
 test "another tab's change takes work off the bench only if it's to that plant, and says so" {
   set_time_limit(5m)
   (first, second) = (open_page(), open_page())
-  for label in ["Tip it out", "Tease and trim", "Slice off the bottom"] { first.click(label) }
+  click_each(first, ["Tip it out", "Tease and trim", "Slice off the bottom"])
   trimmed = text_of(first, ".figures dd")
   (name, deed) = (each("Lily", "Old Penny"), each(Deed.all))
   second.click(name)
@@ -254,19 +245,19 @@ test "another tab's change takes work off the bench only if it's to that plant, 
   expect first.is_visible(work_dropped) == is_changed
   if not is_changed {
     first.click("Slide it back in")
-    expect text_of(first, "h2") == "Old Penny" and reading(first).starts_with(trimmed)
+    expect text_of(first, "h2") == "Old Penny" and read_on_bench(first).starts_with(trimmed)
   }
 
-  expect text_of(first, "[role=tab]") == text_of(second, "[role=tab]")
+  expect names(first) == names(second)
 }
 
 test "leaving the bench is asked about just when the roots have been changed" {
   set_time_limit(5m)
   tab = open_page()
-  for label in ["Tip it out", "Tease and trim", "Loosen all round"] { tab.click(label) }
+  click_each(tab, ["Tip it out", "Tease and trim", "Loosen all round"])
   (labels, is_asked): (List<Text>, Bool) =
     each((["New pot"], true), (["Undo"], false), (["New pot", "Repot"], false))
-  for label in labels { tab.click(label) }
+  click_each(tab, labels)
   tab.reload()
   expect tab.browser_messages().has("Leave site?") == is_asked
 }
@@ -284,5 +275,5 @@ test "a cutting waits in its dialog if another tab has filled the sill" {
   carry_out(second, :gift)
   wait(1s)
   first.click("Put it on the sill")
-  expect text_of(first, "[role=tab]") == "Lily | Old Penny | Monty | Snake plant | Fern"
+  expect names(first) == "Lily | Old Penny | Monty | Snake plant | Fern"
 }

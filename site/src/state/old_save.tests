@@ -1,6 +1,7 @@
 import test_tabs { BrowserTab, css, wait }
 import ../helpers {
-  open_page, redated, remove_save, saved_text, storage_key, store_save, stored_now, text_of,
+  click_each, open_page, redated, remove_save, saved_text, storage_key, store_save, stored_now,
+  text_of, wait_days,
 }
 
 with test_tabs
@@ -8,16 +9,11 @@ with test_tabs
 const offer = "Throw away the old save"
 const unreadable = "Your saved plants couldn't be read, so these are new ones."
 
-fn wait_a_day(tab: BrowserTab) {
-  tab.click("Wait a day")
-  wait(1s)
-}
-
 fn opened_on(damaged: Str) -> BrowserTab {
   tab = open_page()
   store_save(tab, damaged)
   tab.reload()
-  wait_a_day(tab)
+  wait_days(tab, 1, pause: 1s)
   tab
 }
 
@@ -76,11 +72,9 @@ test "whatever can't be read, and wherever it is, play can be saved and nothing 
   tab.store(:local, "{storage_key}.unread", if aside > in_place { larger[..] } else { smaller[..] })
   store_save(tab, if aside > in_place { smaller[..] } else { larger[..] })
   tab.reload()
-  for _ in 0..4 { wait_a_day(tab) }
+  wait_days(tab, 4, pause: 1s)
   expect is_kept(tab, larger) and tab.is_visible(offer) == is_too_large
-  if is_too_large {
-    for label in [offer, "Throw it away"] { tab.click(label) }
-  }
+  if is_too_large { click_each(tab, [offer, "Throw it away"]) }
 
   tab.reload()
   wait(1s)
@@ -125,26 +119,26 @@ test "a tab follows the one that threw the old save away, even if it's asking ab
   set_time_limit(120s)
   first = opened_on("x".repeat(3_500_000))
   second = open_page()
-  for _ in 0..2 { wait_a_day(second) }
+  wait_days(second, 2, pause: 1s)
   is_asking = each(true, false)
   if is_asking { first.click(offer) }
-  for label in [offer, "Throw it away"] { second.click(label) }
+  click_each(second, [offer, "Throw it away"])
   theirs = stored_now(second)
   wait(1s)
   if is_asking { first.click("Throw it away") }
   expect text_of(first, ".date strong") == "Day 3" and not first.is_visible(offer)
   expect stored_now(first) == theirs and first.stored_keys(:local) == [storage_key]
-  wait_a_day(first)
+  wait_days(first, 1, pause: 1s)
   expect text_of(second, ".date strong") == "Day 4"
 }
 
 test "a yes removes no save but the one that was asked about, even one that hasn't been heard of" {
   set_time_limit(5m)
   tab = open_page()
-  wait_a_day(tab)
+  wait_days(tab, 1, pause: 1s)
   text = saved_text(tab)
   store_save(tab, "x".repeat(3_500_000))
-  wait_a_day(tab)
+  wait_days(tab, 1, pause: 1s)
   tab.click(offer)
   is_readable = each(true, false)
   theirs = if is_readable { redated(text, 2, 200) } else { "y".repeat(3_500_000) }
@@ -165,7 +159,7 @@ test "there's no offer if throwing an old save away wouldn't help, or if it can 
     tab.store(:local, "{storage_key}.unread", "\{\"chosen\":1}".pad_end(5_000_000))
   }
 
-  wait_a_day(tab)
+  wait_days(tab, 1, pause: 1s)
   expect tab.is_visible("Your changes couldn't be saved on this device.")
   expect not tab.is_visible(offer)
 }

@@ -1,21 +1,19 @@
 import test_tabs { BrowserTab, css, wait }
-import ../helpers { open_page, saved_ball, text_of }
+import ../helpers {
+  click_each, figures, open_and_click, open_page, saved_ball, start_drowning, text_of,
+}
 import ../state/hand { Tool }
 
 with test_tabs
 
 fn choosing_a_pot() -> BrowserTab {
-  tab = open_page()
-  tab.click("Tip it out")
-  tab.click("Next: tease and trim")
-  tab.click("Next: choose a pot")
-  tab
+  open_and_click(["Tip it out", "Next: tease and trim", "Next: choose a pot"])
 }
 
 test "a repotted plant keeps its roots and its water, and remembers the pot that it left" {
   tab = open_page()
   tab.click("Tip it out")
-  (meters, poured) = (tab.texts(css(".figures dd"))[0], text_of(tab, ".poured"))
+  (meters, poured) = (figures(tab)[0], text_of(tab, ".poured"))
   tab.click("New pot")
   tab.click("Classic")
   tab.click("Clay")
@@ -27,7 +25,7 @@ test "a repotted plant keeps its roots and its water, and remembers the pot that
   tab.click("Tip it out")
   expect text_of(tab, ".pots span") == "Small clay pot | Medium glazed belly jar | Large clay pot"
   expect text_of(tab, ".pots b") == "70 days | 77 days | 0 days"
-  expect tab.texts(css(".figures dd"))[0] == meters and text_of(tab, ".poured") == poured
+  expect figures(tab)[0] == meters and text_of(tab, ".poured") == poured
 }
 
 test "a pot that's too tight can't be used until the roots are trimmed" {
@@ -82,9 +80,7 @@ test "a double click doesn't repot by accident" {
 }
 
 fn loosened(name: Str) -> BrowserTab {
-  tab = open_page()
-  for label in [name, "Tip it out", "Tease and trim", "Loosen all round"] { tab.click(label) }
-  tab
+  open_and_click([name, "Tip it out", "Tease and trim", "Loosen all round"])
 }
 
 // How many lengths the chosen plant has in its pot, living or rotten.
@@ -103,7 +99,7 @@ test "the question before a trim to slide back in gives its cost" {
   tab.click("Trim and slide in")
   expect saved_lengths(tab) == 600
   tab.click("Tip it out")
-  expect tab.texts(css(".figures dd"))[1] == "31%"
+  expect figures(tab)[1] == "31%"
 }
 
 test "each plant is asked about its own cost" {
@@ -112,23 +108,18 @@ test "each plant is asked about its own cost" {
   expect tab.has_text(css("dialog p"), "Trimming would take 29% of the roots.")
 }
 
-// Two weeks in mud rot some of Old Penny's roots, and a trim takes those too.
-fn drown_old_penny(tab: BrowserTab) {
-  tab.type("How much to pour", "600")
-  tab.click("Repeat this")
-  tab.type("How often", "every day")
-  for label in ["Empty the saucer between waterings", "A week", "A week"] { tab.click(label) }
-  wait(4s)
-}
-
 test "every trim to fit takes the share of the roots that it was said to, rounded up" {
   set_time_limit(5m)
   tab = open_page()
-  drown_old_penny(tab)
+
+  // Two weeks in mud rot some of Old Penny's roots, and a trim takes those too.
+  start_drowning(tab)
+  click_each(tab, ["A week", "A week"])
+  wait(4s)
   name = each("Lily", "Old Penny", "Monty")
-  for label in [name, "Tip it out", "Slide it back in"] { tab.click(label) }
+  click_each(tab, [name, "Tip it out", "Slide it back in"])
   before = saved_lengths(tab)
-  for label in ["Tip it out", "Tease and trim", "Loosen all round"] { tab.click(label) }
+  click_each(tab, ["Tip it out", "Tease and trim", "Loosen all round"])
   expect tab.has_text(css(".findings"), "Rot.") == (name == "Old Penny")
 
   var told = ""
@@ -137,9 +128,9 @@ test "every trim to fit takes the share of the roots that it was said to, rounde
     told = text_of(tab, "dialog p")
     tab.click("Trim and slide in")
   } else {
-    for label in ["New pot", "Small"] { tab.click(label) }
+    click_each(tab, ["New pot", "Small"])
     told = text_of(tab, ".fit p")
-    for label in ["Trim to fit", "Repot"] { tab.click(label) }
+    click_each(tab, ["Trim to fit", "Repot"])
   }
 
   taken = before - saved_lengths(tab)
@@ -162,7 +153,7 @@ test "a snip that's let go behind the question cuts nothing" {
 test "no tool or key changes the ball between being told a cost and agreeing to it" {
   set_time_limit(5m)
   tab = loosened("Lily")
-  for label in ["Slice off the bottom", "Undo", each(Tool.all).label] { tab.click(label) }
+  click_each(tab, ["Slice off the bottom", "Undo", each(Tool.all).label])
   wait(400ms)
   tab.finger_down(css("canvas"), 450.0, 350.0)
   tab.click("Slide it back in")

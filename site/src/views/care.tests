@@ -1,5 +1,7 @@
 import test_tabs { BrowserTab, css, wait }
-import ../helpers { count_pixels, open_page, press_canvas, text_of }
+import ../helpers {
+  clues, content, count_pixels, drooping, open_page, press_canvas, stunted, text_of,
+}
 import ../rules/hand_me_downs
 
 with test_tabs
@@ -21,16 +23,16 @@ fn saucer_water(tab: BrowserTab) -> Int {
 test "a drooping plant perks up the day after it's watered" {
   set_time_limit(120s)
   tab = open_page()
-  expect text_of(tab, ".clues strong") == "New leaves are small and pale."
+  expect clues(tab) == [stunted]
   tab.click("Lily")
-  expect text_of(tab, ".clues strong") == "The leaves are drooping." and high_leaves(tab) == 0
+  expect clues(tab) == [drooping] and high_leaves(tab) == 0
   tab.click("Above")
   tab.type("How much to pour", "150")
   tab.click("Pour 150 ml")
   expect text_of(tab, ".last-watered") == "Watered today"
   tab.click("Wait a day")
   wait(1s)
-  expect text_of(tab, ".clues strong") == "The leaves are firm and green." and high_leaves(tab) > 3
+  expect clues(tab) == [content] and high_leaves(tab) > 3
   expect text_of(tab, ".last-watered") == "Watered 1 day ago"
 }
 

@@ -1,18 +1,12 @@
 import test_tabs { BrowserTab, css, wait }
 import ../helpers {
-  click_each, count_pixels, open_page, press_canvas, saved_sill, stored_now, text_of,
+  click_each, count_pixels, figures, figures_of_halves, names, open_and_click, open_page,
+  press_canvas, read_on_bench, saved_sill, stored_now, text_of, wait_days,
 }
 
 with test_tabs
 
-fn dividing(name: Str) -> BrowserTab {
-  tab = open_page()
-  click_each(tab, [name, "Tip it out", "Divide"])
-  tab
-}
-
-// The meters and the leaves of the old plant, and then of the new.
-fn figures(tab: BrowserTab) -> Text { text_of(tab, ".halves b") }
+fn dividing(name: Str) -> BrowserTab { open_and_click([name, "Tip it out", "Divide"]) }
 
 // How many of 40 pixels down a line of the picture have a root in them.
 fn roots_at(tab: BrowserTab, x: F64) -> Int {
@@ -22,15 +16,15 @@ fn roots_at(tab: BrowserTab, x: F64) -> Int {
 test "the halves follow the ball as it's turned, by the slider or by a drag" {
   tab = dividing("Monty")
   expect text_of(tab, ".halves dt") == "Monty | New plant"
-  expect figures(tab) == "12.4 m | 5 | 1.4 m | 2"
+  expect figures_of_halves(tab) == "12.4 m | 5 | 1.4 m | 2"
   tab.type("Turn the root ball", "90")
-  expect figures(tab) == "6.9 m | 4 | 6.8 m | 3"
+  expect figures_of_halves(tab) == "6.9 m | 4 | 6.8 m | 3"
   tab.type("Turn the root ball", "0")
   wait(400ms)
   press_canvas(tab, 800.0, 400.0)
   tab.point_at(css("canvas"), 210.0, 400.0)
   tab.pointer_up()
-  expect figures(tab) == "1.4 m | 2 | 12.4 m | 5"
+  expect figures_of_halves(tab) == "1.4 m | 2 | 12.4 m | 5"
 }
 
 test "the picture has the halves apart, with the new plant's on the right" {
@@ -44,7 +38,7 @@ test "the picture has the halves apart, with the new plant's on the right" {
 test "earlier trimming counts, and so does undoing it" {
   tab = dividing("Old Penny")
   click_each(tab, ["Tease and trim", "Slice off the bottom"])
-  whole = tab.texts(css(".figures dd"))[0]
+  whole = figures(tab)[0]
   tab.click("Divide")
   meters = [whole, tab.texts(css(".halves b"))[0], tab.texts(css(".halves b"))[2]].map(text => {
     text.replace(" m", "").to_float() else panic("that's a number of meters")
@@ -52,31 +46,22 @@ test "earlier trimming counts, and so does undoing it" {
 
   expect meters[0] < 27.0 and (meters[1] + meters[2] - meters[0]).abs() < 0.15
   tab.click("Undo")
-  expect figures(tab) == "9.2 m | 6 | 19.1 m | 12"
+  expect figures_of_halves(tab) == "9.2 m | 6 | 19.1 m | 12"
 }
 
 test "a plant with two leaves is refused" {
   set_time_limit(120s)
   tab = open_page()
-  for _ in 0..60 {
-    tab.click("Wait a day")
-    wait(400ms)
-  }
-
+  wait_days(tab, 60, pause: 400ms)
   expect text_of(tab, ".date strong") == "Day 61"
   click_each(tab, ["Lily", "Tip it out", "Divide"])
   expect text_of(tab, ".fit") == "Too few leaves. Dividing takes 4, and it has 2."
   expect tab.is_disabled("Divide the ball")
 }
 
-fn names(tab: BrowserTab) -> Text { text_of(tab, "[role=tab]") }
-
-// Tips a plant out, gives what these parts of the panel say, and slides it back in.
 fn read(tab: BrowserTab, name: Str, parts: Str) -> Text {
-  click_each(tab, [name, "Tip it out"])
-  found = text_of(tab, parts)
-  tab.click("Slide it back in")
-  found
+  tab.click(name)
+  read_on_bench(tab, parts: parts)
 }
 
 fn leaf_counts(tab: BrowserTab) -> List<Int> {
@@ -85,7 +70,7 @@ fn leaf_counts(tab: BrowserTab) -> List<Int> {
 
 fn with_tuppence() -> BrowserTab {
   tab = dividing("Old Penny")
-  expect figures(tab) == "9.2 m | 6 | 19.1 m | 12"
+  expect figures_of_halves(tab) == "9.2 m | 6 | 19.1 m | 12"
   tab.click("Divide the ball")
   tab.type("Name of the new plant", " Tuppence ")
   tab.click("Pot both")
@@ -132,7 +117,7 @@ test "a new plant with no name goes by its kind, and both keep the routine and i
   tab.type("Turn the root ball", "90")
   tab.click("Divide the ball")
   tab.type("Turn the root ball", "0")
-  expect figures(tab) == "6.9 m | 4 | 6.8 m | 3"
+  expect figures_of_halves(tab) == "6.9 m | 4 | 6.8 m | 3"
   tab.click("Pot both")
   expect names(tab) == "Lily | Old Penny | Monty | Monstera" and leaf_counts(tab)[2..] == [4, 3]
   before = saved_sill(tab).residents[2..].map(resident => resident.plant.bed.water.poured)
@@ -151,7 +136,7 @@ fn with_the_new_half_trimmed() -> BrowserTab {
   expect text_of(tab, ".fit p") == "Too tight. Trimming would take 27% of this half's roots."
   expect tab.is_disabled("Pot both")
   tab.click("Trim to fit")
-  expect figures(tab) == "9.2 m | 6 | 13.5 m | 12"
+  expect figures_of_halves(tab) == "9.2 m | 6 | 13.5 m | 12"
   tab
 }
 
@@ -159,9 +144,9 @@ test "calling it off gives back the whole ball, with no trim of either half" {
   set_time_limit(120s)
   tab = with_the_new_half_trimmed()
   tab.click("Call it off")
-  expect figures(tab) == "9.2 m | 6 | 19.1 m | 12" and tab.is_disabled("Undo")
+  expect figures_of_halves(tab) == "9.2 m | 6 | 19.1 m | 12" and tab.is_disabled("Undo")
   tab.click("Look")
-  expect tab.texts(css(".figures dd"))[0] == "28.4 m"
+  expect figures(tab)[0] == "28.4 m"
   tab.click("Slide it back in")
   expect names(tab) == "Lily | Old Penny | Monty" and leaf_counts(tab)[1] == 18
   expect read(tab, "Old Penny", ".pots b") == "70 days | 77 days"
@@ -194,18 +179,18 @@ test "Undo takes back a half's trim, and earlier work waits until it's called of
   set_time_limit(120s)
   tab = dividing("Old Penny")
   click_each(tab, ["Tease and trim", "Slice off the bottom", "Divide"])
-  sliced = figures(tab)
+  sliced = figures_of_halves(tab)
   click_each(tab, ["Divide the ball", "Small", "Trim to fit"])
-  trimmed = figures(tab)
+  trimmed = figures_of_halves(tab)
   for _ in 0..2 { tab.press("ctrl+z") }
-  expect trimmed != sliced and figures(tab) == sliced and tab.is_disabled("Undo")
+  expect trimmed != sliced and figures_of_halves(tab) == sliced and tab.is_disabled("Undo")
   tab.click("Redo")
-  expect figures(tab) == trimmed
+  expect figures_of_halves(tab) == trimmed
   tab.type("Turn the root ball", "120")
   tab.click("Call it off")
-  expect figures(tab) == sliced and tab.value("Turn the root ball") == "0"
+  expect figures_of_halves(tab) == sliced and tab.value("Turn the root ball") == "0"
   tab.click("Undo")
-  expect figures(tab) == "9.2 m | 6 | 19.1 m | 12"
+  expect figures_of_halves(tab) == "9.2 m | 6 | 19.1 m | 12"
   tab.click("Divide the ball")
   expect tab.is_disabled("Undo") and tab.is_enabled("Pot both")
 }
@@ -258,7 +243,7 @@ test "a plant can be divided with the keyboard alone" {
   tab.press("end")
   tab_to(tab, "Turn the root ball", key: "shift+tab")
   tab.press("home")
-  expect figures(tab) == "19.1 m | 13 | 9.2 m | 5"
+  expect figures_of_halves(tab) == "19.1 m | 13 | 9.2 m | 5"
   tab_to(tab, "Divide the ball")
 
   // A second Enter lands on nothing that can be pressed.
@@ -289,7 +274,7 @@ test "a plant that has filled a large pot asks to be divided, and then both halv
   expect text_of(tab, ".clues li")
     .ends_with("The roots have run out of room. Time to divide it, or trim them.")
   click_each(tab, ["Tip it out", "Divide"])
-  expect figures(tab) == "24.9 m | 10 | 32.8 m | 12"
+  expect figures_of_halves(tab) == "24.9 m | 10 | 32.8 m | 12"
   click_each(tab, ["Divide the ball", "Pot both"])
   parts = ".figures div:nth-child(2) dd, .division"
   expect read(tab, "Old Penny", parts) == "43% | Divided from Pilea on Day 61."

@@ -1,20 +1,17 @@
 import test_tabs { BrowserTab, css, wait }
-import ../helpers { close_and_forget, count_pixels, open_page, press_canvas, saved_ball, text_of }
+import ../helpers {
+  click_each, close_and_forget, count_pixels, figures, open_and_click, open_page, press_canvas,
+  saved_ball, start_drowning, text_of,
+}
 import ../rules/grooming
 
 with test_tabs
 
 fn at_the_bench(tool: Str) -> BrowserTab {
-  tab = open_page()
-  tab.click("Tip it out")
-  tab.click("Tease and trim")
-  tab.click(tool)
+  tab = open_and_click(["Tip it out", "Tease and trim", tool])
   wait(400ms)
   tab
 }
-
-// The meters of living root, and the percentages of room used, circling and rotten.
-fn figures(tab: BrowserTab) -> List<Text> { tab.texts(css(".figures dd")) }
 
 // This stroke runs just under the stem, so it crosses every root.
 fn draw_blade_under_stem(tab: BrowserTab) {
@@ -107,10 +104,8 @@ test "teasing stops roots circling without losing any, and a stroke is one step 
 // How many millimeters one piece of work draws Lily's roots below the floor of her bowl.
 fn drawn_down(is_repotted: Bool, is_by_hand: Bool) -> F64 {
   tab = open_page()
-  for label in ["Lily", "Tip it out"] { tab.click(label) }
-  if is_repotted {
-    for label in ["New pot", "Small", "Repot", "Tip it out"] { tab.click(label) }
-  }
+  click_each(tab, ["Lily", "Tip it out"])
+  if is_repotted { click_each(tab, ["New pot", "Small", "Repot", "Tip it out"]) }
 
   tab.click("Tease and trim")
   wait(400ms)
@@ -122,7 +117,7 @@ fn drawn_down(is_repotted: Bool, is_by_hand: Bool) -> F64 {
     tab.click("Loosen all round")
   }
 
-  for label in ["New pot", "Classic", "Large", "Repot"] { tab.click(label) }
+  click_each(tab, ["New pot", "Classic", "Large", "Repot"])
   (_, depth) = grooming.extent(saved_ball(tab))
   close_and_forget(tab)
   depth - 54.0
@@ -137,11 +132,8 @@ test "roots from an earlier pot give less, by hand or by the button" {
 
 test "Undo can't bring one plant's roots to another" {
   tab = at_the_bench("Turn")
-  for label in ["Slice off the bottom", "Slice off the bottom", "Undo", "Slide it back in"] {
-    tab.click(label)
-  }
-
-  for label in ["Lily", "Tip it out", "Tease and trim"] { tab.click(label) }
+  click_each(tab, ["Slice off the bottom", "Slice off the bottom", "Undo", "Slide it back in"])
+  click_each(tab, ["Lily", "Tip it out", "Tease and trim"])
   before = figures(tab)
   expect tab.is_disabled("Undo") and tab.is_disabled("Redo")
   tab.press(each("ctrl+z", "ctrl+shift+z"))
@@ -176,12 +168,8 @@ test "a drowned plant shows yellow leaves, and its rot can be cut out" {
   set_time_limit(120s)
   tab = open_page()
   tab.click("Lily")
-  tab.type("How much to pour", "600")
-  tab.click("Repeat this")
-  tab.type("How often", "every day")
-  tab.click("Empty the saucer between waterings")
-  tab.click("A week")
-  tab.click("A week")
+  start_drowning(tab)
+  click_each(tab, ["A week", "A week"])
   wait(4s)
   expect tab.has_text(css(".clues"), "Old leaves are yellowing.")
   tab.click("Tip it out")

@@ -1,5 +1,8 @@
 import test_tabs { BrowserTab, TestColor, css, wait }
-import ../helpers { count_pixels, open_page, press_canvas, text_of }
+import ../helpers {
+  click_each, count_pixels, figures, open_and_click, open_page, press_canvas, start_drowning,
+  text_of,
+}
 import ../rules/hand_me_downs
 
 with test_tabs
@@ -77,15 +80,10 @@ const shallow = "Shallow. Few roots are near the bottom. New or trimmed ones nee
 const not_rooted_in = "Not rooted in. The roots still have the shape of an earlier pot."
 const sparse = "Sparse. The roots have reached only a little of this pot."
 
-fn tipped_out(name: Str) -> BrowserTab {
-  tab = open_page()
-  tab.click(name)
-  tab.click("Tip it out")
-  tab
-}
+fn tipped_out(name: Str) -> BrowserTab { open_and_click([name, "Tip it out"]) }
 
 fn verdict(tab: BrowserTab) -> List<Text> { tab.texts(css(".findings li")) }
-fn room_used(tab: BrowserTab) -> Text { tab.texts(css(".figures dd"))[1] }
+fn room_used(tab: BrowserTab) -> Text { figures(tab)[1] }
 
 test "each hand-me-down has its verdict" {
   set_time_limit(120s)
@@ -143,7 +141,7 @@ test "a ball that has lost its bottom is shallow, until the cut is undone" {
 
 test "the verdict follows a tease, and counts the roots that hang below the pot as deep" {
   tab = tipped_out("Lily")
-  for label in ["Tease and trim", "Loosen all round"] { tab.click(label) }
+  click_each(tab, ["Tease and trim", "Loosen all round"])
   expect verdict(tab) == ["Deep. Most roots are near the bottom, where the damp lasts longest."]
   tab.click("Undo")
   expect verdict(tab) == [well_spread]
@@ -151,7 +149,7 @@ test "the verdict follows a tease, and counts the roots that hang below the pot 
 
 fn repotted_and_tipped_out(name: Str, shape: Str) -> BrowserTab {
   tab = tipped_out(name)
-  for label in ["New pot", shape, "Large", "Repot", "Tip it out"] { tab.click(label) }
+  click_each(tab, ["New pot", shape, "Large", "Repot", "Tip it out"])
   tab
 }
 
@@ -247,11 +245,8 @@ test "roots that have rotted look sound when they're rewound to before that" {
   set_time_limit(120s)
   tab = tipped_out("Old Penny")
   sound = lowest_roots(tab)
-  for label in ["Slide it back in", "Repeat this", "Empty the saucer between waterings"] {
-    tab.click(label)
-  }
-
-  tab.type("How often", "every day")
+  tab.click("Slide it back in")
+  start_drowning(tab, ml: 280)
   wait_until_day(tab, 15)
   tab.click("Tip it out")
   expect lowest_roots(tab) != sound

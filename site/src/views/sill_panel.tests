@@ -1,9 +1,7 @@
-import test_tabs { BrowserTab, css, role }
-import ../helpers { open_page, text_of }
+import test_tabs { css }
+import ../helpers { names, open_page, text_of }
 
 with test_tabs
-
-fn names(tab: BrowserTab) -> List<Text> { tab.texts(role(:tab)) }
 
 test "a cutting goes in the pot that was chosen, watered in and with no roots yet" {
   tab = open_page()
@@ -14,7 +12,7 @@ test "a cutting goes in the pot that was chosen, watered in and with no roots ye
   tab.click("Glazed")
   for layer in ["Top", "Lower", "Bottom"] { tab.click("{layer} layer: Soil") }
   tab.click("Put it on the sill")
-  expect names(tab) == ["Lily", "Old Penny", "Monty", "Fern"]
+  expect names(tab) == "Lily | Old Penny | Monty | Fern"
   expect tab.has_text(css(".about"), "Monstera in a small glazed pot.")
   tab.click("Tip it out")
   expect text_of(tab, ".figures dd") == "0.0 m | 0% | 0% | 0%"
@@ -31,7 +29,7 @@ test "a canceled cutting isn't planted, a nameless one goes by its kind, and the
     tab.press_in("Name", "enter")
   }
 
-  expect names(tab) == ["Lily", "Old Penny", "Monty", "Snake plant", "Snake plant"]
+  expect names(tab) == "Lily | Old Penny | Monty | Snake plant | Snake plant"
   expect tab.is_disabled("The sill is full")
 }
 
@@ -40,11 +38,11 @@ test "a plant is given away only if that's confirmed, and the last one stays" {
   tab.click("Monty")
   tab.click("Give it away")
   tab.click("Cancel")
-  expect names(tab).size == 3
+  expect names(tab) == "Lily | Old Penny | Monty"
   for _ in 0..2 {
     tab.click("Give it away")
     tab.click("Give away")
   }
 
-  expect names(tab) == ["Lily"] and text_of(tab, "h2") == "Lily" and tab.is_disabled("Give it away")
+  expect names(tab) == "Lily" and text_of(tab, "h2") == "Lily" and tab.is_disabled("Give it away")
 }

@@ -1,5 +1,5 @@
 import test_tabs { BrowserTab, css, wait }
-import ../helpers { close_and_forget, open_page, press_canvas, saved_sill, text_of }
+import ../helpers { click_each, close_and_forget, open_page, press_canvas, saved_sill, text_of }
 import ../rules/sill { Sill }
 
 with test_tabs
@@ -38,15 +38,13 @@ fn readings(tab: BrowserTab) -> Text {
 // Goes to a screen, drags on it, and gives what the page then says and what it saves.
 fn after_a_drag(route: [Text], is_by_keys: Bool = false) -> (Text, Sill) {
   tab = open_page()
-  for label in route { tab.click(label) }
+  click_each(tab, route)
   wait(400ms)
   before = readings(tab)
   drag_left(tab, is_by_keys)
   words = readings(tab)
   expect words != before
-  if route.has("Tip it out") {
-    for label in ["New pot", "Repot"] { tab.click(label) }
-  }
+  if route.has("Tip it out") { click_each(tab, ["New pot", "Repot"]) }
 
   sill = saved_sill(tab)
   close_and_forget(tab)
@@ -68,7 +66,7 @@ test "whatever a drag does on the canvas, the keys do just the same" {
 test "a snip by the keys is called off by Escape or by Tab, and the mouse can't drag it about" {
   set_time_limit(120s)
   tab = open_page()
-  for label in ["Tip it out", "Tease and trim", "Snip"] { tab.click(label) }
+  click_each(tab, ["Tip it out", "Tease and trim", "Snip"])
   wait(400ms)
   tab.focus(css("canvas"))
   for key in ["escape", "tab"] {
