@@ -1,6 +1,6 @@
 import json { Json }
 import test_tabs { BrowserTab, TestColor, css, open_blank_tab, wait }
-import ./rules/foliage { Foliage }
+import ./rules/foliage { Foliage, Leaf }
 import ./rules/roots { Roots }
 import ./rules/sill { Resident, Sill }
 
@@ -38,6 +38,14 @@ pub fn wait_days(tab: BrowserTab, days: Int, pause: Duration = 250ms) {
     tab.click("Wait a day")
     wait(pause)
   }
+}
+
+pub fn open_on_day(day: Int, name: Str) -> BrowserTab {
+  tab = open_page()
+  tab.click(name)
+  wait_days(tab, day - 1)
+  expect text_of(tab, ".date strong") == "Day {day}"
+  tab
 }
 
 // Turns on the chosen plant's routine, which pours where it did before.
@@ -124,6 +132,11 @@ pub fn saved_names(tab: BrowserTab) -> Text {
   saved_sill(tab).residents.map(resident => resident.plant.name).join(" | ")
 }
 
+pub fn leaves_of(tab: BrowserTab, name: Str) -> List<Leaf> {
+  found = saved_sill(tab).residents.first_where(resident => resident.plant.name == name)
+  found?.plant.foliage.leaves else panic("that plant is on the sill")
+}
+
 // The roots that the chosen plant has in its pot.
 pub fn saved_ball(tab: BrowserTab) -> Roots {
   saved = json.decode<Saved>(saved_text(tab))
@@ -164,4 +177,37 @@ pub fn saved_elsewhere(labels: [Text]) -> Text {
   text = saved_text(other)
   close_and_forget(other)
   text
+}
+
+// What a player would most mind doing again, and how many plants a new player has after it.
+pub table Deed | plants: Int {
+  cutting      | 4
+  gift         | 2
+  trim         | 3
+  repotting    | 3
+  division     | 4
+}
+
+pub fn Deed.presses(self) -> List<Text> {
+  match self {
+    :cutting => ["Pot up a cutting", "Put it on the sill"]
+    :gift => ["Give it away", "Give away"]
+    :trim => ["Tip it out", "Tease and trim", "Slice off the bottom", "Slide it back in"]
+    :repotting => ["Tip it out", "New pot", "Repot"]
+    :division => ["Tip it out", "Divide", "Divide the ball", "Pot both"]
+  }
+}
+
+pub fn carry_out(tab: BrowserTab, deed: Deed) { click_each(tab, deed.presses()) }
+
+// Whether a new player's sill shows the deed, if Old Penny was chosen for it.
+pub fn Deed.shows_on(self, sill: Sill) -> Bool {
+  plants = sill.residents.map(resident => resident.plant)
+  match self {
+    :cutting => plants.any(plant => plant.name == "Snake plant")
+    :gift => plants.all(plant => plant.name != "Old Penny")
+    :trim => plants[1].ball.lengths.size < 4600
+    :repotting => plants[1].pots().size == 3
+    :division => plants[1].divisions.size == 1 and plants[2].name == "Pilea"
+  }
 }

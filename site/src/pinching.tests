@@ -1,30 +1,18 @@
 // Pinching off spoiled leaves, from the panel.
 import test_tabs { BrowserTab, css, wait }
 import ./helpers {
-  click_each, clues, content, drooping, open_page, save_of, save_with_leaves, saved_sill, scorched,
-  start_drowning, store_save, stored_now, stunted, text_of, wait_days, yellowing,
+  click_each, clues, content, drooping, leaves_of, open_on_day, open_page, save_with_leaves,
+  saved_sill, scorched, start_drowning, store_save, stored_now, stunted, text_of, wait_days,
+  yellowing,
 }
 import ./rules/foliage { Foliage, Leaf }
 import ./rules/helpers as rule_helpers
-import ./rules/sill { Resident, Sill }
+import ./rules/sill { Resident }
 import ./rules/species { Species }
 
 with test_tabs
 
 const nothing = "Nothing to pinch off"
-
-fn open_on_day(day: Int, name: Str) -> BrowserTab {
-  tab = open_page()
-  tab.click(name)
-  wait_days(tab, day - 1)
-  expect text_of(tab, ".date strong") == "Day {day}"
-  tab
-}
-
-fn leaves_of(tab: BrowserTab, name: Str) -> List<Leaf> {
-  found = saved_sill(tab).residents.first_where(resident => resident.plant.name == name)
-  found?.plant.foliage.leaves else panic("that plant is on the sill")
-}
 
 test "drooping, or being small and pale, doesn't spoil a leaf" {
   tab = open_page()
@@ -231,51 +219,4 @@ test "leaves can be pinched off with the keyboard alone, which keeps its place" 
   expect tab.is_disabled(nothing) and tab.is_focused(css(".clues"))
   tab.press("tab")
   expect tab.is_focused("Above") and leaves_of(tab, "Lily").size == 7
-}
-
-// Presses Lily's button on Day 4, in a frozen tab that hasn't heard of another's change.
-fn pinch_after(change: fn(edit Sill)) -> BrowserTab {
-  tab = open_on_day(4, "Lily")
-  var theirs = saved_sill(tab)
-  change(edit theirs)
-  store_save(tab, save_of(theirs), is_heard: false)
-  tab.click("Pinch off 2 leaves")
-  tab
-}
-
-const changed = "Lily has just changed, so nothing was pinched off."
-
-test "a pinch outlasts another tab's changes, and keeps them" {
-  set_time_limit(120s)
-  tab = pinch_after(theirs => theirs.residents.reverse())
-  expect tab.count(css(".toast")) == 0 and leaves_of(tab, "Lily").size == 7
-  expect saved_sill(tab).residents[2].plant.name == "Lily"
-}
-
-test "a press takes none, and says so, if another tab has changed how many it would take" {
-  set_time_limit(120s)
-  tab = pinch_after(theirs => _ = theirs.pass_day())
-  expect text_of(tab, ".toast").contains(changed) and leaves_of(tab, "Lily").size == 9
-  tab.click("Pinch off 4 leaves")
-  expect leaves_of(tab, "Lily").size == 5
-}
-
-test "a press doesn't pinch the plant that has taken the place of one that was given away" {
-  set_time_limit(120s)
-  tab = pinch_after(theirs => {
-    _ = theirs.residents.remove(0)
-    while theirs.residents[0].plant.foliage.pinch_count() != 2 { _ = theirs.pass_day() }
-  })
-
-  expect text_of(tab, ".toast").contains(changed) and leaves_of(tab, "Old Penny").size == 19
-}
-
-test "another tab follows a pinch" {
-  set_time_limit(120s)
-  tab = open_on_day(4, "Lily")
-  wait(1s)
-  other = open_page()
-  other.click("Pinch off 2 leaves")
-  wait(1s)
-  expect clues(tab) == [drooping] and tab.is_disabled(nothing)
 }

@@ -172,3 +172,23 @@ test "the offer comes and goes as another tab writes and removes a save that's t
   remove_save(tab)
   expect not tab.is_visible(offer)
 }
+
+test "a save whose water doesn't add up, or whose roots float free, isn't believed" {
+  set_time_limit(120s)
+  tab = open_page()
+  tab.click("Wait a day")
+  text = saved_text(tab)
+  damaged = if each(true, false) {
+    text.replace(`"poured":`, `"poured":1`)
+  } else {
+    text.replace(`[[1,{"p":0,`, `[[1,{"p":99999,`)
+  }
+
+  expect damaged != text and not tab.is_visible(unreadable)
+  store_save(tab, damaged)
+  tab.reload()
+  expect text_of(tab, ".date") == "Day 1 spring" and tab.is_visible(unreadable)
+  tab.click("Wait a day")
+  wait(1s)
+  expect tab.stored(:local, "{storage_key}.unread") == some(damaged)
+}
