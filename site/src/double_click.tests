@@ -1,11 +1,16 @@
-// One double click on a dialog's button does just what one click does.
+// Where a press changes what's under the pointer, a double click or tap does just what one does.
+import json
 import test_tabs { BrowserTab, css, wait }
 import ./helpers {
-  click_each, close_and_forget, names, open_page, press_canvas, saved_sill, store_save, text_of,
+  click_each, close_and_forget, clues, middle_of, names, open_and_click, open_on_day, open_page,
+  open_touch_screen, press_canvas, saved_sill, saved_text, scroll_to, set_routine, start_drowning,
+  store_save, stunted, tap_at, text_of, wait_days,
 }
 import ./rules/hand_me_downs
 
 with test_tabs
+
+// A dialog's buttons.
 
 test "a double click puts one cutting on the sill, chooses it, and waters no other plant" {
   set_time_limit(120s)
@@ -30,11 +35,6 @@ test "a double click out of the help chooses no plant, and a single press then d
 
 type Device = mouse | finger
 
-fn middle_of(tab: BrowserTab, target: Str) -> (F64, F64) {
-  box = tab.bounding_box(target)
-  (box.x + box.width / 2.0, box.y + box.height / 2.0)
-}
-
 // Presses whatever is at a place in the window. The browser counts each of these as a first click.
 fn press_at(tab: BrowserTab, device: Device, place: (F64, F64)) {
   if device == :mouse {
@@ -42,8 +42,7 @@ fn press_at(tab: BrowserTab, device: Device, place: (F64, F64)) {
     tab.pointer_down()
     tab.pointer_up()
   } else {
-    tab.finger_down(css("main"), place.0, place.1)
-    tab.finger_up()
+    tap_at(tab, place.0, place.1)
   }
 }
 
@@ -160,4 +159,128 @@ test "quick taps inside a dialog that stays open all count" {
   tab.click("Pot up a cutting")
   for label in ["Top layer: Grit", "Upper layer: Grit"] { tab.tap(label) }
   expect tab.attribute("Upper layer: Grit", "aria-pressed") == some("true")
+}
+
+// The button for pinching.
+
+// A clue goes, so the controls for watering move up to where the button was.
+test "a double click or tap on a pinch changes no routine and pours no water" {
+  set_time_limit(5m)
+  tab = open_on_day(4, "Lily")
+  (width, is_finger) = each((1300, false), (390, true))
+  tab.resize(width, 1000)
+  var once = copy saved_sill(tab).residents[0]
+  once.plant.pinch()
+  button = "Pinch off 2 leaves"
+  box = tab.bounding_box(button)
+  if is_finger {
+    for _ in 0..2 {
+      tap_at(tab, box.x + 30.0, box.y + box.height - 4.0)
+      wait(200ms)
+    }
+  } else {
+    tab.point_at(button, 30.0, box.height - 4.0)
+    tab.double_click(button)
+  }
+
+  after = saved_sill(tab).residents[0]
+  expect after.routine == once.routine and after.plant == once.plant
+  tab.click("Left rim")
+  expect saved_sill(tab).residents[0].routine.place == :left
+}
+
+// A pinch will clear two of her three clues, and so bring the slider up to where the button was.
+fn spoil_old_penny(tab: BrowserTab) {
+  wait_days(tab, 16)
+  start_drowning(tab, ml: 800)
+  wait_days(tab, 8)
+  set_routine(tab, 280, "every 6 days")
+  click_each(tab, ["Tip it out", "Tease and trim", "Cut out the rot", "Slide it back in"])
+  wait_days(tab, 1)
+  expect text_of(tab, ".date strong") == "Day 26" and tab.count(css(".clues li")) == 3
+}
+
+test "a double click or tap on a pinch that clears two clues leaves the dose alone" {
+  set_time_limit(5m)
+  is_finger = each(false, true)
+  tab = if is_finger { open_touch_screen(390, 844) } else { open_page() }
+  spoil_old_penny(tab)
+  button = "Pinch off 2 leaves"
+  y = scroll_to(tab, button)
+  if is_finger {
+    for _ in 0..2 {
+      tap_at(tab, 195.0, y)
+      wait(200ms)
+    }
+  } else {
+    tab.double_click(button)
+  }
+
+  for _ in 0..2 {
+    wait(1s)
+    expect clues(tab) == [stunted]
+    expect text_of(tab, ".pour") == "Pour 280 ml"
+    tab.reload()
+  }
+}
+
+// What the page shows and saves, and whether the keyboard is where a pinch leaves it.
+fn after_pinching(tab: BrowserTab, is_finger: Bool, is_double: Bool, at: (F64, F64)) -> Text {
+  button = css(".clues + button")
+  _ = scroll_to(tab, button)
+  box = tab.bounding_box(button)
+  (x, y) = (box.width * at.0, box.height * at.1)
+  if is_finger {
+    tap_at(tab, box.x + x, box.y + y)
+    wait(200ms)
+    if is_double { tap_at(tab, box.x + x - 6.0, box.y + y + 6.0) }
+  } else {
+    tab.point_at(button, x, y)
+    if is_double { tab.double_click(button) } else { tab.click(button) }
+  }
+
+  routines = saved_sill(tab).residents.map(resident => resident.routine.ml)
+  "{json.encode(routines)} {tab.screen()} {tab.is_focused(css(".clues"))}"
+}
+
+test "whatever a pinch brings under the pointer, a double click or tap does just what one does" {
+  set_time_limit(10m)
+  is_finger = each(false, true)
+  tab = if is_finger { open_touch_screen(390, 844) } else { open_page() }
+  if each(true, false) {
+    spoil_old_penny(tab)
+  } else {
+    tab.click("Lily")
+    wait_days(tab, 3)
+  }
+
+  spoiled = saved_text(tab)
+  once = after_pinching(tab, is_finger, false, (0.5, 0.5))
+  for at in [(0.1, 0.1), (0.9, 0.3), (0.3, 0.5), (0.7, 0.7), (0.5, 0.9)] {
+    store_save(tab, spoiled)
+    expect after_pinching(tab, is_finger, true, at) == once
+  }
+}
+
+// The buttons in the panel's footer.
+
+test "a double click doesn't repot by accident" {
+  tab = open_page()
+  tab.click("Tip it out")
+  tab.click("Tease and trim")
+  tab.double_click("Next: choose a pot")
+  expect tab.is_enabled("Repot")
+}
+
+test "a double click neither pots the halves nor leaves the bench by accident" {
+  set_time_limit(120s)
+  tab = open_and_click(["Old Penny", "Tip it out", "Divide"])
+  tab.double_click("Divide the ball")
+  wait(1s)
+  tab.double_click("Call it off")
+  wait(1s)
+  tab.click("Divide the ball")
+  wait(1s)
+  tab.double_click("Pot both")
+  expect names(tab) == "Lily | Old Penny | Pilea | Monty"
 }

@@ -107,6 +107,24 @@ pub fn count_pixels(
   found
 }
 
+pub fn middle_of(tab: BrowserTab, target: Str) -> (F64, F64) {
+  box = tab.bounding_box(target)
+  (box.x + box.width / 2.0, box.y + box.height / 2.0)
+}
+
+// Scrolls a control to the middle of the panel, and gives how far down the window it then is.
+pub fn scroll_to(tab: BrowserTab, control: Str) -> F64 {
+  sheet = tab.bounding_box(css(".sheet"))
+  tab.scroll_by(css(".sheet"), 0.0, middle_of(tab, control).1 - sheet.y - sheet.height / 2.0)
+  wait(1s)
+  middle_of(tab, control).1
+}
+
+pub fn tap_at(tab: BrowserTab, x: F64, y: F64) {
+  tab.finger_down(css("main"), x, y)
+  tab.finger_up()
+}
+
 pub fn press_canvas(tab: BrowserTab, x: F64, y: F64) {
   tab.point_at(css("canvas"), x, y)
   tab.pointer_down()

@@ -1,14 +1,10 @@
 // Pinching off spoiled leaves, from the panel.
 import test_tabs { BrowserTab, css, wait }
 import ./helpers {
-  click_each, clues, content, drooping, leaves_of, open_on_day, open_page, save_with_leaves,
-  saved_sill, scorched, start_drowning, store_save, stored_now, stunted, text_of, wait_days,
-  yellowing,
+  click_each, clues, content, drooping, leaves_of, open_on_day, open_page, saved_sill, scorched,
+  start_drowning, stored_now, stunted, text_of, wait_days, yellowing,
 }
-import ./rules/foliage { Foliage, Leaf }
-import ./rules/helpers as rule_helpers
-import ./rules/sill { Resident }
-import ./rules/species { Species }
+import ./paint/leaves { brown_points, is_brown }
 
 with test_tabs
 
@@ -126,22 +122,6 @@ test "a plant whose leaves are all spoiled keeps the newest two" {
   expect text_of(tab, ".spared") == "It needs its last two leaves, spoiled or not."
 }
 
-fn is_brown(tab: BrowserTab, x: F64, y: F64) -> Bool {
-  color = tab.color_at(css("canvas"), x, y)
-  (color.r, color.g, color.b) == (0x8a, 0x5a, 0x30)
-}
-
-// How many points of a grid over the chosen plant's leaves have the brown of a tip.
-fn brown_points(tab: BrowserTab) -> Int {
-  wait(400ms)
-  List
-    .filled_by(
-      46 * 34,
-      at => is_brown(tab, 180.0 + 12.0 * F64(at % 46), 60.0 + 12.0 * F64(at / 46)),
-    )
-    .count(it => it)
-}
-
 // The tips of Lily's nine open leaves on Day 12, from left to right.
 const tips: List<(F64, F64)> = [
   (268.0, 341.0), (285.0, 250.0), (338.0, 197.0), (428.0, 165.0), (493.0, 252.0), (536.0, 197.0),
@@ -157,56 +137,6 @@ test "the picture has brown tips on just the leaves that a press takes, and foll
   expect brown_points(tab) > 10
   tab.click("Pinch off 4 leaves")
   expect clues(tab) == [content] and brown_points(tab) == 0
-}
-
-// A plant in full leaf, whose oldest grows at the back, and whose others are just short of the
-// clue.
-fn with_oldest_leaf(kind: Species, scorch: foliage.Percent, warning: foliage.Percent) -> Text {
-  cutting = Resident("Test", kind, 1, rule_helpers.plain_pot())
-  var leaves = List.filled_by(kind.most_leaves, at => {
-    Leaf { number: 7 + at, size: 120, unfurled: 100, scorch: 14 }
-  })
-
-  leaves[0] = Leaf { ..leaves[0], scorch, warning }
-  save_with_leaves(cutting, Foliage { leaves })
-}
-
-test "on any kind of plant, a brown tip can be seen just when it gives the clue" {
-  set_time_limit(5m)
-  tab = open_page()
-  kind = each(Species.all)
-  for (scorch, warning) in [(14, 0), (15, 0), (15, 60)] {
-    store_save(tab, with_oldest_leaf(kind, scorch, warning))
-    found = brown_points(tab)
-    expect if clues(tab).has(scorched) { found >= 2 } else { found == 0 }
-  }
-}
-
-// A clue goes, so the controls for watering move up to where the button was.
-test "a double click or tap changes no routine and pours no water" {
-  set_time_limit(5m)
-  tab = open_on_day(4, "Lily")
-  (width, is_finger) = each((1300, false), (390, true))
-  tab.resize(width, 1000)
-  var once = copy saved_sill(tab).residents[0]
-  once.plant.pinch()
-  button = "Pinch off 2 leaves"
-  box = tab.bounding_box(button)
-  if is_finger {
-    for _ in 0..2 {
-      tab.finger_down(css("main"), box.x + 30.0, box.y + box.height - 4.0)
-      tab.finger_up()
-      wait(200ms)
-    }
-  } else {
-    tab.point_at(button, 30.0, box.height - 4.0)
-    tab.double_click(button)
-  }
-
-  after = saved_sill(tab).residents[0]
-  expect after.routine == once.routine and after.plant == once.plant
-  tab.click("Left rim")
-  expect saved_sill(tab).residents[0].routine.place == :left
 }
 
 test "leaves can be pinched off with the keyboard alone, which keeps its place" {

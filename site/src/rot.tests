@@ -1,13 +1,10 @@
 // The leaves give warning of rot, since the verdict can't be seen until the plant is tipped out.
-import test_tabs { BrowserTab, css, wait }
+import test_tabs { BrowserTab, css }
 import ./helpers {
-  click_each, clues, content, figures, open_page, save_with_leaves, saved_sill, saved_text,
-  set_routine, start_drowning, store_save, stunted, text_of, wait_days, yellowing,
+  click_each, clues, content, figures, open_page, saved_sill, saved_text, set_routine,
+  start_drowning, store_save, stunted, text_of, wait_days, yellowing,
 }
-import ./rules/foliage { Leaf, plain_yellow }
-import ./rules/helpers as rule_helpers
-import ./rules/sill { Resident, Routine }
-import ./rules/species { Species }
+import ./paint/leaves { yellow_points }
 
 with test_tabs
 
@@ -17,16 +14,6 @@ fn rot_found(tab: BrowserTab) -> (Text, Bool) {
   found = (copy figures(tab)[3], tab.texts(css(".findings strong")).has("Rot."))
   tab.click("Slide it back in")
   found
-}
-
-// How many points of a grid over the chosen plant's leaves are plainly yellow.
-fn yellow_points(tab: BrowserTab) -> Int {
-  wait(400ms)
-  List
-    .filled_by(36 * 30, at => {
-      tab.color_at(css("canvas"), 170.0 + 16.0 * F64(at % 36), 60.0 + 16.0 * F64(at / 36))
-    })
-    .count(color => color.r > 200 and color.g > 170 and color.b < 90)
 }
 
 test "Monty's leaves are yellow for as long as he has Rot, and are green again once it's cut out" {
@@ -74,25 +61,6 @@ test "Old Penny's leaves tell of her rot as well as her tight pot" {
   start_drowning(tab)
   wait_days(tab, 5)
   expect rot_found(tab).1 and clues(tab) == [yellowing, stunted]
-}
-
-test "the oldest leaf is plainly yellow in the picture, even if it's scorched and grows at the back" {
-  set_time_limit(5m)
-  pot = rule_helpers.plain_pot(finish: :clay)
-  var resident = Resident("Test", each(Species.all), 1, pot)
-  resident.routine = Routine { is_on: true, days: 5, ml: 40 }
-  for _ in 0..50 { resident.pass_day() }
-
-  tab = open_page()
-  found = [0, plain_yellow].map(warning => {
-    // A leaf's number says where it grows, and number 7 is at the back.
-    var foliage = copy resident.plant.foliage
-    foliage.leaves[0] = Leaf { ..foliage.leaves[0], number: 7, scorch: 100, warning }
-    store_save(tab, save_with_leaves(resident, foliage))
-    yellow_points(tab)
-  })
-
-  expect found[1] >= found[0] + 2
 }
 
 test "the leaves of an older save catch up with its rot on the next day, or after the bench" {

@@ -71,14 +71,6 @@ test "a pot that was only tried leaves the plant as it was" {
   expect tab.texts(css(".shapes [aria-pressed=true]")) == ["Bowl"]
 }
 
-test "a double click doesn't repot by accident" {
-  tab = open_page()
-  tab.click("Tip it out")
-  tab.click("Tease and trim")
-  tab.double_click("Next: choose a pot")
-  expect tab.is_enabled("Repot")
-}
-
 fn loosened(name: Str) -> BrowserTab {
   open_and_click([name, "Tip it out", "Tease and trim", "Loosen all round"])
 }

@@ -214,19 +214,6 @@ test "too few roots or a full sill is a refusal, until a plant is given away" {
   expect names(tab) == "Lily | Old Penny | Pilea | Monty | Snake plant"
 }
 
-test "a double click neither pots the halves nor leaves the bench by accident" {
-  set_time_limit(120s)
-  tab = dividing("Old Penny")
-  tab.double_click("Divide the ball")
-  wait(1s)
-  tab.double_click("Call it off")
-  wait(1s)
-  tab.click("Divide the ball")
-  wait(1s)
-  tab.double_click("Pot both")
-  expect names(tab) == "Lily | Old Penny | Pilea | Monty"
-}
-
 fn tab_to(tab: BrowserTab, label: Str, key: Str = "tab") {
   for _ in 0..40 {
     if not tab.is_focused(label) { tab.press(key) }
