@@ -284,3 +284,22 @@ test "a double click neither pots the halves nor leaves the bench by accident" {
   tab.double_click("Pot both")
   expect names(tab) == "Lily | Old Penny | Pilea | Monty"
 }
+
+test "a double click in the footer takes one step, and one on a wait counts twice" {
+  set_time_limit(120s)
+  tab = open_page()
+  tab.double_click("Tip it out")
+  expect text_of(tab, "[aria-selected=true]") == "Look"
+  tab.click("New pot")
+  tab.double_click("Repot")
+  expect tab.is_visible("Tip it out") and tab.has_text(css(".about"), "in a large")
+  wait(1s)
+  tab.click("Tip it out")
+  expect text_of(tab, ".pots b") == "70 days | 77 days | 0 days"
+  wait(1s)
+  tab.double_click("Slide it back in")
+  expect tab.is_visible("Tip it out")
+  tab.double_click("Wait a day")
+  wait(1s)
+  expect text_of(tab, ".date strong") == "Day 3"
+}

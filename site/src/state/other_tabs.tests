@@ -124,6 +124,21 @@ test "another tab's change takes work off the bench only if it's to that plant, 
   expect names(first) == names(second)
 }
 
+test "an untouched ball goes back to the sill without a word, unless a pot was being chosen" {
+  set_time_limit(5m)
+  (first, second) = (open_page(), open_page())
+  step = each("Look", "Divide", "New pot")
+  click_each(first, ["Tip it out", step])
+  second.click("Pour 280 ml")
+  wait(1s)
+  expect text_of(first, ".last-watered") == "Watered today"
+  if step == "New pot" {
+    expect warnings(first) == [dropped] and first.count(css(".toast")) == 1
+  } else {
+    expect notices(first) == ""
+  }
+}
+
 test "a trim that's agreed to after another tab's change is dropped" {
   set_time_limit(120s)
   first = open_page()
@@ -387,6 +402,22 @@ test "whatever another tab's save lands on top of, the player is told once that 
   store_save(tab, redated(theirs, 1, 2))
   wait(6s)
   expect not deed.shows_on(saved_sill(tab)) and warnings(tab) == [lost(deed)]
+}
+
+test "each piece of work that's saved over has its notice, and an untouched ball has none" {
+  set_time_limit(120s)
+  theirs = saved_elsewhere(["Wait a day"])
+  tab = open_page()
+  carry_out(tab, :repotting)
+  carry_out(tab, :cutting)
+  click_each(tab, ["Monty", "Tip it out", "Slide it back in"])
+  store_save(tab, theirs)
+  wait(7s)
+
+  // The newest notice comes first.
+  expect warnings(tab) == [lost(:cutting), lost(:repotting)] and tab.count(css(".toast")) == 2
+  expect text_of(tab, ".date strong") == "Day 2" and text_of(tab, "h2") == "Monty"
+  expect names(tab) == "Lily | Old Penny | Monty"
 }
 
 test "when two tabs each do something at once, the one that loses says so" {

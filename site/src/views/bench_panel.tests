@@ -1,6 +1,7 @@
 import test_tabs { BrowserTab, css, wait }
 import ../helpers {
-  click_each, figures, open_and_click, open_page, saved_ball, start_drowning, text_of,
+  click_each, figures, figures_of_halves, open_and_click, open_page, saved_ball, start_drowning,
+  text_of,
 }
 import ../state/hand { Tool }
 
@@ -69,6 +70,29 @@ test "a pot that was only tried leaves the plant as it was" {
   tab.click("Tip it out")
   tab.click("New pot")
   expect tab.texts(css(".shapes [aria-pressed=true]")) == ["Bowl"]
+}
+
+test "a trim for a pot that was only tried is kept, and nothing is asked" {
+  set_time_limit(120s)
+  tab = open_and_click(["Tip it out", "New pot", "Small", "Trim to fit", "Slide it back in"])
+  expect tab.count(css("dialog")) == 0 and tab.is_visible("Tip it out")
+  tab.reload()
+  expect tab.browser_messages().is_empty()
+  expect tab.has_text(css(".about"), "medium glazed belly jar")
+  tab.click("Tip it out")
+  expect figures(tab)[..2] == ["10.3 m", "40%"]
+  expect text_of(tab, ".pots span") == "Small clay pot | Medium glazed belly jar"
+}
+
+test "a turned ball is judged and potted unturned" {
+  set_time_limit(120s)
+  tab = open_and_click(["Monty", "Tip it out"])
+  tab.type("Turn the root ball", "180")
+  expect text_of(tab, ".findings li") == "Lopsided. The roots found more to like on the left."
+  click_each(tab, ["New pot", "Repot", "Tip it out"])
+  expect tab.value("Turn the root ball") == "0"
+  tab.click("Divide")
+  expect figures_of_halves(tab) == "12.4 m | 5 | 1.4 m | 2"
 }
 
 fn loosened(name: Str) -> BrowserTab {

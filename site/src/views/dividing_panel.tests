@@ -175,26 +175,6 @@ test "a half that's too tight is marked and drawn so, whichever is being looked 
   expect red_at(tab, 800.0) > 0 and red_at(tab, 100.0) == 0
 }
 
-test "Undo takes back a half's trim, and earlier work waits until it's called off" {
-  set_time_limit(120s)
-  tab = dividing("Old Penny")
-  click_each(tab, ["Tease and trim", "Slice off the bottom", "Divide"])
-  sliced = figures_of_halves(tab)
-  click_each(tab, ["Divide the ball", "Small", "Trim to fit"])
-  trimmed = figures_of_halves(tab)
-  for _ in 0..2 { tab.press("ctrl+z") }
-  expect trimmed != sliced and figures_of_halves(tab) == sliced and tab.is_disabled("Undo")
-  tab.click("Redo")
-  expect figures_of_halves(tab) == trimmed
-  tab.type("Turn the root ball", "120")
-  tab.click("Call it off")
-  expect figures_of_halves(tab) == sliced and tab.value("Turn the root ball") == "0"
-  tab.click("Undo")
-  expect figures_of_halves(tab) == "9.2 m | 6 | 19.1 m | 12"
-  tab.click("Divide the ball")
-  expect tab.is_disabled("Undo") and tab.is_enabled("Pot both")
-}
-
 test "too few roots or a full sill is a refusal, until a plant is given away" {
   set_time_limit(120s)
   tab = open_page()

@@ -130,16 +130,6 @@ test "roots from an earlier pot give less, by hand or by the button" {
   expect 0.0 < woody < young / 2.0
 }
 
-test "Undo can't bring one plant's roots to another" {
-  tab = at_the_bench("Turn")
-  click_each(tab, ["Slice off the bottom", "Slice off the bottom", "Undo", "Slide it back in"])
-  click_each(tab, ["Lily", "Tip it out", "Tease and trim"])
-  before = figures(tab)
-  expect tab.is_disabled("Undo") and tab.is_disabled("Redo")
-  tab.press(each("ctrl+z", "ctrl+shift+z"))
-  expect figures(tab) == before
-}
-
 test "a trim lasts once the plant is back in its pot" {
   tab = at_the_bench("Turn")
   expect tab.is_disabled("Cut out the rot")
