@@ -15,6 +15,8 @@ import ./state/dividing
 import ./state/hand
 import ./state/home
 import ./state/old_save
+import ./state/other_tabs
+import ./state/saving
 import ./state/second_click
 import ./views/bench_panel { BenchControls, BenchPanel }
 import ./views/calendar { Calendar }
@@ -50,10 +52,11 @@ claim before home.give_away(_) { dialog.confirm returned true }
 
 // Every save goes by the one function that first catches up with other tabs. The other two have
 // claims of their own about which keys they touch.
-claim never uses Storage.set except [home.save, old_save.in_the_way_of, old_save.remove]
+claim never uses Storage.set except [saving.save, old_save.in_the_way_of, old_save.remove]
 
 // What's saved at once is done to the latest sill, or else catching up to save it would undo it.
-claim before home.save_at_once() { home.catch_up called }
+claim before saving.save_at_once() { saving.catch_up called }
+claim before other_tabs.mark_work(_) { saving.catch_up called }
 
 // An old save that's thrown away doesn't come back.
 claim before old_save.remove(_) { dialog.confirm returned true }
@@ -114,7 +117,7 @@ view Page() {
       </div>
     </div>
     <aside class="panel">
-      if home.save_in_the_way is not none { <OldSaveOffer/> }
+      if old_save.in_the_way is not none { <OldSaveOffer/> }
       if dividing.is_potting {
         <PottingPanel/>
       } else if bench.is_out {

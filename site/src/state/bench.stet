@@ -89,26 +89,20 @@ pub fn tip_out() {
 
 // Roots that have been teased beyond the pot's wall are trimmed off.
 pub fn put_back() {
-  if not is_still_out() { return }
-  grooming.trim_to_fit(edit @ball, home.plant.bed.pot)
-  home.put_back(@ball)
+  var trimmed = copy @ball
+  grooming.trim_to_fit(edit trimmed, home.plant.bed.pot)
+  if not home.put_back(trimmed) { return }
+  @ball = trimmed
   leave()
 }
 
 pub fn pick(pot: Pot) { @picked = pot }
 
 pub fn repot() {
-  if not is_still_out() { return }
   words = "{home.plant.name} has a new pot. Fresh mix is dry, so water it in."
-  home.repot(@ball, @new_pot)
+  if not home.repot(@ball, @new_pot) { return }
   leave()
   toasts.show(words, kind: :success)
-}
-
-// Catching up takes the plant off the bench if another tab has changed it.
-fn is_still_out() -> Bool {
-  home.catch_up()
-  @is_out
 }
 
 task guard_work {

@@ -6,7 +6,7 @@ import ../rules/foliage
 import ../rules/grooming
 import ../rules/halves { Halves }
 import ../rules/pair { Pair, Side }
-import ../rules/plant { Potting }
+import ../rules/plant
 import ../rules/pot { Pot }
 import ./bench
 import ./home
@@ -96,11 +96,8 @@ pub fn undo_trim() { @history.undo(edit @parted) }
 pub fn redo_trim() { @history.redo(edit @parted) }
 
 pub fn pot_both() {
-  // This calls it off if another tab has filled the sill, or changed the plant.
-  home.catch_up()
-  if not @is_potting { return }
   words = "{home.plant.name} and {@name} have new pots. Fresh mix is dry, so water them in."
-  home.divide(Potting { halves: @halves, pots: @pots, name: @name, seed: home.unused_seed() })
+  if not home.divide(@halves, @pots, @name) { return }
   bench.leave()
   toasts.show(words, kind: :success)
 }

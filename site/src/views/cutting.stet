@@ -2,7 +2,6 @@
 import widgets/dialog
 import ../rules/plant
 import ../rules/pot { Pot }
-import ../rules/sill { Resident }
 import ../rules/species { Species }
 import ../state/home
 import ./pot_picker { PotPicker }
@@ -18,10 +17,7 @@ pub view NewCutting(on.close) {
   }
 
   fn plant_it() {
-    home.catch_up()
-    if home.is_full() { return }
-    home.adopt(Resident(plant.name_for(@name, @kind), @kind, home.unused_seed(), @pot))
-    on.close()
+    if home.pot_up_cutting(plant.name_for(@name, @kind), @kind, @pot) { on.close() }
   }
 
   <dialog.Dialog aria-label="Pot up a cutting" class="cutting" on.close={on.close()}>

@@ -1,6 +1,6 @@
 // The way out for a player whose old save leaves no room for a new one.
 import widgets/dialog
-import ../state/home
+import ../state/old_save
 
 pub view OldSaveOffer() {
   <div class="old-save" role="alert">
@@ -12,13 +12,13 @@ pub view OldSaveOffer() {
 }
 
 fn ask() {
-  asked_about = copy home.save_in_the_way else return
+  asked_about = copy old_save.in_the_way else return
   if await dialog.confirm(
     "Throw away the old save?",
     detail: "The old plants won't come back. The ones on your sill now will be saved instead.",
     accept: "Throw it away",
     is_destructive: true,
   ) {
-    home.throw_away(asked_about)
+    old_save.throw_away(asked_about)
   }
 }
