@@ -5,6 +5,7 @@ import ../rules/grooming
 import ../state/bench { Step }
 import ../state/dividing
 import ../state/home
+import ../state/second_click { is_first_click }
 import ./dividing_panel { Dividing, WhyNot }
 import ./fit { Fit, cost_of }
 import ./grooming_panel { Grooming, Tools, UndoButtons }
@@ -57,9 +58,6 @@ pub view BenchPanel() {
     </button>
   </footer>
 }
-
-// The footer's buttons take each other's places, so the second click of a double one is ignored.
-pub fn is_first_click(event: PointerEvent) -> Bool { event.click_count <= 1 }
 
 fn is_held_up() -> Bool {
   match bench.step {

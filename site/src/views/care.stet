@@ -5,6 +5,7 @@ import ../rules/sill { Dose, Interval, Place, Routine }
 import ../rules/water
 import ../state/can
 import ../state/home
+import ../state/second_click { moves_controls }
 import ./slider { Slider }
 
 pub view Care() {
@@ -35,7 +36,7 @@ view Pinch(count: Int) {
     Window.focus("clues")
   }
 
-  <button class="moves-controls" disabled={count == 0} on.click={press()}>
+  <button class={moves_controls} disabled={count == 0} on.click={press()}>
     <Icon name={icons.leaf}/>
     if count == 0 {
       "Nothing to pinch off"

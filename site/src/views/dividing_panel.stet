@@ -6,7 +6,7 @@ import ../rules/sill { Refusal, fewest_lengths }
 import ../rules/survey
 import ../state/dividing
 import ../state/home
-import ./bench_panel { is_first_click }
+import ../state/second_click { is_first_click }
 import ./fit { Fit }
 import ./pot_picker { PotPicker }
 

@@ -5,7 +5,7 @@ import widgets/tabs
 import ../rules/foliage { Clue }
 import ../state/bench
 import ../state/home
-import ./bench_panel { is_first_click }
+import ../state/second_click { is_first_click }
 import ./care { Care }
 import ./cutting { NewCutting }
 
