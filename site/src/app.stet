@@ -18,6 +18,7 @@ import ./state/old_save
 import ./state/other_tabs
 import ./state/saving
 import ./state/second_click
+import ./state/undoing
 import ./views/bench_panel { BenchControls, BenchPanel }
 import ./views/calendar { Calendar }
 import ./views/dividing_panel { PottingPanel }
@@ -75,8 +76,8 @@ live commands: List<Command<Shortcut>> = if bench.is_out {
 
 fn run(shortcut: Shortcut) {
   match shortcut {
-    :undo => bench.undo_step()
-    :redo => bench.redo_step()
+    :undo => undoing.undo_step()
+    :redo => undoing.redo_step()
     :cancel => hand.cancel()
   }
 }

@@ -1,6 +1,5 @@
 // The potting bench, where the chosen plant lies while it's out of its pot. Time stands still here.
 import router
-import extra/undo
 import widgets/toasts
 import ../rules/grooming
 import ../rules/point { Point }
@@ -9,6 +8,7 @@ import ../rules/roots { Id, Roots }
 import ./can
 import ./dividing
 import ./home
+import ./undoing
 
 pub table Step | label: Str {
   look         | "Look"
@@ -29,21 +29,7 @@ pub var lens = Lens.roots
 
 // The work is done on a copy of the roots, which the plant takes when it's back in a pot.
 pub var ball = Roots()
-var history = undo.History<Roots>.new(max_steps: 30)
 live has_work = @is_out and (dividing.is_potting or @ball != home.plant.ball)
-
-// While two halves wait for their pots, only their trims can be undone.
-pub live can_undo = if dividing.is_potting {
-  dividing.history.can_undo()
-} else {
-  @history.can_undo()
-}
-
-pub live can_redo = if dividing.is_potting {
-  dividing.history.can_redo()
-} else {
-  @history.can_redo()
-}
 
 // The pot that's being tried for size, and the roots that go through its wall.
 var picked: Pot? = none
@@ -79,7 +65,7 @@ pub fn tip_out() {
   home.stop_waiting()
   can.put_down()
   @ball = home.plant.ball
-  @history.clear()
+  undoing.start_on_ball()
   @picked = none
   @degrees = 0.0
   go_to(:look)
@@ -170,14 +156,14 @@ pub action replay() {
 
 pub fn trim(cuts: Set<Id>) {
   if cuts.is_empty() { return }
-  checkpoint()
+  undoing.checkpoint()
   interrupt()
   @offcuts = Offcuts { ball: @ball, ids: @ball.beyond(cuts) }
   grooming.trim(edit @ball, cuts)
 }
 
 pub fn loosen() {
-  checkpoint()
+  undoing.checkpoint()
   interrupt()
   grooming.loosen(edit @ball, home.plant.home())
 }
@@ -187,14 +173,4 @@ pub fn tease(held: Set<Id>, pull: Point) {
   grooming.tease(edit @ball, held, home.plant.home(), _ => pull)
 }
 
-pub fn checkpoint() { @history.record(copy @ball) }
-
-pub fn undo_step() {
-  interrupt()
-  if dividing.is_potting { dividing.undo_trim() } else { @history.undo(edit @ball) }
-}
-
-pub fn redo_step() {
-  interrupt()
-  if dividing.is_potting { dividing.redo_trim() } else { @history.redo(edit @ball) }
-}
+pub fn restore(take ball: Roots) { @ball = ball }

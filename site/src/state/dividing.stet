@@ -1,6 +1,5 @@
 // The two halves of the ball that's on the bench. The whole ball stays as it is until both are
 // potted.
-import extra/undo
 import widgets/toasts
 import ../rules/foliage
 import ../rules/grooming
@@ -10,6 +9,7 @@ import ../rules/plant
 import ../rules/pot { Pot }
 import ./bench
 import ./home
+import ./undoing
 
 // The halves follow the turn of the ball until they've been pulled apart.
 var parted: Halves? = none
@@ -28,7 +28,6 @@ pub live leaves = if home.plant.foliage.leaves.size >= foliage.fewest_to_split
 
 // The half whose pot is being chosen.
 pub var side = Side.old_plant
-pub var history = undo.History<Halves?>.new(max_steps: 30)
 
 var picked = Pair<Pot?> { old_plant: none, new_plant: none }
 pub live pots = @picked.map(pot => pot else home.plant.bed.pot)
@@ -58,6 +57,7 @@ pub fn pull_apart() {
   bench.interrupt()
   @parted = copy @halves
   @parted_at = bench.degrees
+  undoing.start_on_halves()
 }
 
 pub fn call_off() {
@@ -68,7 +68,7 @@ pub fn call_off() {
   @side = :old_plant
   @picked = Pair { old_plant: none, new_plant: none }
   @typed_name = ""
-  @history.clear()
+  undoing.return_to_ball()
 }
 
 pub fn give_up_for_lack_of_room() {
@@ -87,13 +87,12 @@ pub fn type_name(typed: Str) { @typed_name = typed }
 
 pub fn trim_to_fit() {
   bench.interrupt()
-  @history.record(copy @parted)
+  undoing.checkpoint()
   (chosen, pot) = (@side, @pots.of(@side))
   if edit @parted is some(apart) { apart.trim_to_fit(chosen, pot) }
 }
 
-pub fn undo_trim() { @history.undo(edit @parted) }
-pub fn redo_trim() { @history.redo(edit @parted) }
+pub fn restore(take apart: Halves) { @parted = apart }
 
 pub fn pot_both() {
   words = "{home.plant.name} and {@name} have new pots. Fresh mix is dry, so water them in."

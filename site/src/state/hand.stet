@@ -5,6 +5,7 @@ import ../rules/point { Point }
 import ../rules/roots { Id }
 import ./bench
 import ./home
+import ./undoing
 
 pub table Tool | label: Str | hint: Str {
   tease        | "Tease"    | "Comb through the roots to draw them loose."
@@ -80,7 +81,7 @@ pub fn move_to(at: Flat) {
 fn comb(edit stroke: Stroke, from: Flat, to: Flat) {
   held = picking.within(bench.ball, @turn, from, @reach)
   if held.is_empty() or from == to { return }
-  if not stroke.has_teased { bench.checkpoint() }
+  if not stroke.has_teased { undoing.checkpoint() }
   stroke.has_teased = true
   drag = Point { x: to.x - from.x, y: to.y - from.y }.turned(-@turn)
   bench.tease(held, drag.with_length(0.8 * min(drag.length(), @reach)))

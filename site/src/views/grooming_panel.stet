@@ -3,6 +3,7 @@ import icons { Icon }
 import ../rules/grooming
 import ../state/bench
 import ../state/hand { Tool }
+import ../state/undoing
 import ./reading { Figures }
 
 pub view Grooming() {
@@ -55,8 +56,8 @@ pub view UndoButtons() {
     class="ghost icon"
     aria-label="Undo"
     title="Undo"
-    disabled={not bench.can_undo}
-    on.click={bench.undo_step()}
+    disabled={not undoing.can_undo}
+    on.click={undoing.undo_step()}
   >
     <Icon name={icons.undo_2}/>
   </button>
@@ -64,8 +65,8 @@ pub view UndoButtons() {
     class="ghost icon"
     aria-label="Redo"
     title="Redo"
-    disabled={not bench.can_redo}
-    on.click={bench.redo_step()}
+    disabled={not undoing.can_redo}
+    on.click={undoing.redo_step()}
   >
     <Icon name={icons.redo_2}/>
   </button>
