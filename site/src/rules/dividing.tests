@@ -1,16 +1,10 @@
 import json
-import ./foliage
-import ./grid
 import ./hand_me_downs
-import ./halves { Halves }
 import ./helpers { plain_pot }
-import ./pair { Pair, Side }
-import ./plant { Division, Name, Plant, Potting }
+import ./pair { Side }
 import ./point { Point }
-import ./pot { Pot }
-import ./roots { Length, Roots, stem }
+import ./roots { Length, stem }
 import ./sill { Resident, Sill }
-import ./water { saucer }
 
 fn as_offered(whole: Plant, name: Name = "New", degrees: F64 = 0.0) -> Potting {
   pots = Pair { old_plant: whole.bed.pot, new_plant: whole.bed.pot }

@@ -2,8 +2,9 @@
 import json { Json }
 import random
 import unicode
-import ./bed { Bed, Climate, Spout, ticks_per_day }
-import ./foliage { Foliage, Percent, Supply }
+import ./bed { Bed, Spout }
+import ./drinking
+import ./foliage { Foliage, Supply }
 import ./grid { cell_count }
 import ./growth { days_to_suffocate }
 import ./halves { Halves }
@@ -15,11 +16,7 @@ import ./steering { Surroundings }
 import ./survey
 import ./water { Amount, Water, has_only_lost, per_ml, saucer }
 
-// The microliters that one length of root can draw from damp mix in a tick.
-const sip = 17
-
-// Below this dampness, the mix won't give up its water.
-const too_dry = 100
+part dividing
 
 pub type Name = Text where 1 <= it.size <= 80, "must be 1 to 80 bytes"
 
@@ -172,84 +169,6 @@ pub fn Plant.put_back(edit self, ball: Roots) -> Bool {
   true
 }
 
-// The halves of a ball, and what's been chosen for them. The name and the seed are the new plant's.
-pub data Potting { halves: Halves, pots: Pair<Pot>, name: Name, seed: u32 }
-
-pub fn Potting.fits(self) -> Bool {
-  @halves.balls.old_plant.fits(@pots.old_plant) and @halves.balls.new_plant.fits(@pots.new_plant)
-}
-
-// The plant has the past and the care of `whole`, and this ball in this pot.
-spec fn carries_on(plant: Plant, whole: Plant, ball: Roots, pot: Pot, division: Division) -> Bool {
-  identical(plant.ball, ball)
-    and plant.bed.pot == pot
-    and (plant.kind, plant.age, plant.watered_on) == (whole.kind, whole.age, whole.watered_on)
-    and plant.stays == whole.stays + [Stay { pot: whole.bed.pot, until: whole.age }]
-    and plant.divisions == whole.divisions + [division]
-}
-
-pub spec fn are_made_from(plants: Pair<Plant>, whole: Plant, potting: Potting, day: Int) -> Bool {
-  (kept, given, balls, pots) =
-    (plants.old_plant, plants.new_plant, potting.halves.balls, potting.pots)
-  share = potting.halves.share() else return false
-  if whole.foliage.leaves.size < foliage.fewest_to_split { return false }
-  leaves = whole.foliage.split(share)
-  (was, rest, part) = (whole.bed.water, kept.bed.water, given.bed.water)
-  (kept.name, kept.seed, given.name, given.seed)
-      == (whole.name, whole.seed, potting.name, potting.seed)
-    and carries_on(kept, whole, balls.old_plant, pots.old_plant, Division {
-      day,
-      other: given.name,
-    })
-    and carries_on(given, whole, balls.new_plant, pots.new_plant, Division {
-      day,
-      other: kept.name,
-    })
-    and foliage.is_shared_out(whole.foliage, share, leaves)
-    and (has_leaves_from(kept, leaves.old_plant) and has_leaves_from(given, leaves.new_plant))
-    and rest.poured + part.poured == was.poured
-    and water.is_near(part.poured, share.due(was.poured))
-    and (part.drunk == share.due(was.drunk) and rest.drunk + part.drunk == was.drunk)
-    and water.is_near(part.evaporated, share.due(was.evaporated))
-    and rest.evaporated + part.evaporated == was.evaporated
-    and (rest.at(saucer) == 0 and part.at(saucer) == 0)
-}
-
-// The two plants that this one becomes, unless a half doesn't fit its pot.
-pub fn Plant.divided(self, potting: Potting, day: Int) -> Pair<Plant>? {
-  require @foliage.leaves.size >= foliage.fewest_to_split and potting.halves.share() is not none
-  claim (result is not none) == potting.fits()
-  claim if result is some(plants) { are_made_from(plants, self, potting, day) }
-  claim if result is some(plants) {
-    not (hides_rot(plants.old_plant) or hides_rot(plants.new_plant))
-  }
-
-  // Water leaves the two only as it does in any repotting.
-  claim never uses Water.lose except [Plant.repot]
-
-  share = potting.halves.share() else panic("the ball has living roots")
-  (beds, leaves) = (@bed.split(share), @foliage.split(share))
-  var old_plant = Plant {
-    ..self,
-    bed: beds.old_plant,
-    foliage: leaves.old_plant,
-    divisions: @divisions + [Division { day, other: potting.name }],
-  }
-
-  var new_plant = Plant {
-    ..self,
-    name: potting.name,
-    seed: potting.seed,
-    bed: beds.new_plant,
-    foliage: leaves.new_plant,
-    divisions: @divisions + [Division { day, other: @name }],
-  }
-
-  if not old_plant.repot(potting.halves.balls.old_plant, potting.pots.old_plant) { return none }
-  if not new_plant.repot(potting.halves.balls.new_plant, potting.pots.new_plant) { return none }
-  Pair { old_plant, new_plant }
-}
-
 // What the verdict would be, if the plant were tipped out now.
 spec fn is_judged_rot(plant: Plant) -> Bool {
   survey.of(plant.ball, plant.bed.pot, plant.home()).findings(plant.bed.pot).has(:rotting)
@@ -298,7 +217,7 @@ pub fn Plant.pass_day(edit self) {
   }
 
   crowds = growth.census(@ball, @bed.pot)
-  quenched = drink_all_day(edit @bed, crowds, @foliage.thirst(@kind))
+  quenched = drinking.drink_all_day(edit @bed, crowds, @foliage.thirst(@kind))
   climate = @bed.climate()
   for cell, edit days in @airless_days {
     days = if climate[cell].air < @kind.needs_air { days + 1 } else { 0 }
@@ -330,40 +249,4 @@ fn Plant.is_suffocating(self, crowds: [Size]) -> Bool {
   }
 
   suffering * 10 > @ball.lengths.size
-}
-
-// Returns how much of the leaves' thirst was quenched.
-fn drink_all_day(edit soil: Bed, crowds: [Size], thirst: Int) -> Percent {
-  claim soil.water.poured == old soil.water.poured and soil.pot == old soil.pot
-
-  drunk_before = soil.water.drunk
-  for _ in 0..ticks_per_day {
-    soil.tick()
-    drink(edit soil, crowds, thirst / ticks_per_day)
-  }
-
-  ((soil.water.drunk - drunk_before) * 100).ceil_div(max(thirst, 1)).clamp(0, 100)
-}
-
-// Each cell gives in proportion to its roots and its dampness. A cutting that has hardly any roots
-// yet drinks through the foot of its stem.
-fn drink(edit soil: Bed, crowds: [Size], wanted: Int) {
-  claim has_only_lost(old soil.water, soil.water, :drunk) and soil.pot == old soil.pot
-
-  climate = soil.climate()
-  offers = List.filled_by(cell_count, cell => offer(climate[cell], crowds[cell] + stem_share(cell)))
-  total = offers.sum()
-  for cell in 0..cell_count {
-    if offers[cell] > 0 {
-      soil.drink(cell, (offers[cell] * min(wanted, total)).ceil_div(total))
-    }
-  }
-}
-
-fn stem_share(cell: grid.Cell) -> Int {
-  if grid.row_of(cell) < 3 and grid.column_of(cell) < grid.slice_count { 3 } else { 0 }
-}
-
-fn offer(climate: Climate, lengths: Int) -> Int {
-  lengths * sip * (climate.damp - too_dry).clamp(0, 600) / 600
 }
