@@ -54,8 +54,7 @@ pub fn Foliage.thirst(self, kind: Species) -> Int {
 pub fn Foliage.pass_day(edit self, kind: Species, supply: Supply) {
   // No plant dies, however it's treated.
   claim @leaves.size >= min(old @leaves.size, fewest_leaves)
-  claim if supply.has_rot and @leaves.size > 0 { @leaves[0].shown_yellow() >= plain_yellow }
-  claim if supply.has_rot and @leaves.size > 0 { @leaves[0].warns_of_rot() }
+  claim if supply.has_rot and @leaves.size > 0 { shows_rot(self) }
 
   pace = if supply.quenched > @turgor { max(kind.wilts, 60) } else { kind.wilts }
   @turgor = (@turgor * (100 - pace) + supply.quenched * pace).ceil_div(100).clamp(0, 100)
@@ -72,6 +71,14 @@ pub fn Foliage.pass_day(edit self, kind: Species, supply: Supply) {
 
   // This comes last, since the leaf that was oldest this morning may have dropped.
   if supply.has_rot { @warn_of_rot() }
+}
+
+// The oldest leaf is fully yellow, is one that a pinch spares, and gives the clue.
+pub spec fn shows_rot(foliage: Foliage) -> Bool {
+  oldest = foliage.leaves.first() else return false
+  clues = foliage.clues()
+  (oldest.shown_yellow() >= plain_yellow and oldest.warns_of_rot())
+    and (clues.has(:yellowing) and not clues.has(:content))
 }
 
 // The oldest leaf has been given the warning, and nothing else has changed.
@@ -217,7 +224,7 @@ pub fn Foliage.pinch(edit self) {
   // No plant dies of it, and no rot is hidden.
   claim @leaves.size >= min(old @leaves.size, 2)
   claim if (old @leaves).first() is some(oldest) and oldest.warns_of_rot() {
-    @leaves.first() == some(oldest) and @clues().has(:yellowing) and not @clues().has(:content)
+    @leaves.first() == some(oldest) and shows_rot(self)
   }
 
   var kept = List<Leaf>(), to_take = @pinch_count()

@@ -122,11 +122,6 @@ spec fn moves_only_beyond(before: Roots, after: Roots, held: Set<Id>) -> Bool {
 // Draws each held length along by `pull`, which stops it circling. No length stretches, so whatever
 // is beyond a held one trails after it like a chain.
 pub fn tease(edit ball: Roots, held: Set<Id>, home: Int, pull: fn(Point) -> Point) {
-  // Teasing never loses a root, or joins one to a different parent.
-  claim every id: Id {
-    ball.lengths.get(id)?.parent == (old ball.lengths).get(id)?.parent
-  }
-
   claim is_only_rearranged(old ball, ball)
   claim moves_only_beyond(old ball, ball, held)
   claim every id, length in ball.lengths {

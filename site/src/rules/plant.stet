@@ -123,6 +123,16 @@ pub fn Plant.pinch(edit self) {
   @foliage.pinch()
 }
 
+// What the verdict would be, if the plant were tipped out now.
+spec fn is_judged_rot(plant: Plant) -> Bool {
+  survey.of(plant.ball, plant.bed.pot, plant.home()).findings(plant.bed.pot).has(:rotting)
+}
+
+// This is what's meant wherever it's claimed that the leaves never hide rot.
+spec fn hides_rot(plant: Plant) -> Bool {
+  is_judged_rot(plant) and plant.foliage.leaves.size > 0 and not foliage.shows_rot(plant.foliage)
+}
+
 // All that the bench does to a plant's leaves is to give the warning, if it comes back with Rot.
 spec fn has_leaves_from(plant: Plant, before: Foliage) -> Bool {
   if is_judged_rot(plant) {
@@ -169,43 +179,27 @@ pub fn Plant.put_back(edit self, ball: Roots) -> Bool {
   true
 }
 
-// What the verdict would be, if the plant were tipped out now.
-spec fn is_judged_rot(plant: Plant) -> Bool {
-  survey.of(plant.ball, plant.bed.pot, plant.home()).findings(plant.bed.pot).has(:rotting)
-}
-
-// It has Rot, and its oldest leaf isn't one that gives the clue and that a pinch spares.
-spec fn hides_rot(plant: Plant) -> Bool {
-  oldest = plant.foliage.leaves.first() else return false
-  clues = plant.foliage.clues()
-  is_judged_rot(plant)
-    and not (oldest.warns_of_rot() and clues.has(:yellowing) and not clues.has(:content))
-}
-
 pub fn Plant.pass_day(edit self) {
-  claim @bed.water.poured == old @bed.water.poured
   claim @age == old @age + 1 and @watered_on == old @watered_on
+
+  // No water is poured, and none leaves but as time passes and the roots drink.
+  claim @bed.water.poured == old @bed.water.poured
   claim never uses Water.lose except [Bed.tick, Bed.drink]
+
+  // The roots keep their past, and grow, rot and fall away only as they may.
   claim roots.remembers(old @ball, @ball) and roots.stays_put(old @ball, @ball)
   claim roots.marks_new_lengths(old @ball, @ball, old @age, @home())
   claim growth.avoids_grains(old @ball, @ball, @bed.pot)
   claim growth.keeps_the_living(old @ball, @ball)
   claim growth.has_shed_the_long_dead(old @ball, @ball, old @age)
   claim growth.rots_only_without_air(old @ball, @ball, @bed.pot, @airless_days, old @age)
-  claim @foliage.leaves.size >= min(old @foliage.leaves.size, 2)
-
-  // The leaves are told of rot just when the verdict has it, and never hide it.
-  claim every Foliage.pass_day(supply: told) returned _ { told.has_rot == is_judged_rot(self) }
-  claim if is_judged_rot(self) and old @foliage.leaves.size > 0 {
-    @foliage.clues().has(:yellowing) and not @foliage.clues().has(:content)
-  }
-
-  // That's the leaf which a pinch spares.
-  claim if is_judged_rot(self) and old @foliage.leaves.size > 0 {
-    @foliage.leaves[0].warns_of_rot()
-  }
-
   claim @ball.lengths.size <= max(old @ball.lengths.size, @bed.pot.girth.room)
+
+  // No plant dies. The leaves are told of rot just when the verdict has it, and never hide it, even
+  // if they did this morning.
+  claim @foliage.leaves.size >= min(old @foliage.leaves.size, 2)
+  claim every Foliage.pass_day(supply: told) returned _ { told.has_rot == is_judged_rot(self) }
+  claim not hides_rot(self)
 
   // The tips sense today's mix, by this kind's need for air.
   claim never uses Roots.sprout except [growth.grow]
