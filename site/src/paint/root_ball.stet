@@ -51,7 +51,7 @@ fn middle_of(ball: Roots, id: Id) -> Point {
 }
 
 // A root is thicker the more it carries.
-pub fn strands_of(ball: Roots, home: Int) -> List<Strand> {
+pub fn strands_of(ball: Roots, pot_number: Int) -> List<Strand> {
   var loads = Map<Id, Int>(), strands = List<Strand>()
   for id in reverse ball.ids() {
     length = ball.lengths.get(id) else continue
@@ -64,7 +64,7 @@ pub fn strands_of(ball: Roots, home: Int) -> List<Strand> {
       to: if load == 1 { length.end } else { middle_of(ball, id) },
       girth: [8, 40, 130, 350, 800].count(threshold => load >= threshold),
       born: length.born,
-      pots_ago: home - length.home,
+      pots_ago: pot_number - length.pot_number,
       rotted_on: length.rotted_on,
     })
   }

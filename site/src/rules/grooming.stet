@@ -121,7 +121,7 @@ spec fn moves_only_beyond(before: Roots, after: Roots, held: Set<Id>) -> Bool {
 
 // Draws each held length along by `pull`, which stops it circling. No length stretches, so whatever
 // is beyond a held one trails after it like a chain.
-pub fn tease(edit ball: Roots, held: Set<Id>, home: Int, pull: fn(Point) -> Point) {
+pub fn tease(edit ball: Roots, held: Set<Id>, pot_number: Int, pull: fn(Point) -> Point) {
   claim is_only_rearranged(old ball, ball)
   claim moves_only_beyond(old ball, ball, held)
   claim every id, length in ball.lengths {
@@ -148,7 +148,14 @@ pub fn tease(edit ball: Roots, held: Set<Id>, home: Int, pull: fn(Point) -> Poin
     if not held.has(id) and not moved.has(length.parent) { continue }
     start = ball.start_of(length)
     span = (length.end - (moved.get(length.parent) else start)).length()
-    give = if not held.has(id) { 0.0 } else if length.home < home { woody_give } else { 1.0 }
+    give = if not held.has(id) {
+      0.0
+    } else if length.pot_number < pot_number {
+      woody_give
+    } else {
+      1.0
+    }
+
     end = swing(start, length.end + pull(length.end) * give, span)
     if end != length.end { moved[id] = length.end }
     ball.bend(id, end)
@@ -165,12 +172,12 @@ fn swing(start: Point, target: Point, span: F64) -> Point {
 }
 
 // Works the circling roots loose all round the ball, and lets them hang.
-pub fn loosen(edit ball: Roots, home: Int) {
+pub fn loosen(edit ball: Roots, pot_number: Int) {
   claim is_only_rearranged(old ball, ball)
   claim every _, length in ball.lengths { length.circles is none }
 
   held = select(ball, length => length.circles is not none)
   for _ in 0..6 {
-    tease(edit ball, held, home, end => Point { ..end, y: 0.0 }.with_length(1.3) + down * 2.4)
+    tease(edit ball, held, pot_number, end => Point { ..end, y: 0.0 }.with_length(1.3) + down * 2.4)
   }
 }

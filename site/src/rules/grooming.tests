@@ -132,7 +132,7 @@ fn explorers(take repotted: Plant, ball: Roots) -> Int {
     repotted.pass_day()
   }
 
-  repotted.ball.lengths.count((_, length) => length.home == 1 and length.end.radius() > 60.0)
+  repotted.ball.lengths.count((_, length) => length.pot_number == 1 and length.end.radius() > 60.0)
 }
 
 test "a loosened ball spreads into a new pot faster than one that's left circling" {

@@ -10,9 +10,9 @@ import ./steering { Surroundings, Way }
 pub const days_to_suffocate = 4
 const days_to_decay = 45
 
-// `home` is the number of the pot that the plant is in now, and `tips` is how many growing tips its
-// leaves can feed.
-pub data Day { number: Int, home: Int, tips: Int }
+// `pot_number` is the number of the pot that the plant is in now, and `tips` is how many growing
+// tips its leaves can feed.
+pub data Day { number: Int, pot_number: Int, tips: Int }
 
 // How many living lengths are in each cell.
 pub fn census(ball: Roots, pot: Pot) -> List<Size> {
@@ -30,7 +30,7 @@ spec fn has_only_grown(before: Roots, after: Roots, day: Day) -> Bool {
     and roots.stays_put(before, after)
     and roots.loses_none(before, after)
     and roots.is_as_healthy(before, after)
-    and roots.marks_new_lengths(before, after, day.number, day.home)
+    and roots.marks_new_lengths(before, after, day.number, day.pot_number)
 }
 
 // No new length ends in a stone or a chip, however it chose its way.
@@ -121,7 +121,7 @@ fn advance(edit ball: Roots, id: Id, around: Surroundings, day: Day, edit rng: R
     parent: id,
     end: way.end,
     born: day.number,
-    home: day.home,
+    pot_number: day.pot_number,
     vigor: tip.vigor - 1,
     circles,
   })
@@ -129,7 +129,7 @@ fn advance(edit ball: Roots, id: Id, around: Surroundings, day: Day, edit rng: R
 
 // A tip starts circling when it meets the wall, and seldom loses the habit, even in a wider pot.
 fn wall_to_follow(tip: Length, heading: Point, pot: Pot, day: Day, edit rng: Rng) -> Int? {
-  if steering.meets_wall(pot, tip.end, heading) { return day.home }
+  if steering.meets_wall(pot, tip.end, heading) { return day.pot_number }
   if rng.chance(0.025) { none } else { tip.circles }
 }
 
@@ -149,7 +149,7 @@ fn branch(edit ball: Roots, around: Surroundings, day: Day, edit rng: Rng) {
 
   if ball.lengths.size >= around.pot.girth.room { return }
   main_roots = ball.lengths.count((_, length) => length.parent == stem and length.is_alive())
-  is_main = main_roots < 7 + 2 * day.home
+  is_main = main_roots < 7 + 2 * day.pot_number
   parent = if is_main { stem } else { branching_place(ball, around, edit rng) else return }
   from = ball.lengths.get(parent) else Length { parent: stem, end: Point {} }
   heading =
@@ -157,7 +157,14 @@ fn branch(edit ball: Roots, around: Surroundings, day: Day, edit rng: Rng) {
   way = steering.best_way(around.open_ways(from.end, heading, edit rng), around.comfort) else return
   vigor = if is_main or rng.chance(0.2) { 45 + rng.below(70) } else { 3 + rng.below(7) }
   circles = if rng.chance(0.6) { from.circles } else { none }
-  ball.sprout(Length { parent, end: way.end, born: day.number, home: day.home, vigor, circles })
+  ball.sprout(Length {
+    parent,
+    end: way.end,
+    born: day.number,
+    pot_number: day.pot_number,
+    vigor,
+    circles,
+  })
 }
 
 // The best of a few places that are picked at random.

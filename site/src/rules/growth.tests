@@ -7,7 +7,7 @@ fn grown(pot: Pot, days: Int, damp_in: fn(grid.Cell) -> Int) -> Roots {
   var ball = Roots(), rng = random.new(3)
   for number in 0..days {
     around = Surroundings { pot, climate, crowds: census(ball, pot), comfort: 200 }
-    grow(edit ball, around, Day { number, home: 0, tips: 20 }, edit rng)
+    grow(edit ball, around, Day { number, pot_number: 0, tips: 20 }, edit rng)
   }
 
   ball
@@ -41,7 +41,7 @@ fn next_length(end: Point, heading: Point, climate: List<Climate>, seed: Int) ->
   around = Surroundings { pot, climate, crowds: List.filled(cell_count, 0), comfort: 200 }
   for _ in 0..100 {
     if ball.lengths.size == 2 {
-      advance(edit ball, 2, around, Day { number: 5, home: 1, tips: 1 }, edit rng)
+      advance(edit ball, 2, around, Day { number: 5, pot_number: 1, tips: 1 }, edit rng)
     }
   }
 

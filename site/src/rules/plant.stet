@@ -71,7 +71,7 @@ pub fn Plant.new(name: Name, kind: Species, seed: u32, pot: Pot) -> Plant {
 }
 
 // The pots are numbered from 0, in the order that the plant lived in them.
-pub fn Plant.home(self) -> Int {
+pub fn Plant.pot_number(self) -> Int {
   claim result == @pots().size - 1 and @pots()[result] == @bed.pot
 
   @stays.size
@@ -80,12 +80,12 @@ pub fn Plant.home(self) -> Int {
 pub fn Plant.pots(self) -> List<Pot> { @stays.map(stay => stay.pot) + [@bed.pot] }
 
 // The plant's age when it moved into a pot, and how long it has spent there.
-pub fn Plant.moved_in(self, home: Int) -> Int {
-  if home == 0 { 0 } else { @stays[home - 1].until }
+pub fn Plant.moved_in(self, pot_number: Int) -> Int {
+  if pot_number == 0 { 0 } else { @stays[pot_number - 1].until }
 }
 
-pub fn Plant.days_in(self, home: Int) -> Int {
-  (@stays.get(home)?.until else @age) - @moved_in(home)
+pub fn Plant.days_in(self, pot_number: Int) -> Int {
+  (@stays.get(pot_number)?.until else @age) - @moved_in(pot_number)
 }
 
 pub spec fn Plant.last_watered(self) -> Int? { @watered_on }
@@ -125,7 +125,7 @@ pub fn Plant.pinch(edit self) {
 
 // What the verdict would be, if the plant were tipped out now.
 spec fn is_judged_rot(plant: Plant) -> Bool {
-  survey.of(plant.ball, plant.bed.pot, plant.home()).findings(plant.bed.pot).has(:rotting)
+  survey.of(plant.ball, plant.bed.pot, plant.pot_number()).findings(plant.bed.pot).has(:rotting)
 }
 
 // This is what's meant wherever it's claimed that the leaves never hide rot.
@@ -188,7 +188,7 @@ pub fn Plant.pass_day(edit self) {
 
   // The roots keep their past, and grow, rot and fall away only as they may.
   claim roots.remembers(old @ball, @ball) and roots.stays_put(old @ball, @ball)
-  claim roots.marks_new_lengths(old @ball, @ball, old @age, @home())
+  claim roots.marks_new_lengths(old @ball, @ball, old @age, @pot_number())
   claim growth.avoids_grains(old @ball, @ball, @bed.pot)
   claim growth.keeps_the_living(old @ball, @ball)
   claim growth.has_shed_the_long_dead(old @ball, @ball, old @age)
@@ -221,7 +221,12 @@ pub fn Plant.pass_day(edit self) {
   around = Surroundings { pot: @bed.pot, climate, crowds, comfort: @kind.comfort() }
   tips = (10 + crowds.sum() / 260 + @foliage.leaves.size) * (30 + @foliage.turgor) / 130
   growth.decay(edit @ball, @bed.pot, @airless_days, @age, edit rng)
-  growth.grow(edit @ball, around, growth.Day { number: @age, home: @stays.size, tips }, edit rng)
+  growth.grow(
+    edit @ball,
+    around,
+    growth.Day { number: @age, pot_number: @stays.size, tips },
+    edit rng,
+  )
   supply = Supply {
     quenched,
     is_suffocating: @is_suffocating(crowds),

@@ -96,11 +96,11 @@ test "each root is marked with the pot that the plant was in on the day that it 
     for _ in 0..12 { plant.pass_day() }
   }
 
-  for _, length in plant.ball.lengths { expect length.home == length.born / 12 }
-  for home in 0..4 {
-    expect plant.moved_in(home) == 12 * home and plant.days_in(home) == 12
+  for _, length in plant.ball.lengths { expect length.pot_number == length.born / 12 }
+  for pot_number in 0..4 {
+    expect plant.moved_in(pot_number) == 12 * pot_number and plant.days_in(pot_number) == 12
     expect plant.ball.lengths.any(
-      (_, length) => length.home == home and length.parent == roots.stem
+      (_, length) => length.pot_number == pot_number and length.parent == roots.stem
     )
   }
 }
@@ -127,7 +127,7 @@ fn give(edit plant: Plant, care: Care) {
       expect plant.repot(ball, pot)
       return
     }
-    :loosen => grooming.loosen(edit ball, plant.home())
+    :loosen => grooming.loosen(edit ball, plant.pot_number())
     :slice => grooming.trim(edit ball, grooming.lowest_fifth(ball))
     :cut_rot => grooming.trim(edit ball, grooming.rotten(ball))
   }
@@ -149,7 +149,7 @@ test "whatever is done to a plant, it's saved whole, and its roots know their po
   for care in life { give(edit plant, care) }
   expect_to_be_saved_whole(plant)
   for _, length in plant.ball.lengths {
-    expect 0 <= length.born - plant.moved_in(length.home) < plant.days_in(length.home)
+    expect 0 <= length.born - plant.moved_in(length.pot_number) < plant.days_in(length.pot_number)
   }
 }
 
@@ -159,7 +159,7 @@ test "a plant that has been loosened, repotted and drowned is saved whole" {
     give(edit plant, care)
   }
 
-  expect plant.ball.lengths.any((_, length) => length.home == 1 and not length.is_alive())
+  expect plant.ball.lengths.any((_, length) => length.pot_number == 1 and not length.is_alive())
   expect plant.ball.lengths.any((_, length) => length.circles is not none)
   expect_to_be_saved_whole(plant)
 }

@@ -15,7 +15,7 @@ pub data Length {
   end: Point,
   // The plant's age in days when this grew, and the number of the pot that it grew in.
   born: Int = 0,
-  home: Int = 0,
+  pot_number: Int = 0,
   // How many more lengths a tip will add. It's 0 for anything but a growing tip.
   vigor: Int = 0,
   // The number of the pot whose wall this is going round, if it's circling.
@@ -28,7 +28,7 @@ pub Length is Json {
   parent as "p"
   end as "e"
   born as "b"
-  home as "h"
+  pot_number as "h"
   vigor as "v"
   circles as "c"
   rotted_on as "r"
@@ -58,7 +58,8 @@ pub spec fn remembers(before: Roots, after: Roots) -> Bool {
     and (every id, length in after.lengths {
       id >= before.next_id
         or (before.lengths.get(id) is some(was)
-          and (length.parent, length.born, length.home) == (was.parent, was.born, was.home))
+          and (length.parent, length.born, length.pot_number)
+            == (was.parent, was.born, was.pot_number))
     })
 }
 
@@ -80,9 +81,10 @@ pub spec fn is_as_healthy(before: Roots, after: Roots) -> Bool {
 }
 
 // Each length that's been added is alive, and is marked with this day and this pot.
-pub spec fn marks_new_lengths(before: Roots, after: Roots, day: Int, home: Int) -> Bool {
+pub spec fn marks_new_lengths(before: Roots, after: Roots, day: Int, pot_number: Int) -> Bool {
   every id, length in after.lengths {
-    before.lengths.has(id) or (length.born == day and length.home == home and length.is_alive())
+    before.lengths.has(id)
+      or (length.born == day and length.pot_number == pot_number and length.is_alive())
   }
 }
 

@@ -44,3 +44,12 @@ test "a cut agrees with walking from each length to the stem" (parents: List<u8>
   roots.cut(Set.of([cut]))
   expect roots.ids() == survivors
 }
+
+test "roots are saved by the letters that older saves have" {
+  text = `{"lengths":[[1,{"p":0,"e":{"x":1,"y":2,"z":3},"b":4,"h":5,"v":6,"c":7}]],"next_id":2}`
+  ball = json.decode<Roots>(text)
+  end = Point { x: 1.0, y: 2.0, z: 3.0 }
+  expect ball.lengths[1]
+    == Length { parent: stem, end, born: 4, pot_number: 5, vigor: 6, circles: 7 }
+  expect json.encode(ball) == text
+}

@@ -30,10 +30,10 @@ spec fn thirds(ball: Roots, depth: F64) -> (Int, Int, Int) {
   )
 }
 
-// `home` is the number of `pot` among those that the plant has lived in.
-pub fn of(ball: Roots, pot: Pot, home: Int) -> Survey {
+// `pot_number` is the number of `pot` among those that the plant has lived in.
+pub fn of(ball: Roots, pot: Pot, pot_number: Int) -> Survey {
   claim result.living == living_where(ball, _ => true)
-  claim result.grown_here == living_where(ball, length => length.home == home)
+  claim result.grown_here == living_where(ball, length => length.pot_number == pot_number)
   claim (result.top, result.middle, result.bottom) == thirds(ball, pot.depth())
   claim result.hanging == living_where(ball, length => length.end.y > pot.depth())
   claim result.left == living_where(ball, length => length.end.x < 0.0)
@@ -51,7 +51,7 @@ pub fn of(ball: Roots, pot: Pot, home: Int) -> Survey {
     found.living += 1
     found.millimeters += (length.end - ball.start_of(length)).length()
     if length.circles is not none { found.circling += 1 }
-    if length.home == home { found.grown_here += 1 }
+    if length.pot_number == pot_number { found.grown_here += 1 }
     if length.end.y < depth / 3.0 { found.top += 1 }
     if depth / 3.0 <= length.end.y <= depth * 2.0 / 3.0 { found.middle += 1 }
     if depth * 2.0 / 3.0 < length.end.y <= depth { found.bottom += 1 }
@@ -171,8 +171,12 @@ fn Survey.habits(self) -> List<Finding> {
   found
 }
 
-pub proof fn a_well_spread_ball_reaches_all_through_its_pot(ball: Roots, pot: Pot, home: Int) {
-  spec is_praised = of(ball, pot, home).findings(pot).has(:even)
+pub proof fn a_well_spread_ball_reaches_all_through_its_pot(
+  ball: Roots,
+  pot: Pot,
+  pot_number: Int,
+) {
+  spec is_praised = of(ball, pot, pot_number).findings(pot).has(:even)
   spec living = living_where(ball, _ => true)
   spec by_depth = thirds(ball, pot.depth())
   claim if is_praised { living * 4 >= pot.girth.room }
@@ -180,10 +184,10 @@ pub proof fn a_well_spread_ball_reaches_all_through_its_pot(ball: Roots, pot: Po
 }
 
 // The other findings blame or praise the present pot, and how it has been watered.
-pub proof fn only_a_ball_that_has_rooted_in_is_judged(ball: Roots, pot: Pot, home: Int) {
-  spec grown_here = living_where(ball, length => length.home == home)
+pub proof fn only_a_ball_that_has_rooted_in_is_judged(ball: Roots, pot: Pot, pot_number: Int) {
+  spec grown_here = living_where(ball, length => length.pot_number == pot_number)
   claim if grown_here * 10 < living_where(ball, _ => true) {
-    every finding in of(ball, pot, home).findings(pot) {
+    every finding in of(ball, pot, pot_number).findings(pot) {
       finding is :bound | :rotting | :bare | :not_rooted_in
     }
   }

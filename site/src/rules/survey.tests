@@ -6,8 +6,8 @@ test "the living roots are measured, and the rotten ones only counted" {
   var ball = Roots()
   ball.sprout(Length { parent: stem, end: Point { x: -3.0, y: 4.0 } })
   ball.sprout(Length { parent: 1, end: Point { x: -3.0, y: 64.0 }, circles: 0 })
-  ball.sprout(Length { parent: 1, end: Point { x: 4.0, y: 28.0 }, home: 1 })
-  ball.sprout(Length { parent: 3, end: Point { x: 4.0, y: 80.0 }, home: 1, circles: 0 })
+  ball.sprout(Length { parent: 1, end: Point { x: 4.0, y: 28.0 }, pot_number: 1 })
+  ball.sprout(Length { parent: 3, end: Point { x: 4.0, y: 80.0 }, pot_number: 1, circles: 0 })
   ball.rot(Set.of([4]), 1)
   found = of(ball, plain_pot(), 1)
   expect found == Survey {

@@ -57,7 +57,8 @@ tested claim if @is_out { home.days_to_wait == 0 and can.pour is none }
 tested claim if @is_out {
   every id, length in @ball.lengths {
     home.plant.ball.lengths.get(id) is some(potted)
-      and (length.parent, length.born, length.home) == (potted.parent, potted.born, potted.home)
+      and (length.parent, length.born, length.pot_number)
+        == (potted.parent, potted.born, potted.pot_number)
   }
 }
 
@@ -165,12 +166,12 @@ pub fn trim(cuts: Set<Id>) {
 pub fn loosen() {
   undoing.checkpoint()
   interrupt()
-  grooming.loosen(edit @ball, home.plant.home())
+  grooming.loosen(edit @ball, home.plant.pot_number())
 }
 
 // A whole stroke of teasing is undone at once, so it begins with a checkpoint.
 pub fn tease(held: Set<Id>, pull: Point) {
-  grooming.tease(edit @ball, held, home.plant.home(), _ => pull)
+  grooming.tease(edit @ball, held, home.plant.pot_number(), _ => pull)
 }
 
 pub fn restore(take ball: Roots) { @ball = ball }

@@ -20,13 +20,13 @@ import ./sill_scene
 const seconds_to_reveal = 2.6
 
 live pot = home.plant.bed.pot
-live strands = root_ball.strands_of(bench.ball, home.plant.home())
+live strands = root_ball.strands_of(bench.ball, home.plant.pot_number())
 live is_trying_pot = bench.step == :repot
 live cuts = if @is_trying_pot { bench.overhang } else { hand.cuts }
 live doomed = if @cuts.is_empty() { Set() } else { bench.ball.beyond(@cuts) }
 
 live offcuts: List<Strand> = if bench.offcuts is some(cut) {
-  root_ball.strands_of(cut.ball, home.plant.home()).filter(strand => cut.ids.has(strand.id))
+  root_ball.strands_of(cut.ball, home.plant.pot_number()).filter(strand => cut.ids.has(strand.id))
 } else {
   []
 }
@@ -56,7 +56,7 @@ pub data Motion {
   interruptions: Int = 0,
 }
 
-pub fn Motion.follow(edit self, catch_up: F64, elapsed: F64) {
+pub fn Motion.follow(edit self, easing: F64, elapsed: F64) {
   step = elapsed / seconds_to_reveal
   @reveal = (if bench.is_out { @reveal + step } else { min(@reveal, 0.45) - step }).clamp(0.0, 1.0)
   if @plant != home.chosen and not bench.is_out { @reveal = 0.0 }
@@ -66,7 +66,7 @@ pub fn Motion.follow(edit self, catch_up: F64, elapsed: F64) {
 
   // The flourish gives way to a hand that wants to work.
   if bench.is_out and bench.step != :look { @reveal = 1.0 }
-  @water += ((if bench.lens == :water { 1.0 } else { 0.0 }) - @water) * catch_up
+  @water += ((if bench.lens == :water { 1.0 } else { 0.0 }) - @water) * easing
 }
 
 // All that the picture depends on once the plant is on the bench. Thousands of roots are slow to
@@ -187,7 +187,7 @@ fn paint_earlier_pots(pen: Pen) {
     root_ball.draw_ghost(
       pen,
       pot_lived_in,
-      root_ball.color_of(home.plant.home() - index).css(alpha: 0.6),
+      root_ball.color_of(home.plant.pot_number() - index).css(alpha: 0.6),
     )
   }
 }

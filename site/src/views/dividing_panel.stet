@@ -74,7 +74,8 @@ view HalfFigures() {
 }
 
 view Half(side: Side) {
-  live found = survey.of(dividing.halves.balls.of(side), home.plant.bed.pot, home.plant.home())
+  live found =
+    survey.of(dividing.halves.balls.of(side), home.plant.bed.pot, home.plant.pot_number())
 
   <div>
     <dt>

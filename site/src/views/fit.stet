@@ -7,7 +7,7 @@ import ../state/home
 
 // `whole` is what the cost is called a share of.
 pub view Fit(ball: Roots, pot: Pot, overhang: Set<Id>, on.trim, whole: Str = "the roots") {
-  live room = survey.of(ball, pot, home.plant.home() + 1).room_percent(pot)
+  live room = survey.of(ball, pot, home.plant.pot_number() + 1).room_percent(pot)
 
   <div class="fit" role="status">
     if not overhang.is_empty() {

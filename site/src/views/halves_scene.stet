@@ -12,7 +12,8 @@ import ../state/dividing
 import ../state/home
 import ./sill_scene
 
-live strands = dividing.halves.balls.map(ball => root_ball.strands_of(ball, home.plant.home()))
+live strands =
+  dividing.halves.balls.map(ball => root_ball.strands_of(ball, home.plant.pot_number()))
 
 live doomed = Pair {
   old_plant: dividing.halves.balls.old_plant.beyond(dividing.overhangs.old_plant),

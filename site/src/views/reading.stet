@@ -15,7 +15,7 @@ pub view Reading() {
 
 pub view Figures() {
   live pot = home.plant.bed.pot
-  live found = survey.of(bench.ball, @pot, home.plant.home())
+  live found = survey.of(bench.ball, @pot, home.plant.pot_number())
 
   <section>
     <dl class="figures">
@@ -42,7 +42,7 @@ view History() {
     </h3>
     <ol class="key pots">
       for index, pot in @plant.pots() key index {
-        color = root_ball.color_of(@plant.home() - index)
+        color = root_ball.color_of(@plant.pot_number() - index)
         <li>
           <i style.background-color="rgb({color.red} {color.green} {color.blue})"></i>
           <span>{pot.description()}</span>
@@ -66,14 +66,14 @@ view History() {
   </section>
 }
 
-table Share  | label: Str {
-  held       | "Held in the mix and saucer"
-  drained    | "Drained away"
-  drunk      | "Drunk by the plant"
-  evaporated | "Evaporated"
+table LedgerRow | label: Str {
+  held          | "Held in the mix and saucer"
+  drained       | "Drained away"
+  drunk         | "Drunk by the plant"
+  evaporated    | "Evaporated"
 }
 
-fn Share.of(self, account: Account) -> Int {
+fn LedgerRow.of(self, account: Account) -> Int {
   match self {
     :held => account.held
     :drained => account.drained
@@ -89,16 +89,16 @@ view Ledger(account: Account) {
       <small class="poured">"{account.poured.with_commas()} ml poured"</small>
     </h3>
     <div class="shares" aria-hidden="true">
-      for share in Share.all {
-        <i class="share-{share.name}" style.flex-grow={share.of(account)}></i>
+      for row in LedgerRow.all {
+        <i class="share-{row.name}" style.flex-grow={row.of(account)}></i>
       }
     </div>
     <ul class="key ledger">
-      for share in Share.all {
+      for row in LedgerRow.all {
         <li>
-          <i class="share-{share.name}"></i>
-          <span>{share.label}</span>
-          <b>"{share.of(account).with_commas()} ml"</b>
+          <i class="share-{row.name}"></i>
+          <span>{row.label}</span>
+          <b>"{row.of(account).with_commas()} ml"</b>
         </li>
       }
     </ul>

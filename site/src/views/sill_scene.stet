@@ -29,20 +29,20 @@ pub live description = "{home.plant.name} on the windowsill, in a {@pot.descript
 // What's on its way to where the state says that it should be. There's a droop for each plant.
 pub data Motion { seconds: F64 = 0.0, droops: List<F64> = [], can: Can = Can {} }
 
-// Closes the share `catch_up` of each gap.
-pub fn Motion.follow(edit self, catch_up: F64, seconds: F64) {
+// Closes the share `easing` of each gap.
+pub fn Motion.follow(edit self, easing: F64, seconds: F64) {
   @seconds = seconds
   var droops = List<F64>()
   for index, resident in home.sill.residents {
     wanted = 1.0 - F64(resident.plant.foliage.turgor) / 100.0
     shown = @droops.get(index) else wanted
-    droops.push(shown + (wanted - shown) * catch_up)
+    droops.push(shown + (wanted - shown) * easing)
   }
 
   @droops = droops
   wanted_can = can_wanted() else Can { target: @can.target }
   if @can.presence < 0.02 { @can.target = wanted_can.target }
-  @can += (wanted_can - @can) * catch_up
+  @can += (wanted_can - @can) * easing
 }
 
 fn can_wanted() -> Can? {

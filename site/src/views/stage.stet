@@ -45,16 +45,18 @@ fn animate(canvas: HTMLCanvasElement) {
     // For someone who asks for less motion, every movement is over at once.
     is_calm = Window.matches_media("(prefers-reduced-motion: reduce)")
     elapsed = if is_calm { 60.0 } else { (now - last_frame) / 1000.0 }
-    catch_up = 1.0 - (-elapsed / 0.18).exp()
+
+    // The share of each gap that this frame closes.
+    easing = 1.0 - (-elapsed / 0.18).exp()
     last_frame = now
 
     // The view holds still under a hand that's at work on the roots.
     if not (bench.is_out and @pressed_by is not none) {
-      frame += (wanted_frame(canvas) - frame) * catch_up
+      frame += (wanted_frame(canvas) - frame) * easing
     }
 
-    on_sill.follow(catch_up, if is_calm { 0.0 } else { now / 1000.0 })
-    on_bench.follow(catch_up, elapsed)
+    on_sill.follow(easing, if is_calm { 0.0 } else { now / 1000.0 })
+    on_bench.follow(easing, elapsed)
 
     seen = Camera { frame, canvas: size_of(canvas) }
     @view = seen
