@@ -45,12 +45,18 @@ data Placing { leaf: Leaf, maturity: F64, side: F64, nearness: F64 }
 
 fn warning_share(leaf: Leaf) -> F64 { F64(leaf.warning) / F64(plain_yellow) }
 
-// A leaf that warns of rot is drawn over the others and out of their shade, wherever it grows.
+// How near a leaf looks, which also sets how much it's shaded. A warning of rot brings it forward
+// into the light, wherever it grows, and it sinks back as that fades.
 fn Placing.prominence(self) -> F64 { @nearness + 2.0 * warning_share(@leaf) }
 
-// Leaves with brown tips are drawn over the green ones, but never over a warning.
+// A clue mustn't be covered, so a full warning is in front of brown tips, and those are in front of
+// the other leaves.
 fn Placing.layer(self) -> Int {
   if @leaf.warns_of_rot() { 2 } else if @leaf.is_scorched() { 1 } else { 0 }
+}
+
+fn is_behind(a: Placing, b: Placing) -> Bool {
+  if a.layer() == b.layer() { a.prominence() < b.prominence() } else { a.layer() < b.layer() }
 }
 
 // About how far the leaves reach from the foot of the stem.
@@ -69,8 +75,7 @@ pub fn draw(pen: Pen, kind: Species, foliage: Foliage, pose: Pose) {
     newer += leaf.unfurled
   }
 
-  placings.sort_with((a, b) => a.prominence() < b.prominence())
-  placings.sort_by(placing => placing.layer())
+  placings.sort_with(is_behind)
   for placing in placings { draw_leaf(pen, kind, placing, pose) }
 }
 
@@ -150,6 +155,11 @@ fn draw_margin(pen: Pen) {
   pen.stroke(Path2D("M.035 .02C.09-.3 .115-.6 .055-.84Q.02-.94 0-1"))
 }
 
+// A leaf with no warning has 0.75 × √0.15 of its length brown when it first gives the clue. A
+// warning would shrink that tip, so this keeps it as plain as any other. The rule, and so the claim
+// below, asks only for a quarter.
+const least_brown = 0.29
+
 // How much of the blade's length is brown. Scorch creeps in from the tip, but not so far as to
 // cover a warning.
 fn brown_share(leaf: Leaf) -> F64 {
@@ -157,7 +167,7 @@ fn brown_share(leaf: Leaf) -> F64 {
   claim if gives_clue { result >= 0.25 } else { result == 0.0 }
 
   if not leaf.is_scorched() { return 0.0 }
-  max((0.75 - 0.45 * warning_share(leaf)) * (F64(leaf.scorch) / 100.0).sqrt(), 0.29)
+  max((0.75 - 0.45 * warning_share(leaf)) * (F64(leaf.scorch) / 100.0).sqrt(), least_brown)
 }
 
 fn blade_paint(pen: Pen, kind: Species, leaf: Leaf, color: Color) -> CanvasGradient {
