@@ -1,7 +1,32 @@
 import test_tabs { css, wait }
-import ./helpers { open_page }
+import ./helpers {
+  click_each, clues, content, drooping, figures, names, open_page, stunted, text_of, wait_days,
+}
 
 with test_tabs
+
+test "the first game in README.md goes just as it's told" {
+  set_time_limit(120s)
+  tab = open_page()
+  expect names(tab) == "Lily | Old Penny | Monty" and text_of(tab, "h2") == "Old Penny"
+  expect text_of(tab, ".clues li").ends_with("The roots have run out of room. Time to repot.")
+  tab.click("Tip it out")
+  expect figures(tab) == ["28.4 m", "100%", "60%", "0%"]
+  expect text_of(tab, ".findings li").starts_with("Pot-bound.")
+  click_each(tab, ["Next: tease and trim", "Loosen all round"])
+  expect figures(tab)[2] == "0%"
+  tab.click("Next: choose a pot")
+  expect text_of(tab, ".fit") == "It fits, and the roots would use 57% of the room."
+  tab.click("Repot")
+  expect tab.is_visible("Old Penny has a new pot. Fresh mix is dry, so water it in.")
+  expect tab.has_text(css(".about"), "large glazed belly jar")
+  tab.click("Pour 280 ml")
+  expect text_of(tab, ".last-watered") == "Watered today" and clues(tab) == [stunted]
+  wait_days(tab, 2)
+  expect text_of(tab, ".date strong") == "Day 3" and clues(tab) == [content]
+  tab.click("Lily")
+  expect clues(tab).has(drooping)
+}
 
 test "the welcome goes once a plant has been tipped out, and help can be had at any time" {
   tab = open_page()
