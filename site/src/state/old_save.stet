@@ -4,9 +4,9 @@ import json
 import widgets/toasts
 import ./saving { Saved, save_key }
 
-pub type Unreadable = Text where json.try_decode<saving.Saved>(it) is none
+pub type Unreadable = Text where json.try_decode<Saved>(it) is none
 
-// One that's too large to keep beside the sill. The player is offered to throw it away.
+// One that's too large to keep beside the sill. The panel offers to throw it away.
 pub var in_the_way: Unreadable? = none
 
 var has_said_yes = false
@@ -46,20 +46,20 @@ task tell_of_unreadable_save {
 }
 
 // The slot keeps its copies under this key, and then under numbered ones that begin with it.
-const aside_key = "{saving.save_key}.unread"
-const trial_key = "{saving.save_key}.trial-of-room"
+const aside_key = "{save_key}.unread"
+const trial_key = "{save_key}.trial-of-room"
 
 fn keys_aside() -> List<Text> {
   Storage.keys(:local).filter(key => key.starts_with(aside_key))
 }
 
 // The largest save that can't be read, if `latest` would fit without those and doesn't beside them.
-pub fn in_the_way_of(latest: saving.Saved, replaces_unreadable: Bool) -> Unreadable? {
+pub fn in_the_way_of(latest: Saved, replaces_unreadable: Bool) -> Unreadable? {
   claim before Storage.set(_, key, _) { key == trial_key }
 
   keys = keys_aside()
   if keys.is_empty() and not replaces_unreadable { return none }
-  replaced = Storage.get(:local, saving.save_key) else ""
+  replaced = Storage.get(:local, save_key) else ""
   (old_size, new_size) = (replaced.utf16_size(), json.encode(latest).utf16_size())
   growth = new_size - old_size
   if has_room(if replaces_unreadable { max(old_size, new_size) } else { growth }) { return none }
@@ -86,7 +86,7 @@ pub fn remove(text: Unreadable) -> Bool {
   }
 
   var was_there = false
-  for key in keys_aside() + [saving.save_key] {
+  for key in keys_aside() + [save_key] {
     if Storage.get(:local, key) is some(found) and found == text {
       was_there = Storage.set(:local, key, none)
     }

@@ -26,7 +26,8 @@ tested claim if @slot.has_failed { @unsaved_changes > 0 }
 
 // For a change that a player would mind losing. This first catches up with other tabs, which may
 // replace the sill and clear the bench. So `change` has to check that it still applies, and return
-// false if it doesn't. The result is whether the change was made.
+// false if it doesn't. The result is whether the change was made. To have the player told if
+// another tab saves over it, `change` also calls `other_tabs.mark_work`.
 pub fn at_once(change: fn() -> Bool) -> Bool {
   catch_up()
   if not change() { return false }
@@ -43,6 +44,7 @@ pub fn when_quiet(change: fn()) {
 
 pub fn owe_save() { @unsaved_changes += 1 }
 
+// It's claimed in app.stet that the tab has caught up before this is called.
 fn save_at_once() {
   owe_save()
   save()
